@@ -1,0 +1,71 @@
+// Who is calling, and what they may change. The service holds one farm, and everyone who is signed
+// in may read its records. To write to a table, a handler has to show the right kind of caller.
+
+import json { Json }
+import keys
+import sql { Row }
+import server/auth
+import server/http { SignedIn, Staff }
+import server/row_ids
+import server/tables
+
+// ## Callers
+
+// The library knows a role by its number, and takes the last of these for its staff.
+pub type Role = worker | adviser | owner
+pub Role is Json
+pub Role is Row
+
+pub type Reader = SignedIn<Text>
+pub type Owner = Staff<Text>
+
+// The first migration adds this account, which is an owner.
+const admin_id: Str = "1"
+
+data TokenHolder is Row { id: Int, role: Role }
+
+// The admin's token is a setting. Every other is stored, as its hash.
+pub fn sign_in(request: http.SignInRequest, admin_token: keys.Key) -> auth.SignIn<Text> {
+  proof = auth.verify_key("ADMIN_TOKEN", request.bearer(), admin_token) catch e {
+    return auth.key_unavailable(e)
+  }
+
+  if proof is not none {
+    return auth.by_proof_lookup(proof, _ => :found(copy admin_id, Int(Role.owner)))
+  }
+
+  auth.by_hash(request.bearer(), hash => {
+    holder = Accounts.whole().find_by_token<TokenHolder>("token_hash", hash) else return :unknown
+    :found("{holder.id}", Int(holder.role))
+  })
+}
+
+// ## Accounts
+
+pub type Accounts {}
+
+Accounts is tables.OfMember {
+  name = "account"
+  member_column = "id"
+}
+
+pub fn accounts_for(owner: Owner) -> sql.Writable<Accounts, sql.Everyone> {
+  Accounts.whole().for_staff(owner)
+}
+
+// ## The map, which owners draw
+
+pub type Plots {}
+
+Plots is tables.Shared {
+  name = "plot"
+  fixed = ["acres"]
+}
+
+pub Plots is row_ids.Table {
+  Key = Int
+  fn column() -> row_ids.Column { Plots.whole().ids_in("id") }
+}
+
+pub fn plots() -> sql.Rows<Plots> { Plots.rows().read_only() }
+pub fn plots_for(_: Owner) -> sql.Writable<Plots, sql.Everyone> { Plots.rows() }

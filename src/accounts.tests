@@ -1,0 +1,17 @@
+import keys
+import server/scenarios { anonymous }
+import ./scenes { owner, test_keys, with_server }
+
+with scenarios
+with Keys, keys.KeyChecks = test_keys()
+
+test "only owners hand out tokens, and a new token ends the last one" {
+  with_server(() => {
+    ann = scenes.add_account("ann", "worker")
+    expect ann.get("/plots").status() == 200 and anonymous().get("/plots").status() == 401
+    expect ann.post("/accounts", `{"name":"ann","role":"owner"}`).status() == 403
+    expect ann.post("/accounts/2/token", "").status() == 403
+    expect owner().post("/accounts/2/token", "").status() == 201
+    expect ann.get("/plots").status() == 401
+  })
+}
