@@ -1,0 +1,73 @@
+// What the soil remembers, and when that keeps a crop off one plot. An event belongs to the plots
+// of the field that it was recorded on, whatever has become of that field since.
+import time { DayNumber }
+import ./spans { Span }
+
+pub const max_wait = 36_500
+pub type WaitDays = Int where 0 <= it <= max_wait
+
+// A subject is something that goes on the ground.
+pub type SubjectKind = crop | treatment
+
+// A planting or a treatment.
+pub data Event { id: Int, subject_id: Int, kind: SubjectKind, day: DayNumber }
+
+// One field of one layout, past or present.
+pub data Field { plot_ids: Set<Int>, life: Span, events: List<Event> }
+
+// An adviser's waiting period. With no `before_id`, it comes before every crop.
+pub data Period { after_id: Int, before_id: Int?, days: WaitDays }
+
+pub data History { fields: List<Field>, periods: List<Period> }
+
+// ## The rules, as the claims state them
+
+pub spec fn protects(period: Period, crop_id: Int) -> Bool {
+  period.before_id is none or period.before_id == crop_id
+}
+
+// Some event on the plot began a waiting period before this crop, which hasn't finished by `day`.
+pub spec fn is_waiting(history: History, crop_id: Int, plot_id: Int, day: Int) -> Bool {
+  any field in history.fields {
+    field.plot_ids.has(plot_id) and any event in field.events {
+      any period in history.periods {
+        period.after_id == event.subject_id and protects(period, crop_id)
+          and event.day <= day < event.day + period.days
+      }
+    }
+  }
+}
+
+pub spec fn has_advice(periods: [Period], subject_id: Int, crop_id: Int) -> Bool {
+  any period in periods { period.after_id == subject_id and protects(period, crop_id) }
+}
+
+// The plot has had a treatment, and nobody has said how long this crop has to wait after it.
+pub spec fn lacks_advice(history: History, crop_id: Int, plot_id: Int, day: Int) -> Bool {
+  any field in history.fields {
+    field.plot_ids.has(plot_id) and any event in field.events {
+      event.kind == :treatment and event.day <= day
+        and not has_advice(history.periods, event.subject_id, crop_id)
+    }
+  }
+}
+
+pub spec fn is_recorded(fields: [Field], plot_id: Int, day: Int) -> Bool {
+  any field in fields { field.plot_ids.has(plot_id) and field.life.from <= day < field.life.until }
+}
+
+// The plot is in no field on `day`, or was in none so recently that a wait could still be running.
+pub spec fn lacks_records(history: History, crop_id: Int, plot_id: Int, day: Int) -> Bool {
+  any missed: Int {
+    missed <= day and not is_recorded(history.fields, plot_id, missed)
+      and (missed == day or any period in history.periods { protects(period, crop_id) and day < missed + period.days })
+  }
+}
+
+pub spec fn is_in_doubt(history: History, crop_id: Int, plot_id: Int, day: Int) -> Bool {
+  lacks_advice(history, crop_id, plot_id, day) or lacks_records(history, crop_id, plot_id, day)
+}
+
+pub spec fn is_clear(history: History, crop_id: Int, plot_id: Int, day: Int) -> Bool {
+  not is_waiting(history, crop_id, plot_id, day) and not is_in_doubt(history, crop_id, plot_id, day)
+}

@@ -1,0 +1,162 @@
+// Traces one plot through every layout, and finds the runs of days on which a crop is kept off it.
+import ./history { Event, Field, History, Period, WaitDays, max_wait, protects }
+import ./spans { Span, calendar, covers }
+
+pub type Cause = waiting(event_id: Int) | no_advice(event_id: Int) | no_records(gap: Span)
+
+pub data Hold { cause: Cause, span: Span }
+
+// The waiting periods before one crop, indexed so that each plot needn't search them all.
+pub data Waits { crop_id: Int, by_subject: Map<Int, WaitDays>, longest: WaitDays }
+
+pub spec fn Waits.stands_for(self, periods: [Period]) -> Bool {
+  (every period in periods {
+    if protects(period, @crop_id) {
+      period.days <= @longest
+        and @by_subject.get(period.after_id) is some(days)
+        and period.days <= days
+    }
+  })
+    and (every subject_id: Int {
+      if @by_subject.get(subject_id) is some(days) {
+        any period in periods {
+          period.after_id == subject_id and protects(period, @crop_id) and period.days == days
+        }
+      }
+    })
+    and (@longest == 0
+      or any period in periods { protects(period, @crop_id) and period.days == @longest })
+}
+
+// Every period has to finish, so where several follow one subject, the longest is what counts.
+pub fn waits_before(periods: [Period], crop_id: Int) -> Waits {
+  claim result.crop_id == crop_id and result.stands_for(periods)
+
+  var waits = Waits { crop_id, by_subject: Map(), longest: 0 }
+  for at, period in periods {
+    invariant waits.crop_id == crop_id and waits.stands_for(periods[..at])
+
+    if period.before_id is some(before_id) and before_id != crop_id { continue }
+    waits.by_subject[period.after_id] =
+      max(period.days, waits.by_subject.get(period.after_id) else 0)
+    waits.longest = max(period.days, waits.longest)
+  }
+
+  waits
+}
+
+fn Waits.hold_after(self, event: Event) -> Hold? {
+  if @by_subject.get(event.subject_id) is some(days) {
+    return Hold {
+      cause: :waiting(event.id),
+      span: Span { from: event.day, until: event.day + days },
+    }
+  }
+
+  match event.kind {
+    :crop => none
+    :treatment => Hold {
+      cause: :no_advice(event.id),
+      span: Span { from: event.day, until: calendar.until },
+    }
+  }
+}
+
+// Anything could have been done on the gap's last day, so the doubt lasts for the longest wait.
+fn Waits.hold_after_gap(self, gap: Span) -> Hold {
+  until = max(gap.until, gap.until - 1 + @longest)
+  Hold { cause: :no_records(gap), span: Span { from: gap.from, until } }
+}
+
+pub spec fn restricts(holds: [Hold], day: Int) -> Bool {
+  any hold in holds {
+    hold.cause is :waiting(_) and hold.span.from <= day < hold.span.until
+  }
+}
+
+pub spec fn casts_doubt(holds: [Hold], day: Int) -> Bool {
+  any hold in holds {
+    hold.cause is not :waiting(_) and hold.span.from <= day < hold.span.until
+  }
+}
+
+// A wait names an event on this very plot, and runs from its day for one of its periods.
+pub spec fn blames_rightly(hold: Hold, past: History, crop_id: Int, plot_id: Int) -> Bool {
+  :waiting(event_id) = hold.cause else return true
+  any field in past.fields {
+    field.plot_ids.has(plot_id) and any event in field.events {
+      event.id == event_id and hold.span.from == event.day and any period in past.periods {
+        period.after_id == event.subject_id
+          and protects(period, crop_id)
+          and hold.span.until == event.day + period.days
+      }
+    }
+  }
+}
+
+fn event_holds(past: History, waits: Waits, plot_id: Int) -> List<Hold> {
+  proved require waits.stands_for(past.periods)
+  claim every hold in result { blames_rightly(hold, past, waits.crop_id, plot_id) }
+  claim every day: Int {
+    restricts(result, day) == history.is_waiting(past, waits.crop_id, plot_id, day)
+  }
+
+  claim every day in calendar.from..calendar.until {
+    casts_doubt(result, day) == history.lacks_advice(past, waits.crop_id, plot_id, day)
+  }
+
+  past.fields.flat_map(field => if field.plot_ids.has(plot_id) {
+    field.events.filter_map(event => waits.hold_after(event))
+  } else {
+    []
+  })
+}
+
+// A wait that's running on a day of the calendar began in this range.
+const within_memory = Span { from: calendar.from - max_wait, until: calendar.until }
+
+fn gap_holds(past: History, waits: Waits, plot_id: Int) -> List<Hold> {
+  proved require waits.stands_for(past.periods)
+  claim every hold in result { hold.cause is :no_records(_) }
+  claim every day in calendar.from..calendar.until {
+    casts_doubt(result, day) == history.lacks_records(past, waits.crop_id, plot_id, day)
+  }
+
+  lives =
+    past.fields.filter_map(field => if field.plot_ids.has(plot_id) { field.life } else { none })
+  gaps = spans.gaps(lives, within_memory)
+  prove every day: Int {
+    covers(lives, day) == history.is_recorded(past.fields, plot_id, day)
+  }
+
+  // The latest day of a gap so far is the one whose wait would run longest.
+  prove every gap in gaps {
+    every day in gap.from..calendar.until { covers(gaps, min(day, gap.until - 1)) }
+  }
+
+  prove every gap in gaps {
+    every day in gap.from..calendar.until {
+      if day < waits.hold_after_gap(gap).span.until {
+        history.lacks_records(past, waits.crop_id, plot_id, day)
+      }
+    }
+  } by {
+    prove not history.is_recorded(past.fields, plot_id, min(day, gap.until - 1))
+  }
+
+  gaps.map(gap => waits.hold_after_gap(gap))
+}
+
+pub fn on_plot(past: History, waits: Waits, plot_id: Int) -> List<Hold> {
+  proved require waits.stands_for(past.periods)
+  claim every hold in result { blames_rightly(hold, past, waits.crop_id, plot_id) }
+  claim every day: Int {
+    restricts(result, day) == history.is_waiting(past, waits.crop_id, plot_id, day)
+  }
+
+  claim every day in calendar.from..calendar.until {
+    casts_doubt(result, day) == history.is_in_doubt(past, waits.crop_id, plot_id, day)
+  }
+
+  event_holds(past, waits, plot_id) + gap_holds(past, waits, plot_id)
+}
