@@ -31,7 +31,8 @@ pub spec fn is_waiting(history: History, crop_id: Int, plot_id: Int, day: Int) -
   any field in history.fields {
     field.plot_ids.has(plot_id) and any event in field.events {
       any period in history.periods {
-        period.after_id == event.subject_id and protects(period, crop_id)
+        period.after_id == event.subject_id
+          and protects(period, crop_id)
           and event.day <= day < event.day + period.days
       }
     }
@@ -46,21 +47,27 @@ pub spec fn has_advice(periods: [Period], subject_id: Int, crop_id: Int) -> Bool
 pub spec fn lacks_advice(history: History, crop_id: Int, plot_id: Int, day: Int) -> Bool {
   any field in history.fields {
     field.plot_ids.has(plot_id) and any event in field.events {
-      event.kind == :treatment and event.day <= day
+      event.kind == :treatment
+        and event.day <= day
         and not has_advice(history.periods, event.subject_id, crop_id)
     }
   }
 }
 
 pub spec fn is_recorded(fields: [Field], plot_id: Int, day: Int) -> Bool {
-  any field in fields { field.plot_ids.has(plot_id) and field.life.from <= day < field.life.until }
+  any field in fields {
+    field.plot_ids.has(plot_id) and field.life.from <= day < field.life.until
+  }
 }
 
 // The plot is in no field on `day`, or was in none so recently that a wait could still be running.
 pub spec fn lacks_records(history: History, crop_id: Int, plot_id: Int, day: Int) -> Bool {
   any missed: Int {
-    missed <= day and not is_recorded(history.fields, plot_id, missed)
-      and (missed == day or any period in history.periods { protects(period, crop_id) and day < missed + period.days })
+    missed <= day
+      and not is_recorded(history.fields, plot_id, missed)
+      and (missed == day or any period in history.periods {
+        protects(period, crop_id) and day < missed + period.days
+      })
   }
 }
 

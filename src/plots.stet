@@ -9,14 +9,12 @@ import server/row_ids { Id }
 import server/verbs { Verbs }
 import ./access { Owner, Plots, Reader }
 import ./inputs { Name, Paging }
+import ./readiness { PlotAcres }
 
 pub fn add_routes(edit router: http.Router<Text>) {
   router.read("GET /plots", list_plots)
   router.change("POST /plots", add_plot)
 }
-
-type Acres = Decimal(4)
-type PlotAcres = Acres where 0 < it <= 100_000
 
 pub data Plot is Json, Row { id: Id<Plots>, name: Text, acres: PlotAcres }
 

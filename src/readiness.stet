@@ -1,0 +1,141 @@
+// Decides which acres of a proposed planting are ready, and when all of them will be.
+import time { DayNumber }
+import ./history { History, is_clear, is_in_doubt, is_waiting }
+import ./holds { Hold }
+import ./spans { Span, calendar, covers }
+
+pub type Acres = Decimal(4)
+pub type PlotAcres = Acres where 0 < it <= 100_000
+
+pub data Plot { id: Int, acres: PlotAcres }
+pub data Proposal { plots: List<Plot>, crop_id: Int, day: DayNumber }
+
+// A plot that's known to be waiting is restricted, even if there's doubt about it too.
+pub type Standing = clear | restricted | unknown
+
+// `holds` has those that are in force on the proposed day.
+pub data Finding { plot: Plot, standing: Standing, holds: List<Hold> }
+
+// `ready_on` is none if no day will do until someone adds to the records or the advice.
+pub data Assessment { findings: List<Finding>, ready_on: DayNumber? }
+
+pub spec fn is_right(finding: Finding, past: History, crop_id: Int, day: Int) -> Bool {
+  plot_id = finding.plot.id
+  (finding.standing == :restricted) == is_waiting(past, crop_id, plot_id, day)
+    and (finding.standing == :clear) == is_clear(past, crop_id, plot_id, day)
+    and (finding.standing == :restricted) == holds.restricts(finding.holds, day)
+    and every hold in finding.holds {
+      hold.span.has(day) and holds.blames_rightly(hold, past, crop_id, plot_id)
+    }
+}
+
+fn finding_on(day: DayNumber, plot: Plot, all_holds: [Hold]) -> Finding {
+  claim result.plot == plot
+  claim (result.standing == :restricted) == holds.restricts(all_holds, day)
+  claim (result.standing == :restricted) == holds.restricts(result.holds, day)
+  claim (result.standing == :clear)
+    == not (holds.restricts(all_holds, day) or holds.casts_doubt(all_holds, day))
+  claim every hold in result.holds { hold.span.has(day) and all_holds.has(hold) }
+
+  in_force = all_holds.filter(hold => hold.span.has(day))
+  standing: Standing = if in_force.any(hold => hold.cause is :waiting(_)) {
+    :restricted
+  } else if in_force.is_empty() {
+    :clear
+  } else {
+    :unknown
+  }
+
+  Finding { plot, standing, holds: in_force }
+}
+
+pub spec fn can_sow(past: History, crop_id: Int, plots: [Plot], day: Int) -> Bool {
+  every plot in plots { is_clear(past, crop_id, plot.id, day) }
+}
+
+pub fn assess(past: History, proposal: Proposal) -> Assessment {
+  claim result.findings.map(finding => finding.plot) == proposal.plots
+  claim every finding in result.findings { is_right(finding, past, proposal.crop_id, proposal.day) }
+
+  // The whole field can be sown on the day that's reported, and no sooner.
+  claim if result.ready_on is some(day) {
+    day >= proposal.day and can_sow(past, proposal.crop_id, proposal.plots, day)
+  }
+
+  claim every day in proposal.day..calendar.until {
+    if can_sow(past, proposal.crop_id, proposal.plots, day) {
+      result.ready_on is some(first) and first <= day
+    }
+  }
+
+  waits = holds.waits_before(past.periods, proposal.crop_id)
+  var findings = List<Finding>(), closed = List<Span>()
+  for at, plot in proposal.plots {
+    invariant findings.map(finding => finding.plot) == proposal.plots[..at]
+    invariant every finding in findings { is_right(finding, past, proposal.crop_id, proposal.day) }
+    invariant every day in proposal.day..calendar.until {
+      covers(closed, day) == not can_sow(past, proposal.crop_id, proposal.plots[..at], day)
+    }
+
+    all_holds = holds.on_plot(past, waits, plot.id)
+    findings.push(finding_on(proposal.day, plot, all_holds))
+
+    // A hold that begins after the proposed day can still put off the first day that's free.
+    closed += all_holds.map(hold => hold.span).filter(span => span.until > proposal.day)
+  }
+
+  ready_on = spans.first_free_day(closed, Span { from: proposal.day, until: calendar.until })
+  Assessment { findings, ready_on }
+}
+
+pub data Areas { total: Acres, clear: Acres, restricted: Acres, unknown: Acres }
+
+pub spec fn acres_that_are(standing: Standing, findings: [Finding]) -> Int {
+  findings.sum(finding => if finding.standing == standing { finding.plot.acres.units } else { 0 })
+}
+
+pub fn Assessment.areas(self) -> Areas {
+  claim result.clear + result.restricted + result.unknown == result.total
+  claim result.total.units == @findings.sum(finding => finding.plot.acres.units)
+  claim result.clear.units == acres_that_are(:clear, @findings)
+  claim result.restricted.units == acres_that_are(:restricted, @findings)
+  claim result.unknown.units == acres_that_are(:unknown, @findings)
+
+  var areas = Areas { total: 0, clear: 0, restricted: 0, unknown: 0 }
+  for finding in @findings {
+    areas.total += finding.plot.acres
+    match finding.standing {
+      :clear => areas.clear += finding.plot.acres
+      :restricted => areas.restricted += finding.plot.acres
+      :unknown => areas.unknown += finding.plot.acres
+    }
+  }
+
+  areas
+}
+
+pub proof fn areas_add_up_to_the_field(past: History, proposal: Proposal) {
+  spec areas = assess(past, proposal).areas()
+  claim areas.clear.units + areas.restricted.units + areas.unknown.units
+    == proposal.plots.sum(plot => plot.acres.units)
+}
+
+// A redraw ends some fields and adds others. So this lets any field's dates change, and any fields
+// be added, which covers any number of renames, splits and merges.
+pub proof fn redrawing_clears_nothing(
+  before: History,
+  after: History,
+  proposal: Proposal,
+  at: Size,
+) {
+  require before.periods == after.periods and at < proposal.plots.size
+  require every field in before.fields {
+    any kept in after.fields {
+      identical(kept.plot_ids, field.plot_ids) and kept.events == field.events
+    }
+  }
+
+  claim if assess(before, proposal).findings[at].standing == :restricted {
+    assess(after, proposal).findings[at].standing == :restricted
+  }
+}

@@ -1,0 +1,68 @@
+import ./history { Event, Field, Period }
+
+const lentils = 1
+const herbicide = 2
+
+const periods: List<Period> = [
+  Period { after_id: herbicide, before_id: lentils, days: 50 },
+  Period { after_id: lentils, before_id: lentils, days: 100 },
+]
+
+const plots: List<Plot> = [
+  Plot { id: 1, acres: 0.1 },
+  Plot { id: 2, acres: 0.2 },
+  Plot { id: 3, acres: 0.0001 },
+]
+
+fn field_since(from: Int, plot_ids: [Int], events: [Event] = []) -> Field {
+  Field { plot_ids: Set.of(plot_ids), life: Span { from, until: calendar.until }, events }
+}
+
+fn sprayed(day: DayNumber) -> Event {
+  Event { id: 1, subject_id: herbicide, kind: :treatment, day }
+}
+
+fn sown(day: DayNumber) -> Event { Event { id: 2, subject_id: lentils, kind: :crop, day } }
+
+fn lentils_on(day: DayNumber, fields: [Field]) -> Assessment {
+  assess(History { fields, periods }, Proposal { plots, crop_id: lentils, day })
+}
+
+test "a field's acres are sorted into clear, restricted and unknown" {
+  found = lentils_on(210, [
+    field_since(0, [1], [sprayed(200)]),
+    field_since(0, [2]),
+    field_since(180, [3]),
+  ])
+  expect found.areas() == Areas { total: 0.3001, clear: 0.2, restricted: 0.1, unknown: 0.0001 }
+  expect found.ready_on == 279  // Lentils may have been sown on plot 3 on day 179.
+}
+
+test "a wait begins on its event's day, and is over after exactly its days" {
+  fields = [field_since(0, [1, 2, 3], [sprayed(200)])]
+  expect lentils_on(199, fields).ready_on == 199
+  expect lentils_on(200, fields).ready_on == 250
+  expect lentils_on(249, fields).ready_on == 250
+  expect lentils_on(250, fields).areas().clear == 0.3001
+}
+
+test "a later event on a plot that's clear now can put off the first day" {
+  sprayed_field = field_since(0, [1], [sprayed(200)])
+  expect lentils_on(210, [field_since(0, [2, 3], [sown(250)]), sprayed_field]).ready_on == 350
+  expect lentils_on(210, [field_since(0, [2, 3], [sown(251)]), sprayed_field]).ready_on == 250
+}
+
+test "a plot with several holds is counted once" {
+  found = lentils_on(210, [field_since(200, [1, 2, 3], [sprayed(200), sown(200)])])
+  expect found.areas() == Areas { total: 0.3001, clear: 0, restricted: 0.3001, unknown: 0 }
+  expect found.findings[0].holds.size == 3
+}
+
+test "no day is promised for ground in no field, or past the calendar's end" {
+  expect lentils_on(210, []).areas().unknown == 0.3001
+  expect lentils_on(210, []).ready_on is none
+
+  last_day = calendar.until - 1
+  expect lentils_on(last_day, [field_since(0, [1, 2, 3])]).ready_on == last_day
+  expect lentils_on(last_day, [field_since(0, [1, 2, 3], [sown(last_day)])]).ready_on is none
+}
