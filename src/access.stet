@@ -69,3 +69,20 @@ pub Plots is row_ids.Table {
 
 pub fn plots() -> sql.Rows<Plots> { Plots.rows().read_only() }
 pub fn plots_for(_: Owner) -> sql.Writable<Plots, sql.Everyone> { Plots.rows() }
+
+pub type Fields {}
+Fields is tables.Shared { name = "field" }
+
+pub Fields is row_ids.Table {
+  Key = Int
+  fn column() -> row_ids.Column { Fields.whole().ids_in("id") }
+}
+
+pub fn fields() -> sql.Rows<Fields> { Fields.rows().read_only() }
+pub fn fields_for(_: Owner) -> sql.Writable<Fields, sql.Everyone> { Fields.rows() }
+
+pub type FieldPlots {}
+FieldPlots is tables.Shared { name = "field_plot" }
+
+pub fn field_plots() -> sql.Rows<FieldPlots> { FieldPlots.rows().read_only() }
+pub fn field_plots_for(_: Owner) -> sql.Writable<FieldPlots, sql.Everyone> { FieldPlots.rows() }

@@ -1,5 +1,6 @@
 // The tables, and the rules that the database keeps whichever route writes to them.
 import server/db
+import server/db_rules
 import server/idempotency_sql
 
 pub type Migrations {}
@@ -31,5 +32,48 @@ pub Migrations is db.Schema {
           acres numeric(10, 4) not null check (acres > 0))
         """,
     ),
+
+    // A field is on the map from `starts_on` up to the day before `retired_on`.
+    db.step(
+      "create_field",
+      """
+        create table field (
+          id bigserial primary key,
+          name text not null,
+          starts_on date not null,
+          retired_on date check (retired_on >= starts_on));
+        create table field_plot (
+          field_id bigint not null references field,
+          plot_id bigint not null references plot,
+          primary key (field_id, plot_id));
+        create index field_plot_by_plot on field_plot (plot_id, field_id)
+        """,
+    ),
+    db_rules.on_insert(
+      "plot_in_one_field_at_a_time",
+      "field_plot",
+      """
+        not exists (
+          select 1 from field_plot taken
+          join field theirs on theirs.id = taken.field_id
+          join field ours on ours.id = new.field_id
+          where taken.plot_id = new.plot_id and taken.field_id <> new.field_id
+            and daterange(theirs.starts_on, theirs.retired_on)
+              && daterange(ours.starts_on, ours.retired_on))
+        """,
+      message: "One of those plots is in another field on one of those days.",
+    ),
+    db_rules.on_update(
+      "field_is_only_cut_short",
+      "field",
+      """
+        new.starts_on = old.starts_on
+          and coalesce(new.retired_on, 'infinity') <= coalesce(old.retired_on, 'infinity')
+        """,
+    ),
+
+    // An event reaches its plots through these rows, so they outlive their field.
+    db_rules.on_update("field_plot_never_changes", "field_plot", "false"),
+    db_rules.on_delete("field_plot_is_kept", "field_plot", "false"),
   ]
 }

@@ -1,4 +1,5 @@
 // The kinds of value that several routes read.
+import time
 import unicode
 import server/owned
 
@@ -8,3 +9,10 @@ pub type Name = Text
 
 // A list's `after` and `limit`, from the query string.
 pub type Paging = owned.Wanted<100>
+
+// Postgres has no year 0.
+pub type FarmDate = time.Date where it.year >= 1, "can't be in the year 0"
+
+pub type Ids = List<Int>
+  where 1 <= it.size <= 10_000 and Set.of(it).size == it.size,
+    "must list 1 to 10,000 ids, each once"

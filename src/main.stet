@@ -12,10 +12,12 @@ import ./access { Role }
 import ./accounts
 import ./database
 import ./plots
+import ./fields
 
 fn add_routes(edit router: http.Router<Text>) {
   accounts.add_routes(edit router)
   plots.add_routes(edit router)
+  fields.add_routes(edit router)
   router.health("/healthz", () => true)
 }
 

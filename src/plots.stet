@@ -8,7 +8,7 @@ import server/http { Created }
 import server/row_ids { Id }
 import server/verbs { Verbs }
 import ./access { Owner, Plots, Reader }
-import ./inputs { Name, Paging }
+import ./inputs { Ids, Name, Paging }
 import ./readiness { PlotAcres }
 
 pub fn add_routes(edit router: http.Router<Text>) {
@@ -31,4 +31,14 @@ fn add_plot(owner: Owner, edit tx: Tx, new: NewPlot) -> Created<Plot> {
     on conflict (name_key) do nothing returning *
     """)
   Created(added else fail error.conflict("Another plot has that name.", code: "name_taken"))
+}
+
+// The plots with these ids, which all have to exist, in order of id.
+pub fn find_all(edit tx: Tx, ids: Ids) -> List<Plot> {
+  found = tx.all<Plot>("select * from {access.plots()} where id = any({ids}) order by id")
+  if found.size != ids.size {
+    fail error.new(422, "One of those plots doesn't exist.", code: "no_such_plot")
+  }
+
+  found
 }

@@ -2,6 +2,7 @@
 // and clock. The clock starts on 2027-03-01.
 import json
 import keys { FakeKeys }
+import sql
 import server/db { Schema }
 import server/scenarios { Reply, TestClient, as_user }
 import server/test_db
@@ -34,4 +35,25 @@ pub fn refusal(reply: Reply) -> Text { "{reply.status()} {reply.text_at("code")}
 
 pub fn add_plot(name: Str, acres: Str) -> Reply {
   owner().post("/plots", "\{\"name\":{json.quote(name)},\"acres\":{acres}}")
+}
+
+// Plots 1 to 4. No two sets of them have the same area.
+pub fn add_four_plots() {
+  for at, acres in ["1.1", "2.2", "4.4", "8.8"] {
+    expect add_plot("A{at + 1}", acres).status() == 201
+  }
+}
+
+pub fn draw(name: Str, plot_ids: [Int], starts_on: Str, retired_on: Str? = none) -> Reply {
+  body = json.object().put("name", name).put("plot_ids", plot_ids).put("starts_on", starts_on)
+  owner().post("/fields", body.put("retired_on", retired_on).finish())
+}
+
+// Sends a write that no route makes, and returns the name of the database's rule that refuses it.
+pub fn broken_rule(statement: sql.Statement) -> Text? {
+  with db.Pool = db.new_pool(), db.Db = test_db.of_scene() {
+    _ = db.execute(statement) catch e { return "{e.log_tag()}" }
+  }
+
+  none
 }

@@ -1,0 +1,69 @@
+import keys
+import tasks
+import server/scenarios
+import ./scenes { add_four_plots, broken_rule, owner, refusal, test_keys, with_server }
+
+with scenarios
+with Keys, keys.KeyChecks = test_keys()
+
+test "a field has its plots' area, and is on the map between its dates" {
+  with_server(() => {
+    add_four_plots()
+    expect scenes.draw("North", [2, 1], "2020-01-01", "2024-01-01").status() == 201
+    expect owner().get("/fields/1").body
+      == `{"id":1,"name":"North","starts_on":"2020-01-01","retired_on":"2024-01-01",`
+        + `"acres":3.3000,"plot_ids":[1,2]}`
+
+    for (date, count) in [
+      ("2019-12-31", 0),
+      ("2020-01-01", 1),
+      ("2023-12-31", 1),
+      ("2024-01-01", 0),
+    ] {
+      expect owner().get("/fields?date={date}").int_at("items.size") == count
+    }
+  })
+}
+
+test "a field needs real plots, each once, and dates in order" {
+  with_server(() => {
+    add_four_plots()
+    expect refusal(scenes.draw("North", [1, 9], "2020-01-01")) == "422 no_such_plot"
+    expect scenes.draw("North", [1, 1], "2020-01-01").status() == 400
+    expect scenes.draw("North", [], "2020-01-01").status() == 400
+    expect scenes.draw("North", [1], "0000-01-01").status() == 400
+    expect scenes.draw("North", [1], "2020-01-01", "2020-01-01").status() == 400
+    expect owner().get("/fields").int_at("items.size") == 0
+  })
+}
+
+test "a plot is in one field at a time" {
+  with_server(() => {
+    add_four_plots()
+    expect scenes.draw("North", [1, 2], "2020-01-01", "2024-01-01").status() == 201
+    overlapping = scenes.draw("Later", [2, 3], "2023-12-31")
+    expect overlapping.status() == 409 and overlapping.contains("in another field")
+    expect scenes.draw("Earlier", [2, 3], "2010-01-01", "2020-01-02").status() == 409
+    expect scenes.draw("Later", [2, 3], "2024-01-01").status() == 201
+    expect scenes.draw("Earlier", [2, 3], "2010-01-01", "2020-01-01").status() == 201
+  })
+}
+
+test "of three fields drawn on one plot at once, one is kept" {
+  with_server(() => {
+    add_four_plots()
+    statuses = tasks.map_index(3, i => scenes.draw("North", [i + 1, 4], "2020-01-01").status())
+    expect statuses.sorted() == [201, 409, 409]
+  })
+}
+
+test "the database refuses to move a field's plots, or to stretch its dates" {
+  with_server(() => {
+    add_four_plots()
+    drawn = scenes.draw("North", [1], "2020-01-01", "2024-01-01")
+    expect broken_rule("delete from field_plot") == "field_plot_is_kept"
+    expect broken_rule("update field_plot set plot_id = 2") == "field_plot_never_changes"
+    expect broken_rule("update field set retired_on = null") == "field_is_only_cut_short"
+    expect owner().get("/fields/1").body == drawn.body
+  })
+}
