@@ -12,12 +12,14 @@ import ./access { Role }
 import ./accounts
 import ./database
 import ./plots
+import ./redraws
 import ./fields
 
 fn add_routes(edit router: http.Router<Text>) {
   accounts.add_routes(edit router)
   plots.add_routes(edit router)
   fields.add_routes(edit router)
+  redraws.add_routes(edit router)
   router.health("/healthz", () => true)
 }
 

@@ -57,3 +57,11 @@ pub fn broken_rule(statement: sql.Statement) -> Text? {
 
   none
 }
+
+data Outline is json.Json { name: Text, plot_ids: List<Int> }
+
+pub fn redraw(date: Str, retire: [Int], drawn: [(Str, List<Int>)]) -> Reply {
+  outlines = drawn.map(((name, plot_ids)) => Outline { name, plot_ids })
+  body = json.object().put("date", date).put("retire", retire).put("draw", outlines)
+  owner().post("/redraws", body.finish())
+}

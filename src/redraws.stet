@@ -1,0 +1,47 @@
+// Renaming, splitting and merging are all one step: on a date, some fields retire and others take
+// their place. The retired ones keep their plots and their events, so no history has to move.
+import error
+import json { Json }
+import server/db { Tx }
+import server/http { Created }
+import server/verbs { Verbs }
+import ./access { Owner }
+import ./fields { Field, NewField }
+import ./inputs { FarmDate, Ids, Name }
+
+pub fn add_routes(edit router: http.Router<Text>) { router.change("POST /redraws", redraw) }
+
+data Outline { name: Name, plot_ids: Ids }
+type Outlines = List<Outline> where it.size <= 1_000
+
+data Redraw is Json { date: FarmDate, retire: Ids, draw: Outlines }
+data Drawn is Json { fields: List<Field> }
+
+fn redraw(owner: Owner, edit tx: Tx, change: Redraw) -> Created<Drawn> {
+  // The new fields last as long as the old ones would have. Otherwise a backdated rename would
+  // vouch for later years in which the ground was off the map.
+  ends = change.retire.map(id => fields.find_on(edit tx, id, change.date).retired_on)
+  if not change.draw.is_empty() and ends.any(end => end != ends[0]) {
+    fail error.conflict(
+      "Those fields already retire on different dates.",
+      code: "retirements_differ",
+    )
+  }
+
+  tx.must_change(
+    "update {access.fields_for(owner)} set retired_on = {change.date} where id = any({change.retire})"
+  )
+
+  drawn = change.draw.map(outline => {
+    new = NewField {
+      name: outline.name,
+      plot_ids: outline.plot_ids,
+      starts_on: change.date,
+      retired_on: ends[0],
+    }
+
+    fields.draw(owner, edit tx, new)
+  })
+
+  Created(Drawn { fields: drawn })
+}

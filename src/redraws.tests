@@ -1,0 +1,76 @@
+import keys
+import tasks
+import server/scenarios
+import ./scenes { add_four_plots, owner, refusal, test_keys, with_server }
+
+with scenarios
+with Keys, keys.KeyChecks = test_keys()
+
+fn with_two_fields(scene: fn()) {
+  with_server(() => {
+    add_four_plots()
+    expect scenes.draw("North", [1, 2], "2020-01-01").status() == 201
+    expect scenes.draw("South", [3, 4], "2020-01-01").status() == 201
+    scene()
+  })
+}
+
+fn map_on(date: Str) -> Text {
+  listed = owner().get("/fields?date={date}")
+  List
+    .filled_by(
+      listed.int_at("items.size"),
+      i => listed.text_at("items.{i}.name") + listed.json_at("items.{i}.plot_ids"),
+    )
+    .join(" ")
+}
+
+test "fields are merged, split and renamed, and each layout stays on file" {
+  with_two_fields(() => {
+    _ = scenes.redraw("2022-01-01", [1, 2], [("Big", [1, 2, 3, 4])])
+    _ = scenes.redraw("2023-01-01", [3], [("West", [1, 3]), ("East", [2, 4])])
+    _ = scenes.redraw("2024-01-01", [4], [("Creek", [1, 3])])
+    expect map_on("2021-12-31") == "North[1,2] South[3,4]"
+    expect map_on("2022-01-01") == "Big[1,2,3,4]"
+    expect map_on("2023-01-01") == "West[1,3] East[2,4]"
+    expect map_on("2024-01-01") == "East[2,4] Creek[1,3]"
+  })
+}
+
+test "a redraw that's refused changes nothing" {
+  with_two_fields(() => {
+    expect scenes.redraw("2022-01-01", [1], [("Wide", [1, 2, 3])]).status() == 409
+    expect scenes.redraw("2022-01-01", [1], [("A", [1, 2]), ("B", [2])]).status() == 409
+    expect refusal(scenes.redraw("2022-01-01", [1], [("A", [1]), ("B", [9])])) == "422 no_such_plot"
+    expect refusal(scenes.redraw("2022-01-01", [1, 9], [])) == "422 no_such_field"
+    expect refusal(scenes.redraw("2019-12-31", [1], [])) == "409 field_not_on_map"
+    expect map_on("2022-01-01") == "North[1,2] South[3,4]"
+  })
+}
+
+test "a backdated redraw doesn't bring retired ground back" {
+  with_two_fields(() => {
+    _ = scenes.redraw("2025-01-01", [1], [])
+    expect refusal(scenes.redraw("2022-01-01", [1, 2], [("Big", [1, 2, 3, 4])]))
+      == "409 retirements_differ"
+
+    _ = scenes.redraw("2022-01-01", [1], [("Top", [1, 2])])
+    expect map_on("2024-12-31") == "South[3,4] Top[1,2]"
+    expect map_on("2025-01-01") == "South[3,4]"
+  })
+}
+
+test "a redraw on a field's first day replaces it altogether" {
+  with_two_fields(() => {
+    _ = scenes.redraw("2020-01-01", [1], [("North", [1])])
+    expect map_on("2020-01-01") == "South[3,4] North[1]"
+  })
+}
+
+test "of two redraws of a field at once, one is kept" {
+  with_two_fields(() => {
+    statuses =
+      tasks.map_index(2, i => scenes.redraw("2022-01-01", [1], [("Half", [i + 1])]).status())
+    expect statuses.sorted() == [201, 409]
+  })
+}
