@@ -1,6 +1,7 @@
 // Who is calling, and what they may change. The service holds one farm, and everyone who is signed
 // in may read its records. To write to a table, a handler has to show the right kind of caller.
 
+import error
 import json { Json }
 import keys
 import sql { Row }
@@ -8,6 +9,7 @@ import server/auth
 import server/http { SignedIn, Staff }
 import server/row_ids
 import server/tables
+import server/verbs
 
 // ## Callers
 
@@ -16,8 +18,18 @@ pub type Role = worker | adviser | owner
 pub Role is Json
 pub Role is Row
 
-pub type Reader = SignedIn<Text>
+pub type Member = SignedIn<Text>
 pub type Owner = Staff<Text>
+
+pub check Adviser {}
+
+pub Adviser is verbs.Caller<Text> {
+  checks = ["adviser"]
+  fn admit(take by: SignedIn<Text>, _given: (), edit _tx: verbs.NoDatabase) -> Adviser {
+    if by.role != Int(Role.adviser) { fail error.forbidden("Only an adviser may do that.") }
+    Adviser {}
+  }
+}
 
 // The first migration adds this account, which is an owner.
 const admin_id: Str = "1"
@@ -86,3 +98,33 @@ FieldPlots is tables.Shared { name = "field_plot" }
 
 pub fn field_plots() -> sql.Rows<FieldPlots> { FieldPlots.rows().read_only() }
 pub fn field_plots_for(_: Owner) -> sql.Writable<FieldPlots, sql.Everyone> { FieldPlots.rows() }
+
+// ## The advice
+
+pub type Subjects {}
+Subjects is tables.Shared { name = "subject" }
+
+pub Subjects is row_ids.Table {
+  Key = Int
+  fn column() -> row_ids.Column { Subjects.whole().ids_in("id") }
+}
+
+pub fn subjects() -> sql.Rows<Subjects> { Subjects.rows().read_only() }
+pub fn subjects_for(_: Adviser) -> sql.Writable<Subjects, sql.Everyone> { Subjects.rows() }
+
+// Anyone may add a treatment, since it leaves the ground unknown until the adviser has seen it. A
+// new crop would start out free of the waits between crops.
+pub fn treatments_for(_: Member) -> sql.Writable<Subjects, sql.Everyone> {
+  Subjects.rows().restrict_to("kind = 'treatment'")
+}
+
+pub type Periods {}
+Periods is tables.Shared { name = "waiting_period" }
+
+pub Periods is row_ids.Table {
+  Key = Int
+  fn column() -> row_ids.Column { Periods.whole().ids_in("id") }
+}
+
+pub fn periods() -> sql.Rows<Periods> { Periods.rows().read_only() }
+pub fn periods_for(_: Adviser) -> sql.Writable<Periods, sql.Everyone> { Periods.rows() }

@@ -75,5 +75,21 @@ pub Migrations is db.Schema {
     // An event reaches its plots through these rows, so they outlive their field.
     db_rules.on_update("field_plot_never_changes", "field_plot", "false"),
     db_rules.on_delete("field_plot_is_kept", "field_plot", "false"),
+    db.step(
+      "create_waiting_period",
+      """
+        create table subject (
+          id bigserial primary key,
+          kind text not null check (kind in ('crop', 'treatment')),
+          name text not null,
+          name_key text not null unique);
+        create table waiting_period (
+          id bigserial primary key,
+          after_id bigint not null references subject,
+          before_id bigint references subject,
+          days integer not null check (days >= 0));
+        create unique index one_period_per_pair on waiting_period (after_id, coalesce(before_id, 0))
+        """,
+    ),
   ]
 }

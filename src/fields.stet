@@ -8,7 +8,7 @@ import server/http { Created }
 import server/row
 import server/row_ids { Id }
 import server/verbs { Verbs }
-import ./access { Fields, Owner, Reader }
+import ./access { Fields, Owner, Member }
 import ./inputs { FarmDate, Ids, Name, Paging }
 import ./plots
 import ./readiness { Acres }
@@ -44,7 +44,7 @@ fn fields_with_plots() -> sql.Rows<Field> {
 
 data Filter is http.Query { date: FarmDate? = none }
 
-fn list_fields(_: Reader, filter: Filter, paging: Paging) -> Page<Field> {
+fn list_fields(_: Member, filter: Filter, paging: Paging) -> Page<Field> {
   var rows = fields_with_plots()
   if filter.date is some(date) {
     rows = rows.where("daterange(starts_on, retired_on) @> {date}::date")
@@ -55,7 +55,7 @@ fn list_fields(_: Reader, filter: Filter, paging: Paging) -> Page<Field> {
 
 fn find(edit tx: Tx, id: Int) -> Field? { tx.find<Field>(fields_with_plots(), id) }
 
-fn show_field(_: Reader, edit tx: Tx, id: Int) -> Field { error.found(find(edit tx, id)) }
+fn show_field(_: Member, edit tx: Tx, id: Int) -> Field { error.found(find(edit tx, id)) }
 
 // The field that a request's body names, which has to be on the map on `date`.
 pub fn find_on(edit tx: Tx, id: Int, date: Date) -> Field {

@@ -1,5 +1,7 @@
 // What the soil remembers, and when that keeps a crop off one plot. An event belongs to the plots
 // of the field that it was recorded on, whatever has become of that field since.
+import json { Json }
+import sql { Row }
 import time { DayNumber }
 import ./spans { Span }
 
@@ -8,6 +10,8 @@ pub type WaitDays = Int where 0 <= it <= max_wait
 
 // A subject is something that goes on the ground.
 pub type SubjectKind = crop | treatment
+pub SubjectKind is Json
+pub SubjectKind is Row
 
 // A planting or a treatment.
 pub data Event { id: Int, subject_id: Int, kind: SubjectKind, day: DayNumber }

@@ -12,6 +12,8 @@ import ./access { Role }
 import ./accounts
 import ./database
 import ./plots
+import ./periods
+import ./subjects
 import ./redraws
 import ./fields
 
@@ -20,6 +22,8 @@ fn add_routes(edit router: http.Router<Text>) {
   plots.add_routes(edit router)
   fields.add_routes(edit router)
   redraws.add_routes(edit router)
+  subjects.add_routes(edit router)
+  periods.add_routes(edit router)
   router.health("/healthz", () => true)
 }
 

@@ -7,7 +7,7 @@ import server/db { Page, Tx }
 import server/http { Created }
 import server/row_ids { Id }
 import server/verbs { Verbs }
-import ./access { Owner, Plots, Reader }
+import ./access { Owner, Plots, Member }
 import ./inputs { Ids, Name, Paging }
 import ./readiness { PlotAcres }
 
@@ -18,7 +18,7 @@ pub fn add_routes(edit router: http.Router<Text>) {
 
 pub data Plot is Json, Row { id: Id<Plots>, name: Text, acres: PlotAcres }
 
-fn list_plots(_: Reader, paging: Paging) -> Page<Plot> {
+fn list_plots(_: Member, paging: Paging) -> Page<Plot> {
   db.page<Plot>(access.plots(), "id", paging.page())
 }
 

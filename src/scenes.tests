@@ -65,3 +65,16 @@ pub fn redraw(date: Str, retire: [Int], drawn: [(Str, List<Int>)]) -> Reply {
   body = json.object().put("date", date).put("retire", retire).put("draw", outlines)
   owner().post("/redraws", body.finish())
 }
+
+pub fn add_adviser_and_subjects() -> TestClient {
+  adviser = add_account("ada", "adviser")
+  expect adviser.post("/crops", `{"name":"Wheat"}`).status() == 201
+  expect adviser.post("/crops", `{"name":"Lentils"}`).status() == 201
+  expect adviser.post("/treatments", `{"name":"Clopyralid"}`).status() == 201
+  adviser
+}
+
+pub fn advise(adviser: TestClient, after: Str, before: Str?, days: Int) -> Reply {
+  body = json.object().put("after", after).put("before", before).put("days", days)
+  adviser.put("/waiting-periods", body.finish())
+}

@@ -1,0 +1,63 @@
+// The farm's crops and treatments. Every other route has to name one from this list, so that a
+// misspelled name can't slip past its waiting periods.
+import error
+import json { Json }
+import sql { Row }
+import unicode
+import server/db { Page, Tx }
+import server/http { Created }
+import server/row_ids { Id }
+import server/verbs { Verbs }
+import ./access { Adviser, Member, Subjects }
+import ./history { SubjectKind }
+import ./inputs { Name, Paging }
+
+pub fn add_routes(edit router: http.Router<Text>) {
+  router.read("GET /crops", (_: Member, paging: Paging) => list(:crop, paging))
+  router.read("GET /treatments", (_: Member, paging: Paging) => list(:treatment, paging))
+  router.change("POST /crops", add_crop)
+  router.change("POST /treatments", add_treatment)
+}
+
+pub data Subject is Json, Row { id: Id<Subjects>, kind: SubjectKind, name: Text }
+
+fn list(kind: SubjectKind, paging: Paging) -> Page<Subject> {
+  db.page<Subject>(access.subjects().where("kind = {kind}"), "id", paging.page())
+}
+
+data NewSubject is Json { name: Name }
+
+fn add_crop(adviser: Adviser, edit tx: Tx, new: NewSubject) -> Created<Subject> {
+  add(edit tx, access.subjects_for(adviser), :crop, new.name)
+}
+
+fn add_treatment(caller: Member, edit tx: Tx, new: NewSubject) -> Created<Subject> {
+  add(edit tx, access.treatments_for(caller), :treatment, new.name)
+}
+
+fn add(
+  edit tx: Tx,
+  rows: sql.Writable<Subjects, sql.Everyone>,
+  kind: SubjectKind,
+  name: Str,
+) -> Created<Subject> {
+  added = tx.execute_one<Subject>("""
+    insert into {rows} (kind, name, name_key) values ({kind}, {name}, {unicode.name_key(name)})
+    on conflict (name_key) do nothing returning *
+    """)
+  Created(
+    added else fail error.conflict("A crop or a treatment has that name.", code: "name_taken")
+  )
+}
+
+// With no `kind`, it may be either a crop or a treatment.
+pub fn named(edit tx: Tx, name: Str, kind: SubjectKind? = none) -> Subject {
+  subject = tx.one<Subject>(
+    "select * from {access.subjects()} where name_key = {unicode.name_key(name)}"
+  ) else fail error.new(422, "No crop or treatment has that name.", code: "no_such_name")
+  if kind is some(wanted) and subject.kind != wanted {
+    fail error.new(422, "That's a {subject.kind}, and not a {wanted}.", code: "wrong_kind")
+  }
+
+  subject
+}
