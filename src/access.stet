@@ -31,6 +31,24 @@ pub Adviser is verbs.Caller<Text> {
   }
 }
 
+// A worker or an owner.
+pub check Farmer { pub account_id: Int }
+
+pub Farmer is verbs.Caller<Text> {
+  checks = ["worker or owner"]
+  fn admit(take by: SignedIn<Text>, _given: (), edit _tx: verbs.NoDatabase) -> Farmer {
+    if by.role != Int(Role.worker) and by.role != Int(Role.owner) {
+      fail error.forbidden("Only a worker or an owner may do that.")
+    }
+
+    Farmer { account_id: account_id(by.id) }
+  }
+}
+
+pub fn account_id(caller_id: Str) -> Int {
+  caller_id.to_int() else panic("sign_in names each caller by their account's id")
+}
+
 // The first migration adds this account, which is an owner.
 const admin_id: Str = "1"
 
@@ -64,6 +82,11 @@ Accounts is tables.OfMember {
 pub fn accounts_for(owner: Owner) -> sql.Writable<Accounts, sql.Everyone> {
   Accounts.whole().for_staff(owner)
 }
+
+pub data Author is Row { id: Int, name: Text }
+
+// Everyone may see who entered a record, but no more of an account.
+pub fn authors() -> sql.Rows<Author> { "select id, name from {Accounts.whole().shared()}" }
 
 // ## The map, which owners draw
 
@@ -128,3 +151,22 @@ pub Periods is row_ids.Table {
 
 pub fn periods() -> sql.Rows<Periods> { Periods.rows().read_only() }
 pub fn periods_for(_: Adviser) -> sql.Writable<Periods, sql.Everyone> { Periods.rows() }
+
+// ## The history
+
+pub type Events {}
+Events is tables.Shared { name = "event" }
+
+pub Events is row_ids.Table {
+  Key = Int
+  fn column() -> row_ids.Column { Events.whole().ids_in("id") }
+}
+
+pub fn events() -> sql.Rows<Events> { Events.rows().read_only() }
+pub fn events_for(_: Farmer) -> sql.Writable<Events, sql.Everyone> { Events.rows() }
+
+pub type Voids {}
+Voids is tables.Shared { name = "event_void" }
+
+pub fn voids() -> sql.Rows<Voids> { Voids.rows().read_only() }
+pub fn voids_for(_: Owner) -> sql.Writable<Voids, sql.Everyone> { Voids.rows() }

@@ -91,5 +91,27 @@ pub Migrations is db.Schema {
         create unique index one_period_per_pair on waiting_period (after_id, coalesce(before_id, 0))
         """,
     ),
+    db.step(
+      "create_event",
+      """
+        create table event (
+          id bigserial primary key,
+          kind text not null,
+          field_id bigint not null references field,
+          subject_id bigint not null references subject,
+          date date not null,
+          entered_by bigint not null references account,
+          entered_at timestamptz not null default now());
+        create index event_by_field on event (field_id);
+        create index event_by_date on event (date, id);
+        create table event_void (
+          event_id bigint primary key references event,
+          reason text not null,
+          voided_by bigint not null references account,
+          voided_at timestamptz not null default now())
+        """,
+    ),
+    db_rules.on_update("event_never_changes", "event", "false"),
+    db_rules.on_delete("event_is_kept", "event", "false"),
   ]
 }

@@ -53,19 +53,17 @@ fn list_fields(_: Member, filter: Filter, paging: Paging) -> Page<Field> {
   db.page<Field>(rows, "id", paging.page())
 }
 
-fn find(edit tx: Tx, id: Int) -> Field? { tx.find<Field>(fields_with_plots(), id) }
+pub fn find(edit tx: Tx, id: Int) -> Field? { tx.find<Field>(fields_with_plots(), id) }
 
 fn show_field(_: Member, edit tx: Tx, id: Int) -> Field { error.found(find(edit tx, id)) }
 
-// The field that a request's body names, which has to be on the map on `date`.
-pub fn find_on(edit tx: Tx, id: Int, date: Date) -> Field {
-  field =
-    find(edit tx, id) else fail error.new(422, "There's no field {id}.", code: "no_such_field")
-  if date < field.starts_on or (field.retired_on is some(retired_on) and retired_on <= date) {
-    fail error.conflict("Field {id} isn't on the map on that date.", code: "field_not_on_map")
+pub fn Field.check_on_map(self, date: Date) {
+  if date < @starts_on or (@retired_on is some(retired_on) and retired_on <= date) {
+    fail error.conflict(
+      "Field {@id.value} isn't on the map on that date.",
+      code: "field_not_on_map",
+    )
   }
-
-  field
 }
 
 pub data NewField is Json {

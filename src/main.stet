@@ -12,6 +12,7 @@ import ./access { Role }
 import ./accounts
 import ./database
 import ./plots
+import ./events
 import ./periods
 import ./subjects
 import ./redraws
@@ -24,6 +25,7 @@ fn add_routes(edit router: http.Router<Text>) {
   redraws.add_routes(edit router)
   subjects.add_routes(edit router)
   periods.add_routes(edit router)
+  events.add_routes(edit router)
   router.health("/healthz", () => true)
 }
 

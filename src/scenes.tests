@@ -78,3 +78,33 @@ pub fn advise(adviser: TestClient, after: Str, before: Str?, days: Int) -> Reply
   body = json.object().put("after", after).put("before", before).put("days", days)
   adviser.put("/waiting-periods", body.finish())
 }
+
+pub data Farm { worker: TestClient, adviser: TestClient }
+
+// North (field 1) has had plots 1 and 2 since 2020, and South (field 2) plots 3 and 4.
+pub fn with_farm(scene: fn(Farm)) {
+  with_server(() => {
+    add_four_plots()
+    expect draw("North", [1, 2], "2020-01-01").status() == 201
+    expect draw("South", [3, 4], "2020-01-01").status() == 201
+
+    adviser = add_adviser_and_subjects()
+    expect advise(adviser, "clopyralid", "lentils", 540).status() == 200
+    expect advise(adviser, "lentils", "lentils", 730).status() == 200
+    scene(Farm { worker: add_account("will", "worker"), adviser })
+  })
+}
+
+pub fn plant(client: TestClient, field_id: Int, crop: Str, date: Str) -> Reply {
+  body = json.object().put("crop", crop).put("date", date)
+  client.post("/fields/{field_id}/plantings", body.finish())
+}
+
+pub fn treat(client: TestClient, field_id: Int, treatment: Str, date: Str) -> Reply {
+  body = json.object().put("treatment", treatment).put("date", date)
+  client.post("/fields/{field_id}/treatments", body.finish())
+}
+
+pub fn void(client: TestClient, event_id: Int) -> Reply {
+  client.post("/events/{event_id}/void", `{"reason":"wrong field"}`)
+}

@@ -1,0 +1,120 @@
+// The record of what has gone on the ground. An event is never edited or deleted, but an owner can
+// void one that was a mistake.
+import error
+import json { Json }
+import sql { Row }
+import time { Date }
+import server/db { Page, Tx }
+import server/http { Created }
+import server/row
+import server/row_ids { Id }
+import server/verbs { Verbs }
+import ./access { Events, Farmer, Member, Owner }
+import ./fields { Field }
+import ./inputs { FarmDate, Name, Paging }
+import ./subjects { Subject }
+import ./today
+
+pub fn add_routes(edit router: http.Router<Text>) {
+  router.read("GET /events", list_events)
+  router.change("POST /fields/:id/plantings", record_planting)
+  router.change("POST /fields/:id/treatments", record_treatment)
+  router.change("POST /events/:id/void", void_event)
+}
+
+pub type Kind = planting | treatment
+pub Kind is Json
+pub Kind is Row
+
+pub data Event is Json, Row {
+  id: Id<Events>,
+  kind: Kind,
+  name: Text,
+  date: Date,
+  field_id: Int,
+  field_name: Text,
+  entered_by: Text,
+  void_reason: Text?,
+}
+
+fn named_events() -> sql.Rows<Event> {
+  """
+    select event.id, event.kind, subject.name, event.date, event.field_id,
+      field.name as field_name, author.name as entered_by,
+      (select reason from {access.voids()} where event_void.event_id = event.id) as void_reason
+    from {access.events()}
+    join {access.subjects()} on subject.id = event.subject_id
+    join {access.fields()} on field.id = event.field_id
+    join {access.authors()} author on author.id = event.entered_by
+    """
+}
+
+pub fn find(edit tx: Tx, id: Int) -> Event? { tx.find<Event>(named_events(), id) }
+
+data Filter is http.Query { field_id: Int? = none, plot_id: Int? = none, kind: Kind? = none }
+
+fn list_events(_: Member, filter: Filter, paging: Paging) -> Page<Event> {
+  var rows = named_events()
+  if filter.kind is some(kind) { rows = rows.where("kind = {kind}") }
+  if filter.field_id is some(id) { rows = rows.where("field_id = {id}") }
+  if filter.plot_id is some(id) {
+    rows = rows.where(
+      "field_id in (select field_plot.field_id from {access.field_plots()} where plot_id = {id})"
+    )
+  }
+
+  db.page<Event>(rows, "date, id", paging.page())
+}
+
+pub data Planting is Json { crop: Name, date: FarmDate }
+data Treatment is Json { treatment: Name, date: FarmDate }
+
+// This doesn't look at the waiting periods: the soil has had the crop, approved or not.
+fn record_planting(farmer: Farmer, edit tx: Tx, id: Int, done: Planting) -> Created<Event> {
+  field = error.found(fields.find(edit tx, id))
+  crop = subjects.named(edit tx, done.crop, :crop)
+  today.refuse_future(edit tx, done.date)
+  Created(add(farmer, edit tx, :planting, field, crop, done.date))
+}
+
+fn record_treatment(farmer: Farmer, edit tx: Tx, id: Int, done: Treatment) -> Created<Event> {
+  field = error.found(fields.find(edit tx, id))
+  treatment = subjects.named(edit tx, done.treatment, :treatment)
+  today.refuse_future(edit tx, done.date)
+  Created(add(farmer, edit tx, :treatment, field, treatment, done.date))
+}
+
+pub fn add(
+  farmer: Farmer,
+  edit tx: Tx,
+  kind: Kind,
+  field: Field,
+  subject: Subject,
+  date: Date,
+) -> Event {
+  field.check_on_map(date)
+  id = row.required(tx.execute_one<Int>("""
+    insert into {access.events_for(farmer)} (kind, field_id, subject_id, date, entered_by)
+    values ({kind}, {field.id}, {subject.id}, {date}, {farmer.account_id}) returning id
+    """))
+  row.required(find(edit tx, id))
+}
+
+type Reason = Text
+  where it.char_count() <= 1_000 and not it.is_blank(),
+    "must have 1 to 1,000 characters, and not be blank"
+
+data Voiding is Json { reason: Reason }
+
+fn void_event(owner: Owner, edit tx: Tx, id: Int, voiding: Voiding) -> Event {
+  event = error.found(find(edit tx, id))
+  if event.void_reason is not none {
+    fail error.conflict("That event is already void.", code: "already_void")
+  }
+
+  tx.execute("""
+    insert into {access.voids_for(owner)} (event_id, reason, voided_by)
+    values ({id}, {voiding.reason}, {access.account_id(owner.id)})
+    """)
+  Event { ..event, void_reason: voiding.reason }
+}

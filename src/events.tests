@@ -1,0 +1,62 @@
+import keys
+import server/scenarios { wait }
+import ./scenes { broken_rule, owner, plant, refusal, test_keys, treat, with_farm }
+
+with scenarios
+with Keys, keys.KeyChecks = test_keys()
+
+test "a plot's history runs through every field that it has been in" {
+  with_farm(farm => {
+    _ = scenes.redraw("2026-01-01", [1, 2], [("West", [1, 3]), ("East", [2, 4])])
+    _ = treat(farm.worker, 3, "clopyralid", "2026-06-01")
+    _ = plant(farm.worker, 2, "wheat", "2025-04-02")
+    _ = plant(farm.worker, 1, "wheat", "2025-04-01")
+
+    listed = farm.adviser.get("/events?plot_id=1")
+    expect listed.int_at("items.size") == 2 and listed.text_at("items.1.field_name") == "West"
+    expect listed.json_at("items.0")
+      == `{"id":3,"kind":"planting","name":"Wheat","date":"2025-04-01","field_id":1,`
+        + `"field_name":"North","entered_by":"will"}`
+    expect owner().get("/events?kind=planting").int_at("items.size") == 2
+    expect owner().get("/events?field_id=2").int_at("items.size") == 1
+  })
+}
+
+test "an event needs a known name, and a field that was on the map that day" {
+  with_farm(farm => {
+    _ = scenes.redraw("2026-01-01", [1], [("Top", [1, 2])])
+    expect refusal(plant(farm.worker, 1, "wheat", "2026-01-01")) == "409 field_not_on_map"
+    expect refusal(plant(farm.worker, 3, "wheat", "2025-12-31")) == "409 field_not_on_map"
+    expect refusal(plant(farm.worker, 3, "weat", "2026-01-01")) == "422 no_such_name"
+    expect refusal(treat(farm.worker, 3, "wheat", "2026-01-01")) == "422 wrong_kind"
+    expect plant(farm.worker, 9, "wheat", "2026-01-01").status() == 404
+    expect plant(farm.adviser, 3, "wheat", "2026-01-01").status() == 403
+  })
+}
+
+test "a day can be recorded once it has begun somewhere" {
+  with_farm(farm => {
+    expect refusal(treat(farm.worker, 1, "clopyralid", "2027-03-02")) == "422 date_in_future"
+    expect refusal(plant(farm.worker, 1, "wheat", "2027-03-02")) == "422 date_in_future"
+    wait(1h)
+    expect treat(farm.worker, 1, "clopyralid", "2027-03-02").status() == 201
+  })
+}
+
+test "only an owner voids an event, and it stays on file" {
+  with_farm(farm => {
+    _ = plant(farm.worker, 1, "wheat", "2026-04-01")
+    expect scenes.void(farm.worker, 1).status() == 403
+    expect scenes.void(owner(), 1).status() == 200
+    expect refusal(scenes.void(owner(), 1)) == "409 already_void"
+    expect owner().get("/events").text_at("items.0.void_reason") == "wrong field"
+  })
+}
+
+test "the database refuses to change or delete an event" {
+  with_farm(farm => {
+    _ = plant(farm.worker, 1, "wheat", "2026-04-01")
+    expect broken_rule("update event set field_id = 2") == "event_never_changes"
+    expect broken_rule("delete from event") == "event_is_kept"
+  })
+}
