@@ -51,6 +51,11 @@ fn named_events() -> sql.Rows<Event> {
 
 pub fn find(edit tx: Tx, id: Int) -> Event? { tx.find<Event>(named_events(), id) }
 
+pub fn find_all(edit tx: Tx, ids: [Int]) -> Map<Int, Event> {
+  found = tx.all<Event>("select * from {named_events()} named where id = any({ids})")
+  Map.of(found, event => (event.id.value, event))
+}
+
 data Filter is http.Query { field_id: Int? = none, plot_id: Int? = none, kind: Kind? = none }
 
 fn list_events(_: Member, filter: Filter, paging: Paging) -> Page<Event> {

@@ -20,7 +20,7 @@ pub data Event { id: Int, subject_id: Int, kind: SubjectKind, day: DayNumber }
 pub data Field { plot_ids: Set<Int>, life: Span, events: List<Event> }
 
 // An adviser's waiting period. With no `before_id`, it comes before every crop.
-pub data Period { after_id: Int, before_id: Int?, days: WaitDays }
+pub data Period is Row { after_id: Int, before_id: Int?, days: WaitDays }
 
 pub data History { fields: List<Field>, periods: List<Period> }
 

@@ -4,6 +4,13 @@ import ./spans { Span, calendar, covers }
 
 pub type Cause = waiting(event_id: Int) | no_advice(event_id: Int) | no_records(gap: Span)
 
+pub fn Cause.event_id(self) -> Int? {
+  match self {
+    :waiting(id) | :no_advice(id) => id
+    :no_records(_) => none
+  }
+}
+
 pub data Hold { cause: Cause, span: Span }
 
 // The waiting periods before one crop, indexed so that each plot needn't search them all.

@@ -12,6 +12,7 @@ import ./access { Role }
 import ./accounts
 import ./database
 import ./plots
+import ./reports
 import ./events
 import ./periods
 import ./subjects
@@ -26,6 +27,7 @@ fn add_routes(edit router: http.Router<Text>) {
   subjects.add_routes(edit router)
   periods.add_routes(edit router)
   events.add_routes(edit router)
+  reports.add_routes(edit router)
   router.health("/healthz", () => true)
 }
 

@@ -88,6 +88,8 @@ pub fn assess(past: History, proposal: Proposal) -> Assessment {
   Assessment { findings, ready_on }
 }
 
+pub fn Assessment.is_ready(self) -> Bool { @findings.all(finding => finding.standing == :clear) }
+
 pub data Areas { total: Acres, clear: Acres, restricted: Acres, unknown: Acres }
 
 pub spec fn acres_that_are(standing: Standing, findings: [Finding]) -> Int {

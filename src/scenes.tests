@@ -108,3 +108,8 @@ pub fn treat(client: TestClient, field_id: Int, treatment: Str, date: Str) -> Re
 pub fn void(client: TestClient, event_id: Int) -> Reply {
   client.post("/events/{event_id}/void", `{"reason":"wrong field"}`)
 }
+
+pub fn ask(plot_ids: [Int], crop: Str, date: Str) -> Reply {
+  body = json.object().put("plot_ids", plot_ids).put("crop", crop).put("date", date)
+  owner().post("/readiness", body.finish())
+}

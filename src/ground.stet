@@ -1,0 +1,82 @@
+// Reads the history of some plots from the database. It reads all of it, however old, so that only
+// the proved code decides what still matters.
+import json { Json }
+import sql { Row }
+import time { Date }
+import server/db { Tx }
+import server/row_ids { Id }
+import ./access { Fields }
+import ./history { History, Period, SubjectKind }
+import ./inputs { Ids }
+import ./plots
+import ./readiness { Acres, Plot }
+import ./spans { Span, calendar }
+
+// A field of any layout, cut down to the plots that were asked about.
+pub data Overlap is Row {
+  id: Id<Fields>,
+  name: Text,
+  starts_on: Date,
+  retired_on: Date?,
+  acres: Acres,
+  plot_ids: List<Int>,
+}
+
+pub Overlap is Json { writes_null = true }
+
+pub data Ground { plots: List<Plot>, overlaps: List<Overlap>, history: History }
+
+pub fn load(edit tx: Tx, plot_ids: Ids) -> Ground {
+  found =
+    plots.find_all(edit tx, plot_ids).map(plot => Plot { id: plot.id.value, acres: plot.acres })
+  overlaps = tx.all<Overlap>("""
+    select field.*, shared.acres, shared.plot_ids from {access.fields()}
+    join (
+      select field_id, sum(plot.acres) as acres, array_agg(plot.id order by plot.id) as plot_ids
+      from {access.field_plots()} join {access.plots()} on plot.id = field_plot.plot_id
+      where field_plot.plot_id = any({plot_ids}) group by field_id
+    ) shared on shared.field_id = field.id
+    order by field.starts_on, field.id
+    """)
+
+  events = events_by_field(edit tx, overlaps.map(overlap => overlap.id.value))
+  fields = overlaps.map(overlap => history.Field {
+    plot_ids: Set.of(overlap.plot_ids),
+    life: overlap.life(),
+    events: events.get(overlap.id.value) else [],
+  })
+
+  periods = tx.all<Period>("select * from {access.periods()}")
+  Ground { plots: found, overlaps, history: History { fields, periods } }
+}
+
+fn Overlap.life(self) -> Span {
+  Span { from: @starts_on.day_number(), until: @retired_on?.day_number() else calendar.until }
+}
+
+data EventRow is Row { id: Int, field_id: Int, subject_id: Int, kind: SubjectKind, date: Date }
+
+// This leaves out the events that are void.
+fn events_by_field(edit tx: Tx, field_ids: [Int]) -> Map<Int, List<history.Event>> {
+  rows = tx.all<EventRow>("""
+    select event.id, event.field_id, event.subject_id, subject.kind, event.date
+    from {access.events()} join {access.subjects()} on subject.id = event.subject_id
+    where event.field_id = any({field_ids})
+      and not exists (select 1 from {access.voids()} where event_void.event_id = event.id)
+    order by event.id
+    """)
+
+  var by_field = Map<Int, List<history.Event>>()
+  for row in rows {
+    event = history.Event {
+      id: row.id,
+      subject_id: row.subject_id,
+      kind: row.kind,
+      day: row.date.day_number(),
+    }
+
+    by_field.get_or_insert(row.field_id, []).push(event)
+  }
+
+  by_field
+}

@@ -1,0 +1,104 @@
+import keys
+import server/scenarios
+import ./scenes { advise, ask, owner, plant, refusal, test_keys, treat, with_farm }
+
+with scenarios
+with Keys, keys.KeyChecks = test_keys()
+
+test "a report gives the restricted acres, the event responsible and the first date" {
+  with_farm(farm => {
+    sprayed = treat(farm.worker, 1, "clopyralid", "2026-06-01")
+    report = ask([3, 2], "lentils", "2027-04-15")
+    expect report.json_at("is_ready") == "false" and report.text_at("ready_on") == "2027-11-23"
+    expect report.json_at("acres")
+      == `{"total":6.6000,"clear":4.4000,"restricted":2.2000,"unknown":0.0000}`
+    expect report.json_at("plot_ids") == `{"clear":[3],"restricted":[2],"unknown":[]}`
+    expect report.json_at("restrictions")
+      == `[{"reason":"waiting","event":`
+        + sprayed.body
+        + `,"gap":null,"clears_on":"2027-11-23","acres":2.2000,"plot_ids":[2]}]`
+
+    expect ask([2, 3], "lentils", "2027-11-22").json_at("is_ready") == "false"
+    expect ask([2, 3], "lentils", "2027-11-23").json_at("is_ready") == "true"
+  })
+}
+
+test "a restriction follows its plots through a rename, a merge and a split" {
+  with_farm(farm => {
+    _ = treat(farm.worker, 1, "clopyralid", "2026-06-01")
+    _ = scenes.redraw("2026-07-01", [1], [("Top", [1, 2])])
+    _ = scenes.redraw("2026-08-01", [2, 3], [("Big", [1, 2, 3, 4])])
+    _ = scenes.redraw("2026-09-01", [4], [("West", [1, 3]), ("East", [2, 4])])
+
+    report = farm.worker.get("/fields/5/readiness?crop=lentils&date=2027-04-15")
+    expect report.json_at("plot_ids") == `{"clear":[3],"restricted":[1],"unknown":[]}`
+    expect report.text_at("restrictions.0.event.field_name") == "North"
+    expect List.filled_by(report.int_at("layouts.size"), i => report.text_at("layouts.{i}.name"))
+      == ["North", "South", "Top", "Big", "West"]
+    expect report.json_at("layouts.3.acres") == "5.5000"
+    expect refusal(farm.worker.get("/fields/1/readiness?crop=lentils&date=2027-04-15"))
+      == "409 field_not_on_map"
+  })
+}
+
+test "a redraw that's dated before an event doesn't clear it" {
+  with_farm(farm => {
+    _ = treat(farm.worker, 1, "clopyralid", "2026-06-01")
+    expect scenes.redraw("2020-01-01", [1], [("Fresh", [1, 2])]).status() == 201
+    expect ask([1, 2], "lentils", "2027-04-15").json_at("plot_ids.restricted") == "[1,2]"
+  })
+}
+
+test "restrictions that overlap are each listed, the longest first, until they're voided" {
+  with_farm(farm => {
+    _ = treat(farm.worker, 1, "clopyralid", "2026-06-01")
+    _ = plant(farm.worker, 1, "lentils", "2026-04-01")
+    report = ask([1, 2], "lentils", "2027-04-15")
+    expect report.int_at("restrictions.size") == 2
+      and report.json_at("acres.restricted") == "3.3000"
+    expect report.int_at("restrictions.0.event.id") == 2
+      and report.text_at("ready_on") == "2028-03-31"
+
+    _ = scenes.void(owner(), 2)
+    expect ask([1, 2], "lentils", "2027-04-15").text_at("ready_on") == "2027-11-23"
+  })
+}
+
+test "new ground is unknown until its records reach back as far as the longest wait" {
+  with_farm(_ => {
+    _ = scenes.add_plot("Bought", "10")
+    unmapped = ask([4, 5], "lentils", "2027-04-15")
+    expect unmapped.json_at("acres.unknown") == "10.0000" and unmapped.json_at("ready_on") == "null"
+    expect unmapped.json_at("doubts.0.gap") == `{"first_day":null,"last_day":null}`
+
+    _ = scenes.draw("New", [5], "2027-01-01")
+    mapped = ask([4, 5], "lentils", "2027-04-15")
+    expect mapped.json_at("doubts.0.gap") == `{"first_day":null,"last_day":"2026-12-31"}`
+    expect mapped.text_at("ready_on") == "2028-12-30"
+
+    _ = scenes.draw("The seller's", [5], "2020-01-01", "2027-01-01")
+    expect ask([4, 5], "lentils", "2027-04-15").json_at("is_ready") == "true"
+  })
+}
+
+test "treated ground is unknown for a crop until the adviser has given a period" {
+  with_farm(farm => {
+    _ = treat(farm.worker, 1, "clopyralid", "2021-06-01")
+    report = ask([1, 3], "wheat", "2027-04-15")
+    expect report.json_at("plot_ids.unknown") == "[1]" and report.json_at("ready_on") == "null"
+    expect report.text_at("doubts.0.reason") == "no_advice"
+      and report.int_at("doubts.0.event.id") == 1
+
+    _ = advise(farm.adviser, "clopyralid", "wheat", 0)
+    expect ask([1, 3], "wheat", "2027-04-15").json_at("is_ready") == "true"
+  })
+}
+
+test "a question about an unlisted crop or plot gets no answer" {
+  with_farm(_ => {
+    expect refusal(ask([1], "lentil", "2027-04-15")) == "422 no_such_name"
+    expect refusal(ask([1, 9], "lentils", "2027-04-15")) == "422 no_such_plot"
+    expect ask([], "lentils", "2027-04-15").status() == 400
+    expect ask([1, 1], "lentils", "2027-04-15").status() == 400
+  })
+}
