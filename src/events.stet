@@ -22,7 +22,7 @@ pub fn add_routes(edit router: http.Router<Text>) {
   router.change("POST /events/:id/void", void_event)
 }
 
-pub type Kind = planting | treatment
+pub type Kind = planting | treatment | approval
 pub Kind is Json
 pub Kind is Row
 
@@ -47,6 +47,12 @@ fn named_events() -> sql.Rows<Event> {
     join {access.fields()} on field.id = event.field_id
     join {access.authors()} author on author.id = event.entered_by
     """
+}
+
+// The events that aren't void.
+pub fn in_force() -> sql.Rows<Events> {
+  access.events()
+    .where("not exists (select 1 from {access.voids()} where event_void.event_id = event.id)")
 }
 
 pub fn find(edit tx: Tx, id: Int) -> Event? { tx.find<Event>(named_events(), id) }

@@ -6,6 +6,7 @@ import time { Date }
 import server/db { Tx }
 import server/row_ids { Id }
 import ./access { Fields }
+import ./events
 import ./history { History, Period, SubjectKind }
 import ./inputs { Ids }
 import ./plots
@@ -39,11 +40,11 @@ pub fn load(edit tx: Tx, plot_ids: Ids) -> Ground {
     order by field.starts_on, field.id
     """)
 
-  events = events_by_field(edit tx, overlaps.map(overlap => overlap.id.value))
+  by_field = events_by_field(edit tx, overlaps.map(overlap => overlap.id.value))
   fields = overlaps.map(overlap => history.Field {
     plot_ids: Set.of(overlap.plot_ids),
     life: overlap.life(),
-    events: events.get(overlap.id.value) else [],
+    events: by_field.get(overlap.id.value) else [],
   })
 
   periods = tx.all<Period>("select * from {access.periods()}")
@@ -56,13 +57,11 @@ fn Overlap.life(self) -> Span {
 
 data EventRow is Row { id: Int, field_id: Int, subject_id: Int, kind: SubjectKind, date: Date }
 
-// This leaves out the events that are void.
 fn events_by_field(edit tx: Tx, field_ids: [Int]) -> Map<Int, List<history.Event>> {
   rows = tx.all<EventRow>("""
     select event.id, event.field_id, event.subject_id, subject.kind, event.date
-    from {access.events()} join {access.subjects()} on subject.id = event.subject_id
+    from {events.in_force()} join {access.subjects()} on subject.id = event.subject_id
     where event.field_id = any({field_ids})
-      and not exists (select 1 from {access.voids()} where event_void.event_id = event.id)
     order by event.id
     """)
 

@@ -10,14 +10,28 @@ import server/db { Db, Tx }
 import server/http
 import ./access { Role }
 import ./accounts
+import ./approvals
 import ./database
-import ./plots
-import ./reports
 import ./events
-import ./periods
-import ./subjects
-import ./redraws
 import ./fields
+import ./ground
+import ./periods
+import ./plots
+import ./readiness
+import ./redraws
+import ./reports
+import ./subjects
+
+// No route saves an approval unless, by the history that it read in the same transaction, every
+// plot of the field is clear for that crop on that day.
+claim before events.add(_, _, kind, field, crop, date) inside db.change {
+  if kind == :approval {
+    any ground.load(_, plot_ids) returned land {
+      plot_ids == field.plot_ids
+        and readiness.can_sow(land.history, crop.id.value, land.plots, date.day_number())
+    }
+  }
+}
 
 fn add_routes(edit router: http.Router<Text>) {
   accounts.add_routes(edit router)
@@ -28,6 +42,7 @@ fn add_routes(edit router: http.Router<Text>) {
   periods.add_routes(edit router)
   events.add_routes(edit router)
   reports.add_routes(edit router)
+  approvals.add_routes(edit router)
   router.health("/healthz", () => true)
 }
 

@@ -90,6 +90,23 @@ pub fn assess(past: History, proposal: Proposal) -> Assessment {
 
 pub fn Assessment.is_ready(self) -> Bool { @findings.all(finding => finding.standing == :clear) }
 
+// Whether sowing this would keep the crop `crop_id` off its plots on `day`.
+pub fn Proposal.would_restrict(
+  self,
+  crop_id: Int,
+  day: DayNumber,
+  periods: [history.Period],
+) -> Bool {
+  claim result == any period in periods {
+    period.after_id == @crop_id
+      and history.protects(period, crop_id)
+      and @day <= day < @day + period.days
+  }
+
+  waits = holds.waits_before(periods, crop_id)
+  waits.by_subject.get(@crop_id) is some(days) and @day <= day < @day + days
+}
+
 pub data Areas { total: Acres, clear: Acres, restricted: Acres, unknown: Acres }
 
 pub spec fn acres_that_are(standing: Standing, findings: [Finding]) -> Int {

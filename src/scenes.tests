@@ -113,3 +113,8 @@ pub fn ask(plot_ids: [Int], crop: Str, date: Str) -> Reply {
   body = json.object().put("plot_ids", plot_ids).put("crop", crop).put("date", date)
   owner().post("/readiness", body.finish())
 }
+
+pub fn plan(client: TestClient, field_id: Int, crop: Str, date: Str) -> Reply {
+  body = json.object().put("crop", crop).put("date", date)
+  client.post("/fields/{field_id}/approvals", body.finish())
+}

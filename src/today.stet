@@ -12,3 +12,10 @@ pub fn refuse_future(edit tx: Tx, date: Date) {
     fail error.new(422, "Only what has already been done can be recorded.", code: "date_in_future")
   }
 }
+
+// An approval for an earlier day would overlook all that has been done since.
+pub fn refuse_past(edit tx: Tx, date: Date) {
+  if date < time.date(now(edit tx) - 12h) {
+    fail error.new(422, "That day has passed.", code: "date_in_past")
+  }
+}

@@ -1,0 +1,97 @@
+// Approves plantings. An approval is kept as an event, and starts the same waits as a sowing on
+// its date would, so that two plans which clash can't both be approved.
+import error
+import json { Json }
+import sql { Row }
+import time { Date }
+import server/db { Tx }
+import server/http
+import server/verbs { Verbs }
+import ./access { Farmer, Member }
+import ./events { Event, Planting }
+import ./fields
+import ./ground { Ground }
+import ./readiness { Proposal }
+import ./reports { Report }
+import ./subjects
+import ./today
+
+pub fn add_routes(edit router: http.Router<Text>) {
+  router.change("POST /fields/:id/approvals", approve)
+  router.query("GET /approvals/:id", review)
+}
+
+type Decision = approved(Event) | refused(Report)
+data Refusal is Json { error: Text, code: Text, report: Report }
+
+Decision is http.Reply {
+  fn respond(take self) -> http.Response {
+    match self {
+      :approved(event) => http.json(201, json.encode(event))
+      :refused(report) => {
+        refusal = Refusal { error: "Some of the field isn't ready.", code: "not_ready", report }
+        http.json(409, json.encode(refusal))
+      }
+    }
+  }
+}
+
+fn approve(farmer: Farmer, edit tx: Tx, id: Int, planned: Planting) -> Decision {
+  field = error.found(fields.find(edit tx, id))
+  crop = subjects.named(edit tx, planned.crop, :crop)
+  today.refuse_past(edit tx, planned.date)
+  field.check_on_map(planned.date)
+
+  land = ground.load(edit tx, field.plot_ids)
+  proposal = Proposal { plots: land.plots, crop_id: crop.id.value, day: planned.date.day_number() }
+  assessment = readiness.assess(land.history, proposal)
+  if not assessment.is_ready() {
+    return :refused(reports.explain(edit tx, assessment, land.overlaps))
+  }
+
+  for other in approvals_on(edit tx, land) {
+    if proposal.would_restrict(other.crop_id, other.date.day_number(), land.history.periods) {
+      fail error.conflict(
+        "Its wait would still be running on the day of approval {other.id}.",
+        code: "upsets_approval",
+      )
+    }
+  }
+
+  :approved(events.add(farmer, edit tx, :approval, field, crop, planned.date))
+}
+
+data Approved is Row { id: Int, crop_id: Int, date: Date }
+
+fn approvals_on(edit tx: Tx, land: Ground) -> List<Approved> {
+  field_ids = land.overlaps.map(overlap => overlap.id.value)
+  tx.all<Approved>("""
+    select id, subject_id as crop_id, date from {events.in_force()}
+    where kind = 'approval' and field_id = any({field_ids}) order by date, id
+    """)
+}
+
+data Review is Json { still_stands: Bool, approval: Event, report: Report }
+
+// A treatment, a late record or new advice can overtake an approval, so this assesses it afresh.
+fn review(_: Member, edit tx: Tx, id: Int) -> Review {
+  approval = error.found(events.find(edit tx, id))
+  if approval.kind != :approval { fail error.not_found() }
+
+  field = fields.find(edit tx, approval.field_id) else panic("an event's field is a foreign key")
+  crop_id = subjects.named(edit tx, approval.name).id.value
+  day = approval.date.day_number()
+  var land = ground.load(edit tx, field.plot_ids)
+
+  // A planting doesn't wait for itself, whether as the approval or as the record of its sowing.
+  for edit traced in land.history.fields {
+    traced.events.retain(event => event.subject_id != crop_id or event.day != day)
+  }
+
+  assessment = readiness.assess(land.history, Proposal { plots: land.plots, crop_id, day })
+  Review {
+    still_stands: assessment.is_ready() and approval.void_reason is none,
+    approval,
+    report: reports.explain(edit tx, assessment, land.overlaps),
+  }
+}

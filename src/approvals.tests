@@ -1,0 +1,76 @@
+import keys
+import tasks
+import server/scenarios
+import ./scenes { advise, owner, plan, plant, refusal, test_keys, treat, with_farm }
+
+with scenarios
+with Keys, keys.KeyChecks = test_keys()
+
+fn count_approvals() -> Int { owner().get("/events?kind=approval").int_at("items.size") }
+
+test "one waiting plot holds up its whole field, until the day its wait ends" {
+  with_farm(farm => {
+    _ = treat(farm.worker, 1, "clopyralid", "2026-06-01")
+    _ = scenes.redraw("2027-01-01", [1, 2], [("Corner", [1]), ("Rest", [2, 3, 4])])
+    refused = plan(farm.worker, 4, "lentils", "2027-11-22")
+    expect refusal(refused) == "409 not_ready"
+      and refused.text_at("report.ready_on") == "2027-11-23"
+    expect count_approvals() == 0
+    expect plan(farm.worker, 4, "lentils", "2027-11-23").status() == 201
+  })
+}
+
+test "unknown ground isn't approved, and nor is a day that has passed" {
+  with_farm(farm => {
+    _ = treat(farm.worker, 1, "clopyralid", "2021-06-01")
+    expect refusal(plan(farm.worker, 1, "wheat", "2027-04-15")) == "409 not_ready"
+    expect refusal(plan(farm.worker, 2, "wheat", "2027-02-27")) == "422 date_in_past"
+    expect plan(farm.worker, 2, "wheat", "2027-02-28").status() == 201
+  })
+}
+
+test "plans that clash aren't both approved, in either order, unless one is voided" {
+  with_farm(farm => {
+    expect plan(farm.worker, 1, "lentils", "2030-01-01").status() == 201
+    _ = scenes.redraw("2027-06-01", [1, 2], [("Big", [1, 2, 3, 4])])
+    expect refusal(plan(farm.worker, 3, "lentils", "2031-12-31")) == "409 not_ready"
+    expect refusal(plan(farm.worker, 3, "lentils", "2028-01-03")) == "409 upsets_approval"
+    expect plan(farm.worker, 3, "lentils", "2028-01-02").status() == 201
+
+    _ = scenes.void(owner(), 1)
+    expect owner().get("/approvals/1").json_at("still_stands") == "false"
+    expect plan(farm.worker, 3, "lentils", "2030-01-01").status() == 201
+  })
+}
+
+test "an approval stands after its own sowing, but not after a late record" {
+  with_farm(farm => {
+    _ = plan(farm.worker, 1, "lentils", "2027-03-01")
+    expect plant(farm.worker, 1, "lentils", "2027-03-01").status() == 201
+    expect owner().get("/approvals/1").json_at("still_stands") == "true"
+    expect owner().get("/approvals/2").status() == 404
+
+    _ = treat(farm.worker, 1, "clopyralid", "2027-02-01")
+    reviewed = owner().get("/approvals/1")
+    expect reviewed.json_at("still_stands") == "false"
+    expect reviewed.int_at("report.restrictions.0.event.id") == 3
+
+    _ = advise(farm.adviser, "clopyralid", "lentils", 28)
+    expect owner().get("/approvals/1").json_at("still_stands") == "true"
+  })
+}
+
+test "of three clashing plans that are sent at once, one is approved" {
+  with_farm(farm => {
+    statuses = tasks.map_index(3, i => plan(farm.worker, 1, "lentils", "2027-04-1{i}").status())
+    expect statuses.sorted() == [201, 409, 409] and count_approvals() == 1
+  })
+}
+
+test "a retry gets the first approval, even if a reply is lost" {
+  with_farm(farm => {
+    worker = farm.worker.with_header("idempotency-key", "k")
+    _ = simulate(only: [:lost_reply], () => plan(worker, 1, "lentils", "2027-04-15"))
+    expect plan(worker, 1, "lentils", "2027-04-15").status() == 201 and count_approvals() == 1
+  })
+}
