@@ -49,17 +49,17 @@ pub Migrations is db.Schema {
         create index field_plot_by_plot on field_plot (plot_id, field_id)
         """,
     ),
+
+    // With a join in place of the two lookups, Postgres scans every field for each plot.
     db_rules.on_insert(
       "plot_in_one_field_at_a_time",
       "field_plot",
       """
         not exists (
           select 1 from field_plot taken
-          join field theirs on theirs.id = taken.field_id
-          join field ours on ours.id = new.field_id
           where taken.plot_id = new.plot_id and taken.field_id <> new.field_id
-            and daterange(theirs.starts_on, theirs.retired_on)
-              && daterange(ours.starts_on, ours.retired_on))
+            and (select daterange(starts_on, retired_on) from field where id = taken.field_id)
+              && (select daterange(starts_on, retired_on) from field where id = new.field_id))
         """,
       message: "One of those plots is in another field on one of those days.",
     ),

@@ -41,8 +41,13 @@ fn add_routes(edit router: http.Router<Text>) {
   subjects.add_routes(edit router)
   periods.add_routes(edit router)
   events.add_routes(edit router)
-  reports.add_routes(edit router)
-  approvals.add_routes(edit router)
+
+  // These trace every event of every plot, which is millions for a large field with a long history.
+  router.with(http.Options { cpu: 20s, memory: 1 << 30 }, group => {
+    reports.add_routes(edit group)
+    approvals.add_routes(edit group)
+  })
+
   router.health("/healthz", () => true)
 }
 
@@ -56,7 +61,7 @@ pub fn main() {
     fail config.invalid("ADMIN_TOKEN", "it's under 16 bytes, so it could be guessed")
   }
 
-  http_config = http.Config { max_body: 65_536, staff_role: Int(Role.owner) }
+  http_config = http.Config { max_body: 1 << 20, staff_role: Int(Role.owner) }
 
   // Check the settings first, since a migration can't be undone.
   http_config.validate(host)

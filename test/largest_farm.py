@@ -1,0 +1,117 @@
+#!/usr/bin/env python3
+"""Runs the built service on the largest field that it allows, and restarts it."""
+import http.client
+import json
+import os
+import subprocess
+import time
+from concurrent.futures import ThreadPoolExecutor
+from contextlib import closing, contextmanager
+
+TOKEN = "the admin's token for this script"
+PLOTS = list(range(1, 10_001))
+YEARS = range(2015, 2025)
+slowest = {}
+
+
+def call(method, path, body=None, status=200, token=TOKEN):
+    began = time.monotonic()
+    headers = {"Authorization": f"Bearer {token}", "Content-Type": "application/json"}
+    with closing(http.client.HTTPConnection("127.0.0.1", os.environ["PORT"], timeout=60)) as server:
+        server.request(method, path, body and json.dumps(body), headers)
+        reply = server.getresponse()
+        text = reply.read()
+    assert reply.status == status, (method, path, reply.status, text[:300])
+
+    route = f"{method} " + "/".join(":id" if part.isdigit() else part for part in path.split("/"))
+    slowest[route] = max(slowest.get(route, 0), time.monotonic() - began)
+    return json.loads(text)
+
+
+def create(path, **body):
+    return call("POST", path, body, 201)
+
+
+@contextmanager
+def running_service():
+    with open("service.log", "a") as log:
+        service = subprocess.Popen(
+            [os.environ["PROGRAM"]], env={**os.environ, "ADMIN_TOKEN": TOKEN}, stderr=log
+        )
+    try:
+        for _ in range(300):
+            try:
+                call("GET", "/crops")
+                break
+            except ConnectionError:
+                time.sleep(0.1)
+        yield
+    finally:
+        service.kill()
+        service.wait()
+
+
+def redraw(date, old_fields, count):
+    outlines = [{"name": f"Strip {i}", "plot_ids": PLOTS[i::count]} for i in range(count)]
+    retire = [field["id"] for field in old_fields]
+    return create("/redraws", date=date, retire=retire, draw=outlines)["fields"]
+
+
+def farm_for_years():
+    """Returns the one field that all the plots end up in."""
+    with ThreadPoolExecutor(4) as pool:
+        plots = pool.map(lambda n: create("/plots", name=f"P{n}", acres=0.3333), PLOTS)
+        PLOTS[:] = sorted(plot["id"] for plot in plots)
+
+    fields = [create("/fields", name="Home", plot_ids=PLOTS, starts_on="1900-01-01")]
+    for year in range(1985, 2015):
+        for month in range(1, 11):
+            date = f"{year}-{month:02}-01"
+            create(f"/fields/{fields[0]['id']}/treatments", treatment="glyphosate", date=date)
+
+    for year in YEARS:
+        fields = redraw(f"{year}-01-01", fields, 20 + year % 7)
+        for field in fields:
+            create(f"/fields/{field['id']}/plantings", crop="wheat", date=f"{year}-04-15")
+
+    fields = redraw("2025-01-01", fields, 1_000)
+    create(f"/fields/{fields[0]['id']}/treatments", treatment="picloram", date="2025-06-01")
+    return redraw("2026-01-01", fields, 1)[0]
+
+
+def add_advice():
+    adviser = create("/accounts", name="Ada", role="adviser")
+    token = create(f"/accounts/{adviser['id']}/token")["token"]
+    for name in ["wheat", "lentils"]:
+        call("POST", "/crops", {"name": name}, 201, token)
+    for name in ["picloram", "glyphosate"]:
+        create("/treatments", name=name)
+
+    # For wheat, every event in the farm's history is still a restriction or a doubt.
+    for period in [
+        {"after": "wheat", "before": "wheat", "days": 36_500},
+        {"after": "picloram", "before": "lentils", "days": 36_500},
+        {"after": "glyphosate", "before": "lentils", "days": 0},
+    ]:
+        call("PUT", "/waiting-periods", period, 200, token)
+
+
+with running_service():
+    add_advice()
+    home = f"/fields/{farm_for_years()['id']}"
+
+with running_service():
+    report = call("POST", "/readiness", {"plot_ids": PLOTS, "crop": "lentils", "date": "2100-01-01"})
+    assert report["acres"] == {"total": 3333, "clear": 3329.667, "restricted": 3.333, "unknown": 0}
+    assert report["ready_on"] == "2125-05-08"
+    assert [found["event"]["field_name"] for found in report["restrictions"]] == ["Strip 0"]
+
+    assert call("GET", f"{home}/readiness?crop=wheat&date=2100-01-01")["acres"]["restricted"] == 3333
+    call("POST", f"{home}/approvals", {"crop": "lentils", "date": "2125-05-07"}, 409)
+    approval = create(f"{home}/approvals", crop="lentils", date="2125-05-08")
+    assert call("GET", f"/approvals/{approval['id']}")["still_stands"]
+    assert len(call("GET", f"/events?plot_id={PLOTS[0]}&kind=planting")["items"]) == len(YEARS)
+    assert len(call("GET", "/fields")["items"]) == 100
+
+for route, seconds in slowest.items():
+    print(f"{seconds:6.2f} s  {route}")
