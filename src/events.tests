@@ -17,6 +17,9 @@ test "a plot's history runs through every field that it has been in" {
     expect listed.json_at("items.0")
       == `{"id":3,"kind":"planting","name":"Wheat","date":"2025-04-01","field_id":1,`
         + `"field_name":"North","entered_by":"will"}`
+
+    next = owner().get("/events?limit=2").text_at("next")
+    expect owner().get("/events?after={next}").json_at("items") == "[{listed.json_at("items.1")}]"
     expect owner().get("/events?kind=planting").int_at("items.size") == 2
     expect owner().get("/events?field_id=2").int_at("items.size") == 1
   })
