@@ -15,3 +15,13 @@ test "only owners hand out tokens, and a new token ends the last one" {
     expect ann.get("/plots").status() == 401
   })
 }
+
+test "an owner finds someone who has left, and shuts them out" {
+  with_server(() => {
+    ann = scenes.add_account("ann", "adviser")
+    expect ann.get("/accounts").status() == 403
+    expect owner().get("/accounts").json_at("items.1") == `{"id":2,"name":"ann","role":"adviser"}`
+    expect owner().delete("/accounts/2/token").status() == 204
+    expect ann.get("/plots").status() == 401
+  })
+}
