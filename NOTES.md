@@ -7,7 +7,8 @@ The spec is silent on these. Each says what the service does today.
 - **Are a field's records complete?** They're taken to be, from its first day. So dating a field back to 2020 says that everything done on it since 2020 has been entered.
 - **Does a wait between crops run from sowing or from harvest?** From sowing, since the spec records no harvests. The adviser has to count the growing season in. Two crops with no period between them need no wait, even on the same day.
 - **What if a worker sowed without approval?** It's recorded all the same, since the soil has had it. Recording a planting doesn't approve it.
-- **Does an approved planting count before it's sown?** Yes, from its date, until it's voided.
+- **Does an approved planting count before it's sown?** Yes, from its date, until it's voided. If the crop is sown on another day or not at all, an owner should void the approval.
+- **What if a treatment or new advice comes after an approval?** It's accepted, and `GET /approvals/:id` then says that the approval no longer stands. Nobody is notified, so look there before sowing.
 
 ## Rules that must always hold
 1. Renaming, splitting or merging a field never clears a restriction.
@@ -16,4 +17,17 @@ The spec is silent on these. Each says what the service does today.
 4. Ground whose history we don't know is never called clear.
 5. The whole field can be sown on the first date that's reported, and on no day between the proposed date and that one.
 6. No plot is in two fields on the same day.
-7. History is never lost: only the adviser changes a waiting period, and only an owner voids a record, which stays on file.
+7. A wait can be cut short in only two ways: the adviser changes its period, or an owner voids its event, which stays on file.
+
+## Other rules
+- A wait of 30 days from 1 June restricts 1 to 30 June. An event doesn't restrict the days before it.
+- If a crop has its own period and there's also one for every crop, both have to finish. A period of 0 days says that a treatment is safe.
+- A new or changed period applies to past events too.
+- A plot that's both waiting and in doubt counts as restricted.
+- An event covers its whole field, which has to be on the map that day. It stays on those plots even if a redraw is later dated before it.
+- Plantings and treatments can't be dated in the future, nor approvals in the past. A date counts as today's if it's today in any time zone.
+- An approval is refused (`upsets_approval`) if its own wait would still be running on the day of another approval on any of its plots.
+- A redraw may drop plots, or take in ones that are in no field. Its new fields retire when the old ones would have, so those have to agree (`retirements_differ`).
+- To correct a field, redraw it on its first day. Plots, crops and treatments can't be changed or removed.
+- Plots' names are unique, and so are crops' and treatments' together, ignoring case and outer spaces. Fields may share a name.
+- Limits: a plot has up to 100,000 acres, to four decimal places; a field 10,000 plots; a redraw 1,000 new fields; a period 36,500 days; a name 100 characters; a reason 1,000; a request 1 MiB.
