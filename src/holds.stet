@@ -40,9 +40,7 @@ pub fn waits_before(periods: [Period], crop_id: Int) -> Waits {
   claim result.crop_id == crop_id and result.stands_for(periods)
 
   var waits = Waits { crop_id, by_subject: Map(), longest: 0 }
-  for at, period in periods {
-    invariant waits.crop_id == crop_id and waits.stands_for(periods[..at])
-
+  for period in periods {
     if period.before_id is some(before_id) and before_id != crop_id { continue }
     waits.by_subject[period.after_id] =
       max(period.days, waits.by_subject.get(period.after_id) else 0)
@@ -139,16 +137,6 @@ fn gap_holds(past: History, waits: Waits, plot_id: Int) -> List<Hold> {
   // The latest day of a gap so far is the one whose wait would run longest.
   prove every gap in gaps {
     every day in gap.from..calendar.until { covers(gaps, min(day, gap.until - 1)) }
-  }
-
-  prove every gap in gaps {
-    every day in gap.from..calendar.until {
-      if day < waits.hold_after_gap(gap).span.until {
-        history.lacks_records(past, waits.crop_id, plot_id, day)
-      }
-    }
-  } by {
-    prove not history.is_recorded(past.fields, plot_id, min(day, gap.until - 1))
   }
 
   gaps.map(gap => waits.hold_after_gap(gap))

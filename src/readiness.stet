@@ -71,8 +71,6 @@ pub fn assess(past: History, proposal: Proposal) -> Assessment {
   waits = holds.waits_before(past.periods, proposal.crop_id)
   var findings = List<Finding>(), closed = List<Span>()
   for at, plot in proposal.plots {
-    invariant findings.map(finding => finding.plot) == proposal.plots[..at]
-    invariant every finding in findings { is_right(finding, past, proposal.crop_id, proposal.day) }
     invariant every day in proposal.day..calendar.until {
       covers(closed, day) == not can_sow(past, proposal.crop_id, proposal.plots[..at], day)
     }

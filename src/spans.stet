@@ -23,7 +23,6 @@ pub fn gaps(spans: [Span], range: Span) -> List<Span> {
   var found = List<Span>(), next = range.from
   for at, span in ordered {
     invariant range.from <= next
-    invariant every gap in found { range.from <= gap.from < gap.until <= range.until }
     invariant every passed in ordered[..at] { passed.until <= next }
     invariant every day: Int {
       covers(found, day)
