@@ -7,5 +7,4 @@ limits src/main.stet
 
   // One file says who may write to each table.
   only src/access may use server/tables
-  only src/events may use src/access.events_for
   nobody may use db.unchecked

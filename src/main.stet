@@ -33,6 +33,9 @@ claim before events.add(_, _, kind, field, crop, date) inside db.change {
   }
 }
 
+// There's no other way to save one.
+claim never uses access.events_for except [events.add]
+
 fn add_routes(edit router: http.Router<Text>) {
   accounts.add_routes(edit router)
   plots.add_routes(edit router)
