@@ -81,6 +81,19 @@ test "new ground is unknown until its records reach back as far as the longest w
   })
 }
 
+test "a field that was withdrawn on its first day doesn't end a gap in the records" {
+  with_farm(_ => {
+    _ = scenes.add_plot("Bought", "10")
+    mistake = scenes.draw("Mistake", [5], "2027-01-01").int_at("id")
+    expect scenes.redraw("2027-01-01", [mistake], []).status() == 201
+    for date in ["2026-12-31", "2027-01-01"] {
+      expect ask([5], "lentils", date).json_at("doubts")
+        == `[{"reason":"no_records","event":null,"gap":{"first_day":null,"last_day":null},`
+          + `"clears_on":null,"acres":10.0000,"plot_ids":[5]}]`
+    }
+  })
+}
+
 test "treated ground is unknown for a crop until the adviser has given a period" {
   with_farm(farm => {
     _ = treat(farm.worker, 1, "clopyralid", "2021-06-01")

@@ -19,10 +19,17 @@ pub fn gaps(spans: [Span], range: Span) -> List<Span> {
     covers(result, day) == (range.from <= day < range.until and not covers(spans, day))
   }
 
-  ordered = spans.sorted_by(span => span.from)
+  // Each gap is whole: it runs right up to a span, or to the end of the range, on both sides.
+  claim every gap in result {
+    (gap.from == range.from or covers(spans, gap.from - 1))
+      and (gap.until == range.until or covers(spans, gap.until))
+  }
+
+  ordered = spans.filter(span => span.from < span.until).sorted_by(span => span.from)
   var found = List<Span>(), next = range.from
   for at, span in ordered {
     invariant range.from <= next
+    invariant next == range.from or covers(ordered, next - 1)
     invariant every passed in ordered[..at] { passed.until <= next }
     invariant every day: Int {
       covers(found, day)
@@ -31,7 +38,7 @@ pub fn gaps(spans: [Span], range: Span) -> List<Span> {
 
     until = min(span.from, range.until)
     if next < until { found.push(Span { from: next, until }) }
-    next = max(next, max(span.from, span.until))
+    next = max(next, span.until)
   }
 
   if next < range.until { found.push(Span { from: next, until: range.until }) }

@@ -11,3 +11,8 @@ test "spans that touch leave no gap" {
   expect first_free_day(spans, Span { from: 1, until: 5 }) is none
   expect first_free_day([], Span { from: 1, until: 5 }) == 1
 }
+
+test "a span with no days doesn't cut a gap in two" {
+  range = Span { from: 1, until: 10 }
+  expect gaps([Span { from: 5, until: 5 }], range) == [range]
+}
