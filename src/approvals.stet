@@ -49,6 +49,10 @@ fn approve(farmer: Farmer, edit tx: Tx, id: Int, planned: Planting) -> Decision 
     return :refused(reports.explain(edit tx, assessment, land.overlaps))
   }
 
+  // Yesterday is often still today somewhere, but not on a farm that has recorded a later day's
+  // work.
+  if land.history.has_work_after(proposal.day) { fail today.date_in_past() }
+
   for other in approvals_on(edit tx, land) {
     if proposal.would_restrict(other.crop_id, other.date.day_number(), land.history.periods) {
       fail error.conflict(

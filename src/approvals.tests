@@ -29,6 +29,20 @@ test "unknown ground isn't approved, and nor is a day that has passed" {
   })
 }
 
+test "this morning's spraying can't be dodged by a plan for yesterday" {
+  with_farm(farm => {
+    expect treat(farm.worker, 1, "clopyralid", "2027-03-01").status() == 201
+    expect refusal(plan(farm.worker, 1, "lentils", "2027-03-01")) == "409 not_ready"
+    expect refusal(plan(farm.worker, 1, "lentils", "2027-02-28")) == "422 date_in_past"
+
+    expect scenes.redraw("2027-01-01", [1, 2], [("Big", [1, 2, 3, 4])]).status() == 201
+    expect refusal(plan(farm.worker, 3, "lentils", "2027-02-28")) == "422 date_in_past"
+
+    expect scenes.void(owner(), 1).status() == 200
+    expect plan(farm.worker, 3, "lentils", "2027-02-28").status() == 201
+  })
+}
+
 test "plans that clash aren't both approved, in either order, unless one is voided" {
   with_farm(farm => {
     expect plan(farm.worker, 1, "lentils", "2030-01-01").status() == 201

@@ -55,11 +55,19 @@ fn Overlap.life(self) -> Span {
   Span { from: @starts_on.day_number(), until: @retired_on?.day_number() else calendar.until }
 }
 
-data EventRow is Row { id: Int, field_id: Int, subject_id: Int, kind: SubjectKind, date: Date }
+data EventRow is Row {
+  id: Int,
+  field_id: Int,
+  subject_id: Int,
+  kind: SubjectKind,
+  date: Date,
+  is_approval: Bool,
+}
 
 fn events_by_field(edit tx: Tx, field_ids: [Int]) -> Map<Int, List<history.Event>> {
   rows = tx.all<EventRow>("""
-    select event.id, event.field_id, event.subject_id, subject.kind, event.date
+    select event.id, event.field_id, event.subject_id, subject.kind, event.date,
+      event.kind = 'approval' as is_approval
     from {events.in_force()} join {access.subjects()} on subject.id = event.subject_id
     where event.field_id = any({field_ids})
     order by event.id
@@ -72,6 +80,7 @@ fn events_by_field(edit tx: Tx, field_ids: [Int]) -> Map<Int, List<history.Event
       subject_id: row.subject_id,
       kind: row.kind,
       day: row.date.day_number(),
+      is_approval: row.is_approval,
     }
 
     by_field.get_or_insert(row.field_id, []).push(event)

@@ -13,8 +13,14 @@ pub type SubjectKind = crop | treatment
 pub SubjectKind is Json
 pub SubjectKind is Row
 
-// A planting or a treatment.
-pub data Event { id: Int, subject_id: Int, kind: SubjectKind, day: DayNumber }
+// A planting or a treatment that has been done, or a planting that has been approved.
+pub data Event {
+  id: Int,
+  subject_id: Int,
+  kind: SubjectKind,
+  day: DayNumber,
+  is_approval: Bool = false,
+}
 
 // One field of one layout, past or present.
 pub data Field { plot_ids: Set<Int>, life: Span, events: List<Event> }
@@ -23,6 +29,10 @@ pub data Field { plot_ids: Set<Int>, life: Span, events: List<Event> }
 pub data Period is Row { after_id: Int, before_id: Int?, days: WaitDays }
 
 pub data History { fields: List<Field>, periods: List<Period> }
+
+pub fn History.has_work_after(self, day: DayNumber) -> Bool {
+  @fields.any(field => field.events.any(event => not event.is_approval and event.day > day))
+}
 
 // ## The rules, as the claims state them
 

@@ -15,7 +15,9 @@ pub fn refuse_future(edit tx: Tx, date: Date) {
 
 // An approval for an earlier day would overlook all that has been done since.
 pub fn refuse_past(edit tx: Tx, date: Date) {
-  if date < time.date(now(edit tx) - 12h) {
-    fail error.new(422, "That day has passed.", code: "date_in_past")
-  }
+  if date < time.date(now(edit tx) - 12h) { fail date_in_past() }
+}
+
+pub fn date_in_past() -> error.Error {
+  error.new(422, "That day has passed.", code: "date_in_past")
 }
