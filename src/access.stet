@@ -26,6 +26,8 @@ pub check Adviser {}
 pub Adviser is verbs.Caller<Text> {
   checks = ["adviser"]
   fn admit(take by: SignedIn<Text>, _given: (), edit _tx: verbs.NoDatabase) -> Adviser {
+    claim succeeds == (by.role == Int(Role.adviser))
+
     if by.role != Int(Role.adviser) { fail error.forbidden("Only an adviser may do that.") }
     Adviser {}
   }
@@ -37,6 +39,8 @@ pub check Farmer { pub account_id: Int }
 pub Farmer is verbs.Caller<Text> {
   checks = ["worker or owner"]
   fn admit(take by: SignedIn<Text>, _given: (), edit _tx: verbs.NoDatabase) -> Farmer {
+    claim succeeds == (by.role == Int(Role.worker) or by.role == Int(Role.owner))
+
     if by.role != Int(Role.worker) and by.role != Int(Role.owner) {
       fail error.forbidden("Only a worker or an owner may do that.")
     }

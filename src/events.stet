@@ -19,6 +19,14 @@ pub fn add_routes(edit router: http.Router<Text>) {
   router.read("GET /events", list_events)
   router.change("POST /fields/:id/plantings", record_planting)
   router.change("POST /fields/:id/treatments", record_treatment)
+  add_void_route(edit router)
+}
+
+fn add_void_route(edit router: http.Router<Text>) {
+  claim before http.Router.adds(_, route, _) {
+    route.text == "POST /events/:id/void" and route.entry is :staff
+  }
+
   router.change("POST /events/:id/void", void_event)
 }
 

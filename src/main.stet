@@ -36,6 +36,14 @@ claim before events.add(_, _, kind, field, crop, date) inside db.change {
 // There's no other way to save one.
 claim never uses access.events_for except [events.add]
 
+// Rule 7: only the void route voids an event, and only the adviser's two routes change a period.
+// Each of these functions claims which routes it adds.
+claim never uses access.voids_for except [events.add_void_route]
+claim never uses access.periods_for except [periods.add_routes]
+
+// A field gets its plots when it's drawn. One that was added later would inherit its records.
+claim never uses access.field_plots_for except [fields.draw]
+
 fn add_routes(edit router: http.Router<Text>) {
   accounts.add_routes(edit router)
   plots.add_routes(edit router)

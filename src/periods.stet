@@ -12,6 +12,12 @@ import ./inputs { Name, Paging }
 import ./subjects
 
 pub fn add_routes(edit router: http.Router<Text>) {
+  claim before http.Router.adds(_, route, _) {
+    if route.writes {
+      route.text == "PUT /waiting-periods" or route.text == "DELETE /waiting-periods/:id"
+    }
+  }
+
   router.read("GET /waiting-periods", list_periods)
   router.change("PUT /waiting-periods", set_period)
   router.change("DELETE /waiting-periods/:id", remove_period)

@@ -9,7 +9,15 @@ import ./access { Owner }
 import ./fields { Field, NewField }
 import ./inputs { FarmDate, Ids, Name }
 
-pub fn add_routes(edit router: http.Router<Text>) { router.change("POST /redraws", redraw) }
+pub fn add_routes(edit router: http.Router<Text>) {
+  // Rule 1: a redraw leaves every event in force, and the advice as it was. The database keeps each
+  // field's plots, and `readiness.redrawing_clears_nothing` assumes no more than that.
+  claim never uses access.events_for
+  claim never uses access.voids_for
+  claim never uses access.periods_for
+
+  router.change("POST /redraws", redraw)
+}
 
 data Outline { name: Name, plot_ids: Ids }
 type Outlines = List<Outline> where it.size <= 1_000
