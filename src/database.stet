@@ -113,5 +113,11 @@ pub Migrations is db.Schema {
     ),
     db_rules.on_update("event_never_changes", "event", "false"),
     db_rules.on_delete("event_is_kept", "event", "false"),
+    db_rules.on_update("void_never_changes", "event_void", "false").ignorable(),
+    db_rules.on_delete("void_is_kept", "event_void", "false").ignorable(),
+
+    // A crop that took another's name would escape its waits, and a treatment that became a crop
+    // would need no advice.
+    db_rules.on_update("subject_never_changes", "subject", "false").ignorable(),
   ]
 }

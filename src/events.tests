@@ -63,3 +63,12 @@ test "the database refuses to change or delete an event" {
     expect broken_rule("delete from event") == "event_is_kept"
   })
 }
+
+test "the database keeps who voided an event, and why" {
+  with_farm(farm => {
+    _ = plant(farm.worker, 1, "wheat", "2026-04-01")
+    _ = scenes.void(owner(), 1)
+    expect broken_rule("update event_void set voided_by = 2") == "void_never_changes"
+    expect broken_rule("delete from event_void") == "void_is_kept"
+  })
+}

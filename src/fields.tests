@@ -64,6 +64,7 @@ test "the database refuses to move a field's plots, or to stretch its dates" {
     expect broken_rule("delete from field_plot") == "field_plot_is_kept"
     expect broken_rule("update field_plot set plot_id = 2") == "field_plot_never_changes"
     expect broken_rule("update field set retired_on = null") == "field_is_only_cut_short"
+    expect broken_rule("update field set starts_on = '2019-01-01'") == "field_is_only_cut_short"
     expect owner().get("/fields/1").body == drawn.body
   })
 }

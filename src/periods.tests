@@ -56,3 +56,10 @@ test "nobody but the adviser adds a crop or changes a period" {
     }
   })
 }
+
+test "the database refuses to change a crop or a treatment" {
+  with_server(() => {
+    _ = scenes.add_adviser_and_subjects()
+    expect scenes.broken_rule("update subject set kind = 'crop'") == "subject_never_changes"
+  })
+}
