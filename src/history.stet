@@ -74,14 +74,18 @@ pub spec fn is_recorded(fields: [Field], plot_id: Int, day: Int) -> Bool {
   }
 }
 
-// The plot is in no field on `day`, or was in none so recently that a wait could still be running.
+// Records that are missing for the day `missed` matter on that day, and for as long as a wait that
+// began then could be running.
+pub spec fn still_matters(periods: [Period], crop_id: Int, missed: Int, day: Int) -> Bool {
+  missed == day
+    or (missed < day
+      and any period in periods { protects(period, crop_id) and day < missed + period.days })
+}
+
 pub spec fn lacks_records(history: History, crop_id: Int, plot_id: Int, day: Int) -> Bool {
   any missed: Int {
-    missed <= day
-      and not is_recorded(history.fields, plot_id, missed)
-      and (missed == day or any period in history.periods {
-        protects(period, crop_id) and day < missed + period.days
-      })
+    not is_recorded(history.fields, plot_id, missed)
+      and still_matters(history.periods, crop_id, missed, day)
   }
 }
 

@@ -1,4 +1,5 @@
 // Traces one plot through every layout, and finds the runs of days on which a crop is kept off it.
+import ./blame
 import ./history { Event, Field, History, Period, WaitDays, max_wait, protects }
 import ./spans { Span, calendar, covers }
 
@@ -85,29 +86,20 @@ pub spec fn casts_doubt(holds: [Hold], day: Int) -> Bool {
   }
 }
 
-// A wait names an event on this very plot, and runs from its day for one of its periods.
-pub spec fn blames_rightly(hold: Hold, past: History, crop_id: Int, plot_id: Int) -> Bool {
-  :waiting(event_id) = hold.cause else return true
-  any field in past.fields {
-    field.plot_ids.has(plot_id) and any event in field.events {
-      event.id == event_id and hold.span.from == event.day and any period in past.periods {
-        period.after_id == event.subject_id
-          and protects(period, crop_id)
-          and hold.span.until == event.day + period.days
-      }
-    }
-  }
-}
-
 fn event_holds(past: History, waits: Waits, plot_id: Int) -> List<Hold> {
   proved require waits.stands_for(past.periods)
-  claim every hold in result { blames_rightly(hold, past, waits.crop_id, plot_id) }
+  claim every hold in result { blame.is_fair(hold, past, waits.crop_id, plot_id) }
   claim every day: Int {
     restricts(result, day) == history.is_waiting(past, waits.crop_id, plot_id, day)
   }
 
   claim every day in calendar.from..calendar.until {
     casts_doubt(result, day) == history.lacks_advice(past, waits.crop_id, plot_id, day)
+  }
+
+  claim every day in calendar.from..calendar.until {
+    blame.names_every_wait(result, past, waits.crop_id, plot_id, day)
+      and blame.names_every_unadvised(result, past, waits.crop_id, plot_id, day)
   }
 
   past.fields.flat_map(field => if field.plot_ids.has(plot_id) {
@@ -118,13 +110,18 @@ fn event_holds(past: History, waits: Waits, plot_id: Int) -> List<Hold> {
 }
 
 // A wait that's running on a day of the calendar began in this range.
-const within_memory = Span { from: calendar.from - max_wait, until: calendar.until }
+pub const within_memory = Span { from: calendar.from - max_wait, until: calendar.until }
 
 fn gap_holds(past: History, waits: Waits, plot_id: Int) -> List<Hold> {
   proved require waits.stands_for(past.periods)
   claim every hold in result { hold.cause is :no_records(_) }
+  claim every hold in result { blame.is_fair(hold, past, waits.crop_id, plot_id) }
   claim every day in calendar.from..calendar.until {
     casts_doubt(result, day) == history.lacks_records(past, waits.crop_id, plot_id, day)
+  }
+
+  claim every day in calendar.from..calendar.until {
+    blame.names_every_gap(result, past, waits.crop_id, plot_id, day)
   }
 
   lives =
@@ -144,13 +141,17 @@ fn gap_holds(past: History, waits: Waits, plot_id: Int) -> List<Hold> {
 
 pub fn on_plot(past: History, waits: Waits, plot_id: Int) -> List<Hold> {
   proved require waits.stands_for(past.periods)
-  claim every hold in result { blames_rightly(hold, past, waits.crop_id, plot_id) }
+  claim every hold in result { blame.is_fair(hold, past, waits.crop_id, plot_id) }
   claim every day: Int {
     restricts(result, day) == history.is_waiting(past, waits.crop_id, plot_id, day)
   }
 
   claim every day in calendar.from..calendar.until {
     casts_doubt(result, day) == history.is_in_doubt(past, waits.crop_id, plot_id, day)
+  }
+
+  claim every day in calendar.from..calendar.until {
+    blame.names_every_cause(result, past, waits.crop_id, plot_id, day)
   }
 
   event_holds(past, waits, plot_id) + gap_holds(past, waits, plot_id)

@@ -1,5 +1,6 @@
 // Decides which acres of a proposed planting are ready, and when all of them will be.
 import time { DayNumber }
+import ./blame
 import ./history { History, is_clear, is_in_doubt, is_waiting }
 import ./holds { Hold }
 import ./spans { Span, calendar, covers }
@@ -24,8 +25,9 @@ pub spec fn is_right(finding: Finding, past: History, crop_id: Int, day: Int) ->
   (finding.standing == :restricted) == is_waiting(past, crop_id, plot_id, day)
     and (finding.standing == :clear) == is_clear(past, crop_id, plot_id, day)
     and (finding.standing == :restricted) == holds.restricts(finding.holds, day)
+    and blame.names_every_cause(finding.holds, past, crop_id, plot_id, day)
     and every hold in finding.holds {
-      hold.span.has(day) and holds.blames_rightly(hold, past, crop_id, plot_id)
+      hold.span.has(day) and blame.is_fair(hold, past, crop_id, plot_id)
     }
 }
 
@@ -36,6 +38,9 @@ fn finding_on(day: DayNumber, plot: Plot, all_holds: [Hold]) -> Finding {
   claim (result.standing == :clear)
     == not (holds.restricts(all_holds, day) or holds.casts_doubt(all_holds, day))
   claim every hold in result.holds { hold.span.has(day) and all_holds.has(hold) }
+  claim every hold in all_holds {
+    if hold.span.has(day) { result.holds.has(hold) }
+  }
 
   in_force = all_holds.filter(hold => hold.span.has(day))
   standing: Standing = if in_force.any(hold => hold.cause is :waiting(_)) {
@@ -71,12 +76,18 @@ pub fn assess(past: History, proposal: Proposal) -> Assessment {
   waits = holds.waits_before(past.periods, proposal.crop_id)
   var findings = List<Finding>(), closed = List<Span>()
   for at, plot in proposal.plots {
+    invariant every found in findings { is_right(found, past, proposal.crop_id, proposal.day) }
     invariant every day in proposal.day..calendar.until {
       covers(closed, day) == not can_sow(past, proposal.crop_id, proposal.plots[..at], day)
     }
 
     all_holds = holds.on_plot(past, waits, plot.id)
-    findings.push(finding_on(proposal.day, plot, all_holds))
+    finding = finding_on(proposal.day, plot, all_holds)
+    proof blame.keeps_every_cause(
+      all_holds, finding.holds, past, proposal.crop_id, plot.id, proposal.day,
+    )
+    prove is_right(finding, past, proposal.crop_id, proposal.day)
+    findings.push(finding)
 
     // A hold that begins after the proposed day can still put off the first day that's free.
     closed += all_holds.map(hold => hold.span).filter(span => span.until > proposal.day)
