@@ -96,7 +96,8 @@ pub spec fn names_every_wait(
           any hold in found {
             hold.cause is :waiting(id)
               and id == event.id
-              and hold.span.from <= day < hold.span.until
+              and hold.span.from == event.day
+              and hold.span.until >= event.day + period.days
           }
         }
       }
@@ -120,7 +121,8 @@ pub spec fn names_every_unadvised(
         any hold in found {
           hold.cause is :no_advice(id)
             and id == event.id
-            and hold.span.from <= day < hold.span.until
+            and hold.span.from == event.day
+            and hold.span.until == calendar.until
         }
       }
     }
@@ -154,7 +156,7 @@ pub proof fn keeps_every_cause(
   plot_id: Int,
   day: Int,
 ) {
-  require names_every_cause(found, past, crop_id, plot_id, day)
+  require day < calendar.until and names_every_cause(found, past, crop_id, plot_id, day)
   require every hold in found {
     if hold.span.from <= day < hold.span.until { kept.has(hold) }
   }

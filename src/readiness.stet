@@ -149,21 +149,36 @@ pub proof fn areas_add_up_to_the_field(past: History, proposal: Proposal) {
 }
 
 // A redraw ends some fields and adds others. So this lets any field's dates change, and any fields
-// be added, which covers any number of renames, splits and merges.
+// be added, which covers any number of renames, splits and merges. The plot may have other
+// neighbors in the second proposal, and so in the history that's read for it.
 pub proof fn redrawing_clears_nothing(
   before: History,
   after: History,
-  proposal: Proposal,
+  first: Proposal,
+  second: Proposal,
   at: Size,
+  now_at: Size,
 ) {
-  require before.periods == after.periods and at < proposal.plots.size
+  require first.crop_id == second.crop_id and first.day == second.day
+  require at < first.plots.size and now_at < second.plots.size
+  require first.plots[at].id == second.plots[now_at].id
+  require before.periods == after.periods
   require every field in before.fields {
-    any kept in after.fields {
-      identical(kept.plot_ids, field.plot_ids) and kept.events == field.events
+    if field.plot_ids.has(first.plots[at].id) {
+      any kept in after.fields {
+        kept.plot_ids.has(first.plots[at].id) and kept.events == field.events
+      }
     }
   }
 
-  claim if assess(before, proposal).findings[at].standing == :restricted {
-    assess(after, proposal).findings[at].standing == :restricted
+  spec was = assess(before, first).findings[at]
+  spec now = assess(after, second).findings[now_at]
+  claim if was.standing == :restricted { now.standing == :restricted }
+
+  // Nor is any one wait dropped or shortened, or a treatment that needs advice forgotten.
+  claim every hold in was.holds {
+    hold.cause is :no_records(_) or any kept in now.holds {
+      kept.cause == hold.cause and kept.span.until >= hold.span.until
+    }
   }
 }
