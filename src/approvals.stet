@@ -2,15 +2,13 @@
 // its date would, so that two plans which clash can't both be approved.
 import error
 import json { Json }
-import sql { Row }
-import time { Date }
 import server/db { Tx }
 import server/http
 import server/verbs { Verbs }
 import ./access { Farmer, Member }
 import ./events { Event, Planting }
 import ./fields
-import ./ground { Ground }
+import ./ground
 import ./readiness { Proposal }
 import ./reports { Report }
 import ./subjects
@@ -53,26 +51,14 @@ fn approve(farmer: Farmer, edit tx: Tx, id: Int, planned: Planting) -> Decision 
   // work.
   if land.history.has_work_after(proposal.day) { fail today.date_in_past() }
 
-  for other in approvals_on(edit tx, land) {
-    if proposal.would_restrict(other.crop_id, other.date.day_number(), land.history.periods) {
-      fail error.conflict(
-        "Its wait would still be running on the day of approval {other.id}.",
-        code: "upsets_approval",
-      )
-    }
+  if proposal.first_upset(land.history) is some(other) {
+    fail error.conflict(
+      "Its wait would still be running on the day of approval {other.id}.",
+      code: "upsets_approval",
+    )
   }
 
   :approved(events.add(farmer, edit tx, :approval, field, crop, planned.date))
-}
-
-data Approved is Row { id: Int, crop_id: Int, date: Date }
-
-fn approvals_on(edit tx: Tx, land: Ground) -> List<Approved> {
-  field_ids = land.overlaps.map(overlap => overlap.id.value)
-  tx.all<Approved>("""
-    select id, subject_id as crop_id, date from {events.in_force()}
-    where kind = 'approval' and field_id = any({field_ids}) order by date, id
-    """)
 }
 
 data Review is Json { still_stands: Bool, approval: Event, report: Report }

@@ -28,6 +28,8 @@ pub Overlap is Json { writes_null = true }
 pub data Ground { plots: List<Plot>, overlaps: List<Overlap>, history: History }
 
 pub fn load(edit tx: Tx, plot_ids: Ids) -> Ground {
+  claim if succeeds { result.plots.map(plot => plot.id) == plot_ids.sorted() }
+
   found =
     plots.find_all(edit tx, plot_ids).map(plot => Plot { id: plot.id.value, acres: plot.acres })
   overlaps = tx.all<Overlap>("""

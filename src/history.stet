@@ -96,3 +96,23 @@ pub spec fn is_in_doubt(history: History, crop_id: Int, plot_id: Int, day: Int) 
 pub spec fn is_clear(history: History, crop_id: Int, plot_id: Int, day: Int) -> Bool {
   not is_waiting(history, crop_id, plot_id, day) and not is_in_doubt(history, crop_id, plot_id, day)
 }
+
+// The harm that an approval must never do. No work on the plot, whatever its date, has a wait left
+// to run, and the crop's own wait doesn't reach a planting that's already approved there.
+pub spec fn is_harmless(history: History, crop_id: Int, plot_id: Int, day: Int) -> Bool {
+  every field in history.fields {
+    every event in field.events {
+      every period in history.periods {
+        harms_this = not event.is_approval
+          and period.after_id == event.subject_id
+          and protects(period, crop_id)
+          and day < event.day + period.days
+        harms_other = event.is_approval
+          and period.after_id == crop_id
+          and protects(period, event.subject_id)
+          and day <= event.day < day + period.days
+        not (field.plot_ids.has(plot_id) and (harms_this or harms_other))
+      }
+    }
+  }
+}

@@ -15,21 +15,30 @@ import ./database
 import ./events
 import ./fields
 import ./ground
+import ./history
 import ./periods
 import ./plots
-import ./readiness
 import ./redraws
 import ./reports
 import ./subjects
 
-// No route saves an approval unless, by the history that it read in the same transaction, every
-// plot of the field is clear for that crop on that day.
+// Rule 2: no route saves an approval unless, by the history that it read in the same transaction,
+// every plot of the field is clear for that crop on that day.
 claim before events.add(_, _, kind, field, crop, date) inside db.change {
   if kind == :approval {
     any ground.load(_, plot_ids) returned land {
-      plot_ids == field.plot_ids
-        and readiness.can_sow(land.history, crop.id.value, land.plots, date.day_number())
+      plot_ids == field.plot_ids and every plot_id in field.plot_ids {
+        history.is_clear(land.history, crop.id.value, plot_id, date.day_number())
+          and history.is_harmless(land.history, crop.id.value, plot_id, date.day_number())
+      }
     }
+  }
+}
+
+// An event's field is just as it was read, so no plot has been left out of it.
+claim before events.add(_, _, _, field, _, _) inside db.change {
+  any fields.find(_, _) returned some(found) {
+    found.id == field.id and found.plot_ids == field.plot_ids
   }
 }
 

@@ -35,8 +35,10 @@ fn add_plot(owner: Owner, edit tx: Tx, new: NewPlot) -> Created<Plot> {
 
 // The plots with these ids, which all have to exist, in order of id.
 pub fn find_all(edit tx: Tx, ids: Ids) -> List<Plot> {
+  claim if succeeds { result.map(plot => plot.id.value) == ids.sorted() }
+
   found = tx.all<Plot>("select * from {access.plots()} where id = any({ids}) order by id")
-  if found.size != ids.size {
+  if found.map(plot => plot.id.value) != ids.sorted() {
     fail error.new(422, "One of those plots doesn't exist.", code: "no_such_plot")
   }
 

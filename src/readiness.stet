@@ -99,13 +99,27 @@ pub fn assess(past: History, proposal: Proposal) -> Assessment {
 
 pub fn Assessment.is_ready(self) -> Bool { @findings.all(finding => finding.standing == :clear) }
 
+// The earliest approval in the history that would have to wait for this planting.
+pub fn Proposal.first_upset(self, past: History) -> history.Event? {
+  claim (result is none) == every field in past.fields {
+    every event in field.events {
+      every period in past.periods {
+        not (event.is_approval
+          and period.after_id == @crop_id
+          and history.protects(period, event.subject_id)
+          and @day <= event.day < @day + period.days)
+      }
+    }
+  }
+
+  past.fields
+    .flat_map(field => field.events.filter(event => event.is_approval))
+    .filter(approval => @would_restrict(approval.subject_id, approval.day, past.periods))
+    .min_by(approval => (approval.day, approval.id))
+}
+
 // Whether sowing this would keep the crop `crop_id` off its plots on `day`.
-pub fn Proposal.would_restrict(
-  self,
-  crop_id: Int,
-  day: DayNumber,
-  periods: [history.Period],
-) -> Bool {
+fn Proposal.would_restrict(self, crop_id: Int, day: DayNumber, periods: [history.Period]) -> Bool {
   claim result == any period in periods {
     period.after_id == @crop_id
       and history.protects(period, crop_id)
