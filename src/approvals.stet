@@ -35,6 +35,13 @@ Decision is http.Reply {
 }
 
 fn approve(farmer: Farmer, edit tx: Tx, id: Int, planned: Planting) -> Decision {
+  // A field is only called not ready if it isn't.
+  claim if succeeds and result is :refused(report) {
+    not report.is_ready and any fields.find(_, field_id) returned some(field) {
+      field_id == id and reports.answers(report, field.plot_ids, planned.crop, planned.date)
+    }
+  }
+
   field = error.found(fields.find(edit tx, id))
   crop = subjects.named(edit tx, planned.crop, :crop)
   today.refuse_past(edit tx, planned.date)
@@ -42,10 +49,8 @@ fn approve(farmer: Farmer, edit tx: Tx, id: Int, planned: Planting) -> Decision 
 
   land = ground.load(edit tx, field.plot_ids)
   proposal = Proposal { plots: land.plots, crop_id: crop.id.value, day: planned.date.day_number() }
-  assessment = readiness.assess(land.history, proposal)
-  if not assessment.is_ready() {
-    return :refused(reports.explain(edit tx, assessment, land.overlaps))
-  }
+  report = reports.explain(edit tx, land.history, proposal, land.overlaps)
+  if not report.is_ready { return :refused(report) }
 
   // Yesterday is often still today somewhere, but not on a farm that has recorded a later day's
   // work.
@@ -78,10 +83,7 @@ fn review(_: Member, edit tx: Tx, id: Int) -> Review {
     traced.events.retain(event => event.subject_id != crop_id or event.day != day)
   }
 
-  assessment = readiness.assess(land.history, Proposal { plots: land.plots, crop_id, day })
-  Review {
-    still_stands: assessment.is_ready() and approval.void_reason is none,
-    approval,
-    report: reports.explain(edit tx, assessment, land.overlaps),
-  }
+  proposal = Proposal { plots: land.plots, crop_id, day }
+  report = reports.explain(edit tx, land.history, proposal, land.overlaps)
+  Review { still_stands: report.is_ready and approval.void_reason is none, approval, report }
 }

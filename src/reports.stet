@@ -9,9 +9,11 @@ import ./access { Member }
 import ./events { Event }
 import ./fields
 import ./ground { Overlap }
+import ./history { History, is_clear, is_waiting }
 import ./holds { Hold }
 import ./inputs { FarmDate, Ids, Name }
-import ./readiness { Acres, Areas, Assessment, Plot, Proposal, Standing }
+import ./readiness { Acres, Areas, Assessment, Plot, Proposal, Standing, can_sow }
+import ./spans { calendar }
 import ./subjects
 
 pub fn add_routes(edit router: http.Router<Text>) {
@@ -23,15 +25,23 @@ data Question is Json { plot_ids: Ids, crop: Name, date: FarmDate }
 
 // The plots needn't be a field yet.
 fn report_on_plots(_: Member, edit tx: Tx, asked: Question) -> Report {
+  claim if succeeds { answers(result, asked.plot_ids, asked.crop, asked.date) }
+
   crop = subjects.named(edit tx, asked.crop, :crop)
   land = ground.load(edit tx, asked.plot_ids)
   proposal = Proposal { plots: land.plots, crop_id: crop.id.value, day: asked.date.day_number() }
-  explain(edit tx, readiness.assess(land.history, proposal), land.overlaps)
+  explain(edit tx, land.history, proposal, land.overlaps)
 }
 
 data FieldQuestion is http.Query { crop: Name, date: FarmDate }
 
 fn report_on_field(member: Member, edit tx: Tx, id: Int, asked: FieldQuestion) -> Report {
+  claim if succeeds {
+    any fields.find(_, field_id) returned some(field) {
+      field_id == id and answers(result, field.plot_ids, asked.crop, asked.date)
+    }
+  }
+
   field = error.found(fields.find(edit tx, id))
   field.check_on_map(asked.date)
   report_on_plots(member, edit tx, Question {
@@ -73,7 +83,70 @@ pub data Obstacle {
 
 pub Obstacle is Json { writes_null = true }
 
-pub fn explain(edit tx: Tx, assessment: Assessment, layouts: [Overlap]) -> Report {
+// The report is true of the history that was read for these very plots.
+pub spec fn answers(report: Report, plot_ids: [Int], crop_name: Str, date: Date) -> Bool {
+  any subjects.named(_, name, _) returned crop {
+    any ground.load(_, loaded_ids) returned land {
+      name == crop_name
+        and loaded_ids == plot_ids
+        and sorts_rightly(report, land.history, crop.id.value, land.plots, date.day_number())
+        and dates_rightly(report, land.history, crop.id.value, land.plots, date.day_number())
+    }
+  }
+}
+
+// Rules 3 and 4.
+pub spec fn sorts_rightly(
+  report: Report,
+  past: History,
+  crop_id: Int,
+  plots: [Plot],
+  day: Int,
+) -> Bool {
+  acres = report.acres
+  acres.clear.units + acres.restricted.units + acres.unknown.units == acres.total.units
+    and acres.total.units == plots.sum(plot => plot.acres.units)
+    and acres.clear.units
+      == plots.sum(plot => if is_clear(past, crop_id, plot.id, day) { plot.acres.units } else { 0 })
+    and acres.restricted.units == plots.sum(plot => if is_waiting(past, crop_id, plot.id, day) {
+      plot.acres.units
+    } else {
+      0
+    })
+    and report.is_ready == can_sow(past, crop_id, plots, day)
+    and every plot in plots {
+      clear = is_clear(past, crop_id, plot.id, day)
+      waiting = is_waiting(past, crop_id, plot.id, day)
+      report.plot_ids.clear.has(plot.id) == clear
+        and report.plot_ids.restricted.has(plot.id) == waiting
+        and report.plot_ids.unknown.has(plot.id) == not (clear or waiting)
+    }
+}
+
+// Rule 5.
+pub spec fn dates_rightly(
+  report: Report,
+  past: History,
+  crop_id: Int,
+  plots: [Plot],
+  day: Int,
+) -> Bool {
+  first = report.ready_on?.day_number() else calendar.until
+  day <= first
+    and (report.ready_on is none or can_sow(past, crop_id, plots, first))
+    and every sooner in day..first { not can_sow(past, crop_id, plots, sooner) }
+}
+
+pub fn explain(edit tx: Tx, past: History, proposal: Proposal, layouts: [Overlap]) -> Report {
+  claim if succeeds {
+    sorts_rightly(result, past, proposal.crop_id, proposal.plots, proposal.day)
+  }
+
+  claim if succeeds {
+    dates_rightly(result, past, proposal.crop_id, proposal.plots, proposal.day)
+  }
+
+  assessment = readiness.assess(past, proposal)
   obstacles = find_obstacles(edit tx, assessment)
   Report {
     is_ready: assessment.is_ready(),
@@ -91,6 +164,11 @@ pub fn explain(edit tx: Tx, assessment: Assessment, layouts: [Overlap]) -> Repor
 }
 
 fn plots_that_are(standing: Standing, assessment: Assessment) -> List<Int> {
+  claim every id: Int {
+    result.has(id)
+      == any found in assessment.findings { found.plot.id == id and found.standing == standing }
+  }
+
   assessment.findings.filter_map(found => if found.standing == standing {
     found.plot.id
   } else {
