@@ -1,0 +1,162 @@
+// A plain model of the farm, which seasons.tests compares with the service. It shares no code with
+// the service: it writes each event against its plots, and answers by trying one day after another.
+import json { Json }
+import time { Date }
+
+// Everything is dated from day 0 to `last_day`. The scenes' clock is on `today`.
+pub const today = 10
+pub const last_day = 15
+pub const longest_wait = 5
+
+pub fn date(day: Int) -> Text { "{Date.from_day_number(20_878 - today + day)}" }
+
+expect date(today) == "2027-03-01"
+
+pub type Thing = wheat | lentils | clopyralid | picloram
+
+pub data Field { id: Int, plot_ids: List<Int>, starts: Int, retires: Int? }
+pub data Advice { id: Int, after: Thing, before: Thing?, days: Int }
+
+pub data Entry { id: Int, thing: Thing, day: Int, plot_ids: List<Int>, is_void: Bool = false }
+
+pub data Diary { fields: List<Field> = [], entries: List<Entry> = [], advice: List<Advice> = [] }
+
+pub fn Field.is_on_map(self, day: Int) -> Bool {
+  @starts <= day and not (@retires is some(end) and end <= day)
+}
+
+pub fn Diary.is_mapped(self, plot_id: Int, day: Int) -> Bool {
+  @fields.any(field => field.plot_ids.has(plot_id) and field.is_on_map(day))
+}
+
+pub fn Diary.has_overlap(self) -> Bool {
+  days(0, last_day).any(day => {
+    mapped = @fields.filter(field => field.is_on_map(day)).flat_map(field => field.plot_ids)
+    Set.of(mapped).size < mapped.size
+  })
+}
+
+fn days(first: Int, last: Int) -> List<Int> {
+  List.filled_by(max(last - first + 1, 0), i => first + i)
+}
+
+// Nothing changes once the last day and the longest wait are over.
+fn first_date(from: Int, suits: fn(Int) -> Bool) -> Text? {
+  date(try days(from, last_day + longest_wait).first_where(day => suits(day)))
+}
+
+// ## The report, as a client reads it
+
+pub type Acres = Decimal(4)
+pub data Areas { total: Acres, clear: Acres, restricted: Acres, unknown: Acres }
+pub data PlotIds { clear: List<Int>, restricted: List<Int>, unknown: List<Int> }
+pub data Event { id: Int, date: Text }
+pub data Gap { first_day: Text?, last_day: Text? }
+pub data Layout { id: Int, starts_on: Text, retired_on: Text?, acres: Acres, plot_ids: List<Int> }
+
+pub data Obstacle is Json {
+  reason: Text,
+  event: Event? = none,
+  gap: Gap? = none,
+  clears_on: Text? = none,
+  acres: Acres = 0,
+  plot_ids: List<Int> = [],
+}
+
+pub data Report is Json {
+  is_ready: Bool,
+  ready_on: Text?,
+  acres: Areas,
+  plot_ids: PlotIds,
+  restrictions: List<Obstacle>,
+  doubts: List<Obstacle>,
+  layouts: List<Layout>,
+}
+
+// The areas of `scenes.add_four_plots`.
+const plot_acres: List<Acres> = [1.1, 2.2, 4.4, 8.8]
+
+fn area(plot_ids: [Int]) -> Acres { plot_ids.sum(id => plot_acres[id - 1]) }
+
+pub fn Diary.report(self, plot_ids: [Int], crop: Thing, day: Int) -> Report {
+  var sorted = PlotIds { clear: [], restricted: [], unknown: [] }
+  var held = Map<Obstacle, List<Int>>()
+  for id in plot_ids {
+    found = @obstacles(id, crop, day)
+    for obstacle in found { held.get_or_insert(obstacle, []).push_unique(id) }
+
+    if found.is_empty() {
+      sorted.clear.push(id)
+    } else if found.any(obstacle => obstacle.reason == "waiting") {
+      sorted.restricted.push(id)
+    } else {
+      sorted.unknown.push(id)
+    }
+  }
+
+  obstacles = held.map((obstacle, ids) => Obstacle { ..obstacle, acres: area(ids), plot_ids: ids })
+  Report {
+    is_ready: obstacles.is_empty(),
+    ready_on: first_date(day, later => plot_ids.all(id => @obstacles(id, crop, later).is_empty())),
+    acres: Areas {
+      total: area(plot_ids),
+      clear: area(sorted.clear),
+      restricted: area(sorted.restricted),
+      unknown: area(sorted.unknown),
+    },
+    plot_ids: sorted,
+    restrictions: obstacles.filter(obstacle => obstacle.reason == "waiting"),
+    doubts: obstacles.filter(obstacle => obstacle.reason != "waiting"),
+    layouts: @layouts(plot_ids),
+  }
+}
+
+fn Diary.obstacles(self, plot_id: Int, crop: Thing, day: Int) -> List<Obstacle> {
+  advice = @advice.filter(line => line.before is none or line.before == crop)
+  var found = List<Obstacle>()
+  for entry in @entries {
+    if entry.is_void or entry.day > day or not entry.plot_ids.has(plot_id) { continue }
+    event = Event { id: entry.id, date: date(entry.day) }
+    lines = advice.filter(line => line.after == entry.thing)
+    if not is_over(lines, day - entry.day) {
+      clears_on = first_date(day, later => is_over(lines, later - entry.day))
+      found.push(Obstacle { reason: "waiting", event, clears_on })
+    } else if lines.is_empty() and entry.thing is :clopyralid | :picloram {
+      found.push(Obstacle { reason: "no_advice", event })
+    }
+  }
+
+  for missed in days(day - longest_wait, day) {
+    if @is_mapped(plot_id, missed) or (missed < day and is_over(advice, day - missed)) { continue }
+    first = days(1, missed).last_where(at => @is_mapped(plot_id, at - 1))
+    last = days(missed, last_day).first_where(at => @is_mapped(plot_id, at + 1))
+    found.push(Obstacle {
+      reason: "no_records",
+      gap: Gap { first_day: first.map(at => date(at)), last_day: last.map(at => date(at)) },
+      clears_on: first_date(
+        day,
+        later => last is some(end) and later > end and is_over(advice, later - end),
+      ),
+    })
+  }
+
+  found
+}
+
+fn is_over(advice: [Advice], days_since: Int) -> Bool {
+  advice.all(line => days_since >= line.days)
+}
+
+fn Diary.layouts(self, plot_ids: [Int]) -> List<Layout> {
+  @fields.sorted_by(field => field.starts).filter_map(field => {
+    common = field.plot_ids.filter(id => plot_ids.has(id))
+    if common.is_empty() { return none }
+    Layout {
+      id: field.id,
+      starts_on: date(field.starts),
+      retired_on: field.retires.map(day => date(day)),
+      acres: area(common),
+      plot_ids: common,
+    }
+  })
+}

@@ -1,0 +1,218 @@
+// Lives through random seasons, in the service and in a plain diary, and expects them to agree on
+// which requests are accepted and on every report. Steps are dated in any order.
+import json
+import keys
+import random { Rng }
+import server/scenarios { Reply, TestClient }
+import ./diary { Advice, Diary, Entry, Field, Report, Thing, date, last_day, today }
+import ./scenes { owner, test_keys, with_server }
+
+with scenarios
+with Keys, keys.KeyChecks = test_keys()
+
+const all_plots: List<Int> = [1, 2, 3, 4]
+const crops: List<Thing> = [:wheat, :lentils]
+
+// `seen` has each kind of request that was sent, with each way that it ended.
+type Season { rng: Rng, adviser: TestClient, diary: Diary = Diary {}, seen: Set<Text> = Set() }
+
+fn Season.pick<T: Copy>(edit self, items: [T]) -> T { items[@rng.below(items.size)] }
+
+fn Season.some_plots(edit self) -> List<Int> {
+  count = @rng.between(1, 4)
+  @rng.sample(all_plots, count).sorted()
+}
+
+// It's usually one that's on the map that day.
+fn Season.some_field(edit self, day: Int) -> Field {
+  on_map = @diary.fields.filter(field => field.is_on_map(day))
+  if on_map.is_empty() or @rng.chance(0.1) { @pick(@diary.fields) } else { @pick(on_map) }
+}
+
+// `expected` is a status, and then a code if that matters. Returns whether the request was
+// accepted.
+fn Season.ends(edit self, step: Str, reply: Reply, expected: Str) -> Bool {
+  expect expected == if expected.has(' ') { scenes.refusal(reply) } else { "{reply.status()}" }
+  @seen.add("{step} {expected}")
+  reply.status() < 300
+}
+
+fn Season.draw(edit self, starts: Int) {
+  retires: Int? = if @rng.chance(0.25) { @rng.between(starts + 1, last_day) } else { none }
+  plot_ids = @some_plots()
+  reply = scenes.draw("Drawn", plot_ids, date(starts), retires.map(day => date(day)))
+
+  var next = @diary
+  next.fields.push(Field { id: id_at(reply, "id"), plot_ids, starts, retires })
+  if @ends("draw", reply, if next.has_overlap() { "409" } else { "201" }) { @diary = next }
+}
+
+// A refused field has no id, and isn't kept.
+fn id_at(reply: Reply, path: Str) -> Int {
+  if reply.status() == 201 { reply.int_at(path) } else { 0 }
+}
+
+// Retires a field or two, and deals out the plots that are then free into as many as two new ones.
+fn Season.redraw(edit self, day: Int) {
+  retiring = [@some_field(day), @some_field(day)]
+  ids = Set.of(retiring.map(field => field.id)).keys()
+  var next = @diary
+  for edit field in next.fields {
+    if ids.has(field.id) { field.retires = day }
+  }
+
+  // Now and then a free plot is left out, or one is taken from a field that's staying.
+  dealt = all_plots.filter(id => next.is_mapped(id, day) == @rng.chance(0.1))
+  outlines = dealt.group_by(_ => @rng.below(2)).values()
+  reply = scenes.redraw(date(day), ids, outlines.map(plot_ids => ("Redrawn", plot_ids)))
+  for at, plot_ids in outlines {
+    id = id_at(reply, "fields.{at}.id")
+    next.fields.push(Field { id, plot_ids, starts: day, retires: retiring[0].retires })
+  }
+
+  expected = if retiring.any(field => not field.is_on_map(day)) {
+    "409 field_not_on_map"
+  } else if not outlines.is_empty() and retiring[0].retires != retiring[1].retires {
+    "409 retirements_differ"
+  } else if next.has_overlap() {
+    "409"
+  } else {
+    "201"
+  }
+
+  if @ends("redraw", reply, expected) { @diary = next }
+}
+
+fn Season.record(edit self, day: Int) {
+  field = @some_field(day)
+  thing = @pick(Thing.all)
+  reply = if crops.has(thing) {
+    scenes.plant(owner(), field.id, thing.name, date(day))
+  } else {
+    scenes.treat(owner(), field.id, thing.name, date(day))
+  }
+
+  expected = if day > today {
+    "422 date_in_future"
+  } else if not field.is_on_map(day) {
+    "409 field_not_on_map"
+  } else {
+    "201"
+  }
+
+  if @ends("record", reply, expected) {
+    @diary.entries.push(Entry { id: reply.int_at("id"), thing, day, plot_ids: field.plot_ids })
+  }
+}
+
+fn Season.void(edit self) {
+  if @diary.entries.is_empty() { return }
+  at = @rng.below(@diary.entries.size)
+  entry = @diary.entries[at]
+  _ = @ends(
+    "void",
+    scenes.void(owner(), entry.id),
+    if entry.is_void { "409 already_void" } else { "200" },
+  )
+  @diary.entries[at].is_void = true
+}
+
+fn Season.advise(edit self) {
+  after = @pick(Thing.all)
+  before: Thing? = if @rng.chance(0.5) { @pick(crops) } else { none }
+  days = @rng.between(0, diary.longest_wait)
+  id = scenes.advise(@adviser, after.name, before?.name, days).int_at("id")
+  @diary.advice.retain(line => line.after != after or line.before != before)
+  @diary.advice.push(Advice { id, after, before, days })
+}
+
+fn Season.withdraw_advice(edit self) {
+  withdrawn = @rng.choice(@diary.advice) else return
+  _ = @ends("withdraw", @adviser.delete("/waiting-periods/{withdrawn.id}"), "204")
+  @diary.advice.retain(line => line != withdrawn)
+}
+
+fn Season.compare(edit self, sent: Str, expected: Report) {
+  report = json.decode<Report>(sent)
+  for listed in [report.restrictions, report.doubts] {
+    expect listed
+      .map(found => (found.clears_on is none, found.clears_on else ""))
+      .reversed()
+      .is_sorted()
+    for found in listed { @seen.add("report {found.reason}") }
+  }
+
+  expect in_fixed_order(report) == in_fixed_order(expected)
+}
+
+// Obstacles that end on the same day may come in any order.
+fn in_fixed_order(take report: Report) -> Report {
+  report.restrictions.sort_by(found => json.encode(found))
+  report.doubts.sort_by(found => json.encode(found))
+  report
+}
+
+fn Season.ask(edit self, plot_ids: [Int], crop: Thing, day: Int) {
+  @compare(scenes.ask(plot_ids, crop.name, date(day)).body, @diary.report(plot_ids, crop, day))
+}
+
+fn Season.step(edit self) {
+  day = @rng.between(0, last_day)
+  match @rng.below(12) {
+    0..=1 => @draw(@rng.below(last_day))
+    2..=4 => @redraw(day)
+    5..=7 => @record(@rng.between(0, today + 1))
+    8 => @void()
+    9 => @withdraw_advice()
+    else => @advise()
+  }
+
+  @ask(@some_plots(), @pick(crops), day)
+}
+
+fn live_through(seed: Int) -> Set<Text> {
+  var seen = Set<Text>()
+  with_server(() => {
+    scenes.add_four_plots()
+    var season = Season { rng: random.new(seed), adviser: scenes.add_adviser_and_subjects() }
+    expect owner().post("/treatments", `{"name":"Picloram"}`).status() == 201
+    for _ in 0..3 { season.draw(0) }
+    for _ in 0..season.rng.below(12) { season.advise() }
+    for _ in 0..50 { season.step() }
+    for day in 0..=last_day {
+      for crop in crops { season.ask(all_plots, crop, day) }
+    }
+
+    seen = season.seen
+  })
+
+  seen
+}
+
+test "the service agrees with a diary for each plot" (seed: u32) {
+  set_time_limit(5m)
+  _ = live_through(seed)
+}
+
+test "a few seasons reach every outcome" {
+  set_time_limit(5m)
+  var seen = Set<Text>()
+  for seed in 0..6 { seen.add_all(live_through(seed)) }
+  expect seen.keys().sorted() == [
+    "draw 201",
+    "draw 409",
+    "record 201",
+    "record 409 field_not_on_map",
+    "record 422 date_in_future",
+    "redraw 201",
+    "redraw 409",
+    "redraw 409 field_not_on_map",
+    "redraw 409 retirements_differ",
+    "report no_advice",
+    "report no_records",
+    "report waiting",
+    "void 200",
+    "void 409 already_void",
+    "withdraw 204",
+  ]
+}
