@@ -17,7 +17,14 @@ pub type Thing = wheat | lentils | clopyralid | picloram
 pub data Field { id: Int, plot_ids: List<Int>, starts: Int, retires: Int? }
 pub data Advice { id: Int, after: Thing, before: Thing?, days: Int }
 
-pub data Entry { id: Int, thing: Thing, day: Int, plot_ids: List<Int>, is_void: Bool = false }
+pub data Entry {
+  id: Int,
+  thing: Thing,
+  day: Int,
+  plot_ids: List<Int>,
+  is_approval: Bool = false,
+  is_void: Bool = false,
+}
 
 pub data Diary { fields: List<Field> = [], entries: List<Entry> = [], advice: List<Advice> = [] }
 
@@ -159,4 +166,26 @@ fn Diary.layouts(self, plot_ids: [Int]) -> List<Layout> {
       plot_ids: common,
     }
   })
+}
+
+// ## Approvals
+
+// The entries in force that share a plot with this one.
+pub fn Diary.beside(self, entry: Entry) -> List<Entry> {
+  @entries.filter(other => not other.is_void and other.plot_ids.any(id => entry.plot_ids.has(id)))
+}
+
+// Whether this plan, on its own, would restrict a planting that's already approved.
+pub fn Diary.is_upset_by(self, plan: Entry) -> Bool {
+  alone = Diary { ..self, entries: [plan] }
+  @beside(plan).any(
+    other => other.is_approval
+      and not alone.report(other.plot_ids, other.thing, other.day).restrictions.is_empty()
+  )
+}
+
+// An approval doesn't wait for itself, or for its own sowing.
+pub fn Diary.review(self, approval: Entry) -> Report {
+  entries = @entries.filter(entry => entry.thing != approval.thing or entry.day != approval.day)
+  Diary { ..self, entries }.report(approval.plot_ids, approval.thing, approval.day)
 }

@@ -47,7 +47,7 @@ fn Season.draw(edit self, starts: Int) {
   if @ends("draw", reply, if next.has_overlap() { "409" } else { "201" }) { @diary = next }
 }
 
-// A refused field has no id, and isn't kept.
+// What's refused has no id, and isn't kept.
 fn id_at(reply: Reply, path: Str) -> Int {
   if reply.status() == 201 { reply.int_at(path) } else { 0 }
 }
@@ -105,6 +105,39 @@ fn Season.record(edit self, day: Int) {
   }
 }
 
+fn Season.plan(edit self, day: Int) {
+  field = @some_field(day)
+  crop = @pick(crops)
+  reply = scenes.plan(owner(), field.id, crop.name, date(day))
+  plan = Entry {
+    id: id_at(reply, "id"),
+    thing: crop,
+    day,
+    plot_ids: field.plot_ids,
+    is_approval: true,
+  }
+
+  report = @diary.report(field.plot_ids, crop, day)
+
+  // It's morning in UTC, so yesterday is still today in the far west.
+  expected = if day < today - 1 {
+    "422 date_in_past"
+  } else if not field.is_on_map(day) {
+    "409 field_not_on_map"
+  } else if not report.is_ready {
+    "409 not_ready"
+  } else if @diary.beside(plan).any(other => not other.is_approval and other.day > day) {
+    "422 date_in_past"
+  } else if @diary.is_upset_by(plan) {
+    "409 upsets_approval"
+  } else {
+    "201"
+  }
+
+  if @ends("plan", reply, expected) { @diary.entries.push(plan) }
+  if expected == "409 not_ready" { @compare(reply.json_at("report"), report) }
+}
+
 fn Season.void(edit self) {
   if @diary.entries.is_empty() { return }
   at = @rng.below(@diary.entries.size)
@@ -156,18 +189,50 @@ fn Season.ask(edit self, plot_ids: [Int], crop: Thing, day: Int) {
   @compare(scenes.ask(plot_ids, crop.name, date(day)).body, @diary.report(plot_ids, crop, day))
 }
 
+fn Season.ask_about_field(edit self, day: Int) {
+  field = @some_field(day)
+  crop = @pick(crops)
+  reply = owner().get("/fields/{field.id}/readiness?crop={crop.name}&date={date(day)}")
+  if @ends("ask", reply, if field.is_on_map(day) { "200" } else { "409 field_not_on_map" }) {
+    @compare(reply.body, @diary.report(field.plot_ids, crop, day))
+  }
+}
+
+fn Season.review(edit self, approval: Entry) {
+  reply = owner().get("/approvals/{approval.id}")
+  report = @diary.review(approval)
+  stands = report.is_ready and not approval.is_void
+  expect reply.json_at("still_stands") == "{stands}"
+  @compare(reply.json_at("report"), report)
+  @seen.add(
+    if stands {
+      "review stands"
+    } else if approval.is_void {
+      "review void"
+    } else {
+      "review overtaken"
+    }
+  )
+}
+
 fn Season.step(edit self) {
   day = @rng.between(0, last_day)
-  match @rng.below(12) {
-    0..=1 => @draw(@rng.below(last_day))
-    2..=4 => @redraw(day)
-    5..=7 => @record(@rng.between(0, today + 1))
-    8 => @void()
-    9 => @withdraw_advice()
+  match @rng.below(16) {
+    0 => @draw(@rng.below(last_day))
+    1..=3 => @redraw(day)
+    4..=6 => @record(@rng.between(0, today + 1))
+    7..=11 => @plan(@rng.between(today - 2, last_day))
+    12 => @void()
+    13 => @withdraw_advice()
     else => @advise()
   }
 
-  @ask(@some_plots(), @pick(crops), day)
+  approval = @rng.choice(@diary.entries.filter(entry => entry.is_approval))
+  match @rng.below(3) {
+    0 if approval is some(entry) => @review(entry)
+    1 => @ask_about_field(day)
+    else => @ask(@some_plots(), @pick(crops), day)
+  }
 }
 
 fn live_through(seed: Int) -> Set<Text> {
@@ -178,7 +243,7 @@ fn live_through(seed: Int) -> Set<Text> {
     expect owner().post("/treatments", `{"name":"Picloram"}`).status() == 201
     for _ in 0..3 { season.draw(0) }
     for _ in 0..season.rng.below(12) { season.advise() }
-    for _ in 0..50 { season.step() }
+    for _ in 0..60 { season.step() }
     for day in 0..=last_day {
       for crop in crops { season.ask(all_plots, crop, day) }
     }
@@ -199,8 +264,15 @@ test "a few seasons reach every outcome" {
   var seen = Set<Text>()
   for seed in 0..6 { seen.add_all(live_through(seed)) }
   expect seen.keys().sorted() == [
+    "ask 200",
+    "ask 409 field_not_on_map",
     "draw 201",
     "draw 409",
+    "plan 201",
+    "plan 409 field_not_on_map",
+    "plan 409 not_ready",
+    "plan 409 upsets_approval",
+    "plan 422 date_in_past",
     "record 201",
     "record 409 field_not_on_map",
     "record 422 date_in_future",
@@ -211,6 +283,9 @@ test "a few seasons reach every outcome" {
     "report no_advice",
     "report no_records",
     "report waiting",
+    "review overtaken",
+    "review stands",
+    "review void",
     "void 200",
     "void 409 already_void",
     "withdraw 204",
