@@ -81,6 +81,21 @@ test "of three clashing plans that are sent at once, one is approved" {
   })
 }
 
+test "of two clashing plans that are sent at once for fields that share a plot, one is approved" {
+  with_farm(farm => {
+    _ = scenes.redraw("2028-01-01", [1, 2], [("Middle", [2, 3])])
+    plans = [(1, "2027-04-15"), (3, "2028-04-15")]
+    statuses = simulate(
+      only: [],
+      () => tasks.map(
+        plans,
+        ((field_id, date)) => plan(farm.worker, field_id, "lentils", date).status(),
+      ),
+    )
+    expect statuses.sorted() == [201, 409] and count_approvals() == 1
+  })
+}
+
 test "a retry gets the first approval, even if a reply is lost" {
   with_farm(farm => {
     worker = farm.worker.with_header("idempotency-key", "k")

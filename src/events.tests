@@ -1,4 +1,5 @@
 import keys
+import tasks
 import server/scenarios { wait }
 import ./scenes { broken_rule, owner, plant, refusal, test_keys, treat, with_farm }
 
@@ -53,6 +54,14 @@ test "only an owner voids an event, and it stays on file" {
     expect scenes.void(owner(), 1).status() == 200
     expect refusal(scenes.void(owner(), 1)) == "409 already_void"
     expect owner().get("/events").text_at("items.0.void_reason") == "wrong field"
+  })
+}
+
+test "of two voids of an event at once, one is kept" {
+  with_farm(farm => {
+    _ = plant(farm.worker, 1, "wheat", "2026-04-01")
+    statuses = simulate(only: [], () => tasks.map_index(2, _ => scenes.void(owner(), 1).status()))
+    expect statuses.sorted() == [200, 409]
   })
 }
 

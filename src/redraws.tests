@@ -74,3 +74,17 @@ test "of two redraws of a field at once, one is kept" {
     expect statuses.sorted() == [201, 409]
   })
 }
+
+test "a treatment that races a rename is either refused or restricts the new field" {
+  scenes.with_farm(farm => {
+    statuses = simulate(only: [], () => tasks.map_index(2, i => if i == 0 {
+      scenes.redraw("2026-01-01", [1], [("Top", [1, 2])]).status()
+    } else {
+      scenes.treat(farm.worker, 1, "clopyralid", "2026-06-01").status()
+    }))
+
+    restricted = scenes.ask([1, 2], "lentils", "2027-04-15").json_at("plot_ids.restricted")
+    expect (statuses == [201, 201] and restricted == "[1,2]")
+      or (statuses == [201, 409] and restricted == "[]")
+  })
+}
