@@ -26,14 +26,24 @@ fn set_up_family(name: Str) -> Customer {
   spare_id = scenes.add_plot("{name}'s spare", "1").int_at("id")
   _ = scenes.redraw("2020-01-01", [scenes.draw(name, [spare_id], "2020-01-01").int_at("id")], [])
 
-  plot_id = scenes.add_plot(name, "2.5").int_at("id")
-  old_id = scenes.draw(name, [plot_id], "2020-01-01").int_at("id")
-  field_id = scenes.redraw("2024-01-01", [old_id], [(name, [plot_id])]).int_at("fields.0.id")
+  plot_ids = ["north", "south"].map(side => scenes.add_plot("{name}'s {side}", "2.5").int_at("id"))
+  whole_id = scenes.draw(name, plot_ids, "2020-01-01").int_at("id")
+  split = scenes.redraw("2022-01-01", [whole_id], plot_ids.map(id => (name, [id])))
+  half_ids = [split.int_at("fields.0.id"), split.int_at("fields.1.id")]
+  field_id = scenes.redraw("2024-01-01", half_ids, [(name, plot_ids)]).int_at("fields.0.id")
   _ = scenes.treat(worker, field_id, spray, "2026-06-01")
   _ = scenes.void(head, scenes.plant(worker, field_id, crop, "2026-04-01").int_at("id"))
-  _ = scenes.ask([plot_id], crop, "2027-04-15")
+  _ = scenes.ask(plot_ids, crop, "2027-04-15")
   _ = worker.get("/fields/{field_id}/readiness?crop={crop}&date=2027-04-15")
   _ = worker.get("/approvals/{scenes.plan(worker, field_id, crop, "2027-04-15").int_at("id")}")
+
+  // A list needs two items to have a second page.
+  _ = adviser.post("/crops", json.object().put("name", "{name}-lentils").finish())
+  _ = worker.post("/treatments", json.object().put("name", "{name}-lime").finish())
+  for path in ["/crops", "/treatments", "/events"] {
+    next = worker.get("{path}?limit=1").text_at("next")
+    expect worker.get("{path}?after={next}").status() == 200
+  }
 
   Customer {
     people: [head, adviser, worker],
