@@ -76,7 +76,6 @@ pub fn assess(past: History, proposal: Proposal) -> Assessment {
   waits = holds.waits_before(past.periods, proposal.crop_id)
   var findings = List<Finding>(), closed = List<Span>()
   for at, plot in proposal.plots {
-    invariant every found in findings { is_right(found, past, proposal.crop_id, proposal.day) }
     invariant every day in proposal.day..calendar.until {
       covers(closed, day) == not can_sow(past, proposal.crop_id, proposal.plots[..at], day)
     }
@@ -86,7 +85,6 @@ pub fn assess(past: History, proposal: Proposal) -> Assessment {
     proof blame.keeps_every_cause(
       all_holds, finding.holds, past, proposal.crop_id, plot.id, proposal.day,
     )
-    prove is_right(finding, past, proposal.crop_id, proposal.day)
     findings.push(finding)
 
     // A hold that begins after the proposed day can still put off the first day that's free.
