@@ -43,6 +43,14 @@ test "this morning's spraying can't be dodged by a plan for yesterday" {
   })
 }
 
+test "a sowing today rules out a plan for yesterday, on its own plots" {
+  with_farm(farm => {
+    expect plant(farm.worker, 1, "lentils", "2027-03-01").status() == 201
+    expect refusal(plan(farm.worker, 1, "lentils", "2027-02-28")) == "422 date_in_past"
+    expect plan(farm.worker, 2, "lentils", "2027-02-28").status() == 201
+  })
+}
+
 test "plans that clash aren't both approved, in either order, unless one is voided" {
   with_farm(farm => {
     expect plan(farm.worker, 1, "lentils", "2030-01-01").status() == 201
