@@ -74,13 +74,31 @@ NOTES.md has the finer rules, and the questions that the spec leaves open.
 
 ## What's proved, and what's tested
 
-**Proved,** for any history that has been read from the database, whenever the calculation returns:
-- A plot is restricted exactly when one of its waiting periods is running, and clear exactly when none is and no records or advice are missing. A restricted plot has an event to blame, and each one that's blamed was on that plot and began a wait that's still running.
-- Clear, restricted and unknown acres add up exactly to the area of the field's plots.
-- Every plot is clear on the first date, and on no earlier day from the proposed date on.
-- Adding fields and changing their dates clears no restriction, so long as the old fields keep their plots and events.
-- An approval is saved only if every plot that was read for its field, in the same transaction, is clear for that crop on that day.
+The numbers are those of the rules in NOTES.md. A proof starts from the history that was read from the database, and covers each call that returns. It can't see what a SQL statement does.
 
-**Checked by the database, on every write:** no plot is in two fields on one day, no field loses a plot, and no event is changed or deleted.
+**Proved:**
+- A report calls a plot restricted exactly when one of its waiting periods is running, and clear exactly when none is and no records or advice are missing (4). It says `is_ready` exactly when every plot is clear.
+- Its clear, restricted and unknown acres are those of the plots in each state, and add up exactly to the area of all its plots (3).
+- Every plot is clear on `ready_on`, and on no earlier day from the proposed date on. If that's null, no date will do (5).
+- For each plot, every running wait, treatment without advice and recent gap in the records is found, and nothing else is blamed. Each has the right event or the whole gap, and ends on the right day. Gathering them into `restrictions` and `doubts` is only tested.
+- Changing fields' dates and adding fields drops or shortens no wait, whatever field a plot ends up in, so long as the old fields keep their plots and events and the advice stays the same (1). The compiler and the database hold a redraw to that, as below.
+- No route saves an approval unless each plot that's listed for its field is clear for that crop on that day, by what was read in the same transaction (2). No recorded planting or treatment on them, of any date, has a wait left to run, and the crop's own wait doesn't reach another approval there. A plan is refused as `not_ready` only if some plot isn't clear.
 
-**Only tested:** reading the right plots and history, and turning the result into a report, which are both compared with a plain diary for each plot; that a redraw does no more than retire and add fields; that an approval doesn't upset a later one; reviewing an approval; roles, races and retries. A script runs a field of 10,000 plots with 40 years of history, on which a report takes under a second.
+**Checked by the compiler,** which takes each function in src/access.stet to be the only way to write to its table:
+- The redraw route adds no event, voids none and changes no period (1).
+- Only the owner's void route voids an event, and only the adviser's two routes change a period (7).
+- A field gets plots only in the function that draws it.
+
+**Checked at run time:**
+- By the database, on every write: no plot is in two fields on one day (6), no field loses a plot or gains a day, no event or void is changed or deleted (1, 7), and no crop or treatment is changed.
+- On every report and approval: the plots that were read are exactly those that were asked for.
+
+**Only tested:**
+- The SQL that saves records, lists a field's plots and reads their history, and turning its rows into that history.
+- A report's `restrictions`, `doubts` and `layouts`, and its JSON.
+- Reviewing an approval, and that a valid request is accepted.
+- Signing in, roles, races and retries.
+
+The first three are compared with a plain diary that shares no code with the service. It follows random seasons of fields, redraws (backdated ones too), plantings, treatments, approvals, voids, and changed or deleted periods. It predicts which requests are refused, and every part of each report apart from the names of fields and the details of an event beyond its id and date.
+
+A script runs a field of 10,000 plots with 40 years of history, on which a report takes under a second.
