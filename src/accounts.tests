@@ -1,5 +1,6 @@
 import keys
-import server/scenarios { anonymous }
+import tasks
+import server/scenarios { Reply, TestClient, anonymous, wait }
 import ./scenes { owner, test_keys, with_server }
 
 with scenarios
@@ -23,5 +24,26 @@ test "an owner finds someone who has left, and shuts them out" {
     expect owner().get("/accounts").json_at("items.1") == `{"id":2,"name":"ann","role":"adviser"}`
     expect owner().delete("/accounts/2/token").status() == 204
     expect ann.get("/plots").status() == 401
+  })
+}
+
+// Sends a request whose body takes half a second, and has the admin act in the meantime. Returns
+// the status of each.
+fn overtake(client: TestClient, method: Str, path: Str, by_admin: fn() -> Reply) -> (Int, Int) {
+  (admin_status, status) = tasks.all(
+    () => {
+      wait(100ms)
+      by_admin().status()
+    },
+    () => client.with_slow_body(500ms).call(method, path, `{  }`).status(),
+  )
+  (status, admin_status)
+}
+
+test "an owner who is shut out can't get back in by a request that was on its way" {
+  with_server(() => {
+    ann = scenes.add_account("ann", "owner")
+    path = "/accounts/2/token"
+    expect overtake(ann, "POST", path, () => owner().delete(path)) == (401, 204)
   })
 }
