@@ -47,3 +47,26 @@ test "an owner who is shut out can't get back in by a request that was on its wa
     expect overtake(ann, "POST", path, () => owner().delete(path)) == (401, 204)
   })
 }
+
+test "no route that writes accepts a token that ended while the request was on its way" {
+  ending = each("DELETE", "POST")
+  with_server(() => {
+    var id = 1, let_in = List<Text>()
+    for (method, pattern) in scenarios.served_routes() {
+      if method == "GET" or pattern == "/readiness" { continue }
+      is_advice = pattern == "/crops" or pattern.starts_with("/waiting-periods")
+      client = scenes.add_account("ann", if is_advice { "adviser" } else { "owner" })
+      id += 1
+      (status, _) = overtake(
+        client,
+        method,
+        pattern.replace(":id", "{id}"),
+        () => owner().call(ending, "/accounts/{id}/token", ""),
+      )
+      if status != 401 { let_in.push("{method} {pattern}") }
+    }
+
+    expect id > 1
+    expect let_in == []
+  })
+}
