@@ -29,5 +29,6 @@ The spec is silent on these. Each says what the service does today.
 - An approval is refused (`upsets_approval`) if its own wait would still be running on the day of another approval on any of its plots.
 - A redraw may drop plots, or take in ones that are in no field. Its new fields retire when the old ones would have, so those have to agree (`retirements_differ`).
 - To correct a field, redraw it on its first day. Plots, crops and treatments can't be changed or removed.
+- When a token is ended, its requests that are still on their way get 401. One whose transaction had begun may finish, as if it had come first.
 - Plots' names are unique, and so are crops' and treatments' together, ignoring case and outer spaces. Fields may share a name.
 - Limits: a plot has up to 100,000 acres, to four decimal places; a field 10,000 plots; a redraw 1,000 new fields; a period 36,500 days; a name 100 characters; a reason 1,000; a request 1 MiB.

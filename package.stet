@@ -8,3 +8,6 @@ limits src/main.stet
   // One file says who may write to each table.
   only src/access may use server/tables
   nobody may use db.unchecked
+
+  // A route that took one of the library's callers wouldn't notice that its token had ended.
+  only src/access may use http.SignedIn.admit, http.Staff.admit

@@ -6,6 +6,7 @@ import json { Json }
 import keys
 import sql { Row }
 import server/auth
+import server/db { Tx }
 import server/http { SignedIn, Staff }
 import server/row_ids
 import server/tables
@@ -18,16 +19,46 @@ pub type Role = worker | adviser | owner
 pub Role is Json
 pub Role is Row
 
-pub type Member = SignedIn<Text>
-pub type Owner = Staff<Text>
+// Who signed in, and with which stored token. The admin's isn't stored.
+pub type Bearer { account_id: Int, token_hash: [u8; 32]? }
+
+// A token can end between sign-in and the handler's transaction, so each kind of caller looks again
+// inside that. Otherwise an owner who was being shut out could still issue themselves a new one.
+fn Bearer.check_token(self, edit tx: Tx) {
+  hash = @token_hash else return
+  holder = tx.one<Int>("select id from {Accounts.whole().shared()} where token_hash = {hash}")
+  if holder is none { fail error.new(401, "That token has ended.") }
+}
+
+// Anyone who is signed in.
+pub check Member {}
+
+pub Member is verbs.Caller<Bearer> {
+  checks = ["live token"]
+  fn admit(take by: SignedIn<Bearer>, _given: (), edit tx: Tx) -> Member {
+    by.id.check_token(edit tx)
+    Member {}
+  }
+}
+
+pub check Owner { pub account_id: Int, staff: Staff<Bearer> }
+
+pub Owner is verbs.Caller<Bearer> {
+  checks = ["live token"]
+  fn admit(take by: Staff<Bearer>, _given: (), edit tx: Tx) -> Owner {
+    by.id.check_token(edit tx)
+    Owner { account_id: by.id.account_id, staff: by }
+  }
+}
 
 pub check Adviser {}
 
-pub Adviser is verbs.Caller<Text> {
-  checks = ["adviser"]
-  fn admit(take by: SignedIn<Text>, _given: (), edit _tx: verbs.NoDatabase) -> Adviser {
-    claim succeeds == (by.role == Int(Role.adviser))
+pub Adviser is verbs.Caller<Bearer> {
+  checks = ["live token", "adviser"]
+  fn admit(take by: SignedIn<Bearer>, _given: (), edit tx: Tx) -> Adviser {
+    claim succeeds == (Bearer.check_token returned _ and by.role == Int(Role.adviser))
 
+    by.id.check_token(edit tx)
     if by.role != Int(Role.adviser) { fail error.forbidden("Only an adviser may do that.") }
     Adviser {}
   }
@@ -36,43 +67,46 @@ pub Adviser is verbs.Caller<Text> {
 // A worker or an owner.
 pub check Farmer { pub account_id: Int }
 
-pub Farmer is verbs.Caller<Text> {
-  checks = ["worker or owner"]
-  fn admit(take by: SignedIn<Text>, _given: (), edit _tx: verbs.NoDatabase) -> Farmer {
-    claim succeeds == (by.role == Int(Role.worker) or by.role == Int(Role.owner))
+pub Farmer is verbs.Caller<Bearer> {
+  checks = ["live token", "worker or owner"]
+  fn admit(take by: SignedIn<Bearer>, _given: (), edit tx: Tx) -> Farmer {
+    claim succeeds
+      == (Bearer.check_token returned _ and [Int(Role.worker), Int(Role.owner)].has(by.role))
 
+    by.id.check_token(edit tx)
     if by.role != Int(Role.worker) and by.role != Int(Role.owner) {
       fail error.forbidden("Only a worker or an owner may do that.")
     }
 
-    Farmer { account_id: account_id(by.id) }
+    Farmer { account_id: by.id.account_id }
   }
 }
 
-pub fn account_id(caller_id: Str) -> Int {
-  caller_id.to_int() else panic("sign_in names each caller by their account's id")
-}
-
 // The first migration adds this account, which is an owner.
-const admin_id: Str = "1"
+const admin = Bearer { account_id: 1, token_hash: none }
 
 data TokenHolder is Row { id: Int, role: Role }
 
 // The admin's token is a setting. Every other is stored, as its hash.
-pub fn sign_in(request: http.SignInRequest, admin_token: keys.Key) -> auth.SignIn<Text> {
+pub fn sign_in(request: http.SignInRequest, admin_token: keys.Key) -> auth.SignIn<Bearer> {
   proof = auth.verify_key("ADMIN_TOKEN", request.bearer(), admin_token) catch e {
     return auth.key_unavailable(e)
   }
 
   if proof is not none {
-    return auth.by_proof_lookup(proof, _ => :found(copy admin_id, Int(Role.owner)))
+    return auth.by_proof_lookup_with_id(proof, _ => :found(admin, Int(Role.owner)), id_of)
   }
 
-  auth.by_hash(request.bearer(), hash => {
-    holder = Accounts.whole().find_by_token<TokenHolder>("token_hash", hash) else return :unknown
-    :found("{holder.id}", Int(holder.role))
-  })
+  auth.by_hash_with_id(request.bearer(), find_holder, id_of)
 }
+
+fn find_holder(take hash: [u8; 32]) -> auth.LookupResult<Bearer> {
+  holder = Accounts.whole().find_by_token<TokenHolder>("token_hash", hash) else return :unknown
+  :found(Bearer { account_id: holder.id, token_hash: hash }, Int(holder.role))
+}
+
+// The library keeps a caller's idempotency keys under this.
+fn id_of(bearer: Bearer) -> Text { "{bearer.account_id}" }
 
 // ## Accounts
 
@@ -84,7 +118,7 @@ Accounts is tables.OfMember {
 }
 
 pub fn accounts_for(owner: Owner) -> sql.Writable<Accounts, sql.Everyone> {
-  Accounts.whole().for_staff(owner)
+  Accounts.whole().for_staff(owner.staff)
 }
 
 pub data Author is Row { id: Int, name: Text }

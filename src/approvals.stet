@@ -5,7 +5,7 @@ import json { Json }
 import server/db { Tx }
 import server/http
 import server/verbs { Verbs }
-import ./access { Farmer, Member }
+import ./access { Bearer, Farmer, Member }
 import ./events { Event, Planting }
 import ./fields
 import ./ground
@@ -14,7 +14,7 @@ import ./reports { Report }
 import ./subjects
 import ./today
 
-pub fn add_routes(edit router: http.Router<Text>) {
+pub fn add_routes(edit router: http.Router<Bearer>) {
   router.change("POST /fields/:id/approvals", approve)
   router.query("GET /approvals/:id", review)
 }

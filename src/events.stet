@@ -9,20 +9,20 @@ import server/http { Created }
 import server/row
 import server/row_ids { Id }
 import server/verbs { Verbs }
-import ./access { Events, Farmer, Member, Owner }
+import ./access { Bearer, Events, Farmer, Member, Owner }
 import ./fields { Field }
 import ./inputs { FarmDate, Name, Paging }
 import ./subjects { Subject }
 import ./today
 
-pub fn add_routes(edit router: http.Router<Text>) {
+pub fn add_routes(edit router: http.Router<Bearer>) {
   router.read("GET /events", list_events)
   router.change("POST /fields/:id/plantings", record_planting)
   router.change("POST /fields/:id/treatments", record_treatment)
   add_void_route(edit router)
 }
 
-fn add_void_route(edit router: http.Router<Text>) {
+fn add_void_route(edit router: http.Router<Bearer>) {
   claim before http.Router.adds(_, route, _) {
     route.text == "POST /events/:id/void" and route.entry is :staff
   }
@@ -133,7 +133,7 @@ fn void_event(owner: Owner, edit tx: Tx, id: Int, voiding: Voiding) -> Event {
 
   tx.execute("""
     insert into {access.voids_for(owner)} (event_id, reason, voided_by)
-    values ({id}, {voiding.reason}, {access.account_id(owner.id)})
+    values ({id}, {voiding.reason}, {owner.account_id})
     """)
   Event { ..event, void_reason: voiding.reason }
 }

@@ -8,12 +8,12 @@ import server/http { Created }
 import server/row
 import server/row_ids { Id }
 import server/verbs { Verbs }
-import ./access { Fields, Owner, Member }
+import ./access { Bearer, Fields, Member, Owner }
 import ./inputs { FarmDate, Ids, Name, Paging }
 import ./plots
 import ./readiness { Acres }
 
-pub fn add_routes(edit router: http.Router<Text>) {
+pub fn add_routes(edit router: http.Router<Bearer>) {
   router.read("GET /fields", list_fields)
   router.query("GET /fields/:id", show_field)
   router.change("POST /fields", add_field)

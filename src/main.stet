@@ -8,7 +8,7 @@ import system
 import server/config
 import server/db { Db, Tx }
 import server/http
-import ./access { Role }
+import ./access { Bearer, Role }
 import ./accounts
 import ./approvals
 import ./database
@@ -53,7 +53,7 @@ claim never uses access.periods_for except [periods.add_routes]
 // A field gets its plots when it's drawn. One that was added later would inherit its records.
 claim never uses access.field_plots_for except [fields.draw]
 
-fn add_routes(edit router: http.Router<Text>) {
+fn add_routes(edit router: http.Router<Bearer>) {
   accounts.add_routes(edit router)
   plots.add_routes(edit router)
   fields.add_routes(edit router)

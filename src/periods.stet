@@ -6,12 +6,12 @@ import server/http
 import server/row
 import server/row_ids { Id }
 import server/verbs { Verbs }
-import ./access { Adviser, Periods, Member }
+import ./access { Adviser, Bearer, Member, Periods }
 import ./history { WaitDays }
 import ./inputs { Name, Paging }
 import ./subjects
 
-pub fn add_routes(edit router: http.Router<Text>) {
+pub fn add_routes(edit router: http.Router<Bearer>) {
   claim before http.Router.adds(_, route, _) {
     if route.writes {
       route.text == "PUT /waiting-periods" or route.text == "DELETE /waiting-periods/:id"

@@ -7,11 +7,11 @@ import server/db { Page, Tx }
 import server/http { Created }
 import server/row_ids { Id }
 import server/verbs { Verbs }
-import ./access { Owner, Plots, Member }
+import ./access { Bearer, Member, Owner, Plots }
 import ./inputs { Ids, Name, Paging }
 import ./readiness { PlotAcres }
 
-pub fn add_routes(edit router: http.Router<Text>) {
+pub fn add_routes(edit router: http.Router<Bearer>) {
   router.read("GET /plots", list_plots)
   router.change("POST /plots", add_plot)
 }

@@ -5,11 +5,11 @@ import json { Json }
 import server/db { Tx }
 import server/http { Created }
 import server/verbs { Verbs }
-import ./access { Owner }
+import ./access { Bearer, Owner }
 import ./fields { Field, NewField }
 import ./inputs { FarmDate, Ids, Name }
 
-pub fn add_routes(edit router: http.Router<Text>) {
+pub fn add_routes(edit router: http.Router<Bearer>) {
   // Rule 1: a redraw leaves every event in force, and the advice as it was. The database keeps each
   // field's plots, and `readiness.redrawing_clears_nothing` assumes no more than that.
   claim never uses access.events_for

@@ -5,7 +5,7 @@ import time { Date, DayNumber }
 import server/db { Tx }
 import server/http
 import server/verbs { Verbs }
-import ./access { Member }
+import ./access { Bearer, Member }
 import ./events { Event }
 import ./fields
 import ./ground { Overlap }
@@ -16,7 +16,7 @@ import ./readiness { Acres, Areas, Assessment, Plot, Proposal, Standing, can_sow
 import ./spans { calendar }
 import ./subjects
 
-pub fn add_routes(edit router: http.Router<Text>) {
+pub fn add_routes(edit router: http.Router<Bearer>) {
   router.query("POST /readiness", report_on_plots)
   router.query("GET /fields/:id/readiness", report_on_field)
 }

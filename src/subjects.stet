@@ -8,11 +8,11 @@ import server/db { Page, Tx }
 import server/http { Created }
 import server/row_ids { Id }
 import server/verbs { Verbs }
-import ./access { Adviser, Member, Subjects }
+import ./access { Adviser, Bearer, Member, Subjects }
 import ./history { SubjectKind }
 import ./inputs { Name, Paging }
 
-pub fn add_routes(edit router: http.Router<Text>) {
+pub fn add_routes(edit router: http.Router<Bearer>) {
   router.read("GET /crops", (_: Member, paging: Paging) => list(:crop, paging))
   router.read("GET /treatments", (_: Member, paging: Paging) => list(:treatment, paging))
   router.change("POST /crops", add_crop)
