@@ -70,3 +70,11 @@ test "no route that writes accepts a token that ended while the request was on i
     expect let_in == []
   })
 }
+
+test "nobody is told that the admin's token has ended, since it's a setting" {
+  with_server(() => {
+    ann = scenes.add_account("ann", "owner")
+    refused = ann.delete("/accounts/1/token")
+    expect refused.status() == 409 and refused.contains("ADMIN_TOKEN")
+  })
+}
