@@ -78,3 +78,15 @@ test "nobody is told that the admin's token has ended, since it's a setting" {
     expect refused.status() == 409 and refused.contains("ADMIN_TOKEN")
   })
 }
+
+test "a token stops working exactly when a request to end or replace it succeeds" {
+  (method, id) = (each("DELETE", "POST"), each(1..=4))
+  with_server(() => {
+    roles = ["owner", "adviser", "worker"]
+    holders = [owner()] + roles.map(role => scenes.add_account(role, role))
+    has_ended = owner().call(method, "/accounts/{id}/token", "").status() < 300
+    for at, holder in holders {
+      expect holder.get("/plots").status() == if has_ended and at + 1 == id { 401 } else { 200 }
+    }
+  })
+}
