@@ -67,7 +67,7 @@ Send a bearer token. Every role may read the farm's records and ask for reports.
 | `DELETE /waiting-periods/:id` | adviser | |
 | `GET /plots`, `/fields`, `/fields/:id`, `/crops`, `/treatments`, `/waiting-periods` | anyone | `/fields?date=` is the layout on that day |
 | `GET`, `POST /accounts` | owner | `name`, and a `role` of `worker`, `adviser` or `owner` |
-| `POST`, `DELETE /accounts/:id/token` | owner | Each ends the account's last token, and `POST` always issues a new one |
+| `POST`, `DELETE /accounts/:id/token` | owner | Each ends the account's last token, and `POST` always issues a new one. Account 1's is `ADMIN_TOKEN`, so both are a 409 there: restart with another |
 | `GET /healthz` | no token | |
 
 NOTES.md has the finer rules, and the questions that the spec leaves open.

@@ -1,6 +1,10 @@
 import keys
 import tasks
+import server/db { Schema }
 import server/scenarios { Reply, TestClient, anonymous, wait }
+import server/test_db
+import ./database
+import ./main
 import ./scenes { owner, test_keys, with_server }
 
 with scenarios
@@ -88,5 +92,16 @@ test "a token stops working exactly when a request to end or replace it succeeds
     for at, holder in holders {
       expect holder.get("/plots").status() == if has_ended and at + 1 == id { 401 } else { 200 }
     }
+  })
+}
+
+test "a second token that an older build gave the admin is ended, and nobody else's" {
+  inserts: [Sql] = [
+    "update account set token_hash = 'a'",
+    "insert into account (name, role, token_hash) values ('ann', 'owner', 'b')",
+  ]
+  test_db.run(main.main, database.Migrations.steps[..16], inserts: inserts, () => {
+    expect test_db.rows("select name from account where token_hash is not null") == [["ann"]]
+    expect owner().get("/plots").status() == 200
   })
 }

@@ -119,5 +119,15 @@ pub Migrations is db.Schema {
     // A crop that took another's name would escape its waits, and a treatment that became a crop
     // would need no advice.
     db_rules.on_update("subject_never_changes", "subject", "false").ignorable(),
+
+    // No route can end the admin's token, and a stored one would outlast a change of the setting.
+    db.step("end_stored_admin_token", "update account set token_hash = null where id = 1")
+      .ignorable(),
+    db_rules.on_update(
+      "admin_never_changes",
+      "account",
+      "old.id <> 1",
+      message: "To end the admin's token, restart the service with another ADMIN_TOKEN.",
+    ).ignorable(),
   ]
 }
