@@ -111,3 +111,16 @@ test "a retry gets the first approval, even if a reply is lost" {
     expect plan(worker, 1, "lentils", "2027-04-15").status() == 201 and count_approvals() == 1
   })
 }
+
+test "once an approved crop has been sown, the date for sowing it again waits for that" {
+  with_farm(farm => {
+    _ = plan(farm.worker, 1, "lentils", "2027-03-01")
+    _ = plant(farm.worker, 1, "lentils", "2027-03-01")
+    _ = treat(farm.worker, 1, "clopyralid", "2026-06-01")
+    expect owner().get("/approvals/1").text_at("report.ready_on") == "2029-02-28"
+
+    _ = scenes.void(owner(), 1)
+    expect refusal(plan(farm.worker, 1, "lentils", "2029-02-27")) == "409 not_ready"
+    expect plan(farm.worker, 1, "lentils", "2029-02-28").status() == 201
+  })
+}
