@@ -9,6 +9,7 @@ import ./access { Bearer, Farmer, Member }
 import ./events { Event, Planting }
 import ./fields
 import ./ground
+import ./history { History }
 import ./readiness { Proposal }
 import ./reports { Report }
 import ./subjects
@@ -68,8 +69,49 @@ fn approve(farmer: Farmer, edit tx: Tx, id: Int, planned: Planting) -> Decision 
 
 data Review is Json { still_stands: Bool, approval: Event, report: Report }
 
+// No wait is running on the plot on `day`, but for the approval's own. On the approved day, any
+// record of that crop with that date is the same planting.
+spec fn waits_only_for(
+  approval: Event,
+  past: History,
+  crop_id: Int,
+  plot_id: Int,
+  day: Int,
+) -> Bool {
+  every field in past.fields {
+    every event in field.events {
+      every period in past.periods {
+        if field.plot_ids.has(plot_id)
+            and period.after_id == event.subject_id
+            and history.protects(period, crop_id)
+            and event.day <= day < event.day + period.days {
+          event.id == approval.id.value
+            or (event.subject_id == crop_id
+              and event.day == day
+              and day == approval.date.day_number())
+        }
+      }
+    }
+  }
+}
+
 // A treatment, a late record or new advice can overtake an approval, so this assesses it afresh.
 fn review(_: Member, edit tx: Tx, id: Int) -> Review {
+  claim if succeeds and result.still_stands {
+    result.approval.void_reason is none
+      and result.report.ready_on?.day_number() == result.approval.date.day_number()
+  }
+
+  claim if succeeds and result.report.ready_on is some(date) {
+    any subjects.named(_, name, _) returned crop {
+      name == result.approval.name and any ground.load(_, _) returned loaded {
+        every plot in loaded.plots {
+          waits_only_for(result.approval, loaded.history, crop.id.value, plot.id, date.day_number())
+        }
+      }
+    }
+  }
+
   approval = error.found(events.find(edit tx, id))
   if approval.kind != :approval { fail error.not_found() }
 

@@ -184,8 +184,14 @@ pub fn Diary.is_upset_by(self, plan: Entry) -> Bool {
   )
 }
 
-// An approval doesn't wait for itself, or for its own sowing.
+// An approval doesn't wait for itself, or on its own day for its own sowing. Any later date is one
+// that would do if the approval were voided.
 pub fn Diary.review(self, approval: Entry) -> Report {
   entries = @entries.filter(entry => entry.thing != approval.thing or entry.day != approval.day)
-  Diary { ..self, entries }.report(approval.plot_ids, approval.thing, approval.day)
+  report = Diary { ..self, entries }.report(approval.plot_ids, approval.thing, approval.day)
+  if report.is_ready { return report }
+
+  voided = Diary { ..self, entries: @entries.filter(entry => entry.id != approval.id) }
+  later = voided.report(approval.plot_ids, approval.thing, approval.day + 1)
+  Report { ..report, ready_on: later.ready_on }
 }

@@ -83,9 +83,9 @@ fn Season.redraw(edit self, day: Int) {
   if @ends("redraw", reply, expected) { @diary = next }
 }
 
-fn Season.record(edit self, day: Int) {
-  field = @some_field(day)
-  thing = @pick(Thing.all)
+fn Season.work(edit self, day: Int) { @record(@some_field(day), @pick(Thing.all), day) }
+
+fn Season.record(edit self, field: Field, thing: Thing, day: Int) {
   reply = if crops.has(thing) {
     scenes.plant(owner(), field.id, thing.name, date(day))
   } else {
@@ -136,6 +136,7 @@ fn Season.plan(edit self, day: Int) {
 
   if @ends("plan", reply, expected) { @diary.entries.push(plan) }
   if expected == "409 not_ready" { @compare(reply.json_at("report"), report) }
+  if expected == "201" and day <= today and @rng.chance(0.8) { @record(field, crop, day) }
 }
 
 fn Season.void(edit self) {
@@ -220,7 +221,7 @@ fn Season.step(edit self) {
   match @rng.below(16) {
     0 => @draw(@rng.below(last_day))
     1..=3 => @redraw(day)
-    4..=6 => @record(@rng.between(0, today + 1))
+    4..=6 => @work(@rng.between(0, today + 1))
     7..=11 => @plan(@rng.between(today - 2, last_day))
     12 => @void()
     13 => @withdraw_advice()
@@ -246,6 +247,12 @@ fn live_through(seed: Int) -> Set<Text> {
     for _ in 0..60 { season.step() }
     for day in 0..=last_day {
       for crop in crops { season.ask(all_plots, crop, day) }
+    }
+
+    // New advice overtakes approvals, including those that have been sown.
+    for _ in 0..8 {
+      season.advise()
+      for entry in season.diary.entries.filter(entry => entry.is_approval) { season.review(entry) }
     }
 
     seen = season.seen
