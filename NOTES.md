@@ -27,6 +27,7 @@ The spec is silent on these. Each says what the service does today.
 - An event covers its whole field, which has to be on the map that day. It stays on those plots even if a redraw is later dated before it.
 - Plantings and treatments can't be dated in the future, nor approvals in the past. A date counts as today's if it's today in any time zone, except that an approval can't be dated before a planting or a treatment that's recorded on any of its plots.
 - An approval is refused (`upsets_approval`) if its own wait would still be running on the day of another approval on any of its plots.
+- When an approval is reviewed, sowings and approvals of its crop on its day count as the same planting, and don't restrict it. They do count toward any later `ready_on`, which supposes that only this approval is voided.
 - A redraw may drop plots, or take in ones that are in no field. Its new fields retire when the old ones would have, so those have to agree (`retirements_differ`).
 - To correct a field, redraw it on its first day. Plots, crops and treatments can't be changed or removed.
 - When a token is ended, its requests that are still on their way get 401. One whose transaction had begun may finish, as if it had come first.

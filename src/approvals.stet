@@ -2,6 +2,7 @@
 // its date would, so that two plans which clash can't both be approved.
 import error
 import json { Json }
+import time { Date }
 import server/db { Tx }
 import server/http
 import server/verbs { Verbs }
@@ -118,14 +119,19 @@ fn review(_: Member, edit tx: Tx, id: Int) -> Review {
   field = fields.find(edit tx, approval.field_id) else panic("an event's field is a foreign key")
   crop_id = subjects.named(edit tx, approval.name).id.value
   day = approval.date.day_number()
-  var land = ground.load(edit tx, field.plot_ids)
+  land = ground.load(edit tx, field.plot_ids)
+  proposal = Proposal { plots: land.plots, crop_id, day }
 
   // A planting doesn't wait for itself, whether as the approval or as the record of its sowing.
-  for edit traced in land.history.fields {
-    traced.events.retain(event => event.subject_id != crop_id or event.day != day)
+  unsown = land.history.without(event => event.subject_id == crop_id and event.day == day)
+  var report = reports.explain(edit tx, unsown, proposal, land.overlaps)
+
+  // Sowing on a later day would be another planting, which does wait for the first.
+  if not report.is_ready {
+    unapproved = land.history.without(event => event.id == approval.id.value)
+    report.ready_on =
+      readiness.assess(unapproved, proposal).ready_on.map(first => Date.from_day_number(first))
   }
 
-  proposal = Proposal { plots: land.plots, crop_id, day }
-  report = reports.explain(edit tx, land.history, proposal, land.overlaps)
   Review { still_stands: report.is_ready and approval.void_reason is none, approval, report }
 }

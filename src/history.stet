@@ -34,6 +34,15 @@ pub fn History.has_work_after(self, day: DayNumber) -> Bool {
   @fields.any(field => field.events.any(event => not event.is_approval and event.day > day))
 }
 
+pub fn History.without(self, is_left_out: pure fn(Event) -> Bool) -> History {
+  fields = @fields.map(field => Field {
+    ..field,
+    events: field.events.filter(event => not is_left_out(event)),
+  })
+
+  History { fields, periods: @periods }
+}
+
 // ## The rules, as the claims state them
 
 pub spec fn protects(period: Period, crop_id: Int) -> Bool {
