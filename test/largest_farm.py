@@ -96,22 +96,31 @@ def add_advice():
         call("PUT", "/waiting-periods", period, 200, token)
 
 
-with running_service():
-    add_advice()
-    home = f"/fields/{farm_for_years()['id']}"
+def ask_about_lentils():
+    return call("POST", "/readiness", {"plot_ids": PLOTS, "crop": "lentils", "date": "2100-01-01"})
 
-with running_service():
-    report = call("POST", "/readiness", {"plot_ids": PLOTS, "crop": "lentils", "date": "2100-01-01"})
-    assert report["acres"] == {"total": 3333, "clear": 3329.667, "restricted": 3.333, "unknown": 0}
-    assert report["ready_on"] == "2125-05-08"
-    assert [found["event"]["field_name"] for found in report["restrictions"]] == ["Strip 0"]
 
-    assert call("GET", f"{home}/readiness?crop=wheat&date=2100-01-01")["acres"]["restricted"] == 3333
-    call("POST", f"{home}/approvals", {"crop": "lentils", "date": "2125-05-07"}, 409)
-    approval = create(f"{home}/approvals", crop="lentils", date="2125-05-08")
-    assert call("GET", f"/approvals/{approval['id']}")["still_stands"]
-    assert len(call("GET", f"/events?plot_id={PLOTS[0]}&kind=planting")["items"]) == len(YEARS)
-    assert len(call("GET", "/fields")["items"]) == 100
+def main():
+    with running_service():
+        add_advice()
+        home = f"/fields/{farm_for_years()['id']}"
 
-for route, seconds in slowest.items():
-    print(f"{seconds:6.2f} s  {route}")
+    with running_service():
+        report = ask_about_lentils()
+        assert report["acres"] == {"total": 3333, "clear": 3329.667, "restricted": 3.333, "unknown": 0}
+        assert report["ready_on"] == "2125-05-08"
+        assert [found["event"]["field_name"] for found in report["restrictions"]] == ["Strip 0"]
+
+        assert call("GET", f"{home}/readiness?crop=wheat&date=2100-01-01")["acres"]["restricted"] == 3333
+        call("POST", f"{home}/approvals", {"crop": "lentils", "date": "2125-05-07"}, 409)
+        approval = create(f"{home}/approvals", crop="lentils", date="2125-05-08")
+        assert call("GET", f"/approvals/{approval['id']}")["still_stands"]
+        assert len(call("GET", f"/events?plot_id={PLOTS[0]}&kind=planting")["items"]) == len(YEARS)
+        assert len(call("GET", "/fields")["items"]) == 100
+
+    for route, seconds in slowest.items():
+        print(f"{seconds:6.2f} s  {route}")
+
+
+if __name__ == "__main__":
+    main()
