@@ -1,3 +1,4 @@
+import tasks
 import ./history { Event, Field, Period }
 
 const lentils = 1
@@ -65,4 +66,23 @@ test "no day is promised for ground in no field, or past the calendar's end" {
   last_day = calendar.until - 1
   expect lentils_on(last_day, [field_since(0, [1, 2, 3])]).ready_on == last_day
   expect lentils_on(last_day, [field_since(0, [1, 2, 3], [sown(last_day)])]).ready_on is none
+}
+
+// The database ends a transaction that has been idle for 3 s, so a slower report is never sent.
+test "the largest field is assessed in time, however finely it was divided" {
+  width = each(10_000, 100, 10, 1)
+  var fields = List<Field>()
+  for layout in 0..10 {
+    life = Span { from: layout * 100, until: layout * 100 + 100 }
+    for first in 0..10_000 by width {
+      plot_ids = Set.of(List.filled_by(width, at => first + at))
+      fields.push(Field { plot_ids, life, events: [sprayed(life.from)] })
+    }
+  }
+
+  all_plots = List.filled_by(10_000, id => Plot { id, acres: 1 })
+  proposal = Proposal { plots: all_plots, crop_id: lentils, day: 900 }
+  past = History { fields, periods }
+  found = tasks.isolated(limits: tasks.Limits { cpu: :total(3s) }, () => assess(past, proposal))
+  expect found.ready_on == 950 and found.areas().restricted == 10_000
 }
