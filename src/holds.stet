@@ -2,6 +2,7 @@
 import ./blame
 import ./history { Event, Field, History, Period, WaitDays, max_wait, protects }
 import ./spans { Span, calendar, covers }
+import ./lineage { Trails }
 
 pub type Cause = waiting(event_id: Int) | no_advice(event_id: Int) | no_records(gap: Span)
 
@@ -86,8 +87,8 @@ pub spec fn casts_doubt(holds: [Hold], day: Int) -> Bool {
   }
 }
 
-fn event_holds(past: History, waits: Waits, plot_id: Int) -> List<Hold> {
-  proved require waits.stands_for(past.periods)
+fn event_holds(past: History, waits: Waits, trails: Trails, plot_id: Int) -> List<Hold> {
+  proved require waits.stands_for(past.periods) and trails.stands_for(past.fields)
   claim every hold in result { blame.is_fair(hold, past, waits.crop_id, plot_id) }
   claim every day: Int {
     restricts(result, day) == history.is_waiting(past, waits.crop_id, plot_id, day)
@@ -102,18 +103,21 @@ fn event_holds(past: History, waits: Waits, plot_id: Int) -> List<Hold> {
       and blame.names_every_unadvised(result, past, waits.crop_id, plot_id, day)
   }
 
-  past.fields.flat_map(field => if field.plot_ids.has(plot_id) {
-    field.events.filter_map(event => waits.hold_after(event))
-  } else {
-    []
-  })
+  events = trails.of(plot_id).flat_map(at => past.fields[at].events)
+  prove every field in past.fields {
+    every event in field.events {
+      if field.plot_ids.has(plot_id) { events.has(event) }
+    }
+  }
+
+  events.filter_map(event => waits.hold_after(event))
 }
 
 // A wait that's running on a day of the calendar began in this range.
 pub const within_memory = Span { from: calendar.from - max_wait, until: calendar.until }
 
-fn gap_holds(past: History, waits: Waits, plot_id: Int) -> List<Hold> {
-  proved require waits.stands_for(past.periods)
+fn gap_holds(past: History, waits: Waits, trails: Trails, plot_id: Int) -> List<Hold> {
+  proved require waits.stands_for(past.periods) and trails.stands_for(past.fields)
   claim every hold in result { hold.cause is :no_records(_) }
   claim every hold in result { blame.is_fair(hold, past, waits.crop_id, plot_id) }
   claim every day in calendar.from..calendar.until {
@@ -124,8 +128,7 @@ fn gap_holds(past: History, waits: Waits, plot_id: Int) -> List<Hold> {
     blame.names_every_gap(result, past, waits.crop_id, plot_id, day)
   }
 
-  lives =
-    past.fields.filter_map(field => if field.plot_ids.has(plot_id) { field.life } else { none })
+  lives = trails.of(plot_id).map(at => past.fields[at].life)
   gaps = spans.gaps(lives, within_memory)
   prove every day: Int {
     covers(lives, day) == history.is_recorded(past.fields, plot_id, day)
@@ -139,8 +142,8 @@ fn gap_holds(past: History, waits: Waits, plot_id: Int) -> List<Hold> {
   gaps.map(gap => waits.hold_after_gap(gap))
 }
 
-pub fn on_plot(past: History, waits: Waits, plot_id: Int) -> List<Hold> {
-  proved require waits.stands_for(past.periods)
+pub fn on_plot(past: History, waits: Waits, trails: Trails, plot_id: Int) -> List<Hold> {
+  proved require waits.stands_for(past.periods) and trails.stands_for(past.fields)
   claim every hold in result { blame.is_fair(hold, past, waits.crop_id, plot_id) }
   claim every day: Int {
     restricts(result, day) == history.is_waiting(past, waits.crop_id, plot_id, day)
@@ -154,5 +157,5 @@ pub fn on_plot(past: History, waits: Waits, plot_id: Int) -> List<Hold> {
     blame.names_every_cause(result, past, waits.crop_id, plot_id, day)
   }
 
-  event_holds(past, waits, plot_id) + gap_holds(past, waits, plot_id)
+  event_holds(past, waits, trails, plot_id) + gap_holds(past, waits, trails, plot_id)
 }

@@ -10,7 +10,12 @@ const periods: List<Period> = [
 const spraying = Event { id: 7, subject_id: herbicide, kind: :treatment, day: 100 }
 
 fn holds_on_first_plot(fields: [Field], advice: [Period], crop_id: Int) -> List<Hold> {
-  on_plot(History { fields, periods: advice }, waits_before(advice, crop_id), 1)
+  on_plot(
+    History { fields, periods: advice },
+    waits_before(advice, crop_id),
+    lineage.trace_plots(fields),
+    1,
+  )
 }
 
 test "the longest period that protects the crop is the one that counts" {

@@ -3,6 +3,7 @@ import time { DayNumber }
 import ./blame
 import ./history { History, is_clear, is_in_doubt, is_waiting }
 import ./holds { Hold }
+import ./lineage
 import ./spans { Span, calendar, covers }
 
 pub type Acres = Decimal(4)
@@ -74,13 +75,14 @@ pub fn assess(past: History, proposal: Proposal) -> Assessment {
   }
 
   waits = holds.waits_before(past.periods, proposal.crop_id)
+  trails = lineage.trace_plots(past.fields)
   var findings = List<Finding>(), closed = List<Span>()
   for at, plot in proposal.plots {
     invariant every day in proposal.day..calendar.until {
       covers(closed, day) == not can_sow(past, proposal.crop_id, proposal.plots[..at], day)
     }
 
-    all_holds = holds.on_plot(past, waits, plot.id)
+    all_holds = holds.on_plot(past, waits, trails, plot.id)
     finding = finding_on(proposal.day, plot, all_holds)
     proof blame.keeps_every_cause(
       all_holds, finding.holds, past, proposal.crop_id, plot.id, proposal.day,
