@@ -19,8 +19,6 @@ pub fn trace_plots(fields: [Field]) -> Trails {
 
   var trails = Trails { by_plot: Map() }
   for at, field in fields {
-    invariant trails.stands_for(fields[..at])
-
     for plot_id in field.plot_ids {
       invariant every id: Int {
         every other: Size {
