@@ -4,11 +4,16 @@
 The spec is silent on these. Each says what the service does today.
 
 - **What makes ground unknown?** Two things. A plot was in no field on some recent day, so nothing could be recorded on it. ("Recent" is within the longest waiting period before the proposed crop.) Or it had a treatment for which the adviser has entered no period before that crop. Unknown ground is never approved.
+- **Should new ground be clear for a crop that has no periods yet?** It is, from its first day in a field, since there's no wait to look back over. Yet a recorded treatment with no advice would hold it for ever. The alternative is to ask for some years of records, whatever the advice.
 - **Are a field's records complete?** They're taken to be, from its first day. So dating a field back to 2020 says that everything done on it since 2020 has been entered.
 - **Does a wait between crops run from sowing or from harvest?** From sowing, since the spec records no harvests. The adviser has to count the growing season in. Two crops with no period between them need no wait, even on the same day.
 - **What if a worker sowed without approval?** It's recorded all the same, since the soil has had it. Recording a planting doesn't approve it.
 - **Does an approved planting count before it's sown?** Yes, from its date, until it's voided. If the crop is sown on another day or not at all, an owner should void the approval.
-- **What if a treatment or new advice comes after an approval?** It's accepted, and `GET /approvals/:id` then says that the approval no longer stands. Nobody is notified, so look there before sowing.
+- **What if a treatment or new advice comes after an approval?** It's accepted, and `GET /approvals/:id` then says whether the approval still stands. Nobody is notified, so look there before sowing. That's only about the approved day, so it still stands if the field is sprayed on a later one. To sow late, ask about the new date. The alternative is for an unsown approval to lapse.
+- **Should `ready_on` allow for later approvals?** It only says when the ground is clear, so a plan for that day can still get `upsets_approval`. It could skip such days.
+- **May an owner act as the adviser?** Rule 7 separates roles, and not people. An owner can issue a token for anyone's account and use it, and a period's earlier values aren't kept. They could be kept on file, as voided events are.
+- **May a crop and a treatment share a name?** No, and anyone may add a treatment. So if a worker adds "barley" as one, the crop needs another name for good. The adviser could be allowed to remove a name that has never been used.
+- **How much history must one report cover?** Nothing limits what a worker records. A report lists the plots under each restriction and doubt, so on 10,000 plots it runs out of memory (507) at about 1,000 of those for each plot. It runs out of time (503) at about 25,000 events for each. An approval then fails too, and fewer plots can still be asked about. Going further needs a shorter form of report, or a quota.
 
 ## Rules that must always hold
 1. Renaming, splitting or merging a field never clears a restriction.

@@ -60,7 +60,7 @@ Send a bearer token. Every role may read the farm's records and ask for reports.
 | `POST /events/:id/void` | owner | `reason` |
 | `POST /plots` | owner | `name`, `acres` |
 | `POST /fields` | owner | `name`, `plot_ids`, `starts_on`, and optionally `retired_on`, its first day off the map |
-| `POST /redraws` | owner | `date`, the ids to `retire`, and the fields to `draw`, if any. This renames, splits and merges |
+| `POST /redraws` | owner | `date`, the ids to `retire`, and the fields to `draw`, which may be `[]`. This renames, splits and merges |
 | `POST /crops` | adviser | `name` |
 | `POST /treatments` | anyone | `name` |
 | `PUT /waiting-periods` | adviser | `after` (a crop or a treatment), `before` (a crop, or leave it out for every crop), `days` |
@@ -68,7 +68,7 @@ Send a bearer token. Every role may read the farm's records and ask for reports.
 | `GET /plots`, `/fields`, `/fields/:id`, `/crops`, `/treatments`, `/waiting-periods` | anyone | `/fields?date=` is the layout on that day |
 | `GET`, `POST /accounts` | owner | `name`, and a `role` of `worker`, `adviser` or `owner` |
 | `POST`, `DELETE /accounts/:id/token` | owner | Each ends the account's last token, and `POST` always issues a new one. Account 1's is `ADMIN_TOKEN`, so both are a 409 there: restart with another |
-| `GET /healthz` | no token | |
+| `GET /healthz` | no token | It says that the process is up, even if the database isn't |
 
 NOTES.md has the finer rules, and the questions that the spec leaves open.
 
@@ -80,6 +80,7 @@ The numbers are those of the rules in NOTES.md. A proof starts from the history 
 - A report calls a plot restricted exactly when one of its waiting periods is running, and clear exactly when none is and no records or advice are missing (4). It says `is_ready` exactly when every plot is clear.
 - Its clear, restricted and unknown acres are those of the plots in each state, and add up exactly to the area of all its plots (3).
 - Every plot is clear on `ready_on`, and on no earlier day from the proposed date on. If that's null, no date will do (5).
+- The report in an approval's review leaves that planting out, as NOTES.md says. No other wait is running on its `ready_on`, and the approval only `still_stands` if that's its own date and it isn't void. The rest of a review is only tested.
 - For each plot, every running wait, treatment without advice and recent gap in the records is found, and nothing else is blamed. Each has the right event or the whole gap, and ends on the right day. Gathering them into `restrictions` and `doubts` is only tested.
 - Changing fields' dates and adding fields drops or shortens no wait, whatever field a plot ends up in, so long as the old fields keep their plots and events and the advice stays the same (1). The compiler and the database hold a redraw to that, as below.
 - No route saves an approval unless each plot that's listed for its field is clear for that crop on that day, by what was read in the same transaction (2). No recorded planting or treatment on them, of any date, has a wait left to run, and the crop's own wait doesn't reach another approval there. A plan is refused as `not_ready` only if some plot isn't clear.
@@ -88,17 +89,18 @@ The numbers are those of the rules in NOTES.md. A proof starts from the history 
 - The redraw route adds no event, voids none and changes no period (1).
 - Only the owner's void route voids an event, and only the adviser's two routes change a period (7).
 - A field gets plots only in the function that draws it.
+- A signed-in route takes one of that file's callers, each of which looks the token up again in a write's own transaction.
 
 **Checked at run time:**
-- By the database, on every write: no plot is in two fields on one day (6), no field loses a plot or gains a day, no event or void is changed or deleted (1, 7), and no crop or treatment is changed.
+- By the database, on every write: no plot is in two fields on one day (6), no field loses a plot or gains a day, no event or void is changed or deleted (1, 7), no crop or treatment is changed, and nor is the admin's account.
 - On every report and approval: the plots that were read are exactly those that were asked for.
 
 **Only tested:**
 - The SQL that saves records, lists a field's plots and reads their history, and turning its rows into that history.
 - A report's `restrictions`, `doubts` and `layouts`, and its JSON.
-- Reviewing an approval, and that a valid request is accepted.
+- That a valid request is accepted, and how long a report takes.
 - Signing in, roles, races and retries.
 
 The first three are compared with a plain diary that shares no code with the service. It follows random seasons of fields, redraws (backdated ones too), plantings, treatments, approvals, voids, and changed or deleted periods. It predicts which requests are refused, and every part of each report apart from the names of fields and the details of an event beyond its id and date.
 
-A script runs a field of 10,000 plots with 40 years of history, on which a report has taken up to two seconds. It prints the times, and sets no limit on them.
+A script runs a field of 10,000 plots with 40 years of history, on which a report has taken up to two seconds. It prints the times, and sets no limit on them. slow/many_layouts.py adds 12,000 fields to that history, and is run by hand.
