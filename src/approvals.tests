@@ -1,6 +1,11 @@
 import keys
+import sql
 import tasks
+import server/db { Schema }
 import server/scenarios
+import server/test_db
+import ./database
+import ./main
 import ./scenes { advise, owner, plan, plant, refusal, test_keys, treat, with_farm }
 
 with scenarios
@@ -26,6 +31,35 @@ test "unknown ground isn't approved, and nor is a day that has passed" {
     expect refusal(plan(farm.worker, 1, "wheat", "2027-04-15")) == "409 not_ready"
     expect refusal(plan(farm.worker, 2, "wheat", "2027-02-27")) == "422 date_in_past"
     expect plan(farm.worker, 2, "wheat", "2027-02-28").status() == 201
+  })
+}
+
+test "a crop that lacks advice isn't approved on new ground until it has 730 days of records" {
+  scenes.with_rented_ground(farm => {
+    for date in ["2027-05-01", "2028-12-29"] {
+      expect refusal(plan(farm.worker, 1, "chickpeas", date)) == "409 not_ready"
+    }
+
+    expect plan(farm.worker, 1, "chickpeas", "2028-12-30").status() == 201
+  })
+}
+
+test "an older build's approval on new ground doesn't stand if its crop lacks advice" {
+  inserts: [Sql] = [
+    "insert into plot (name, name_key, acres) values ('A', 'a', 160)",
+    "insert into field (name, starts_on) values ('Rented', '2027-01-01')",
+    "insert into field_plot values (1, 1)",
+    "insert into subject (kind, name, name_key) values ('crop', 'chickpeas', 'chickpeas')",
+    """
+      insert into event (kind, field_id, subject_id, date, entered_by)
+      values ('approval', 1, 1, '2027-05-01', 1)
+      """,
+  ]
+  test_db.run(main.main, database.Migrations.steps, inserts: inserts, () => {
+    reviewed = owner().get("/approvals/1")
+    expect reviewed.json_at("still_stands") == "false"
+    expect reviewed.text_at("report.doubts.0.reason") == "no_records"
+    expect reviewed.text_at("report.ready_on") == "2028-12-30"
   })
 }
 

@@ -1,6 +1,6 @@
 import keys
 import server/scenarios
-import ./scenes { advise, ask, owner, plant, refusal, test_keys, treat, with_farm }
+import ./scenes { advise, ask, owner, plant, ready_on, refusal, test_keys, treat, with_farm }
 
 with scenarios
 with Keys, keys.KeyChecks = test_keys()
@@ -78,6 +78,52 @@ test "new ground is unknown until its records reach back as far as the longest w
 
     _ = scenes.draw("The seller's", [5], "2020-01-01", "2027-01-01")
     expect ask([4, 5], "lentils", "2027-04-15").json_at("is_ready") == "true"
+  })
+}
+
+test "new ground is unknown for 730 days for a crop that lacks advice, even once it's merged" {
+  scenes.with_rented_ground(_ => {
+    apart = ask([1, 2], "chickpeas", "2027-05-01")
+    expect scenes.redraw("2027-02-01", [1, 2], [("Big", [1, 2])]).status() == 201
+    merged = owner().get("/fields/3/readiness?crop=chickpeas&date=2027-05-01")
+    for report in [apart, merged, ask([1, 2], "chickpeas", "2027-05-01")] {
+      expect report.json_at("acres")
+        == `{"total":200.0000,"clear":40.0000,"restricted":0.0000,"unknown":160.0000}`
+      expect report.text_at("ready_on") == "2028-12-30"
+      expect report.json_at("doubts")
+        == `[{"reason":"no_records","event":null,"gap":{"first_day":null,"last_day":"2026-12-31"},`
+          + `"clears_on":"2028-12-30","acres":160.0000,"plot_ids":[1]}]`
+    }
+  })
+}
+
+test "new ground waits only for the longest period if the crop's advice is complete" {
+  scenes.with_rented_ground(farm => {
+    expect ask([1], "wheat", "2027-05-01").json_at("plot_ids.clear") == "[1]"
+    expect ask([1], "lentils", "2027-05-01").json_at("plot_ids.unknown") == "[1]"
+    expect ready_on(1, "lentils") == "2028-06-23"
+
+    _ = advise(farm.adviser, "clopyralid", none, 300)
+    expect ready_on(1, "chickpeas") == "2027-10-27"
+  })
+}
+
+test "while advice is incomplete, only a period of over 730 days changes new ground's date" {
+  scenes.with_rented_ground(farm => {
+    _ = advise(farm.adviser, "chickpeas", "chickpeas", 30)
+    expect ready_on(1, "chickpeas") == "2028-12-30"
+    _ = advise(farm.adviser, "chickpeas", "chickpeas", 1_095)
+    expect ready_on(1, "chickpeas") == "2029-12-30"
+  })
+}
+
+test "a farm with no treatments and no periods has no advice for its new ground" {
+  scenes.with_server(() => {
+    _ = scenes.add_account("ada", "adviser").post("/crops", `{"name":"Wheat"}`)
+    _ = scenes.add_plot("A", "160")
+    _ = scenes.draw("Rented", [1], "2027-01-01")
+    expect ask([1], "wheat", "2027-05-01").json_at("plot_ids.unknown") == "[1]"
+    expect ready_on(1, "wheat") == "2028-12-30"
   })
 }
 

@@ -95,6 +95,22 @@ pub fn with_farm(scene: fn(Farm)) {
   })
 }
 
+// Rented (field 1, plot 1) has no history before 2027. Home (field 2, plot 2) goes back to 2020.
+// Clopyralid has a period before lentils and wheat, but nothing comes before chickpeas.
+pub fn with_rented_ground(scene: fn(Farm)) {
+  with_server(() => {
+    expect add_plot("A", "160").status() == 201 and add_plot("B", "40").status() == 201
+    expect draw("Rented", [1], "2027-01-01").status() == 201
+    expect draw("Home", [2], "2020-01-01").status() == 201
+
+    adviser = add_adviser_and_subjects()
+    expect adviser.post("/crops", `{"name":"Chickpeas"}`).status() == 201
+    expect advise(adviser, "clopyralid", "lentils", 540).status() == 200
+    expect advise(adviser, "clopyralid", "wheat", 0).status() == 200
+    scene(Farm { worker: add_account("will", "worker"), adviser })
+  })
+}
+
 pub fn plant(client: TestClient, field_id: Int, crop: Str, date: Str) -> Reply {
   body = json.object().put("crop", crop).put("date", date)
   client.post("/fields/{field_id}/plantings", body.finish())
@@ -112,6 +128,11 @@ pub fn void(client: TestClient, event_id: Int) -> Reply {
 pub fn ask(plot_ids: [Int], crop: Str, date: Str) -> Reply {
   body = json.object().put("plot_ids", plot_ids).put("crop", crop).put("date", date)
   owner().post("/readiness", body.finish())
+}
+
+// The first date from 2027-05-01 on when the plot is clear.
+pub fn ready_on(plot_id: Int, crop: Str) -> Text {
+  ask([plot_id], crop, "2027-05-01").text_at("ready_on")
 }
 
 pub fn plan(client: TestClient, field_id: Int, crop: Str, date: Str) -> Reply {
