@@ -113,6 +113,20 @@ fn review(_: Member, edit tx: Tx, id: Int) -> Review {
     }
   }
 
+  claim if succeeds {
+    any subjects.named(_, name, _) returned crop {
+      name == result.approval.name and any ground.load(_, _) returned loaded {
+        reports.rests_on_records(
+          result.report,
+          loaded.history,
+          crop.id.value,
+          loaded.plots,
+          result.approval.date.day_number(),
+        )
+      }
+    }
+  }
+
   approval = error.found(events.find(edit tx, id))
   if approval.kind != :approval { fail error.not_found() }
 

@@ -3,16 +3,20 @@
 import json { Json }
 import time { Date }
 
-// Everything is dated from day 0 to `last_day`. The scenes' clock is on `today`.
+// Everything is dated from day 0 to `last_day`, but a field may start `two_years` earlier than
+// that. The scenes' clock is on `today`.
 pub const today = 10
 pub const last_day = 15
 pub const longest_wait = 5
+pub const two_years = 730
 
 pub fn date(day: Int) -> Text { "{Date.from_day_number(20_878 - today + day)}" }
 
 expect date(today) == "2027-03-01"
 
 pub type Thing = wheat | lentils | clopyralid | picloram
+
+pub fn Thing.is_treatment(self) -> Bool { self is not :wheat | :lentils }
 
 pub data Field { id: Int, plot_ids: List<Int>, starts: Int, retires: Int? }
 pub data Advice { id: Int, after: Thing, before: Thing?, days: Int }
@@ -37,19 +41,19 @@ pub fn Diary.is_mapped(self, plot_id: Int, day: Int) -> Bool {
 }
 
 pub fn Diary.has_overlap(self) -> Bool {
-  days(0, last_day).any(day => {
+  days.any(day => {
     mapped = @fields.filter(field => field.is_on_map(day)).flat_map(field => field.plot_ids)
     Set.of(mapped).size < mapped.size
   })
 }
 
-fn days(first: Int, last: Int) -> List<Int> {
-  List.filled_by(max(last - first + 1, 0), i => first + i)
-}
+// The days that are worth trying. Nothing begins or ends on any other.
+const days: List<Int> = [-two_years, 0, two_years].flat_map(
+  start => List.filled_by(last_day + longest_wait + 2, i => start - 1 + i)
+)
 
-// Nothing changes once the last day and the longest wait are over.
 fn first_date(from: Int, suits: fn(Int) -> Bool) -> Text? {
-  date(try days(from, last_day + longest_wait).first_where(day => suits(day)))
+  date(try days.first_where(day => day >= from and suits(day)))
 }
 
 // ## The report, as a client reads it
@@ -128,21 +132,28 @@ fn Diary.obstacles(self, plot_id: Int, crop: Thing, day: Int) -> List<Obstacle> 
     if not is_over(lines, day - entry.day) {
       clears_on = first_date(day, later => is_over(lines, later - entry.day))
       found.push(Obstacle { reason: "waiting", event, clears_on })
-    } else if lines.is_empty() and entry.thing is :clopyralid | :picloram {
+    } else if lines.is_empty() and entry.thing.is_treatment() {
       found.push(Obstacle { reason: "no_advice", event })
     }
   }
 
-  for missed in days(day - longest_wait, day) {
-    if @is_mapped(plot_id, missed) or (missed < day and is_over(advice, day - missed)) { continue }
-    first = days(1, missed).last_where(at => @is_mapped(plot_id, at - 1))
-    last = days(missed, last_day).first_where(at => @is_mapped(plot_id, at + 1))
+  is_incomplete = advice.is_empty()
+    or Thing.all.any(thing => thing.is_treatment() and not advice.any(line => line.after == thing))
+  at_least = if is_incomplete { two_years } else { 1 }
+  for missed in days {
+    if missed > day or @is_mapped(plot_id, missed) { continue }
+    if day - missed >= at_least and is_over(advice, day - missed) { continue }
+
+    // One day of each gap is enough.
+    if missed < day and not @is_mapped(plot_id, missed + 1) { continue }
+    first = days.last_where(at => at <= missed and @is_mapped(plot_id, at - 1))
+    last = days.first_where(at => at >= missed and @is_mapped(plot_id, at + 1))
     found.push(Obstacle {
       reason: "no_records",
       gap: Gap { first_day: first.map(at => date(at)), last_day: last.map(at => date(at)) },
       clears_on: first_date(
         day,
-        later => last is some(end) and later > end and is_over(advice, later - end),
+        later => last is some(end) and later - end >= at_least and is_over(advice, later - end),
       ),
     })
   }

@@ -50,7 +50,8 @@ pub fn load(edit tx: Tx, plot_ids: Ids) -> Ground {
   })
 
   periods = tx.all<Period>("select * from {access.periods()}")
-  Ground { plots: found, overlaps, history: History { fields, periods } }
+  treatment_ids = tx.all<Int>("select id from {access.subjects()} where kind = 'treatment'")
+  Ground { plots: found, overlaps, history: History { fields, periods, treatment_ids } }
 }
 
 fn Overlap.life(self) -> Span {

@@ -28,7 +28,8 @@ pub data Field { plot_ids: Set<Int>, life: Span, events: List<Event> }
 // An adviser's waiting period. With no `before_id`, it comes before every crop.
 pub data Period is Row { after_id: Int, before_id: Int?, days: WaitDays }
 
-pub data History { fields: List<Field>, periods: List<Period> }
+// `treatment_ids` has every treatment on the farm's list, whether or not it has been used.
+pub data History { fields: List<Field>, periods: List<Period>, treatment_ids: List<Int> }
 
 pub fn History.has_work_after(self, day: DayNumber) -> Bool {
   @fields.any(field => field.events.any(event => not event.is_approval and event.day > day))
@@ -40,7 +41,7 @@ pub fn History.without(self, is_left_out: pure fn(Event) -> Bool) -> History {
     events: field.events.filter(event => not is_left_out(event)),
   })
 
-  History { fields, periods: @periods }
+  History { fields, periods: @periods, treatment_ids: @treatment_ids }
 }
 
 // ## The rules, as the claims state them
@@ -64,6 +65,11 @@ pub spec fn is_waiting(history: History, crop_id: Int, plot_id: Int, day: Int) -
 
 pub spec fn has_advice(periods: [Period], subject_id: Int, crop_id: Int) -> Bool {
   any period in periods { period.after_id == subject_id and protects(period, crop_id) }
+}
+
+pub spec fn has_complete_advice(history: History, crop_id: Int) -> Bool {
+  (any period in history.periods { protects(period, crop_id) })
+    and every id in history.treatment_ids { has_advice(history.periods, id, crop_id) }
 }
 
 // The plot has had a treatment, and nobody has said how long this crop has to wait after it.
@@ -104,6 +110,12 @@ pub spec fn is_in_doubt(history: History, crop_id: Int, plot_id: Int, day: Int) 
 
 pub spec fn is_clear(history: History, crop_id: Int, plot_id: Int, day: Int) -> Bool {
   not is_waiting(history, crop_id, plot_id, day) and not is_in_doubt(history, crop_id, plot_id, day)
+}
+
+// Rule 8, which has to hold wherever a plot is called clear.
+pub spec fn has_enough_records(history: History, crop_id: Int, plot_id: Int, day: Int) -> Bool {
+  has_complete_advice(history, crop_id)
+    or every earlier in (day - 729)..=day { is_recorded(history.fields, plot_id, earlier) }
 }
 
 // The harm that an approval must never do. No work on the plot, whatever its date, has a wait left

@@ -11,7 +11,7 @@ const spraying = Event { id: 7, subject_id: herbicide, kind: :treatment, day: 10
 
 fn holds_on_first_plot(fields: [Field], advice: [Period], crop_id: Int) -> List<Hold> {
   on_plot(
-    History { fields, periods: advice },
+    History { fields, periods: advice, treatment_ids: [herbicide] },
     waits_before(advice, crop_id),
     lineage.trace_plots(fields),
     1,

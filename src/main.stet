@@ -22,13 +22,14 @@ import ./redraws
 import ./reports
 import ./subjects
 
-// Rule 2: no route saves an approval unless, by the history that it read in the same transaction,
-// every plot of the field is clear for that crop on that day.
+// Rules 2 and 8: no route saves an approval unless, by the history that it read in the same
+// transaction, every plot of the field is clear for that crop on that day.
 claim before events.add(_, _, kind, field, crop, date) inside db.change {
   if kind == :approval {
     any ground.load(_, plot_ids) returned land {
       plot_ids == field.plot_ids and every plot_id in field.plot_ids {
         history.is_clear(land.history, crop.id.value, plot_id, date.day_number())
+          and history.has_enough_records(land.history, crop.id.value, plot_id, date.day_number())
           and history.is_harmless(land.history, crop.id.value, plot_id, date.day_number())
       }
     }

@@ -162,6 +162,28 @@ pub proof fn areas_add_up_to_the_field(past: History, proposal: Proposal) {
     == proposal.plots.sum(plot => plot.acres.units)
 }
 
+// Ground never looks safer for what we don't know of it. If a plot is clear, then no listed
+// treatment could have kept the crop off it from a day in the last 730 that has no records.
+pub proof fn missing_records_hide_no_treatment(
+  past: History,
+  proposal: Proposal,
+  at: Size,
+  missed: Int,
+) {
+  require at < proposal.plots.size and proposal.day - 730 < missed <= proposal.day
+  require not history.is_recorded(past.fields, proposal.plots[at].id, missed)
+
+  claim if assess(past, proposal).findings[at].standing == :clear {
+    every id in past.treatment_ids {
+      history.has_advice(past.periods, id, proposal.crop_id) and every period in past.periods {
+        if period.after_id == id and history.protects(period, proposal.crop_id) {
+          missed + period.days <= proposal.day
+        }
+      }
+    }
+  }
+}
+
 // A redraw ends some fields and adds others. So this lets any field's dates change, and any fields
 // be added, which covers any number of renames, splits and merges. The plot may have other
 // neighbors in the second proposal, and so in the history that's read for it.

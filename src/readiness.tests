@@ -26,7 +26,10 @@ fn sprayed(day: DayNumber) -> Event {
 fn sown(day: DayNumber) -> Event { Event { id: 2, subject_id: lentils, kind: :crop, day } }
 
 fn lentils_on(day: DayNumber, fields: [Field]) -> Assessment {
-  assess(History { fields, periods }, Proposal { plots, crop_id: lentils, day })
+  assess(
+    History { fields, periods, treatment_ids: [herbicide] },
+    Proposal { plots, crop_id: lentils, day },
+  )
 }
 
 test "a field's acres are sorted into clear, restricted and unknown" {
@@ -82,7 +85,7 @@ test "the largest field is assessed in time, however finely it was divided" {
 
   all_plots = List.filled_by(10_000, id => Plot { id, acres: 1 })
   proposal = Proposal { plots: all_plots, crop_id: lentils, day: 900 }
-  past = History { fields, periods }
+  past = History { fields, periods, treatment_ids: [herbicide] }
   found = tasks.isolated(limits: tasks.Limits { cpu: :total(3s) }, () => assess(past, proposal))
   expect found.ready_on == 950 and found.areas().restricted == 10_000
 }

@@ -9,7 +9,7 @@ import ./access { Bearer, Member }
 import ./events { Event }
 import ./fields
 import ./ground { Overlap }
-import ./history { History, is_clear, is_waiting }
+import ./history { History, has_enough_records, is_clear, is_waiting }
 import ./holds { Hold }
 import ./inputs { FarmDate, Ids, Name }
 import ./readiness { Acres, Areas, Assessment, Plot, Proposal, Standing, can_sow }
@@ -91,6 +91,7 @@ pub spec fn answers(report: Report, plot_ids: [Int], crop_name: Str, date: Date)
         and loaded_ids == plot_ids
         and sorts_rightly(report, land.history, crop.id.value, land.plots, date.day_number())
         and dates_rightly(report, land.history, crop.id.value, land.plots, date.day_number())
+        and rests_on_records(report, land.history, crop.id.value, land.plots, date.day_number())
     }
   }
 }
@@ -137,6 +138,24 @@ pub spec fn dates_rightly(
     and every sooner in day..first { not can_sow(past, crop_id, plots, sooner) }
 }
 
+// Rule 8, on the proposed day and on the first date.
+pub spec fn rests_on_records(
+  report: Report,
+  past: History,
+  crop_id: Int,
+  plots: [Plot],
+  day: Int,
+) -> Bool {
+  every plot in plots {
+    (if report.is_ready or report.plot_ids.clear.has(plot.id) {
+      has_enough_records(past, crop_id, plot.id, day)
+    })
+      and if report.ready_on is some(first) {
+        has_enough_records(past, crop_id, plot.id, first.day_number())
+      }
+  }
+}
+
 pub fn explain(edit tx: Tx, past: History, proposal: Proposal, layouts: [Overlap]) -> Report {
   claim if succeeds {
     sorts_rightly(result, past, proposal.crop_id, proposal.plots, proposal.day)
@@ -144,6 +163,10 @@ pub fn explain(edit tx: Tx, past: History, proposal: Proposal, layouts: [Overlap
 
   claim if succeeds {
     dates_rightly(result, past, proposal.crop_id, proposal.plots, proposal.day)
+  }
+
+  claim if succeeds {
+    rests_on_records(result, past, proposal.crop_id, proposal.plots, proposal.day)
   }
 
   assessment = readiness.assess(past, proposal)

@@ -38,7 +38,7 @@ fn Season.ends(edit self, step: Str, reply: Reply, expected: Str) -> Bool {
 }
 
 fn Season.draw(edit self, starts: Int) {
-  retires: Int? = if @rng.chance(0.25) { @rng.between(starts + 1, last_day) } else { none }
+  retires: Int? = if @rng.chance(0.25) { @rng.between(max(starts + 1, 1), last_day) } else { none }
   plot_ids = @some_plots()
   reply = scenes.draw("Drawn", plot_ids, date(starts), retires.map(day => date(day)))
 
@@ -242,7 +242,13 @@ fn live_through(seed: Int) -> Set<Text> {
     scenes.add_four_plots()
     var season = Season { rng: random.new(seed), adviser: scenes.add_adviser_and_subjects() }
     expect owner().post("/treatments", `{"name":"Picloram"}`).status() == 201
-    for _ in 0..3 { season.draw(0) }
+
+    // Some of these have their 730 days of records from the start, and some get them on the way.
+    for _ in 0..3 {
+      season.draw(season.pick([0, 1, season.rng.below(last_day)]) - diary.two_years)
+    }
+
+    season.draw(0)
     for _ in 0..season.rng.below(12) { season.advise() }
     for _ in 0..60 { season.step() }
     for day in 0..=last_day {
