@@ -3,8 +3,7 @@
 ## Open questions
 The spec is silent on these. Each says what the service does today.
 
-- **What makes ground unknown?** Two things. A plot was in no field on some recent day, so nothing could be recorded on it. ("Recent" is within the longest waiting period before the proposed crop.) Or it had a treatment for which the adviser has entered no period before that crop. Unknown ground is never approved.
-- **Should new ground be clear for a crop that has no periods yet?** It is, from its first day in a field, since there's no wait to look back over. Yet a recorded treatment with no advice would hold it for ever. The alternative is to ask for some years of records, whatever the advice.
+- **What makes ground unknown?** Two things. A plot was in no field on some recent day, so nothing could be recorded on it. (README.md says how recent.) Or it had a treatment for which the adviser has entered no period before that crop. Unknown ground is never approved.
 - **Are a field's records complete?** They're taken to be, from its first day. So dating a field back to 2020 says that everything done on it since 2020 has been entered.
 - **Does a wait between crops run from sowing or from harvest?** From sowing, since the spec records no harvests. The adviser has to count the growing season in. Two crops with no period between them need no wait, even on the same day.
 - **What if a worker sowed without approval?** It's recorded all the same, since the soil has had it. Recording a planting doesn't approve it.
@@ -23,6 +22,7 @@ The spec is silent on these. Each says what the service does today.
 5. The whole field can be sown on the first date that's reported, and on no day between the proposed date and that one.
 6. No plot is in two fields on the same day.
 7. A wait can be cut short in only two ways: the adviser changes its period, or an owner voids its event, which stays on file.
+8. While a crop's advice is incomplete, a plot is never called clear or approved for it unless it was in a field on each of the 730 days that end on the proposed date.
 
 ## Other rules
 - A wait of 30 days from 1 June restricts 1 to 30 June. An event doesn't restrict the days before it.

@@ -44,6 +44,18 @@ The last reply is a report:
 | `doubts` | The same for what isn't known. The `reason` is `no_records`, with the `gap` when the plots were in no field, or `no_advice`, with the treatment that has no period before this crop |
 | `layouts` | Every field that these plots have been in, oldest first, with the acres that it shares |
 
+## Ground with no history
+
+Nothing is recorded for a day when a plot was in no field, so it's unknown on that day and for a while after. How long depends on the advice for the crop:
+
+- A crop's advice is **incomplete** while any treatment on the farm's list, used or not, has no period before it, or while no period at all comes before it. A period before every crop counts, and so does one of 0 days.
+- If it's incomplete, a day with no records matters for 730 days, or for the longest period before that crop if that's longer. So a field that starts on 2027-01-01 is ready on 2028-12-30, which is 730 days after its last day without records.
+- If it's complete, that day matters only for the longest period before the crop.
+
+This goes for reports, approvals and reviews, however old the approval. Adding a treatment to the list can therefore hold up new ground until the adviser gives it a period.
+
+**The rule has a limit: nothing can tell what such ground has really had.** It can be called clear while something that lasts longer than those days is still in the soil. And complete advice only covers the treatments on the farm's list, and not others that an earlier tenant may have used.
+
 ## Routes
 
 Send a bearer token. Every role may read the farm's records and ask for reports. Lists take `limit` and `after` (the last page's `next`), and a write that's retried with the same `Idempotency-Key` header isn't done twice.
@@ -80,6 +92,7 @@ The numbers are those of the rules in NOTES.md. A proof starts from the history 
 - A report calls a plot restricted exactly when one of its waiting periods is running, and clear exactly when none is and no records or advice are missing (4). It says `is_ready` exactly when every plot is clear.
 - Its clear, restricted and unknown acres are those of the plots in each state, and add up exactly to the area of all its plots (3).
 - Every plot is clear on `ready_on`, and on no earlier day from the proposed date on. If that's null, no date will do (5).
+- While a crop's advice is incomplete, no report, review or approval calls a plot clear for it, or ready on a later date, unless the plot was in a field on each of the 730 days that end on that day (8). If a report calls a plot clear, no treatment on the farm's list could be holding the crop back from one of those days that has no records.
 - The report in an approval's review leaves that planting out, as NOTES.md says. No other wait is running on its `ready_on`, and the approval only `still_stands` if that's its own date and it isn't void. The rest of a review is only tested.
 - For each plot, every running wait, treatment without advice and recent gap in the records is found, and nothing else is blamed. Each has the right event or the whole gap, and ends on the right day. Gathering them into `restrictions` and `doubts` is only tested.
 - Changing fields' dates and adding fields drops or shortens no wait, whatever field a plot ends up in, so long as the old fields keep their plots and events and the advice stays the same (1). The compiler and the database hold a redraw to that, as below.
@@ -96,7 +109,7 @@ The numbers are those of the rules in NOTES.md. A proof starts from the history 
 - On every report and approval: the plots that were read are exactly those that were asked for.
 
 **Only tested:**
-- The SQL that saves records, lists a field's plots and reads their history, and turning its rows into that history.
+- The SQL that saves records, lists a field's plots and reads their history and the farm's list of treatments, and turning its rows into that history.
 - A report's `restrictions`, `doubts` and `layouts`, and its JSON.
 - That a valid request is accepted, and how long a report takes.
 - Signing in, roles, races and retries.

@@ -134,6 +134,7 @@ fn review(_: Member, edit tx: Tx, id: Int) -> Review {
   crop_id = subjects.named(edit tx, approval.name).id.value
   day = approval.date.day_number()
   land = ground.load(edit tx, field.plot_ids)
+  spec past = land.history
   proposal = Proposal { plots: land.plots, crop_id, day }
 
   // A planting doesn't wait for itself, whether as the approval or as the record of its sowing.
@@ -143,8 +144,18 @@ fn review(_: Member, edit tx: Tx, id: Int) -> Review {
   // Sowing on a later day would be another planting, which does wait for the first.
   if not report.is_ready {
     unapproved = land.history.without(event => event.id == approval.id.value)
-    report.ready_on =
-      readiness.assess(unapproved, proposal).ready_on.map(first => Date.from_day_number(first))
+    ready_on = readiness.assess(unapproved, proposal).ready_on
+    prove if ready_on is some(first) {
+      every plot in proposal.plots {
+        history.has_enough_records(unapproved, crop_id, plot.id, first)
+      }
+    }
+
+    prove if ready_on is some(first) {
+      every plot in proposal.plots { waits_only_for(approval, past, crop_id, plot.id, first) }
+    }
+
+    report.ready_on = ready_on.map(first => Date.from_day_number(first))
   }
 
   Review { still_stands: report.is_ready and approval.void_reason is none, approval, report }

@@ -8,8 +8,8 @@ pub spec fn is_fair(hold: Hold, past: History, crop_id: Int, plot_id: Int) -> Bo
   match hold.cause {
     :waiting(event_id) => is_wait(hold.span, event_id, past, crop_id, plot_id)
     :no_advice(event_id) => is_unadvised(hold.span, event_id, past, crop_id, plot_id)
-    :no_records(gap) => is_whole_gap(gap, past.fields, plot_id)
-      and is_doubt_after(hold.span, gap, past.periods, crop_id)
+    :no_records(gap) =>
+      is_whole_gap(gap, past.fields, plot_id) and is_doubt_after(hold.span, gap, past, crop_id)
   }
 }
 
@@ -60,10 +60,10 @@ pub spec fn is_whole_gap(gap: Span, fields: [Field], plot_id: Int) -> Bool {
 }
 
 // The span begins with the gap, and ends as soon as the gap's last day stops mattering.
-pub spec fn is_doubt_after(span: Span, gap: Span, periods: [Period], crop_id: Int) -> Bool {
+pub spec fn is_doubt_after(span: Span, gap: Span, past: History, crop_id: Int) -> Bool {
   span.from == gap.from
-    and history.still_matters(periods, crop_id, gap.until - 1, span.until - 1)
-    and not history.still_matters(periods, crop_id, gap.until - 1, span.until)
+    and history.still_matters(past, crop_id, gap.until - 1, span.until - 1)
+    and not history.still_matters(past, crop_id, gap.until - 1, span.until)
 }
 
 // Whatever keeps the crop off the plot on `day` has a hold of its own, which is in force then.
@@ -138,7 +138,7 @@ pub spec fn names_every_gap(
 ) -> Bool {
   every missed: Int {
     if not is_recorded(past.fields, plot_id, missed)
-        and history.still_matters(past.periods, crop_id, missed, day) {
+        and history.still_matters(past, crop_id, missed, day) {
       any hold in found {
         hold.cause is :no_records(gap)
           and gap.from <= missed < gap.until

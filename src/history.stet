@@ -36,6 +36,15 @@ pub fn History.has_work_after(self, day: DayNumber) -> Bool {
 }
 
 pub fn History.without(self, is_left_out: pure fn(Event) -> Bool) -> History {
+  claim every crop_id: Int {
+    every plot_id: Int {
+      every day: Int {
+        has_enough_records(result, crop_id, plot_id, day)
+          == has_enough_records(self, crop_id, plot_id, day)
+      }
+    }
+  }
+
   fields = @fields.map(field => Field {
     ..field,
     events: field.events.filter(event => not is_left_out(event)),
@@ -89,18 +98,20 @@ pub spec fn is_recorded(fields: [Field], plot_id: Int, day: Int) -> Bool {
   }
 }
 
-// Records that are missing for the day `missed` matter on that day, and for as long as a wait that
-// began then could be running.
-pub spec fn still_matters(periods: [Period], crop_id: Int, missed: Int, day: Int) -> Bool {
+// Records that are missing for the day `missed` matter on that day, for as long as a wait that
+// began then could be running, and for 730 days if the crop's advice is incomplete.
+pub spec fn still_matters(history: History, crop_id: Int, missed: Int, day: Int) -> Bool {
   missed == day
-    or (missed < day
-      and any period in periods { protects(period, crop_id) and day < missed + period.days })
+    or (missed < day and any period in history.periods {
+      protects(period, crop_id) and day < missed + period.days
+    })
+    or (missed < day < missed + 730 and not has_complete_advice(history, crop_id))
 }
 
 pub spec fn lacks_records(history: History, crop_id: Int, plot_id: Int, day: Int) -> Bool {
   any missed: Int {
     not is_recorded(history.fields, plot_id, missed)
-      and still_matters(history.periods, crop_id, missed, day)
+      and still_matters(history, crop_id, missed, day)
   }
 }
 
@@ -114,6 +125,7 @@ pub spec fn is_clear(history: History, crop_id: Int, plot_id: Int, day: Int) -> 
 
 // Rule 8, which has to hold wherever a plot is called clear.
 pub spec fn has_enough_records(history: History, crop_id: Int, plot_id: Int, day: Int) -> Bool {
+  opaque
   has_complete_advice(history, crop_id)
     or every earlier in (day - 729)..=day { is_recorded(history.fields, plot_id, earlier) }
 }

@@ -15,39 +15,60 @@ pub fn Cause.event_id(self) -> Int? {
 
 pub data Hold { cause: Cause, span: Span }
 
-// The waiting periods before one crop, indexed so that each plot needn't search them all.
-pub data Waits { crop_id: Int, by_subject: Map<Int, WaitDays>, longest: WaitDays }
+// How long missing records matter, at least, for a crop whose advice is incomplete.
+const unadvised_lookback = 730
 
-pub spec fn Waits.stands_for(self, periods: [Period]) -> Bool {
-  (every period in periods {
+// The waiting periods before one crop, indexed so that each plot needn't search them all. A day
+// with no records matters for `lookback` days.
+pub data Waits { crop_id: Int, by_subject: Map<Int, WaitDays>, lookback: WaitDays }
+
+pub spec fn Waits.stands_for(self, past: History) -> Bool {
+  least = if history.has_complete_advice(past, @crop_id) { 0 } else { unadvised_lookback }
+  (every period in past.periods {
     if protects(period, @crop_id) {
-      period.days <= @longest
+      period.days <= @lookback
         and @by_subject.get(period.after_id) is some(days)
         and period.days <= days
     }
   })
     and (every subject_id: Int {
       if @by_subject.get(subject_id) is some(days) {
-        any period in periods {
+        any period in past.periods {
           period.after_id == subject_id and protects(period, @crop_id) and period.days == days
         }
       }
     })
-    and (@longest == 0
-      or any period in periods { protects(period, @crop_id) and period.days == @longest })
+    and @lookback >= least
+    and (@lookback == least
+      or any period in past.periods { protects(period, @crop_id) and period.days == @lookback })
 }
 
 // Every period has to finish, so where several follow one subject, the longest is what counts.
-pub fn waits_before(periods: [Period], crop_id: Int) -> Waits {
-  claim result.crop_id == crop_id and result.stands_for(periods)
+pub fn waits_before(past: History, crop_id: Int) -> Waits {
+  claim result.crop_id == crop_id and result.stands_for(past)
 
-  var waits = Waits { crop_id, by_subject: Map(), longest: 0 }
-  for period in periods {
+  var waits = Waits { crop_id, by_subject: Map(), lookback: 0 }
+  for period in past.periods {
+    invariant waits.lookback == 0 or any longest in past.periods {
+      protects(longest, crop_id) and longest.days == waits.lookback
+    }
+
     if period.before_id is some(before_id) and before_id != crop_id { continue }
     waits.by_subject[period.after_id] =
       max(period.days, waits.by_subject.get(period.after_id) else 0)
-    waits.longest = max(period.days, waits.longest)
+    waits.lookback = max(period.days, waits.lookback)
   }
+
+  is_complete =
+    not waits.by_subject.is_empty() and past.treatment_ids.all(id => waits.by_subject.has(id))
+  prove every id: Int {
+    waits.by_subject.has(id) == history.has_advice(past.periods, id, crop_id)
+  }
+
+  prove is_complete == history.has_complete_advice(past, crop_id)
+
+  // Until the advice is complete, the longest period so far says little about the longest wait.
+  if not is_complete { waits.lookback = max(unadvised_lookback, waits.lookback) }
 
   waits
 }
@@ -69,9 +90,9 @@ fn Waits.hold_after(self, event: Event) -> Hold? {
   }
 }
 
-// Anything could have been done on the gap's last day, so the doubt lasts for the longest wait.
+// Anything could have been done on the gap's last day, so the lookback runs from then.
 fn Waits.hold_after_gap(self, gap: Span) -> Hold {
-  until = max(gap.until, gap.until - 1 + @longest)
+  until = max(gap.until, gap.until - 1 + @lookback)
   Hold { cause: :no_records(gap), span: Span { from: gap.from, until } }
 }
 
@@ -88,7 +109,7 @@ pub spec fn casts_doubt(holds: [Hold], day: Int) -> Bool {
 }
 
 fn event_holds(past: History, waits: Waits, trails: Trails, plot_id: Int) -> List<Hold> {
-  proved require waits.stands_for(past.periods) and trails.stands_for(past.fields)
+  proved require waits.stands_for(past) and trails.stands_for(past.fields)
   claim every hold in result { blame.is_fair(hold, past, waits.crop_id, plot_id) }
   claim every day: Int {
     restricts(result, day) == history.is_waiting(past, waits.crop_id, plot_id, day)
@@ -117,7 +138,7 @@ fn event_holds(past: History, waits: Waits, trails: Trails, plot_id: Int) -> Lis
 pub const within_memory = Span { from: calendar.from - max_wait, until: calendar.until }
 
 fn gap_holds(past: History, waits: Waits, trails: Trails, plot_id: Int) -> List<Hold> {
-  proved require waits.stands_for(past.periods) and trails.stands_for(past.fields)
+  proved require waits.stands_for(past) and trails.stands_for(past.fields)
   claim every hold in result { hold.cause is :no_records(_) }
   claim every hold in result { blame.is_fair(hold, past, waits.crop_id, plot_id) }
   claim every day in calendar.from..calendar.until {
@@ -143,7 +164,7 @@ fn gap_holds(past: History, waits: Waits, trails: Trails, plot_id: Int) -> List<
 }
 
 pub fn on_plot(past: History, waits: Waits, trails: Trails, plot_id: Int) -> List<Hold> {
-  proved require waits.stands_for(past.periods) and trails.stands_for(past.fields)
+  proved require waits.stands_for(past) and trails.stands_for(past.fields)
   claim every hold in result { blame.is_fair(hold, past, waits.crop_id, plot_id) }
   claim every day: Int {
     restricts(result, day) == history.is_waiting(past, waits.crop_id, plot_id, day)

@@ -10,12 +10,8 @@ const periods: List<Period> = [
 const spraying = Event { id: 7, subject_id: herbicide, kind: :treatment, day: 100 }
 
 fn holds_on_first_plot(fields: [Field], advice: [Period], crop_id: Int) -> List<Hold> {
-  on_plot(
-    History { fields, periods: advice, treatment_ids: [herbicide] },
-    waits_before(advice, crop_id),
-    lineage.trace_plots(fields),
-    1,
-  )
+  past = History { fields, periods: advice, treatment_ids: [herbicide] }
+  on_plot(past, waits_before(past, crop_id), lineage.trace_plots(fields), 1)
 }
 
 test "the longest period that protects the crop is the one that counts" {
@@ -42,5 +38,10 @@ test "a gap between a plot's fields holds for the longest wait, whatever its nei
   gap = Span { from: 10, until: 20 }
   expect holds_on_first_plot(fields, periods, wheat)
     == [Hold { cause: :no_records(gap), span: Span { from: 10, until: 49 } }]
-  expect holds_on_first_plot(fields, [], wheat) == [Hold { cause: :no_records(gap), span: gap }]
+
+  is_safe = Period { after_id: herbicide, before_id: wheat, days: 0 }
+  expect holds_on_first_plot(fields, [is_safe], wheat)
+    == [Hold { cause: :no_records(gap), span: gap }]
+  expect holds_on_first_plot(fields, [], wheat)
+    == [Hold { cause: :no_records(gap), span: Span { from: 10, until: 749 } }]
 }

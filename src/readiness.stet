@@ -74,7 +74,7 @@ pub fn assess(past: History, proposal: Proposal) -> Assessment {
     }
   }
 
-  waits = holds.waits_before(past.periods, proposal.crop_id)
+  waits = holds.waits_before(past, proposal.crop_id)
   trails = lineage.trace_plots(past.fields)
   var findings = List<Finding>(), closed = List<Span>()
   for at, plot in proposal.plots {
@@ -114,19 +114,19 @@ pub fn Proposal.first_upset(self, past: History) -> history.Event? {
 
   past.fields
     .flat_map(field => field.events.filter(event => event.is_approval))
-    .filter(approval => @would_restrict(approval.subject_id, approval.day, past.periods))
+    .filter(approval => @would_restrict(approval.subject_id, approval.day, past))
     .min_by(approval => (approval.day, approval.id))
 }
 
 // Whether sowing this would keep the crop `crop_id` off its plots on `day`.
-fn Proposal.would_restrict(self, crop_id: Int, day: DayNumber, periods: [history.Period]) -> Bool {
-  claim result == any period in periods {
+fn Proposal.would_restrict(self, crop_id: Int, day: DayNumber, past: History) -> Bool {
+  claim result == any period in past.periods {
     period.after_id == @crop_id
       and history.protects(period, crop_id)
       and @day <= day < @day + period.days
   }
 
-  waits = holds.waits_before(periods, crop_id)
+  waits = holds.waits_before(past, crop_id)
   waits.by_subject.get(@crop_id) is some(days) and @day <= day < @day + days
 }
 
