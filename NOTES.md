@@ -1,18 +1,7 @@
 # Notes
 
 ## Open questions
-The spec is silent on these. Each says what the service does today.
-
-- **What makes ground unknown?** Two things. A plot was in no field on some recent day, so nothing could be recorded on it. (README.md says how recent.) Or it had a treatment for which the adviser has entered no period before that crop. Unknown ground is never approved.
-- **Are a field's records complete?** They're taken to be, from its first day. So dating a field back to 2020 says that everything done on it since 2020 has been entered.
-- **Does a wait between crops run from sowing or from harvest?** From sowing, since the spec records no harvests. The adviser has to count the growing season in. Two crops with no period between them need no wait, even on the same day.
-- **What if a worker sowed without approval?** It's recorded all the same, since the soil has had it. Recording a planting doesn't approve it.
-- **Does an approved planting count before it's sown?** Yes, from its date, until it's voided. If the crop is sown on another day or not at all, an owner should void the approval.
-- **What if a treatment or new advice comes after an approval?** It's accepted, and `GET /approvals/:id` then says whether the approval still stands. Nobody is notified, so look there before sowing. That's only about the approved day, so it still stands if the field is sprayed on a later one. To sow late, ask about the new date. The alternative is for an unsown approval to lapse.
-- **Should `ready_on` allow for later approvals?** It only says when the ground is clear, so a plan for that day can still get `upsets_approval`. It could skip such days.
-- **May an owner act as the adviser?** Rule 7 separates roles, and not people. An owner can issue a token for anyone's account and use it, and a period's earlier values aren't kept. They could be kept on file, as voided events are.
-- **May a crop and a treatment share a name?** No, and anyone may add a treatment. So if a worker adds "barley" as one, the crop needs another name for good. The adviser could be allowed to remove a name that has never been used.
-- **How much history must one report cover?** Nothing limits what a worker records. A report lists the plots under each restriction and doubt, so on 10,000 plots it runs out of memory (507) at about 1,000 of those for each plot. It runs out of time (503) at about 25,000 events for each. An approval then fails too, and fewer plots can still be asked about. Going further needs a shorter form of report, or a quota.
+There are none.
 
 ## Rules that must always hold
 1. Renaming, splitting or merging a field never clears a restriction.
@@ -23,18 +12,32 @@ The spec is silent on these. Each says what the service does today.
 6. No plot is in two fields on the same day.
 7. A wait can be cut short in only two ways: the adviser changes its period, or an owner voids its event, which stays on file.
 8. While a crop's advice is incomplete, a plot is never called clear or approved for it unless it was in a field on each of the 730 days that end on the proposed date.
+9. Removing a name never removes or changes an event or a waiting period, and never ends a wait.
 
 ## Other rules
+- Two things make ground unknown: a recent day when the plot was in no field (README.md says how recent), and a treatment on it that has no period before the proposed crop. Unknown ground is never approved.
+- A field's records are taken to be complete from its first day. So dating a field back to 2020 says that everything done on it since 2020 has been entered.
+- A wait between crops runs from sowing, so the adviser has to count the growing season in. Two crops with no period between them need no wait, even on the same day.
 - A wait of 30 days from 1 June restricts 1 to 30 June. An event doesn't restrict the days before it.
 - If a crop has its own period and there's also one for every crop, both have to finish. A period of 0 days says that a treatment is safe.
 - A new or changed period applies to past events too.
 - A plot that's both waiting and in doubt counts as restricted.
 - An event covers its whole field, which has to be on the map that day. It stays on those plots even if a redraw is later dated before it.
 - Plantings and treatments can't be dated in the future, nor approvals in the past. A date counts as today's if it's today in any time zone, except that an approval can't be dated before a planting or a treatment that's recorded on any of its plots.
-- An approval is refused (`upsets_approval`) if its own wait would still be running on the day of another approval on any of its plots.
+- A sowing is recorded even if it wasn't approved, and recording it doesn't approve it.
+- An approved planting counts from its date, sown or not, until it's voided. If the crop is sown on another day or not at all, an owner should void the approval.
+- An approval is refused (`upsets_approval`) if its own wait would still be running on the day of another approval on any of its plots. `ready_on` speaks only of the ground, so a plan for that day can still be refused in this way.
+- A treatment or new advice is accepted after an approval, and its review then says whether it still stands. Nobody is notified, so look there before sowing.
+- An approval and its review speak only of the approved day, so it still stands if the field is sprayed on a later one. To sow late, ask about the new date.
 - When an approval is reviewed, sowings and approvals of its crop on its day count as the same planting, and don't restrict it. They do count toward any later `ready_on`, which supposes that only this approval is voided.
 - A redraw may drop plots, or take in ones that are in no field. Its new fields retire when the old ones would have, so those have to agree (`retirements_differ`).
-- To correct a field, redraw it on its first day. Plots, crops and treatments can't be changed or removed.
+- To correct a field, redraw it on its first day. Plots can't be changed or removed.
+- A crop or a treatment can't be edited. The adviser may remove one that no event and no waiting period names, which frees its name. Approvals and voided events count as uses, and a deleted period doesn't.
+- If a removal and a first use of the name arrive together, one succeeds, and the other is refused as if it had come second.
+- Removing a treatment can complete a crop's advice, and so end a doubt about new ground sooner. A doubt isn't a wait (rules 7 and 9).
+- Roles are separate, but people needn't be: an owner can issue a token for anyone's account, and use it.
+- A period's earlier values aren't kept.
 - When a token is ended, its requests that are still on their way get 401. One whose transaction had begun may finish, as if it had come first.
 - Plots' names are unique, and so are crops' and treatments' together, ignoring case and outer spaces. Fields may share a name.
 - Limits: a plot has up to 100,000 acres, to four decimal places; a field 10,000 plots; a redraw 1,000 new fields; a period 36,500 days; a name 100 characters; a reason 1,000; a request 1 MiB.
+- There's no quota on history. A report lists the plots under each restriction and doubt, so on 10,000 plots it runs out of memory (507) at about 1,000 of those for each plot. It runs out of time (503) at about 25,000 events for each. An approval then fails too, and fewer plots can still be asked about.

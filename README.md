@@ -82,7 +82,7 @@ Send a bearer token. Every role may read the farm's records and ask for reports.
 | `POST`, `DELETE /accounts/:id/token` | owner | Each ends the account's last token, and `POST` always issues a new one. Account 1's is `ADMIN_TOKEN`, so both are a 409 there: restart with another |
 | `GET /healthz` | no token | It says that the process is up, even if the database isn't |
 
-NOTES.md has the finer rules, and the questions that the spec leaves open.
+NOTES.md has the finer rules and the limits.
 
 ## What's proved, and what's tested
 
