@@ -52,7 +52,7 @@ Nothing is recorded for a day when a plot was in no field, so it's unknown on th
 - If it's incomplete, a day with no records matters for 730 days, or for the longest period before that crop if that's longer. So a field that starts on 2027-01-01 is ready on 2028-12-30, which is 730 days after its last day without records.
 - If it's complete, that day matters only for the longest period before the crop.
 
-This goes for reports, approvals and reviews, however old the approval. Adding a treatment to the list can therefore hold up new ground until the adviser gives it a period.
+This goes for reports, approvals and reviews, however old the approval. Adding a treatment to the list can therefore hold up new ground until the adviser gives it a period, or removes it.
 
 **The rule has a limit: nothing can tell what such ground has really had.** It can be called clear while something that lasts longer than those days is still in the soil. And complete advice only covers the treatments on the farm's list, and not others that an earlier tenant may have used.
 
@@ -75,6 +75,7 @@ Send a bearer token. Every role may read the farm's records and ask for reports.
 | `POST /redraws` | owner | `date`, the ids to `retire`, and the fields to `draw`, which may be `[]`. This renames, splits and merges |
 | `POST /crops` | adviser | `name` |
 | `POST /treatments` | anyone | `name` |
+| `DELETE /crops/:id`, `/treatments/:id` | adviser | It frees the name. If an event or a waiting period has it, that's a 409 with the code `name_in_use` |
 | `PUT /waiting-periods` | adviser | `after` (a crop or a treatment), `before` (a crop, or leave it out for every crop), `days` |
 | `DELETE /waiting-periods/:id` | adviser | |
 | `GET /plots`, `/fields`, `/fields/:id`, `/crops`, `/treatments`, `/waiting-periods` | anyone | `/fields?date=` is the layout on that day |
@@ -100,12 +101,12 @@ The numbers are those of the rules in NOTES.md. A proof starts from the history 
 
 **Checked by the compiler,** which takes each function in src/access.stet to be the only way to write to its table:
 - The redraw route adds no event, voids none and changes no period (1).
-- Only the owner's void route voids an event, and only the adviser's two routes change a period (7).
+- Only the owner's void route voids an event, and only the adviser's two routes for periods change one (7). So removing a name does neither (9).
 - A field gets plots only in the function that draws it.
 - A signed-in route takes one of that file's callers, each of which looks the token up again in a write's own transaction.
 
 **Checked at run time:**
-- By the database, on every write: no plot is in two fields on one day (6), no field loses a plot or gains a day, no event or void is changed or deleted (1, 7), no crop or treatment is changed, and nor is the admin's account.
+- By the database, on every write: no plot is in two fields on one day (6), no field loses a plot or gains a day, no event or void is changed or deleted (1, 7), no crop or treatment is changed, or removed while an event or a period names it (9), and the admin's account isn't changed.
 - On every report and approval: the plots that were read are exactly those that were asked for.
 
 **Only tested:**

@@ -58,7 +58,8 @@ test "no route that writes accepts a token that ended while the request was on i
     var id = 1, let_in = List<Text>()
     for (method, pattern) in scenarios.served_routes() {
       if method == "GET" or pattern == "/readiness" { continue }
-      is_advice = pattern == "/crops" or pattern.starts_with("/waiting-periods")
+      is_advice =
+        ["/crops", "/treatments/", "/waiting-periods"].any(path => pattern.starts_with(path))
       client = scenes.add_account("ann", if is_advice { "adviser" } else { "owner" })
       id += 1
       (status, _) = overtake(

@@ -45,6 +45,12 @@ fn set_up_family(name: Str) -> Customer {
     expect worker.get("{path}?after={next}").status() == 200
   }
 
+  // Nothing names these, so they can be removed.
+  for path in ["/crops", "/treatments"] {
+    id = adviser.post(path, json.object().put("name", "{name}-slip").finish()).int_at("id")
+    expect adviser.delete("{path}/{id}").status() == 204
+  }
+
   Customer {
     people: [head, adviser, worker],
     never_changes: [
@@ -56,6 +62,7 @@ fn set_up_family(name: Str) -> Customer {
       ([adviser, worker], "select * from plot"),
       ([adviser, worker], "select * from field"),
     ],
+    refused: [(head, "DELETE /treatments/:id"), (worker, "DELETE /treatments/:id")],
   }
 }
 

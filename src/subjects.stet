@@ -17,6 +17,8 @@ pub fn add_routes(edit router: http.Router<Bearer>) {
   router.read("GET /treatments", (_: Member, paging: Paging) => list(:treatment, paging))
   router.change("POST /crops", add_crop)
   router.change("POST /treatments", add_treatment)
+  router.change("DELETE /crops/:id", remove_crop)
+  router.change("DELETE /treatments/:id", remove_treatment)
 }
 
 pub data Subject is Json, Row { id: Id<Subjects>, kind: SubjectKind, name: Text }
@@ -48,6 +50,24 @@ fn add(
   Created(
     added else fail error.conflict("A crop or a treatment has that name.", code: "name_taken")
   )
+}
+
+fn remove_crop(adviser: Adviser, edit tx: Tx, id: Int) { remove(adviser, edit tx, :crop, id) }
+
+fn remove_treatment(adviser: Adviser, edit tx: Tx, id: Int) {
+  remove(adviser, edit tx, :treatment, id)
+}
+
+// The foreign keys decide whether a name is in use, so they see a use that has only just been
+// saved.
+fn remove(adviser: Adviser, edit tx: Tx, kind: SubjectKind, id: Int) {
+  count = tx.execute_and_count(
+    "delete from {access.subjects_for(adviser)} where id = {id} and kind = {kind}"
+  ) catch error.Error { cause: :foreign_key(_), .. } {
+    fail error.conflict("An event or a waiting period has that name.", code: "name_in_use")
+  }
+
+  if count == 0 { fail error.not_found() }
 }
 
 // With no `kind`, it may be either a crop or a treatment.

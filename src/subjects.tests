@@ -1,0 +1,137 @@
+import keys
+import tasks
+import server/scenarios { Reply }
+import ./scenes {
+  Farm, advise, ask, owner, plan, plant, ready_on, refusal, test_keys, treat, with_rented_ground,
+}
+
+with scenarios
+with Keys, keys.KeyChecks = test_keys()
+
+// The ids that `with_rented_ground` gives them.
+const lentils = 2
+const clopyralid = 3
+const chickpeas = 4
+
+fn add_barley_by_mistake(farm: Farm) -> Int {
+  farm.worker.post("/treatments", `{"name":"barley"}`).int_at("id")
+}
+
+test "a treatment that was added by mistake holds up new ground until it's removed" {
+  with_rented_ground(farm => {
+    expect plan(farm.worker, 1, "wheat", "2027-05-01").status() == 201
+    barley = add_barley_by_mistake(farm)
+    for crop in ["wheat", "lentils"] {
+      expect ready_on(1, crop) == "2028-12-30"
+      expect ask([2], crop, "2027-05-01").json_at("is_ready") == "true"
+    }
+
+    expect owner().get("/approvals/1").json_at("still_stands") == "false"
+
+    expect farm.adviser.delete("/treatments/{barley}").status() == 204
+    expect not owner().get("/treatments").contains("barley")
+    expect ready_on(1, "wheat") == "2027-05-01" and ready_on(1, "lentils") == "2028-06-23"
+    expect owner().get("/approvals/1").json_at("still_stands") == "true"
+    expect farm.adviser.post("/crops", `{"name":"barley"}`).status() == 201
+  })
+}
+
+test "only the adviser removes a name, by an id of the right kind" {
+  with_rented_ground(farm => {
+    barley = add_barley_by_mistake(farm)
+    for other in [farm.worker, owner()] {
+      expect other.delete("/crops/{chickpeas}").status() == 403
+      expect other.delete("/treatments/{barley}").status() == 403
+    }
+
+    for path in ["/crops/{clopyralid}", "/crops/{barley}", "/treatments/{chickpeas}", "/crops/99"] {
+      expect farm.adviser.delete(path).status() == 404
+    }
+
+    expect owner().get("/crops").int_at("items.size") == 3
+    expect owner().get("/treatments").int_at("items.size") == 2
+  })
+}
+
+test "a name is in use on either side of a period, until that's deleted" {
+  with_rented_ground(farm => {
+    for path in ["/treatments/{clopyralid}", "/crops/{lentils}"] {
+      expect refusal(farm.adviser.delete(path)) == "409 name_in_use"
+    }
+
+    expect farm.adviser.delete("/waiting-periods/1").status() == 204
+    expect farm.adviser.delete("/crops/{lentils}").status() == 204
+    expect farm.adviser.delete("/crops/{lentils}").status() == 404
+    expect refusal(ask([2], "lentils", "2027-05-01")) == "422 no_such_name"
+    expect farm.worker.post("/treatments", `{"name":"lentils"}`).status() == 201
+  })
+}
+
+type Use = planting | approval | treatment | period_before | period_after
+
+// Adds a name if it has to, and returns the path that would remove the one that this use is of.
+fn Use.unused_name(self, farm: Farm) -> Text {
+  if self is :treatment | :period_after {
+    "/treatments/{add_barley_by_mistake(farm)}"
+  } else {
+    "/crops/{chickpeas}"
+  }
+}
+
+fn Use.send(self, farm: Farm) -> Reply {
+  match self {
+    :planting => plant(farm.worker, 2, "chickpeas", "2026-05-01")
+    :approval => plan(farm.worker, 2, "chickpeas", "2027-05-01")
+    :treatment => treat(farm.worker, 2, "barley", "2026-05-01")
+    :period_before => advise(farm.adviser, "clopyralid", "chickpeas", 30)
+    :period_after => advise(farm.adviser, "barley", none, 30)
+  }
+}
+
+fn records() -> List<Text> {
+  ["/crops", "/treatments", "/waiting-periods", "/events"].map(path => copy owner().get(path).body)
+}
+
+test "any use keeps a name, even once it's voided, and the refusal changes nothing" {
+  use = each(Use.all)
+  with_rented_ground(farm => {
+    path = use.unused_name(farm)
+    expect use.send(farm).status() < 300
+    before = records()
+    expect refusal(farm.adviser.delete(path)) == "409 name_in_use"
+    expect records() == before
+
+    if use is :planting | :approval | :treatment {
+      expect scenes.void(owner(), 1).status() == 200
+      expect refusal(farm.adviser.delete(path)) == "409 name_in_use"
+    }
+  })
+}
+
+test "of a removal and a first use that are sent at once, one is refused as if it came second" {
+  use = each(Use.all)
+  with_rented_ground(farm => {
+    path = use.unused_name(farm)
+    (removed, used) =
+      simulate(only: [], () => tasks.all(() => farm.adviser.delete(path), () => use.send(farm)))
+    if removed.status() == 204 {
+      expect refusal(used) == "422 no_such_name"
+    } else {
+      expect refusal(removed) == "409 name_in_use" and used.status() < 300
+    }
+  })
+}
+
+test "a retry gets the first removal's answer, and a retried addition doesn't undo it" {
+  with_rented_ground(farm => {
+    worker = farm.worker.with_header("idempotency-key", "k")
+    barley = add_barley_by_mistake(Farm { ..farm, worker })
+    adviser = farm.adviser.with_header("idempotency-key", "k")
+    for _ in 0..2 {
+      expect adviser.delete("/treatments/{barley}").status() == 204
+    }
+
+    expect worker.post("/treatments", `{"name":"barley"}`).status() == 409
+    expect not owner().get("/treatments").contains("barley")
+  })
+}
