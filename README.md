@@ -115,6 +115,6 @@ The numbers are those of the rules in NOTES.md. A proof starts from the history 
 - That a valid request is accepted, and how long a report takes.
 - Signing in, roles, races and retries.
 
-The first three are compared with a plain diary that shares no code with the service. It follows random seasons of fields, redraws (backdated ones too), plantings, treatments, approvals, voids, and changed or deleted periods. It predicts which requests are refused, and every part of each report apart from the names of fields and the details of an event beyond its id and date.
+The first three are compared with a plain diary that shares no code with the service. It follows random seasons of fields, redraws (backdated ones too), plantings, treatments, approvals, voids, changed or deleted periods, and added or removed names. It predicts which requests are refused, and every part of each report apart from the names of fields and the details of an event beyond its id and date.
 
 A script runs a field of 10,000 plots with 40 years of history, on which a report has taken up to two seconds. It prints the times, and sets no limit on them. slow/many_layouts.py adds 12,000 fields to that history, and is run by hand.

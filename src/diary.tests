@@ -14,7 +14,8 @@ pub fn date(day: Int) -> Text { "{Date.from_day_number(20_878 - today + day)}" }
 
 expect date(today) == "2027-03-01"
 
-pub type Thing = wheat | lentils | clopyralid | picloram
+// Barley is on the list only as a treatment, by mistake.
+pub type Thing = wheat | lentils | clopyralid | picloram | barley
 
 pub fn Thing.is_treatment(self) -> Bool { self is not :wheat | :lentils }
 
@@ -30,7 +31,12 @@ pub data Entry {
   is_void: Bool = false,
 }
 
-pub data Diary { fields: List<Field> = [], entries: List<Entry> = [], advice: List<Advice> = [] }
+// `listed` has the id of each thing that's on the farm's list.
+pub data Diary { listed: Map<Thing, Int> = Map(), fields: List<Field> = [], entries: List<Entry> = [], advice: List<Advice> = [] }
+
+pub fn Diary.mentions(self, thing: Thing) -> Bool {
+  @entries.any(entry => entry.thing == thing) or @advice.any(line => line.after == thing or line.before == thing)
+}
 
 pub fn Field.is_on_map(self, day: Int) -> Bool {
   @starts <= day and not (@retires is some(end) and end <= day)
@@ -138,7 +144,7 @@ fn Diary.obstacles(self, plot_id: Int, crop: Thing, day: Int) -> List<Obstacle> 
   }
 
   is_incomplete = advice.is_empty()
-    or Thing.all.any(thing => thing.is_treatment() and not advice.any(line => line.after == thing))
+    or @listed.any((thing, _) => thing.is_treatment() and not advice.any(line => line.after == thing))
   at_least = if is_incomplete { two_years } else { 1 }
   for missed in days {
     if missed > day or @is_mapped(plot_id, missed) { continue }

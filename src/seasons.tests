@@ -12,6 +12,7 @@ with Keys, keys.KeyChecks = test_keys()
 
 const all_plots: List<Int> = [1, 2, 3, 4]
 const crops: List<Thing> = [:wheat, :lentils]
+const usable: List<Thing> = [:wheat, :lentils, :clopyralid, :picloram]
 
 // `seen` has each kind of request that was sent, with each way that it ended.
 type Season { rng: Rng, adviser: TestClient, diary: Diary = Diary {}, seen: Set<Text> = Set() }
@@ -35,6 +36,27 @@ fn Season.ends(edit self, step: Str, reply: Reply, expected: Str) -> Bool {
   expect expected == if expected.has(' ') { scenes.refusal(reply) } else { "{reply.status()}" }
   @seen.add("{step} {expected}")
   reply.status() < 300
+}
+
+fn list_of(thing: Thing) -> Str {
+  if thing.is_treatment() { "/treatments" } else { "/crops" }
+}
+
+fn Season.list(edit self, thing: Thing) {
+  if @diary.listed.has(thing) { return }
+  reply = @adviser.post(list_of(thing), json.object().put("name", thing.name).finish())
+  @diary.listed[thing] = reply.int_at("id")
+}
+
+// A crop that's removed is added again at once, so that it can still be asked about.
+fn Season.list_or_remove(edit self, thing: Thing) {
+  id = @diary.listed.get(thing) else return @list(thing)
+  expected = if @diary.mentions(thing) { "409 name_in_use" } else { "204" }
+  if @ends("remove", @adviser.delete("{list_of(thing)}/{id}"), expected) {
+    _ = @diary.listed.swap_remove(thing)
+  }
+
+  if crops.has(thing) { @list(thing) }
 }
 
 fn Season.draw(edit self, starts: Int) {
@@ -83,9 +105,10 @@ fn Season.redraw(edit self, day: Int) {
   if @ends("redraw", reply, expected) { @diary = next }
 }
 
-fn Season.work(edit self, day: Int) { @record(@some_field(day), @pick(Thing.all), day) }
+fn Season.work(edit self, day: Int) { @record(@some_field(day), @pick(usable), day) }
 
 fn Season.record(edit self, field: Field, thing: Thing, day: Int) {
+  @list(thing)
   reply = if crops.has(thing) {
     scenes.plant(owner(), field.id, thing.name, date(day))
   } else {
@@ -152,9 +175,10 @@ fn Season.void(edit self) {
 }
 
 fn Season.advise(edit self) {
-  after = @pick(Thing.all)
+  after = @pick(usable)
   before: Thing? = if @rng.chance(0.5) { @pick(crops) } else { none }
   days = @rng.between(0, diary.longest_wait)
+  @list(after)
   id = scenes.advise(@adviser, after.name, before?.name, days).int_at("id")
   @diary.advice.retain(line => line.after != after or line.before != before)
   @diary.advice.push(Advice { id, after, before, days })
@@ -218,13 +242,14 @@ fn Season.review(edit self, approval: Entry) {
 
 fn Season.step(edit self) {
   day = @rng.between(0, last_day)
-  match @rng.below(16) {
+  match @rng.below(17) {
     0 => @draw(@rng.below(last_day))
     1..=3 => @redraw(day)
     4..=6 => @work(@rng.between(0, today + 1))
     7..=11 => @plan(@rng.between(today - 2, last_day))
     12 => @void()
     13 => @withdraw_advice()
+    14 => @list_or_remove(@pick(Thing.all))
     else => @advise()
   }
 
@@ -240,8 +265,8 @@ fn live_through(seed: Int) -> Set<Text> {
   var seen = Set<Text>()
   with_server(() => {
     scenes.add_four_plots()
-    var season = Season { rng: random.new(seed), adviser: scenes.add_adviser_and_subjects() }
-    expect owner().post("/treatments", `{"name":"Picloram"}`).status() == 201
+    var season = Season { rng: random.new(seed), adviser: scenes.add_account("ada", "adviser") }
+    for crop in crops { season.list(crop) }
 
     // Some of these have their 730 days of records from the start, and some get them on the way.
     for _ in 0..3 {
@@ -250,6 +275,7 @@ fn live_through(seed: Int) -> Set<Text> {
 
     season.draw(0)
     for _ in 0..season.rng.below(12) { season.advise() }
+    for _ in 0..4 { season.list_or_remove(season.pick(Thing.all)) }
     for _ in 0..60 { season.step() }
     for day in 0..=last_day {
       for crop in crops { season.ask(all_plots, crop, day) }
@@ -293,6 +319,8 @@ test "a few seasons reach every outcome" {
     "redraw 409",
     "redraw 409 field_not_on_map",
     "redraw 409 retirements_differ",
+    "remove 204",
+    "remove 409 name_in_use",
     "report no_advice",
     "report no_records",
     "report waiting",
