@@ -25,7 +25,7 @@ def call(method, path, body=None, status=200, token=TOKEN):
 
     route = f"{method} " + "/".join(":id" if part.isdigit() else part for part in path.split("/"))
     slowest[route] = max(slowest.get(route, 0), time.monotonic() - began)
-    return json.loads(text)
+    return json.loads(text) if text else None
 
 
 def create(path, **body):
@@ -79,9 +79,13 @@ def farm_for_years():
     return redraw("2026-01-01", fields, 1)[0]
 
 
-def add_advice():
+def adviser_token():
     adviser = create("/accounts", name="Ada", role="adviser")
-    token = create(f"/accounts/{adviser['id']}/token")["token"]
+    return create(f"/accounts/{adviser['id']}/token")["token"]
+
+
+def add_advice():
+    token = adviser_token()
     for name in ["wheat", "lentils"]:
         call("POST", "/crops", {"name": name}, 201, token)
     for name in ["picloram", "glyphosate"]:
@@ -100,12 +104,22 @@ def ask_about_lentils():
     return call("POST", "/readiness", {"plot_ids": PLOTS, "crop": "lentils", "date": "2100-01-01"})
 
 
+def remove_names():
+    token = adviser_token()
+    for listed in ["/crops", "/treatments"]:
+        for used in call("GET", listed)["items"]:
+            call("DELETE", f"{listed}/{used['id']}", status=409, token=token)
+        slip = call("POST", listed, {"name": "barley"}, 201, token)
+        call("DELETE", f"{listed}/{slip['id']}", status=204, token=token)
+
+
 def main():
     with running_service():
         add_advice()
         home = f"/fields/{farm_for_years()['id']}"
 
     with running_service():
+        remove_names()
         report = ask_about_lentils()
         assert report["acres"] == {"total": 3333, "clear": 3329.667, "restricted": 3.333, "unknown": 0}
         assert report["ready_on"] == "2125-05-08"
