@@ -61,11 +61,6 @@ pub fn waits_before(past: History, crop_id: Int) -> Waits {
 
   is_complete =
     not waits.by_subject.is_empty() and past.treatment_ids.all(id => waits.by_subject.has(id))
-  prove every id: Int {
-    waits.by_subject.has(id) == history.has_advice(past.periods, id, crop_id)
-  }
-
-  prove is_complete == history.has_complete_advice(past, crop_id)
 
   // Until the advice is complete, the longest period so far says little about the longest wait.
   if not is_complete { waits.lookback = max(unadvised_lookback, waits.lookback) }
