@@ -94,7 +94,7 @@ The numbers are those of the rules in NOTES.md. A proof starts from the history 
 - Its clear, restricted and unknown acres are those of the plots in each state, and add up exactly to the area of all its plots (3).
 - Every plot is clear on `ready_on`, and on no earlier day from the proposed date on. If that's null, no date will do (5).
 - While a crop's advice is incomplete, no report, review or approval calls a plot clear for it, or ready on a later date, unless the plot was in a field on each of the 730 days that end on that day (8). If a report calls a plot clear, no treatment on the farm's list could be holding the crop back from one of those days that has no records.
-- The report in an approval's review leaves that planting out, as NOTES.md says. No other wait is running on its `ready_on`, and the approval only `still_stands` if that's its own date and it isn't void. The rest of a review is only tested.
+- The report in an approval's review leaves that planting out, as NOTES.md says. No other wait is running on its `ready_on`, and the approval only `still_stands` if that's its own date and it isn't void. Apart from rule 8, the rest of a review is only tested.
 - For each plot, every running wait, treatment without advice and recent gap in the records is found, and nothing else is blamed. Each has the right event or the whole gap, and ends on the right day. Gathering them into `restrictions` and `doubts` is only tested.
 - Changing fields' dates and adding fields drops or shortens no wait, whatever field a plot ends up in, so long as the old fields keep their plots and events and the advice stays the same (1). The compiler and the database hold a redraw to that, as below.
 - No route saves an approval unless each plot that's listed for its field is clear for that crop on that day, by what was read in the same transaction (2). No recorded planting or treatment on them, of any date, has a wait left to run, and the crop's own wait doesn't reach another approval there. A plan is refused as `not_ready` only if some plot isn't clear.

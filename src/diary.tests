@@ -32,10 +32,16 @@ pub data Entry {
 }
 
 // `listed` has the id of each thing that's on the farm's list.
-pub data Diary { listed: Map<Thing, Int> = Map(), fields: List<Field> = [], entries: List<Entry> = [], advice: List<Advice> = [] }
+pub data Diary {
+  listed: Map<Thing, Int> = Map(),
+  fields: List<Field> = [],
+  entries: List<Entry> = [],
+  advice: List<Advice> = [],
+}
 
 pub fn Diary.mentions(self, thing: Thing) -> Bool {
-  @entries.any(entry => entry.thing == thing) or @advice.any(line => line.after == thing or line.before == thing)
+  @entries.any(entry => entry.thing == thing)
+    or @advice.any(line => line.after == thing or line.before == thing)
 }
 
 pub fn Field.is_on_map(self, day: Int) -> Bool {
@@ -144,7 +150,9 @@ fn Diary.obstacles(self, plot_id: Int, crop: Thing, day: Int) -> List<Obstacle> 
   }
 
   is_incomplete = advice.is_empty()
-    or @listed.any((thing, _) => thing.is_treatment() and not advice.any(line => line.after == thing))
+    or @listed.any(
+      (thing, _) => thing.is_treatment() and not advice.any(line => line.after == thing)
+    )
   at_least = if is_incomplete { two_years } else { 1 }
   for missed in days {
     if missed > day or @is_mapped(plot_id, missed) { continue }
