@@ -1,7 +1,8 @@
 # Notes
 
 ## Open questions
-There are none.
+- Should a sowing that names an approval be refused if it would upset another approval? Sown late, or on more plots, its season can reach the next one. For now it's recorded, and that approval's review says that it no longer stands.
+- Should a review judge sown plots on the day they were sown? For now it keeps to the approved day, so a spraying between an early sowing and that day can stop the approval standing.
 
 ## Rules that must always hold
 1. Renaming, splitting or merging a field never clears a restriction.
@@ -10,34 +11,41 @@ There are none.
 4. Ground whose history we don't know is never called clear.
 5. The whole field can be sown on the first date that's reported, and on no day between the proposed date and that one.
 6. No plot is in two fields on the same day.
-7. A wait can be cut short in only two ways: the adviser changes its period, or an owner voids its event, which stays on file.
+7. A restriction can be cut short in only these ways: the adviser changes a period or a season, an owner voids an event, which stays on file, a harvest is recorded, or a sowing names an approval. The last two shorten only the named event's restrictions, and only on their own plots.
 8. While a crop's advice is incomplete, a plot is never called clear or approved for it unless it was in a field on each of the 730 days that end on the proposed date.
 9. Removing a name never removes or changes an event or a waiting period, and never ends a wait.
+10. A planting is never approved on a plot where another crop stands, or is approved to stand, on its date or during its season.
+11. Renaming, splitting or merging never frees ground under a standing crop, or moves its end.
 
 ## Other rules
 - Two things make ground unknown: a recent day when the plot was in no field (README.md says how recent), and a treatment on it that has no period before the proposed crop. Unknown ground is never approved.
 - A field's records are taken to be complete from its first day. So dating a field back to 2020 says that everything done on it since 2020 has been entered.
-- A wait between crops runs from sowing, so the adviser has to count the growing season in. Two crops with no period between them need no wait, even on the same day.
+- Two crops with no period between them need no wait, so one can be sown on the day that the other ends. A crop whose season is 0 days stands on no day, unless a later harvest is recorded.
+- A harvest after the season's end makes the crop stand until then, and puts off its waits from harvest.
+- A harvest also covers shared plots that already have one, and counts there if it's the earlier, or once the other is voided. To correct a harvest's date, void it and record it again.
+- Voiding a planting leaves its harvests listed, though they count for nothing. Voiding an approval leaves its sowings in force, and in its `sown_plot_ids`.
+- A harvest, or a sowing that names an approval, is checked in this order: a date in the future, the event that it names, whether the field is on the map, and then the ground.
+- Only a crop shows `season_days`, and an event shows `planting_id` or `approval_id` only if it has one.
 - A wait of 30 days from 1 June restricts 1 to 30 June. An event doesn't restrict the days before it.
 - If a crop has its own period and there's also one for every crop, both have to finish. A period of 0 days says that a treatment is safe.
 - A new or changed period applies to past events too.
-- A plot that's both waiting and in doubt counts as restricted.
-- An event covers its whole field, which has to be on the map that day. It stays on those plots even if a redraw is later dated before it.
-- Plantings and treatments can't be dated in the future, nor approvals in the past. A date counts as today's if it's today in any time zone, except that an approval can't be dated before a planting or a treatment that's recorded on any of its plots.
-- A sowing is recorded even if it wasn't approved, and recording it doesn't approve it.
-- An approved planting counts from its date, sown or not, until it's voided. If the crop is sown on another day or not at all, an owner should void the approval.
-- An approval is refused (`upsets_approval`) if its own wait would still be running on the day of another approval on any of its plots. `ready_on` speaks only of the ground, so a plan for that day can still be refused in this way.
+- A plot that's both under a restriction and in doubt counts as restricted.
+- An event's field has to be on the map that day, and any event but a harvest covers all of it. It stays on those plots even if a redraw is later dated before it.
+- Plantings, treatments and harvests can't be dated in the future, nor approvals in the past. A date counts as today's if it's today in any time zone, except that an approval can't be dated before a planting or a treatment that's recorded on any of its plots.
+- A sowing that names no approval is recorded whatever is on the ground. Recording a sowing doesn't approve it, or end a crop that's standing there.
+- An approved planting counts from its date, sown or not, until it's voided or a sowing names it. If the crop is sown on another day without naming it, or not at all, an owner should void the approval. Several sowings may name one approval.
+- An approval is refused (`upsets_approval`) if its own season or wait would still be running on the day of another approval, on any of its plots where no sowing has taken that one's place. `ready_on` speaks only of the ground, so a plan for that day can still be refused in this way.
 - A treatment or new advice is accepted after an approval, and its review then says whether it still stands. Nobody is notified, so look there before sowing.
 - An approval and its review speak only of the approved day, so it still stands if the field is sprayed on a later one. To sow late, ask about the new date.
-- When an approval is reviewed, sowings and approvals of its crop on its day count as the same planting, and don't restrict it. They do count toward any later `ready_on`, which supposes that only this approval is voided.
+- When an approval is reviewed, sowings that name it, and sowings and approvals of its crop on its day, count as the same planting, and don't restrict it. They do count toward any later `ready_on`, which supposes that only this approval is voided.
 - A redraw may drop plots, or take in ones that are in no field. Its new fields retire when the old ones would have, so those have to agree (`retirements_differ`).
 - To correct a field, redraw it on its first day. Plots can't be changed or removed.
-- A crop or a treatment can't be edited. The adviser may remove one that no event and no waiting period names, which frees its name. Approvals and voided events count as uses, and a deleted period doesn't.
+- A crop or a treatment can't be edited, apart from a crop's season. The adviser may remove one that no event and no waiting period names, which frees its name. Approvals and voided events count as uses, and a deleted period doesn't.
 - If a removal and a first use of the name arrive together, one succeeds, and the other is refused as if it had come second.
-- Removing a treatment can complete a crop's advice, and so end a doubt about new ground sooner. A doubt isn't a wait (rules 7 and 9).
+- Removing a treatment can complete a crop's advice, and so end a doubt about new ground sooner. A doubt isn't a restriction or a wait (rules 7 and 9).
 - Roles are separate, but people needn't be: an owner can issue a token for anyone's account, and use it.
-- A period's earlier values aren't kept.
+- The earlier values of a period or a season aren't kept.
 - When a token is ended, its requests that are still on their way get 401. One whose transaction had begun may finish, as if it had come first.
 - Plots' names are unique, and so are crops' and treatments' together, ignoring case and outer spaces. Fields may share a name.
-- Limits: a plot has up to 100,000 acres, to four decimal places; a field 10,000 plots; a redraw 1,000 new fields; a period 36,500 days; a name 100 characters; a reason 1,000; a request 1 MiB.
+- Limits: a plot has up to 100,000 acres, to four decimal places; a field 10,000 plots; a redraw 1,000 new fields; a period or a season 36,500 days; a name 100 characters; a reason 1,000; a request 1 MiB.
 - There's no quota on history. A report lists the plots under each restriction and doubt, so on 10,000 plots it runs out of memory (507) at about 1,000 of those for each plot. It runs out of time (503) at about 25,000 events for each. An approval then fails too, and fewer plots can still be asked about.
