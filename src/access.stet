@@ -179,6 +179,12 @@ pub fn treatments_for(_: Member) -> sql.Writable<Subjects, sql.Everyone> {
   Subjects.rows().restrict_to("kind = 'treatment'")
 }
 
+pub type Seasons {}
+Seasons is tables.Shared { name = "crop_season" }
+
+pub fn seasons() -> sql.Rows<Seasons> { Seasons.rows().read_only() }
+pub fn seasons_for(_: Adviser) -> sql.Writable<Seasons, sql.Everyone> { Seasons.rows() }
+
 pub type Periods {}
 Periods is tables.Shared { name = "waiting_period" }
 

@@ -129,5 +129,15 @@ pub Migrations is db.Schema {
       "old.id <> 1",
       message: "To end the admin's token, restart the service with another ADMIN_TOKEN.",
     ).ignorable(),
+
+    // A season isn't a use of its crop's name, so it goes when the crop does.
+    db.step(
+      "create_crop_season",
+      """
+        create table crop_season (
+          crop_id bigint primary key references subject on delete cascade,
+          days integer not null check (days >= 0))
+        """,
+    ),
   ]
 }

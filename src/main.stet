@@ -46,10 +46,11 @@ claim before events.add(_, _, _, field, _, _) inside db.change {
 // There's no other way to save one.
 claim never uses access.events_for except [events.add]
 
-// Rule 7: only the void route voids an event, and only the adviser's two routes change a period.
-// Each of these functions claims which routes it adds.
+// Rule 7: only the void route voids an event, and only the adviser's routes for them change a
+// period or a season. Each of these functions claims which routes it adds.
 claim never uses access.voids_for except [events.add_void_route]
 claim never uses access.periods_for except [periods.add_routes]
+claim never uses access.seasons_for except [subjects.add_season_route]
 
 // A field gets its plots when it's drawn. One that was added later would inherit its records.
 claim never uses access.field_plots_for except [fields.draw]

@@ -18,7 +18,8 @@ fn set_up_family(name: Str) -> Customer {
     scenes.add_account("{name}'s adviser", "adviser"),
   )
   (crop, spray) = ("{name}-wheat", "{name}-spray")
-  _ = adviser.post("/crops", json.object().put("name", crop).finish())
+  crop_id = adviser.post("/crops", json.object().put("name", crop).finish()).int_at("id")
+  _ = scenes.give_season(adviser, crop_id, 20)
   _ = worker.post("/treatments", json.object().put("name", spray).finish())
   _ = scenes.advise(adviser, spray, crop, 30)
 
@@ -55,6 +56,7 @@ fn set_up_family(name: Str) -> Customer {
     people: [head, adviser, worker],
     never_changes: [
       ([head, worker], "select * from waiting_period"),
+      ([head, worker], "select * from crop_season"),
       ([head, worker], "select * from subject where kind = 'crop'"),
       ([adviser], "select * from event"),
       ([adviser, worker], "select * from event_void"),

@@ -15,6 +15,7 @@ pub fn add_routes(edit router: http.Router<Bearer>) {
   claim never uses access.events_for
   claim never uses access.voids_for
   claim never uses access.periods_for
+  claim never uses access.seasons_for
 
   router.change("POST /redraws", redraw)
 }

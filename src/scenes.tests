@@ -79,6 +79,10 @@ pub fn advise(adviser: TestClient, after: Str, before: Str?, days: Int) -> Reply
   adviser.put("/waiting-periods", body.finish())
 }
 
+pub fn give_season(client: TestClient, crop_id: Int, days: Int) -> Reply {
+  client.put("/crops/{crop_id}/season", json.object().put("days", days).finish())
+}
+
 pub data Farm { worker: TestClient, adviser: TestClient }
 
 // North (field 1) has had plots 1 and 2 since 2020, and South (field 2) plots 3 and 4.

@@ -6,10 +6,11 @@ import sql { Row }
 import unicode
 import server/db { Page, Tx }
 import server/http { Created }
+import server/row
 import server/row_ids { Id }
 import server/verbs { Verbs }
 import ./access { Adviser, Bearer, Member, Subjects }
-import ./history { SubjectKind }
+import ./history { SubjectKind, WaitDays }
 import ./inputs { Name, Paging }
 
 pub fn add_routes(edit router: http.Router<Bearer>) {
@@ -19,12 +20,33 @@ pub fn add_routes(edit router: http.Router<Bearer>) {
   router.change("POST /treatments", add_treatment)
   router.change("DELETE /crops/:id", remove_crop)
   router.change("DELETE /treatments/:id", remove_treatment)
+  add_season_route(edit router)
 }
 
-pub data Subject is Json, Row { id: Id<Subjects>, kind: SubjectKind, name: Text }
+fn add_season_route(edit router: http.Router<Bearer>) {
+  claim before http.Router.adds(_, route, _) { route.text == "PUT /crops/:id/season" }
+
+  router.change("PUT /crops/:id/season", set_season)
+}
+
+// A treatment has no `season_days`.
+pub data Subject is Json, Row {
+  id: Id<Subjects>,
+  kind: SubjectKind,
+  name: Text,
+  season_days: WaitDays?,
+}
+
+fn subjects_with_seasons() -> sql.Rows<Subject> {
+  """
+    select subject.*,
+      case when subject.kind = 'crop' then coalesce(crop_season.days, 0) end as season_days
+    from {access.subjects()} left join {access.seasons()} on crop_season.crop_id = subject.id
+    """
+}
 
 fn list(kind: SubjectKind, paging: Paging) -> Page<Subject> {
-  db.page<Subject>(access.subjects().where("kind = {kind}"), "id", paging.page())
+  db.page<Subject>(subjects_with_seasons().where("kind = {kind}"), "id", paging.page())
 }
 
 data NewSubject is Json { name: Name }
@@ -43,13 +65,23 @@ fn add(
   kind: SubjectKind,
   name: Str,
 ) -> Created<Subject> {
-  added = tx.execute_one<Subject>("""
+  id = tx.execute_one<Int>("""
     insert into {rows} (kind, name, name_key) values ({kind}, {name}, {unicode.name_key(name)})
-    on conflict (name_key) do nothing returning *
+    on conflict (name_key) do nothing returning id
     """)
-  Created(
-    added else fail error.conflict("A crop or a treatment has that name.", code: "name_taken")
-  )
+    else fail error.conflict("A crop or a treatment has that name.", code: "name_taken")
+  Created(row.required(tx.find<Subject>(subjects_with_seasons(), id)))
+}
+
+data NewSeason is Json { days: WaitDays }
+
+fn set_season(adviser: Adviser, edit tx: Tx, id: Int, new: NewSeason) -> Subject {
+  crop = error.found(tx.find<Subject>(subjects_with_seasons().where("kind = 'crop'"), id))
+  tx.execute("""
+    insert into {access.seasons_for(adviser)} (crop_id, days) values ({id}, {new.days})
+    on conflict (crop_id) do update set days = excluded.days
+    """)
+  Subject { ..crop, season_days: new.days }
 }
 
 fn remove_crop(adviser: Adviser, edit tx: Tx, id: Int) { remove(adviser, edit tx, :crop, id) }
@@ -72,9 +104,11 @@ fn remove(adviser: Adviser, edit tx: Tx, kind: SubjectKind, id: Int) {
 
 // With no `kind`, it may be either a crop or a treatment.
 pub fn named(edit tx: Tx, name: Str, kind: SubjectKind? = none) -> Subject {
-  subject = tx.one<Subject>(
-    "select * from {access.subjects()} where name_key = {unicode.name_key(name)}"
-  ) else fail error.new(422, "No crop or treatment has that name.", code: "no_such_name")
+  subject = tx.one<Subject>("""
+    select * from {subjects_with_seasons()} listed
+    where id = (select id from {access.subjects()} where name_key = {unicode.name_key(name)})
+    """)
+    else fail error.new(422, "No crop or treatment has that name.", code: "no_such_name")
   if kind is some(wanted) and subject.kind != wanted {
     fail error.new(422, "That's a {subject.kind}, and not a {wanted}.", code: "wrong_kind")
   }

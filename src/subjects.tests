@@ -2,7 +2,8 @@ import keys
 import tasks
 import server/scenarios { Reply }
 import ./scenes {
-  Farm, advise, ask, owner, plan, plant, ready_on, refusal, test_keys, treat, with_rented_ground,
+  Farm, advise, ask, give_season, owner, plan, plant, ready_on, refusal, test_keys, treat,
+  with_rented_ground,
 }
 
 with scenarios
@@ -133,5 +134,52 @@ test "a retry gets the first removal's answer, and a retried addition doesn't un
 
     expect worker.post("/treatments", `{"name":"barley"}`).status() == 409
     expect not owner().get("/treatments").contains("barley")
+  })
+}
+
+test "a crop's season is 0 days until the adviser sets it" {
+  with_rented_ground(farm => {
+    expect farm.adviser.post("/crops", `{"name":"Oats"}`).int_at("season_days") == 0
+    for days in [36_500, 0, 110] {
+      crop = give_season(farm.adviser, lentils, days)
+      expect crop.status() == 200
+      expect crop.body == `{"id":2,"kind":"crop","name":"Lentils","season_days":` + "{days}}"
+
+      listed = owner().get("/crops")
+      expect listed.json_at("items.1") == crop.body and listed.int_at("items.0.season_days") == 0
+    }
+  })
+}
+
+test "a season needs the adviser, a crop and a real number of days" {
+  with_rented_ground(farm => {
+    for other in [farm.worker, owner()] { expect give_season(other, lentils, 1).status() == 403 }
+    for id in [clopyralid, 99] { expect give_season(farm.adviser, id, 1).status() == 404 }
+    for days in [-1, 36_501] {
+      expect give_season(farm.adviser, lentils, days).status() == 400
+    }
+  })
+}
+
+test "a season doesn't complete a crop's advice, or keep its name in use" {
+  with_rented_ground(farm => {
+    expect give_season(farm.adviser, chickpeas, 100).status() == 200
+    expect ready_on(1, "chickpeas") == "2028-12-30"
+    expect farm.adviser.delete("/crops/{chickpeas}").status() == 204
+    expect farm.adviser.post("/crops", `{"name":"Chickpeas"}`).int_at("season_days") == 0
+  })
+}
+
+test "a crop is removed even if its season is set at the same time" {
+  with_rented_ground(farm => {
+    (removed, set) = simulate(
+      only: [],
+      () => tasks.all(
+        () => farm.adviser.delete("/crops/{chickpeas}"),
+        () => give_season(farm.adviser, chickpeas, 100),
+      ),
+    )
+    expect removed.status() == 204 and set.status() is 200 | 404
+    expect not owner().get("/crops").contains("Chickpeas")
   })
 }
