@@ -1,4 +1,4 @@
-// Approves plantings. An approval is kept as an event, and starts the same waits as a sowing on
+// Approves plantings. An approval is kept as an event, and restricts the ground as a sowing on
 // its date would, so that two plans which clash can't both be approved.
 import error
 import json { Json }

@@ -158,3 +158,37 @@ test "once an approved crop has been sown, the date for sowing it again waits fo
     expect plan(farm.worker, 1, "lentils", "2029-02-28").status() == 201
   })
 }
+
+test "nothing is approved over a crop that stands, or is approved to" {
+  scenes.with_standing_wheat(farm => {
+    _ = plant(farm.worker, 1, "wheat", "2026-09-20")
+    early = plan(farm.worker, 1, "barley", "2027-04-15")
+    expect refusal(early) == "409 not_ready" and early.text_at("report.ready_on") == "2027-07-17"
+
+    id = plan(farm.worker, 1, "barley", "2027-07-17").int_at("id")
+    again = plan(farm.worker, 1, "barley", "2027-07-17")
+    expect refusal(again) == "409 not_ready" and again.text_at("report.ready_on") == "2027-10-25"
+    expect owner().get("/approvals/{id}").json_at("still_stands") == "true"
+
+    _ = scenes.give_season(farm.adviser, scenes.wheat, 310)
+    reviewed = owner().get("/approvals/{id}")
+    expect reviewed.json_at("still_stands") == "false"
+    expect reviewed.text_at("report.ready_on") == "2027-07-27"
+  })
+}
+
+test "a crop isn't approved if it would still stand on the day of another approval" {
+  scenes.with_standing_wheat(farm => {
+    expect plan(farm.worker, 1, "wheat", "2027-09-01").status() == 201
+    expect refusal(plan(farm.worker, 1, "barley", "2027-05-25")) == "409 upsets_approval"
+    expect plan(farm.worker, 1, "barley", "2027-05-24").status() == 201
+  })
+}
+
+test "of three crops that are planned at once for one field and day, one is approved" {
+  scenes.with_standing_wheat(farm => {
+    crops = ["canola", "barley", "barley"]
+    statuses = tasks.map(crops, crop => plan(farm.worker, 1, crop, "2027-04-15").status())
+    expect statuses.sorted() == [201, 409, 409] and count_approvals() == 1
+  })
+}

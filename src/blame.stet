@@ -7,6 +7,7 @@ import ./spans { Span, calendar }
 pub spec fn is_fair(hold: Hold, past: History, crop_id: Int, plot_id: Int) -> Bool {
   match hold.cause {
     :waiting(event_id) => is_wait(hold.span, event_id, past, crop_id, plot_id)
+    :growing(event_id) => is_growth(hold.span, event_id, past, plot_id)
     :no_advice(event_id) => is_unadvised(hold.span, event_id, past, crop_id, plot_id)
     :no_records(gap) =>
       is_whole_gap(gap, past.fields, plot_id) and is_doubt_after(hold.span, gap, past, crop_id)
@@ -31,6 +32,18 @@ pub spec fn is_longest(days: Int, periods: [Period], subject_id: Int, crop_id: I
     and every period in periods {
       if period.after_id == subject_id and protects(period, crop_id) { period.days <= days }
     }
+}
+
+// The event is a crop on this plot, and the span runs from its day to its end there.
+pub spec fn is_growth(span: Span, event_id: Int, past: History, plot_id: Int) -> Bool {
+  any field in past.fields {
+    field.plot_ids.has(plot_id) and any event in field.events {
+      event.id == event_id
+        and event.kind == :crop
+        and span.from == event.day
+        and span.until == event.day + past.season_of(event.subject_id)
+    }
+  }
 }
 
 // The event is a treatment on this plot with no period before the crop, and the span never ends.

@@ -8,6 +8,7 @@ import time { Date }
 pub const today = 10
 pub const last_day = 15
 pub const longest_wait = 5
+pub const longest_season = 4
 pub const two_years = 730
 
 pub fn date(day: Int) -> Text { "{Date.from_day_number(20_878 - today + day)}" }
@@ -37,7 +38,10 @@ pub data Diary {
   fields: List<Field> = [],
   entries: List<Entry> = [],
   advice: List<Advice> = [],
+  seasons: Map<Thing, Int> = Map(),
 }
+
+fn Diary.season(self, thing: Thing) -> Int { @seasons.get(thing) else 0 }
 
 pub fn Diary.mentions(self, thing: Thing) -> Bool {
   @entries.any(entry => entry.thing == thing)
@@ -86,6 +90,8 @@ pub data Obstacle is Json {
   plot_ids: List<Int> = [],
 }
 
+fn Obstacle.restricts(self) -> Bool { @reason == "waiting" or @reason == "growing" }
+
 pub data Report is Json {
   is_ready: Bool,
   ready_on: Text?,
@@ -110,7 +116,7 @@ pub fn Diary.report(self, plot_ids: [Int], crop: Thing, day: Int) -> Report {
 
     if found.is_empty() {
       sorted.clear.push(id)
-    } else if found.any(obstacle => obstacle.reason == "waiting") {
+    } else if found.any(obstacle => obstacle.restricts()) {
       sorted.restricted.push(id)
     } else {
       sorted.unknown.push(id)
@@ -128,8 +134,8 @@ pub fn Diary.report(self, plot_ids: [Int], crop: Thing, day: Int) -> Report {
       unknown: area(sorted.unknown),
     },
     plot_ids: sorted,
-    restrictions: obstacles.filter(obstacle => obstacle.reason == "waiting"),
-    doubts: obstacles.filter(obstacle => obstacle.reason != "waiting"),
+    restrictions: obstacles.filter(obstacle => obstacle.restricts()),
+    doubts: obstacles.filter(obstacle => not obstacle.restricts()),
     layouts: @layouts(plot_ids),
   }
 }
@@ -140,6 +146,11 @@ fn Diary.obstacles(self, plot_id: Int, crop: Thing, day: Int) -> List<Obstacle> 
   for entry in @entries {
     if entry.is_void or entry.day > day or not entry.plot_ids.has(plot_id) { continue }
     event = Event { id: entry.id, date: date(entry.day) }
+    end = entry.day + @season(entry.thing)
+    if day < end {
+      found.push(Obstacle { reason: "growing", event, clears_on: date(end) })
+    }
+
     lines = advice.filter(line => line.after == entry.thing)
     if not is_over(lines, day - entry.day) {
       clears_on = first_date(day, later => is_over(lines, later - entry.day))

@@ -7,7 +7,7 @@ import server/db { Tx }
 import server/row_ids { Id }
 import ./access { Fields }
 import ./events
-import ./history { History, Period, SubjectKind }
+import ./history { History, Period, SubjectKind, WaitDays }
 import ./inputs { Ids }
 import ./plots
 import ./readiness { Acres, Plot }
@@ -51,7 +51,14 @@ pub fn load(edit tx: Tx, plot_ids: Ids) -> Ground {
 
   periods = tx.all<Period>("select * from {access.periods()}")
   treatment_ids = tx.all<Int>("select id from {access.subjects()} where kind = 'treatment'")
-  Ground { plots: found, overlaps, history: History { fields, periods, treatment_ids } }
+  seasons = seasons_by_crop(edit tx)
+  Ground { plots: found, overlaps, history: History { fields, periods, treatment_ids, seasons } }
+}
+
+data SeasonRow is Row { crop_id: Int, days: WaitDays }
+
+fn seasons_by_crop(edit tx: Tx) -> Map<Int, WaitDays> {
+  Map.of(tx.all<SeasonRow>("select * from {access.seasons()}"), row => (row.crop_id, row.days))
 }
 
 fn Overlap.life(self) -> Span {

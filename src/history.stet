@@ -29,7 +29,15 @@ pub data Field { plot_ids: Set<Int>, life: Span, events: List<Event> }
 pub data Period is Row { after_id: Int, before_id: Int?, days: WaitDays }
 
 // `treatment_ids` has every treatment on the farm's list, whether or not it has been used.
-pub data History { fields: List<Field>, periods: List<Period>, treatment_ids: List<Int> }
+// `seasons` has those that the adviser has set, by the crop's id.
+pub data History {
+  fields: List<Field>,
+  periods: List<Period>,
+  treatment_ids: List<Int>,
+  seasons: Map<Int, WaitDays> = Map(),
+}
+
+pub fn History.season_of(self, crop_id: Int) -> WaitDays { @seasons.get(crop_id) else 0 }
 
 pub fn History.has_work_after(self, day: DayNumber) -> Bool {
   @fields.any(field => field.events.any(event => not event.is_approval and event.day > day))
@@ -50,7 +58,7 @@ pub fn History.without(self, is_left_out: pure fn(Event) -> Bool) -> History {
     events: field.events.filter(event => not is_left_out(event)),
   })
 
-  History { fields, periods: @periods, treatment_ids: @treatment_ids }
+  History { fields, periods: @periods, treatment_ids: @treatment_ids, seasons: @seasons }
 }
 
 // ## The rules, as the claims state them
@@ -70,6 +78,19 @@ pub spec fn is_waiting(history: History, crop_id: Int, plot_id: Int, day: Int) -
       }
     }
   }
+}
+
+// A crop stands on the plot on `day`, or is approved to.
+pub spec fn is_growing(history: History, plot_id: Int, day: Int) -> Bool {
+  any field in history.fields {
+    field.plot_ids.has(plot_id) and any event in field.events {
+      event.kind == :crop and event.day <= day < event.day + history.season_of(event.subject_id)
+    }
+  }
+}
+
+pub spec fn is_restricted(history: History, crop_id: Int, plot_id: Int, day: Int) -> Bool {
+  is_waiting(history, crop_id, plot_id, day) or is_growing(history, plot_id, day)
 }
 
 pub spec fn has_advice(periods: [Period], subject_id: Int, crop_id: Int) -> Bool {
@@ -120,7 +141,8 @@ pub spec fn is_in_doubt(history: History, crop_id: Int, plot_id: Int, day: Int) 
 }
 
 pub spec fn is_clear(history: History, crop_id: Int, plot_id: Int, day: Int) -> Bool {
-  not is_waiting(history, crop_id, plot_id, day) and not is_in_doubt(history, crop_id, plot_id, day)
+  not is_restricted(history, crop_id, plot_id, day)
+    and not is_in_doubt(history, crop_id, plot_id, day)
 }
 
 // Rule 8, which has to hold wherever a plot is called clear.
@@ -128,6 +150,15 @@ pub spec fn has_enough_records(history: History, crop_id: Int, plot_id: Int, day
   opaque
   has_complete_advice(history, crop_id)
     or every earlier in (day - 729)..=day { is_recorded(history.fields, plot_id, earlier) }
+}
+
+// A new planting of `sown_id` on the day `sown` would keep the crop `crop_id` off its plots on
+// `day`.
+pub spec fn keeps_off(history: History, sown_id: Int, sown: Int, crop_id: Int, day: Int) -> Bool {
+  end = sown + history.season_of(sown_id)
+  sown <= day < end or any period in history.periods {
+    period.after_id == sown_id and protects(period, crop_id) and sown <= day < sown + period.days
+  }
 }
 
 // The harm that an approval must never do. No work on the plot, whatever its date, has a wait left

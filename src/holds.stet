@@ -4,11 +4,15 @@ import ./history { Event, Field, History, Period, WaitDays, max_wait, protects }
 import ./spans { Span, calendar, covers }
 import ./lineage { Trails }
 
-pub type Cause = waiting(event_id: Int) | no_advice(event_id: Int) | no_records(gap: Span)
+pub type Cause =
+  | waiting(event_id: Int)
+  | growing(event_id: Int)
+  | no_advice(event_id: Int)
+  | no_records(gap: Span)
 
 pub fn Cause.event_id(self) -> Int? {
   match self {
-    :waiting(id) | :no_advice(id) => id
+    :waiting(id) | :growing(id) | :no_advice(id) => id
     :no_records(_) => none
   }
 }
@@ -93,13 +97,13 @@ fn Waits.hold_after_gap(self, gap: Span) -> Hold {
 
 pub spec fn restricts(holds: [Hold], day: Int) -> Bool {
   any hold in holds {
-    hold.cause is :waiting(_) and hold.span.from <= day < hold.span.until
+    hold.cause is :waiting(_) | :growing(_) and hold.span.from <= day < hold.span.until
   }
 }
 
 pub spec fn casts_doubt(holds: [Hold], day: Int) -> Bool {
   any hold in holds {
-    hold.cause is not :waiting(_) and hold.span.from <= day < hold.span.until
+    hold.cause is :no_advice(_) | :no_records(_) and hold.span.from <= day < hold.span.until
   }
 }
 
@@ -127,6 +131,16 @@ fn event_holds(past: History, waits: Waits, trails: Trails, plot_id: Int) -> Lis
   }
 
   events.filter_map(event => waits.hold_after(event))
+}
+
+fn growing_holds(past: History, trails: Trails, plot_id: Int) -> List<Hold> {
+  proved require trails.stands_for(past.fields)
+
+  trails.of(plot_id).flat_map(at => past.fields[at].events).filter_map(event => {
+    end = event.day + past.season_of(event.subject_id)
+    if event.kind != :crop or end <= event.day { return none }
+    Hold { cause: :growing(event.id), span: Span { from: event.day, until: end } }
+  })
 }
 
 // A wait that's running on a day of the calendar began in this range.
@@ -162,7 +176,7 @@ pub fn on_plot(past: History, waits: Waits, trails: Trails, plot_id: Int) -> Lis
   proved require waits.stands_for(past) and trails.stands_for(past.fields)
   claim every hold in result { blame.is_fair(hold, past, waits.crop_id, plot_id) }
   claim every day: Int {
-    restricts(result, day) == history.is_waiting(past, waits.crop_id, plot_id, day)
+    restricts(result, day) == history.is_restricted(past, waits.crop_id, plot_id, day)
   }
 
   claim every day in calendar.from..calendar.until {
@@ -173,5 +187,7 @@ pub fn on_plot(past: History, waits: Waits, trails: Trails, plot_id: Int) -> Lis
     blame.names_every_cause(result, past, waits.crop_id, plot_id, day)
   }
 
-  event_holds(past, waits, trails, plot_id) + gap_holds(past, waits, trails, plot_id)
+  event_holds(past, waits, trails, plot_id)
+    + growing_holds(past, trails, plot_id)
+    + gap_holds(past, waits, trails, plot_id)
 }

@@ -1,7 +1,7 @@
 // Decides which acres of a proposed planting are ready, and when all of them will be.
 import time { DayNumber }
 import ./blame
-import ./history { History, is_clear, is_in_doubt, is_waiting }
+import ./history { History, is_clear, is_in_doubt, is_restricted }
 import ./holds { Hold }
 import ./lineage
 import ./spans { Span, calendar, covers }
@@ -12,7 +12,8 @@ pub type PlotAcres = Acres where 0 < it <= 100_000
 pub data Plot { id: Int, acres: PlotAcres }
 pub data Proposal { plots: List<Plot>, crop_id: Int, day: DayNumber }
 
-// A plot that's known to be waiting is restricted, even if there's doubt about it too.
+// A plot that's known to be waiting or under a crop is restricted, even if there's doubt about it
+// too.
 pub type Standing = clear | restricted | unknown
 
 // `holds` has those that are in force on the proposed day.
@@ -23,7 +24,7 @@ pub data Assessment { findings: List<Finding>, ready_on: DayNumber? }
 
 pub spec fn is_right(finding: Finding, past: History, crop_id: Int, day: Int) -> Bool {
   plot_id = finding.plot.id
-  (finding.standing == :restricted) == is_waiting(past, crop_id, plot_id, day)
+  (finding.standing == :restricted) == is_restricted(past, crop_id, plot_id, day)
     and (finding.standing == :clear) == is_clear(past, crop_id, plot_id, day)
     and (finding.standing == :restricted) == holds.restricts(finding.holds, day)
     and blame.names_every_cause(finding.holds, past, crop_id, plot_id, day)
@@ -44,7 +45,7 @@ fn finding_on(day: DayNumber, plot: Plot, all_holds: [Hold]) -> Finding {
   }
 
   in_force = all_holds.filter(hold => hold.span.has(day))
-  standing: Standing = if in_force.any(hold => hold.cause is :waiting(_)) {
+  standing: Standing = if in_force.any(hold => hold.cause is :waiting(_) | :growing(_)) {
     :restricted
   } else if in_force.is_empty() {
     :clear
@@ -103,12 +104,8 @@ pub fn Assessment.is_ready(self) -> Bool { @findings.all(finding => finding.stan
 pub fn Proposal.first_upset(self, past: History) -> history.Event? {
   claim (result is none) == every field in past.fields {
     every event in field.events {
-      every period in past.periods {
-        not (event.is_approval
-          and period.after_id == @crop_id
-          and history.protects(period, event.subject_id)
-          and @day <= event.day < @day + period.days)
-      }
+      not (event.is_approval
+        and history.keeps_off(past, @crop_id, @day, event.subject_id, event.day))
     }
   }
 
@@ -120,12 +117,9 @@ pub fn Proposal.first_upset(self, past: History) -> history.Event? {
 
 // Whether sowing this would keep the crop `crop_id` off its plots on `day`.
 fn Proposal.would_restrict(self, crop_id: Int, day: DayNumber, past: History) -> Bool {
-  claim result == any period in past.periods {
-    period.after_id == @crop_id
-      and history.protects(period, crop_id)
-      and @day <= day < @day + period.days
-  }
+  claim result == history.keeps_off(past, @crop_id, @day, crop_id, day)
 
+  if @day <= day < @day + past.season_of(@crop_id) { return true }
   waits = holds.waits_before(past, crop_id)
   waits.by_subject.get(@crop_id) is some(days) and @day <= day < @day + days
 }
@@ -198,7 +192,7 @@ pub proof fn redrawing_clears_nothing(
   require first.crop_id == second.crop_id and first.day == second.day
   require at < first.plots.size and now_at < second.plots.size
   require first.plots[at].id == second.plots[now_at].id
-  require before.periods == after.periods
+  require before.periods == after.periods and identical(before.seasons, after.seasons)
   require every field in before.fields {
     if field.plot_ids.has(first.plots[at].id) {
       any kept in after.fields {

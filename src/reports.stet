@@ -9,7 +9,7 @@ import ./access { Bearer, Member }
 import ./events { Event }
 import ./fields
 import ./ground { Overlap }
-import ./history { History, has_enough_records, is_clear, is_waiting }
+import ./history { History, has_enough_records, is_clear, is_restricted }
 import ./holds { Hold }
 import ./inputs { FarmDate, Ids, Name }
 import ./readiness { Acres, Areas, Assessment, Plot, Proposal, Standing, can_sow }
@@ -65,7 +65,7 @@ pub Report is Json { writes_null = true }
 
 pub data PlotIds { clear: List<Int>, restricted: List<Int>, unknown: List<Int> }
 
-pub type Reason = waiting | no_advice | no_records
+pub type Reason = waiting | growing | no_advice | no_records
 
 // The days on which some plots were in no field. An end that's none is open.
 pub data Gap { first_day: Date?, last_day: Date? }
@@ -109,7 +109,7 @@ pub spec fn sorts_rightly(
     and acres.total.units == plots.sum(plot => plot.acres.units)
     and acres.clear.units
       == plots.sum(plot => if is_clear(past, crop_id, plot.id, day) { plot.acres.units } else { 0 })
-    and acres.restricted.units == plots.sum(plot => if is_waiting(past, crop_id, plot.id, day) {
+    and acres.restricted.units == plots.sum(plot => if is_restricted(past, crop_id, plot.id, day) {
       plot.acres.units
     } else {
       0
@@ -117,10 +117,10 @@ pub spec fn sorts_rightly(
     and report.is_ready == can_sow(past, crop_id, plots, day)
     and every plot in plots {
       clear = is_clear(past, crop_id, plot.id, day)
-      waiting = is_waiting(past, crop_id, plot.id, day)
+      restricted = is_restricted(past, crop_id, plot.id, day)
       report.plot_ids.clear.has(plot.id) == clear
-        and report.plot_ids.restricted.has(plot.id) == waiting
-        and report.plot_ids.unknown.has(plot.id) == not (clear or waiting)
+        and report.plot_ids.restricted.has(plot.id) == restricted
+        and report.plot_ids.unknown.has(plot.id) == not (clear or restricted)
     }
 }
 
@@ -180,8 +180,8 @@ pub fn explain(edit tx: Tx, past: History, proposal: Proposal, layouts: [Overlap
       restricted: plots_that_are(:restricted, assessment),
       unknown: plots_that_are(:unknown, assessment),
     },
-    restrictions: obstacles.filter(obstacle => obstacle.reason == :waiting),
-    doubts: obstacles.filter(obstacle => obstacle.reason != :waiting),
+    restrictions: obstacles.filter(obstacle => obstacle.reason is :waiting | :growing),
+    doubts: obstacles.filter(obstacle => obstacle.reason is :no_advice | :no_records),
     layouts,
   }
 }
@@ -216,6 +216,7 @@ fn describe(hold: Hold, plots: [Plot], blamed: Map<Int, Event>) -> Obstacle {
   Obstacle {
     reason: match hold.cause {
       :waiting(_) => :waiting
+      :growing(_) => :growing
       :no_advice(_) => :no_advice
       :no_records(_) => :no_records
     },

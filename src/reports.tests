@@ -161,3 +161,31 @@ test "a question about an unlisted crop or plot gets no answer" {
     expect ask([1, 1], "lentils", "2027-04-15").status() == 400
   })
 }
+
+test "a standing crop keeps every crop off its plots, by the season as it is now" {
+  scenes.with_standing_wheat(farm => {
+    for date in ["2025-09-20", "2026-06-01", "2026-07-16"] {
+      report = ask([1, 2], "barley", date)
+      expect scenes.restrictions(report) == ["growing 1 on [1,2] until 2026-07-17"]
+      expect report.json_at("acres.restricted") == "160.0000"
+      expect report.text_at("ready_on") == "2026-07-17"
+    }
+
+    for date in ["2025-09-19", "2026-07-17"] {
+      expect ask([1, 2], "barley", date).json_at("is_ready") == "true"
+    }
+
+    _ = scenes.give_season(farm.adviser, scenes.wheat, 0)
+    expect ask([1, 2], "barley", "2026-06-01").json_at("is_ready") == "true"
+  })
+}
+
+test "a standing crop keeps its plots and its end through a split, a rename and a merge" {
+  scenes.with_standing_wheat(_ => {
+    expect scenes.redraw("2025-01-01", [1], [("East", [1]), ("West", [2])]).status() == 201
+    expect scenes.redraw("2026-01-01", [2], [("Top", [1])]).status() == 201
+    expect scenes.redraw("2026-02-01", [3, 4], [("Whole", [1, 2])]).status() == 201
+    expect scenes.restrictions(owner().get("/fields/5/readiness?crop=barley&date=2026-06-01"))
+      == ["growing 1 on [1,2] until 2026-07-17"]
+  })
+}

@@ -115,6 +115,27 @@ pub fn with_rented_ground(scene: fn(Farm)) {
   })
 }
 
+// The ids that `with_standing_wheat` gives the crop, and its sowing.
+pub const wheat = 1
+pub const sown_wheat = 1
+
+// Home (field 1) has had plots 1 and 2 since 2020, and was sown with wheat on 2025-09-20.
+pub fn with_standing_wheat(scene: fn(Farm)) {
+  with_server(() => {
+    expect add_plot("A", "100").status() == 201 and add_plot("B", "60").status() == 201
+    expect draw("Home", [1, 2], "2020-01-01").status() == 201
+
+    farm = Farm { worker: add_account("will", "worker"), adviser: add_account("ada", "adviser") }
+    for (name, days) in [("wheat", 300), ("canola", 110), ("barley", 100)] {
+      id = farm.adviser.post("/crops", json.object().put("name", name).finish()).int_at("id")
+      expect give_season(farm.adviser, id, days).status() == 200
+    }
+
+    expect plant(farm.worker, 1, "wheat", "2025-09-20").int_at("id") == sown_wheat
+    scene(farm)
+  })
+}
+
 pub fn plant(client: TestClient, field_id: Int, crop: Str, date: Str) -> Reply {
   body = json.object().put("crop", crop).put("date", date)
   client.post("/fields/{field_id}/plantings", body.finish())
@@ -132,6 +153,15 @@ pub fn void(client: TestClient, event_id: Int) -> Reply {
 pub fn ask(plot_ids: [Int], crop: Str, date: Str) -> Reply {
   body = json.object().put("plot_ids", plot_ids).put("crop", crop).put("date", date)
   owner().post("/readiness", body.finish())
+}
+
+// A report's restrictions, each as in "growing 1 on [1,2] until 2026-07-17", where 1 is the event.
+pub fn restrictions(report: Reply) -> List<Text> {
+  List.filled_by(report.int_at("restrictions.size"), i => {
+    at = "restrictions.{i}"
+    "{report.text_at("{at}.reason")} {report.int_at("{at}.event.id")} "
+      + "on {report.json_at("{at}.plot_ids")} until {report.text_at("{at}.clears_on")}"
+  })
 }
 
 // The first date from 2027-05-01 on when the plot is clear.

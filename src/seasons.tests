@@ -54,6 +54,7 @@ fn Season.list_or_remove(edit self, thing: Thing) {
   expected = if @diary.mentions(thing) { "409 name_in_use" } else { "204" }
   if @ends("remove", @adviser.delete("{list_of(thing)}/{id}"), expected) {
     _ = @diary.listed.swap_remove(thing)
+    _ = @diary.seasons.swap_remove(thing)
   }
 
   if crops.has(thing) { @list(thing) }
@@ -184,6 +185,14 @@ fn Season.advise(edit self) {
   @diary.advice.push(Advice { id, after, before, days })
 }
 
+fn Season.give_season(edit self) {
+  crop = @pick(crops)
+  days = @rng.between(0, diary.longest_season)
+  id = @diary.listed.get(crop) else panic("every crop is listed")
+  _ = @ends("season", scenes.give_season(@adviser, id, days), "200")
+  @diary.seasons[crop] = days
+}
+
 fn Season.withdraw_advice(edit self) {
   withdrawn = @rng.choice(@diary.advice) else return
   _ = @ends("withdraw", @adviser.delete("/waiting-periods/{withdrawn.id}"), "204")
@@ -242,7 +251,7 @@ fn Season.review(edit self, approval: Entry) {
 
 fn Season.step(edit self) {
   day = @rng.between(0, last_day)
-  match @rng.below(17) {
+  match @rng.below(18) {
     0 => @draw(@rng.below(last_day))
     1..=3 => @redraw(day)
     4..=6 => @work(@rng.between(0, today + 1))
@@ -250,6 +259,7 @@ fn Season.step(edit self) {
     12 => @void()
     13 => @withdraw_advice()
     14 => @list_or_remove(@pick(Thing.all))
+    15 => @give_season()
     else => @advise()
   }
 
@@ -275,6 +285,7 @@ fn live_through(seed: Int) -> Set<Text> {
 
     season.draw(0)
     for _ in 0..season.rng.below(12) { season.advise() }
+    for _ in 0..season.rng.below(4) { season.give_season() }
     for _ in 0..4 { season.list_or_remove(season.pick(Thing.all)) }
     for _ in 0..60 { season.step() }
     for day in 0..=last_day {
@@ -283,6 +294,7 @@ fn live_through(seed: Int) -> Set<Text> {
 
     // New advice overtakes approvals, including those that have been sown.
     for _ in 0..8 {
+      if season.rng.chance(0.25) { season.give_season() }
       season.advise()
       for entry in season.diary.entries.filter(entry => entry.is_approval) { season.review(entry) }
     }
@@ -321,12 +333,14 @@ test "a few seasons reach every outcome" {
     "redraw 409 retirements_differ",
     "remove 204",
     "remove 409 name_in_use",
+    "report growing",
     "report no_advice",
     "report no_records",
     "report waiting",
     "review overtaken",
     "review stands",
     "review void",
+    "season 200",
     "void 200",
     "void 409 already_void",
     "withdraw 204",
