@@ -139,5 +139,12 @@ pub Migrations is db.Schema {
           days integer not null check (days >= 0))
         """,
     ),
+    db.step(
+      "add_period_runs_from",
+      """
+        alter table waiting_period add column runs_from text not null default 'sowing'
+          check (runs_from in ('sowing', 'harvest'))
+        """,
+    ),
   ]
 }

@@ -21,7 +21,7 @@ pub type Thing = wheat | lentils | clopyralid | picloram | barley
 pub fn Thing.is_treatment(self) -> Bool { self is not :wheat | :lentils }
 
 pub data Field { id: Int, plot_ids: List<Int>, starts: Int, retires: Int? }
-pub data Advice { id: Int, after: Thing, before: Thing?, days: Int }
+pub data Advice { id: Int, after: Thing, before: Thing?, days: Int, is_from_harvest: Bool }
 
 pub data Entry {
   id: Int,
@@ -65,7 +65,7 @@ pub fn Diary.has_overlap(self) -> Bool {
 
 // The days that are worth trying. Nothing begins or ends on any other.
 const days: List<Int> = [-two_years, 0, two_years].flat_map(
-  start => List.filled_by(last_day + longest_wait + 2, i => start - 1 + i)
+  start => List.filled_by(last_day + longest_season + longest_wait + 2, i => start - 1 + i)
 )
 
 fn first_date(from: Int, suits: fn(Int) -> Bool) -> Text? {
@@ -152,8 +152,8 @@ fn Diary.obstacles(self, plot_id: Int, crop: Thing, day: Int) -> List<Obstacle> 
     }
 
     lines = advice.filter(line => line.after == entry.thing)
-    if not is_over(lines, day - entry.day) {
-      clears_on = first_date(day, later => is_over(lines, later - entry.day))
+    if not @is_over(lines, day - entry.day) {
+      clears_on = first_date(day, later => @is_over(lines, later - entry.day))
       found.push(Obstacle { reason: "waiting", event, clears_on })
     } else if lines.is_empty() and entry.thing.is_treatment() {
       found.push(Obstacle { reason: "no_advice", event })
@@ -167,7 +167,7 @@ fn Diary.obstacles(self, plot_id: Int, crop: Thing, day: Int) -> List<Obstacle> 
   at_least = if is_incomplete { two_years } else { 1 }
   for missed in days {
     if missed > day or @is_mapped(plot_id, missed) { continue }
-    if day - missed >= at_least and is_over(advice, day - missed) { continue }
+    if day - missed >= at_least and @is_over(advice, day - missed) { continue }
 
     // One day of each gap is enough.
     if missed < day and not @is_mapped(plot_id, missed + 1) { continue }
@@ -178,7 +178,7 @@ fn Diary.obstacles(self, plot_id: Int, crop: Thing, day: Int) -> List<Obstacle> 
       gap: Gap { first_day: first.map(at => date(at)), last_day: last.map(at => date(at)) },
       clears_on: first_date(
         day,
-        later => last is some(end) and later - end >= at_least and is_over(advice, later - end),
+        later => last is some(end) and later - end >= at_least and @is_over(advice, later - end),
       ),
     })
   }
@@ -186,8 +186,11 @@ fn Diary.obstacles(self, plot_id: Int, crop: Thing, day: Int) -> List<Obstacle> 
   found
 }
 
-fn is_over(advice: [Advice], days_since: Int) -> Bool {
-  advice.all(line => days_since >= line.days)
+fn Diary.is_over(self, advice: [Advice], days_since: Int) -> Bool {
+  advice.all(line => {
+    grown = if line.is_from_harvest { @season(line.after) } else { 0 }
+    days_since - grown >= line.days
+  })
 }
 
 fn Diary.layouts(self, plot_ids: [Int]) -> List<Layout> {

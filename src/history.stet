@@ -25,8 +25,18 @@ pub data Event {
 // One field of one layout, past or present.
 pub data Field { plot_ids: Set<Int>, life: Span, events: List<Event> }
 
+// What a period's days are counted from. After a treatment it's `sowing`, the event's own day.
+pub type Stage = sowing | harvest
+pub Stage is Json
+pub Stage is Row
+
 // An adviser's waiting period. With no `before_id`, it comes before every crop.
-pub data Period is Row { after_id: Int, before_id: Int?, days: WaitDays }
+pub data Period is Row {
+  after_id: Int,
+  before_id: Int?,
+  days: WaitDays,
+  runs_from: Stage = :sowing,
+}
 
 // `treatment_ids` has every treatment on the farm's list, whether or not it has been used.
 // `seasons` has those that the adviser has set, by the crop's id.
@@ -67,6 +77,12 @@ pub spec fn protects(period: Period, crop_id: Int) -> Bool {
   period.before_id is none or period.before_id == crop_id
 }
 
+// The day when a period is over, after something that went on the ground on `day` and ended on
+// `end`.
+pub spec fn over_on(period: Period, day: Int, end: Int) -> Int {
+  if period.runs_from == :harvest { end + period.days } else { day + period.days }
+}
+
 // Some event on the plot began a waiting period before this crop, which hasn't finished by `day`.
 pub spec fn is_waiting(history: History, crop_id: Int, plot_id: Int, day: Int) -> Bool {
   any field in history.fields {
@@ -74,7 +90,9 @@ pub spec fn is_waiting(history: History, crop_id: Int, plot_id: Int, day: Int) -
       any period in history.periods {
         period.after_id == event.subject_id
           and protects(period, crop_id)
-          and event.day <= day < event.day + period.days
+          and event.day
+            <= day
+            < over_on(period, event.day, event.day + history.season_of(event.subject_id))
       }
     }
   }
@@ -119,12 +137,17 @@ pub spec fn is_recorded(fields: [Field], plot_id: Int, day: Int) -> Bool {
   }
 }
 
+// How long a period runs from its event's day, if no harvest is recorded.
+pub spec fn length_of(period: Period, history: History) -> Int {
+  over_on(period, 0, history.season_of(period.after_id))
+}
+
 // Records that are missing for the day `missed` matter on that day, for as long as a wait that
 // began then could be running, and for 730 days if the crop's advice is incomplete.
 pub spec fn still_matters(history: History, crop_id: Int, missed: Int, day: Int) -> Bool {
   missed == day
     or (missed < day and any period in history.periods {
-      protects(period, crop_id) and day < missed + period.days
+      protects(period, crop_id) and day < missed + length_of(period, history)
     })
     or (missed < day < missed + 730 and not has_complete_advice(history, crop_id))
 }
@@ -157,7 +180,9 @@ pub spec fn has_enough_records(history: History, crop_id: Int, plot_id: Int, day
 pub spec fn keeps_off(history: History, sown_id: Int, sown: Int, crop_id: Int, day: Int) -> Bool {
   end = sown + history.season_of(sown_id)
   sown <= day < end or any period in history.periods {
-    period.after_id == sown_id and protects(period, crop_id) and sown <= day < sown + period.days
+    period.after_id == sown_id
+      and protects(period, crop_id)
+      and sown <= day < over_on(period, sown, end)
   }
 }
 

@@ -22,45 +22,60 @@ pub data Hold { cause: Cause, span: Span }
 // How long missing records matter, at least, for a crop whose advice is incomplete.
 const unadvised_lookback = 730
 
+// A period from harvest can follow a season that's as long as it is.
+const max_lookback = 2 * max_wait
+pub type Lookback = Int where 0 <= it <= max_lookback
+
 // The waiting periods before one crop, indexed so that each plot needn't search them all. A day
 // with no records matters for `lookback` days.
-pub data Waits { crop_id: Int, by_subject: Map<Int, WaitDays>, lookback: WaitDays }
+pub data Waits { crop_id: Int, by_subject: Map<Int, List<Period>>, lookback: Lookback }
+
+pub spec fn Waits.indexes(self, periods: [Period]) -> Bool {
+  (every period in periods {
+    if protects(period, @crop_id) {
+      @by_subject.get(period.after_id) is some(listed) and listed.has(period)
+    }
+  })
+    and every subject_id: Int {
+      if @by_subject.get(subject_id) is some(listed) {
+        listed.size > 0 and every period in listed {
+          periods.has(period) and period.after_id == subject_id and protects(period, @crop_id)
+        }
+      }
+    }
+}
 
 pub spec fn Waits.stands_for(self, past: History) -> Bool {
   least = if history.has_complete_advice(past, @crop_id) { 0 } else { unadvised_lookback }
-  (every period in past.periods {
-    if protects(period, @crop_id) {
-      period.days <= @lookback
-        and @by_subject.get(period.after_id) is some(days)
-        and period.days <= days
-    }
-  })
-    and (every subject_id: Int {
-      if @by_subject.get(subject_id) is some(days) {
-        any period in past.periods {
-          period.after_id == subject_id and protects(period, @crop_id) and period.days == days
-        }
-      }
+  @indexes(past.periods)
+    and (every period in past.periods {
+      if protects(period, @crop_id) { history.length_of(period, past) <= @lookback }
     })
     and @lookback >= least
-    and (@lookback == least
-      or any period in past.periods { protects(period, @crop_id) and period.days == @lookback })
+    and (@lookback == least or any period in past.periods {
+      protects(period, @crop_id) and history.length_of(period, past) == @lookback
+    })
 }
 
-// Every period has to finish, so where several follow one subject, the longest is what counts.
+fn clears_on(period: Period, day: Int, end: Int) -> Int {
+  match period.runs_from {
+    :sowing => day + period.days
+    :harvest => end + period.days
+  }
+}
+
 pub fn waits_before(past: History, crop_id: Int) -> Waits {
   claim result.crop_id == crop_id and result.stands_for(past)
 
   var waits = Waits { crop_id, by_subject: Map(), lookback: 0 }
   for period in past.periods {
     invariant waits.lookback == 0 or any longest in past.periods {
-      protects(longest, crop_id) and longest.days == waits.lookback
+      protects(longest, crop_id) and history.length_of(longest, past) == waits.lookback
     }
 
     if period.before_id is some(before_id) and before_id != crop_id { continue }
-    waits.by_subject[period.after_id] =
-      max(period.days, waits.by_subject.get(period.after_id) else 0)
-    waits.lookback = max(period.days, waits.lookback)
+    waits.by_subject.get_or_insert(period.after_id, []).push(period)
+    waits.lookback = max(clears_on(period, 0, past.season_of(period.after_id)), waits.lookback)
   }
 
   is_complete =
@@ -72,12 +87,16 @@ pub fn waits_before(past: History, crop_id: Int) -> Waits {
   waits
 }
 
-fn Waits.hold_after(self, event: Event) -> Hold? {
-  if @by_subject.get(event.subject_id) is some(days) {
-    return Hold {
-      cause: :waiting(event.id),
-      span: Span { from: event.day, until: event.day + days },
-    }
+// When the wait after a subject is over, if it has one. Every period has to finish.
+pub fn Waits.until(self, subject_id: Int, day: Int, end: Int) -> Int? {
+  periods = try @by_subject.get(subject_id)
+  last = try periods.max_by(period => clears_on(period, day, end))
+  clears_on(last, day, end)
+}
+
+fn Waits.hold_after(self, event: Event, end: Int) -> Hold? {
+  if @until(event.subject_id, event.day, end) is some(until) {
+    return Hold { cause: :waiting(event.id), span: Span { from: event.day, until } }
   }
 
   match event.kind {
@@ -130,7 +149,7 @@ fn event_holds(past: History, waits: Waits, trails: Trails, plot_id: Int) -> Lis
     }
   }
 
-  events.filter_map(event => waits.hold_after(event))
+  events.filter_map(event => waits.hold_after(event, event.day + past.season_of(event.subject_id)))
 }
 
 fn growing_holds(past: History, trails: Trails, plot_id: Int) -> List<Hold> {
@@ -144,7 +163,7 @@ fn growing_holds(past: History, trails: Trails, plot_id: Int) -> List<Hold> {
 }
 
 // A wait that's running on a day of the calendar began in this range.
-pub const within_memory = Span { from: calendar.from - max_wait, until: calendar.until }
+pub const within_memory = Span { from: calendar.from - max_lookback, until: calendar.until }
 
 fn gap_holds(past: History, waits: Waits, trails: Trails, plot_id: Int) -> List<Hold> {
   proved require waits.stands_for(past) and trails.stands_for(past.fields)

@@ -22,6 +22,7 @@ fn set_up_family(name: Str) -> Customer {
   _ = scenes.give_season(adviser, crop_id, 20)
   _ = worker.post("/treatments", json.object().put("name", spray).finish())
   _ = scenes.advise(adviser, spray, crop, 30)
+  _ = scenes.advise(adviser, crop, crop, 10, "harvest")
 
   // This plot is left off the map, so that there's room for another field.
   spare_id = scenes.add_plot("{name}'s spare", "1").int_at("id")

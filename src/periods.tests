@@ -28,7 +28,7 @@ test "the adviser sets, replaces and removes waiting periods" {
 
     listed = owner().get("/waiting-periods")
     expect listed.json_at("items.0")
-      == `{"id":1,"after":"Clopyralid","before":"Lentils","days":540}`
+      == `{"id":1,"after":"Clopyralid","before":"Lentils","days":540,"from":"sowing"}`
     expect listed.int_at("items.1.days") == 30 and listed.int_at("items.size") == 2
     expect adviser.delete("/waiting-periods/1").status() == 204
     expect adviser.delete("/waiting-periods/1").status() == 404
@@ -43,6 +43,16 @@ test "a period needs known names, a crop to protect and a real number of days" {
     for days in [-1, 36_501] {
       expect advise(adviser, "wheat", "wheat", days).status() == 400
     }
+  })
+}
+
+test "only a period after a crop runs from harvest" {
+  with_server(() => {
+    adviser = scenes.add_adviser_and_subjects()
+    expect advise(adviser, "wheat", none, 30, "harvest").text_at("from") == "harvest"
+    expect advise(adviser, "wheat", none, 30, "flowering").status() == 400
+    expect advise(adviser, "clopyralid", none, 30, "sowing").text_at("from") == "sowing"
+    expect refusal(advise(adviser, "clopyralid", none, 30, "harvest")) == "422 wrong_kind"
   })
 }
 

@@ -119,9 +119,9 @@ pub fn Proposal.first_upset(self, past: History) -> history.Event? {
 fn Proposal.would_restrict(self, crop_id: Int, day: DayNumber, past: History) -> Bool {
   claim result == history.keeps_off(past, @crop_id, @day, crop_id, day)
 
-  if @day <= day < @day + past.season_of(@crop_id) { return true }
+  end = @day + past.season_of(@crop_id)
   waits = holds.waits_before(past, crop_id)
-  waits.by_subject.get(@crop_id) is some(days) and @day <= day < @day + days
+  @day <= day and (day < end or (waits.until(@crop_id, @day, end) is some(until) and day < until))
 }
 
 pub data Areas { total: Acres, clear: Acres, restricted: Acres, unknown: Acres }

@@ -189,3 +189,50 @@ test "a standing crop keeps its plots and its end through a split, a rename and 
       == ["growing 1 on [1,2] until 2026-07-17"]
   })
 }
+
+test "a wait from harvest begins with the sowing, and is listed beside the standing crop" {
+  scenes.with_standing_wheat(farm => {
+    report = ask([1, 2], "canola", "2026-06-01")
+    expect report.json_at("acres.restricted") == "160.0000"
+    expect report.text_at("ready_on") == "2026-08-16"
+    expect scenes.restrictions(report)
+      == ["waiting 1 on [1,2] until 2026-08-16", "growing 1 on [1,2] until 2026-07-17"]
+
+    _ = scenes.give_season(farm.adviser, scenes.wheat, 0)
+    expect ask([1, 2], "canola", "2026-06-01").json_at("is_ready") == "true"
+  })
+}
+
+test "of a period from sowing and one from harvest, the last to finish counts" {
+  scenes.with_standing_wheat(farm => {
+    for (days, until) in [(329, "2026-08-16"), (331, "2026-08-17")] {
+      _ = advise(farm.adviser, "wheat", none, days)
+      expect scenes.restrictions(ask([1], "canola", "2026-08-01"))
+        == ["waiting 1 on [1] until {until}"]
+    }
+  })
+}
+
+test "missing records matter for a period from harvest and the season before it" {
+  scenes.with_standing_wheat(farm => {
+    _ = scenes.add_plot("C", "40")
+    _ = scenes.draw("Rented", [3], "2027-01-01")
+    expect ask([3], "canola", "2027-05-01").json_at("plot_ids.unknown") == "[3]"
+    expect ready_on(3, "canola") == "2027-11-26"
+
+    _ = advise(farm.adviser, "wheat", "canola", 30)
+    expect owner().get("/waiting-periods").json_at("items")
+      == `[{"id":1,"after":"wheat","before":"canola","days":30,"from":"sowing"}]`
+    expect ask([3], "canola", "2027-05-01").json_at("plot_ids.clear") == "[3]"
+  })
+}
+
+test "the longest season and the longest wait add up, for a sowing and for missing records" {
+  scenes.with_standing_wheat(farm => {
+    _ = scenes.give_season(farm.adviser, scenes.wheat, 36_500)
+    _ = advise(farm.adviser, "wheat", "canola", 36_500, "harvest")
+    report = ask([1], "canola", "2200-01-01")
+    expect scenes.restrictions(report) == ["waiting 1 on [1] until 2225-08-03"]
+    expect report.text_at("doubts.0.clears_on") == "2219-11-13"
+  })
+}

@@ -74,8 +74,15 @@ pub fn add_adviser_and_subjects() -> TestClient {
   adviser
 }
 
-pub fn advise(adviser: TestClient, after: Str, before: Str?, days: Int) -> Reply {
-  body = json.object().put("after", after).put("before", before).put("days", days)
+pub fn advise(
+  adviser: TestClient,
+  after: Str,
+  before: Str?,
+  days: Int,
+  from: Str? = none,
+) -> Reply {
+  var body = json.object().put("after", after).put("before", before).put("days", days)
+  if from is some(stage) { body = body.put("from", stage) }
   adviser.put("/waiting-periods", body.finish())
 }
 
@@ -131,6 +138,7 @@ pub fn with_standing_wheat(scene: fn(Farm)) {
       expect give_season(farm.adviser, id, days).status() == 200
     }
 
+    expect advise(farm.adviser, "wheat", "canola", 30, "harvest").status() == 200
     expect plant(farm.worker, 1, "wheat", "2025-09-20").int_at("id") == sown_wheat
     scene(farm)
   })

@@ -180,9 +180,11 @@ fn Season.advise(edit self) {
   before: Thing? = if @rng.chance(0.5) { @pick(crops) } else { none }
   days = @rng.between(0, diary.longest_wait)
   @list(after)
-  id = scenes.advise(@adviser, after.name, before?.name, days).int_at("id")
+  is_from_harvest = crops.has(after) and @rng.chance(0.5)
+  from: Str = if is_from_harvest { "harvest" } else { "sowing" }
+  id = scenes.advise(@adviser, after.name, before?.name, days, from).int_at("id")
   @diary.advice.retain(line => line.after != after or line.before != before)
-  @diary.advice.push(Advice { id, after, before, days })
+  @diary.advice.push(Advice { id, after, before, days, is_from_harvest })
 }
 
 fn Season.give_season(edit self) {
