@@ -146,5 +146,23 @@ pub Migrations is db.Schema {
           check (runs_from in ('sowing', 'harvest'))
         """,
     ),
+    db.step(
+      "add_event_planting_id",
+      """
+        alter table event add column planting_id bigint references event
+          check (planting_id is null or kind = 'harvest');
+        create index event_by_planting on event (planting_id) where planting_id is not null
+        """,
+    ),
+    db_rules.on_insert(
+      "harvest_follows_its_planting",
+      "event",
+      """
+        new.kind <> 'harvest' or exists (
+          select 1 from event planting
+          where planting.id = new.planting_id and planting.kind = 'planting'
+            and planting.subject_id = new.subject_id and planting.date <= new.date)
+        """,
+    ),
   ]
 }

@@ -23,6 +23,8 @@ pub fn Thing.is_treatment(self) -> Bool { self is not :wheat | :lentils }
 pub data Field { id: Int, plot_ids: List<Int>, starts: Int, retires: Int? }
 pub data Advice { id: Int, after: Thing, before: Thing?, days: Int, is_from_harvest: Bool }
 
+// A harvest has the id of the planting that it's a `harvest_of`, and just the plots that they
+// share.
 pub data Entry {
   id: Int,
   thing: Thing,
@@ -30,7 +32,11 @@ pub data Entry {
   plot_ids: List<Int>,
   is_approval: Bool = false,
   is_void: Bool = false,
+  harvest_of: Int? = none,
 }
+
+// Whether it's a planting or a treatment.
+pub fn Entry.is_work(self) -> Bool { not @is_approval and @harvest_of is none }
 
 // `listed` has the id of each thing that's on the farm's list.
 pub data Diary {
@@ -42,6 +48,15 @@ pub data Diary {
 }
 
 fn Diary.season(self, thing: Thing) -> Int { @seasons.get(thing) else 0 }
+
+pub fn Diary.harvest_day(self, planting: Entry, plot_id: Int) -> Int? {
+  @entries
+    .filter(
+      entry => entry.harvest_of == planting.id and not entry.is_void and entry.plot_ids.has(plot_id)
+    )
+    .map(entry => entry.day)
+    .min()
+}
 
 pub fn Diary.mentions(self, thing: Thing) -> Bool {
   @entries.any(entry => entry.thing == thing)
@@ -145,15 +160,16 @@ fn Diary.obstacles(self, plot_id: Int, crop: Thing, day: Int) -> List<Obstacle> 
   var found = List<Obstacle>()
   for entry in @entries {
     if entry.is_void or entry.day > day or not entry.plot_ids.has(plot_id) { continue }
+    if entry.harvest_of is not none { continue }
     event = Event { id: entry.id, date: date(entry.day) }
-    end = entry.day + @season(entry.thing)
+    end = @harvest_day(entry, plot_id) else (entry.day + @season(entry.thing))
     if day < end {
       found.push(Obstacle { reason: "growing", event, clears_on: date(end) })
     }
 
     lines = advice.filter(line => line.after == entry.thing)
-    if not @is_over(lines, day - entry.day) {
-      clears_on = first_date(day, later => @is_over(lines, later - entry.day))
+    if not has_waited(lines, day - entry.day, day - end) {
+      clears_on = first_date(day, later => has_waited(lines, later - entry.day, later - end))
       found.push(Obstacle { reason: "waiting", event, clears_on })
     } else if lines.is_empty() and entry.thing.is_treatment() {
       found.push(Obstacle { reason: "no_advice", event })
@@ -186,6 +202,11 @@ fn Diary.obstacles(self, plot_id: Int, crop: Thing, day: Int) -> List<Obstacle> 
   found
 }
 
+fn has_waited(advice: [Advice], since_sowing: Int, since_end: Int) -> Bool {
+  advice.all(line => line.days <= if line.is_from_harvest { since_end } else { since_sowing })
+}
+
+// Whether anything that was done on a day with no records would have stopped mattering.
 fn Diary.is_over(self, advice: [Advice], days_since: Int) -> Bool {
   advice.all(line => {
     grown = if line.is_from_harvest { @season(line.after) } else { 0 }
@@ -226,7 +247,10 @@ pub fn Diary.is_upset_by(self, plan: Entry) -> Bool {
 // An approval doesn't wait for itself, or on its own day for its own sowing. Any later date is one
 // that would do if the approval were voided.
 pub fn Diary.review(self, approval: Entry) -> Report {
-  entries = @entries.filter(entry => entry.thing != approval.thing or entry.day != approval.day)
+  entries = @entries.filter(entry => {
+    entry.harvest_of is not none or entry.thing != approval.thing or entry.day != approval.day
+  })
+
   report = Diary { ..self, entries }.report(approval.plot_ids, approval.thing, approval.day)
   if report.is_ready { return report }
 

@@ -30,10 +30,11 @@ fn add_void_route(edit router: http.Router<Bearer>) {
   router.change("POST /events/:id/void", void_event)
 }
 
-pub type Kind = planting | treatment | approval
+pub type Kind = planting | treatment | approval | harvest
 pub Kind is Json
 pub Kind is Row
 
+// A harvest has the `planting_id` that it ends.
 pub data Event is Json, Row {
   id: Id<Events>,
   kind: Kind,
@@ -43,12 +44,13 @@ pub data Event is Json, Row {
   field_name: Text,
   entered_by: Text,
   void_reason: Text?,
+  planting_id: Int?,
 }
 
 fn named_events() -> sql.Rows<Event> {
   """
     select event.id, event.kind, subject.name, event.date, event.field_id,
-      field.name as field_name, author.name as entered_by,
+      field.name as field_name, author.name as entered_by, event.planting_id,
       (select reason from {access.voids()} where event_void.event_id = event.id) as void_reason
     from {access.events()}
     join {access.subjects()} on subject.id = event.subject_id
@@ -64,6 +66,11 @@ pub fn in_force() -> sql.Rows<Events> {
 }
 
 pub fn find(edit tx: Tx, id: Int) -> Event? { tx.find<Event>(named_events(), id) }
+
+pub fn find_in_force(edit tx: Tx, id: Int, kind: Kind) -> Event? {
+  event = try find(edit tx, id)
+  if event.kind == kind and event.void_reason is none { event } else { none }
+}
 
 pub fn find_all(edit tx: Tx, ids: [Int]) -> Map<Int, Event> {
   found = tx.all<Event>("select * from {named_events()} named where id = any({ids})")
@@ -110,11 +117,14 @@ pub fn add(
   field: Field,
   subject: Subject,
   date: Date,
+  planting_id: Int? = none,
 ) -> Event {
   field.check_on_map(date)
   id = row.required(tx.execute_one<Int>("""
-    insert into {access.events_for(farmer)} (kind, field_id, subject_id, date, entered_by)
-    values ({kind}, {field.id}, {subject.id}, {date}, {farmer.account_id}) returning id
+    insert into {access.events_for(farmer)}
+      (kind, field_id, subject_id, date, entered_by, planting_id)
+    values ({kind}, {field.id}, {subject.id}, {date}, {farmer.account_id}, {planting_id})
+    returning id
     """))
   row.required(find(edit tx, id))
 }

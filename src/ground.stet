@@ -42,12 +42,8 @@ pub fn load(edit tx: Tx, plot_ids: Ids) -> Ground {
     order by field.starts_on, field.id
     """)
 
-  by_field = events_by_field(edit tx, overlaps.map(overlap => overlap.id.value))
-  fields = overlaps.map(overlap => history.Field {
-    plot_ids: Set.of(overlap.plot_ids),
-    life: overlap.life(),
-    events: by_field.get(overlap.id.value) else [],
-  })
+  by_field = rows_by_field(edit tx, overlaps.map(overlap => overlap.id.value))
+  fields = overlaps.map(overlap => overlap.with_records(by_field.get(overlap.id.value) else []))
 
   periods = tx.all<Period>("select * from {access.periods()}")
   treatment_ids = tx.all<Int>("select id from {access.subjects()} where kind = 'treatment'")
@@ -72,29 +68,37 @@ data EventRow is Row {
   kind: SubjectKind,
   date: Date,
   is_approval: Bool,
+  planting_id: Int?,
 }
 
-fn events_by_field(edit tx: Tx, field_ids: [Int]) -> Map<Int, List<history.Event>> {
+fn rows_by_field(edit tx: Tx, field_ids: [Int]) -> Map<Int, List<EventRow>> {
   rows = tx.all<EventRow>("""
     select event.id, event.field_id, event.subject_id, subject.kind, event.date,
-      event.kind = 'approval' as is_approval
+      event.kind = 'approval' as is_approval, event.planting_id
     from {events.in_force()} join {access.subjects()} on subject.id = event.subject_id
     where event.field_id = any({field_ids})
     order by event.id
     """)
+  rows.group_by(row => row.field_id)
+}
 
-  var by_field = Map<Int, List<history.Event>>()
+fn Overlap.with_records(self, rows: [EventRow]) -> history.Field {
+  var field = history.Field { plot_ids: Set.of(@plot_ids), life: @life(), events: [] }
   for row in rows {
-    event = history.Event {
+    day = row.date.day_number()
+    if row.planting_id is some(planting_id) {
+      field.harvests.push(history.Harvest { planting_id, day })
+      continue
+    }
+
+    field.events.push(history.Event {
       id: row.id,
       subject_id: row.subject_id,
       kind: row.kind,
-      day: row.date.day_number(),
+      day,
       is_approval: row.is_approval,
-    }
-
-    by_field.get_or_insert(row.field_id, []).push(event)
+    })
   }
 
-  by_field
+  field
 }

@@ -22,8 +22,10 @@ pub data Event {
   is_approval: Bool = false,
 }
 
+pub data Harvest { planting_id: Int, day: DayNumber }
+
 // One field of one layout, past or present.
-pub data Field { plot_ids: Set<Int>, life: Span, events: List<Event> }
+pub data Field { plot_ids: Set<Int>, life: Span, events: List<Event>, harvests: List<Harvest> = [] }
 
 // What a period's days are counted from. After a treatment it's `sowing`, the event's own day.
 pub type Stage = sowing | harvest
@@ -77,6 +79,23 @@ pub spec fn protects(period: Period, crop_id: Int) -> Bool {
   period.before_id is none or period.before_id == crop_id
 }
 
+pub spec fn is_harvested_on(history: History, planting_id: Int, plot_id: Int, day: Int) -> Bool {
+  any field in history.fields {
+    field.plot_ids.has(plot_id) and any harvest in field.harvests {
+      harvest.planting_id == planting_id and harvest.day == day
+    }
+  }
+}
+
+// A crop ends on a plot at its earliest harvest there, or with none, when its season does.
+pub spec fn end_of(history: History, event: Event, plot_id: Int) -> Int {
+  harvests =
+    history.fields.filter(field => field.plot_ids.has(plot_id)).flat_map(field => field.harvests)
+  days =
+    harvests.filter(harvest => harvest.planting_id == event.id).map(harvest => Int(harvest.day))
+  days.min() else (event.day + history.season_of(event.subject_id))
+}
+
 // The day when a period is over, after something that went on the ground on `day` and ended on
 // `end`.
 pub spec fn over_on(period: Period, day: Int, end: Int) -> Int {
@@ -90,9 +109,7 @@ pub spec fn is_waiting(history: History, crop_id: Int, plot_id: Int, day: Int) -
       any period in history.periods {
         period.after_id == event.subject_id
           and protects(period, crop_id)
-          and event.day
-            <= day
-            < over_on(period, event.day, event.day + history.season_of(event.subject_id))
+          and event.day <= day < over_on(period, event.day, end_of(history, event, plot_id))
       }
     }
   }
@@ -102,7 +119,7 @@ pub spec fn is_waiting(history: History, crop_id: Int, plot_id: Int, day: Int) -
 pub spec fn is_growing(history: History, plot_id: Int, day: Int) -> Bool {
   any field in history.fields {
     field.plot_ids.has(plot_id) and any event in field.events {
-      event.kind == :crop and event.day <= day < event.day + history.season_of(event.subject_id)
+      event.kind == :crop and event.day <= day < end_of(history, event, plot_id)
     }
   }
 }

@@ -3,6 +3,7 @@ import ./blame
 import ./history { Event, Field, History, Period, WaitDays, max_wait, protects }
 import ./spans { Span, calendar, covers }
 import ./lineage { Trails }
+import ./stays { Stay }
 
 pub type Cause =
   | waiting(event_id: Int)
@@ -126,8 +127,8 @@ pub spec fn casts_doubt(holds: [Hold], day: Int) -> Bool {
   }
 }
 
-fn event_holds(past: History, waits: Waits, trails: Trails, plot_id: Int) -> List<Hold> {
-  proved require waits.stands_for(past) and trails.stands_for(past.fields)
+fn event_holds(past: History, waits: Waits, stayed: [Stay], plot_id: Int) -> List<Hold> {
+  proved require waits.stands_for(past)
   claim every hold in result { blame.is_fair(hold, past, waits.crop_id, plot_id) }
   claim every day: Int {
     restricts(result, day) == history.is_waiting(past, waits.crop_id, plot_id, day)
@@ -142,23 +143,13 @@ fn event_holds(past: History, waits: Waits, trails: Trails, plot_id: Int) -> Lis
       and blame.names_every_unadvised(result, past, waits.crop_id, plot_id, day)
   }
 
-  events = trails.of(plot_id).flat_map(at => past.fields[at].events)
-  prove every field in past.fields {
-    every event in field.events {
-      if field.plot_ids.has(plot_id) { events.has(event) }
-    }
-  }
-
-  events.filter_map(event => waits.hold_after(event, event.day + past.season_of(event.subject_id)))
+  stayed.filter_map(stay => waits.hold_after(stay.event, stay.end))
 }
 
-fn growing_holds(past: History, trails: Trails, plot_id: Int) -> List<Hold> {
-  proved require trails.stands_for(past.fields)
-
-  trails.of(plot_id).flat_map(at => past.fields[at].events).filter_map(event => {
-    end = event.day + past.season_of(event.subject_id)
-    if event.kind != :crop or end <= event.day { return none }
-    Hold { cause: :growing(event.id), span: Span { from: event.day, until: end } }
+fn growing_holds(stayed: [Stay]) -> List<Hold> {
+  stayed.filter_map(stay => {
+    if stay.event.kind != :crop or stay.end <= stay.event.day { return none }
+    Hold { cause: :growing(stay.event.id), span: Span { from: stay.event.day, until: stay.end } }
   })
 }
 
@@ -206,7 +197,8 @@ pub fn on_plot(past: History, waits: Waits, trails: Trails, plot_id: Int) -> Lis
     blame.names_every_cause(result, past, waits.crop_id, plot_id, day)
   }
 
-  event_holds(past, waits, trails, plot_id)
-    + growing_holds(past, trails, plot_id)
+  stayed = stays.on_plot(past, trails, plot_id)
+  event_holds(past, waits, stayed, plot_id)
+    + growing_holds(stayed)
     + gap_holds(past, waits, trails, plot_id)
 }

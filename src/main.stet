@@ -15,6 +15,7 @@ import ./database
 import ./events
 import ./fields
 import ./ground
+import ./harvests
 import ./history
 import ./periods
 import ./plots
@@ -24,7 +25,7 @@ import ./subjects
 
 // Rules 2 and 8: no route saves an approval unless, by the history that it read in the same
 // transaction, every plot of the field is clear for that crop on that day.
-claim before events.add(_, _, kind, field, crop, date) inside db.change {
+claim before events.add(_, _, kind, field, crop, date, _) inside db.change {
   if kind == :approval {
     any ground.load(_, plot_ids) returned land {
       plot_ids == field.plot_ids and every plot_id in field.plot_ids {
@@ -37,7 +38,7 @@ claim before events.add(_, _, kind, field, crop, date) inside db.change {
 }
 
 // An event's field is just as it was read, so no plot has been left out of it.
-claim before events.add(_, _, _, field, _, _) inside db.change {
+claim before events.add(_, _, _, field, _, _, _) inside db.change {
   any fields.find(_, _) returned some(found) {
     found.id == field.id and found.plot_ids == field.plot_ids
   }
@@ -63,6 +64,7 @@ fn add_routes(edit router: http.Router<Bearer>) {
   subjects.add_routes(edit router)
   periods.add_routes(edit router)
   events.add_routes(edit router)
+  harvests.add_routes(edit router)
 
   // These trace every event of every plot, which is millions for a large field with a long history.
   router.with(http.Options { cpu: 20s, memory: 1 << 30 }, group => {

@@ -35,6 +35,8 @@ fn set_up_family(name: Str) -> Customer {
   field_id = scenes.redraw("2024-01-01", half_ids, [(name, plot_ids)]).int_at("fields.0.id")
   _ = scenes.treat(worker, field_id, spray, "2026-06-01")
   _ = scenes.void(head, scenes.plant(worker, field_id, crop, "2026-04-01").int_at("id"))
+  planting_id = scenes.plant(worker, field_id, crop, "2026-04-02").int_at("id")
+  _ = scenes.void(head, scenes.harvest(worker, field_id, planting_id, "2026-05-01").int_at("id"))
   _ = scenes.ask(plot_ids, crop, "2027-04-15")
   _ = worker.get("/fields/{field_id}/readiness?crop={crop}&date=2027-04-15")
   _ = worker.get("/approvals/{scenes.plan(worker, field_id, crop, "2027-04-15").int_at("id")}")

@@ -154,6 +154,11 @@ pub fn treat(client: TestClient, field_id: Int, treatment: Str, date: Str) -> Re
   client.post("/fields/{field_id}/treatments", body.finish())
 }
 
+pub fn harvest(client: TestClient, field_id: Int, planting_id: Int, date: Str) -> Reply {
+  body = json.object().put("planting_id", planting_id).put("date", date)
+  client.post("/fields/{field_id}/harvests", body.finish())
+}
+
 pub fn void(client: TestClient, event_id: Int) -> Reply {
   client.post("/events/{event_id}/void", `{"reason":"wrong field"}`)
 }

@@ -129,6 +129,33 @@ fn Season.record(edit self, field: Field, thing: Thing, day: Int) {
   }
 }
 
+// It usually names a planting.
+fn Season.harvest(edit self, day: Int) {
+  plantings = @diary.entries.filter(entry => entry.is_work() and crops.has(entry.thing))
+  if plantings.is_empty() { return }
+  named = if @rng.chance(0.1) { @pick(@diary.entries) } else { @pick(plantings) }
+  field = @some_field(day)
+  plot_ids = field.plot_ids.filter(id => named.plot_ids.has(id))
+  reply = scenes.harvest(owner(), field.id, named.id, date(day))
+
+  expected = if day > today {
+    "422 date_in_future"
+  } else if not plantings.has(named) or named.is_void or named.day > day {
+    "422 wrong_planting"
+  } else if not field.is_on_map(day) {
+    "409 field_not_on_map"
+  } else if plot_ids.all(id => @diary.harvest_day(named, id) is not none) {
+    "409 nothing_to_harvest"
+  } else {
+    "201"
+  }
+
+  if @ends("harvest", reply, expected) {
+    id = reply.int_at("id")
+    @diary.entries.push(Entry { id, thing: named.thing, day, plot_ids, harvest_of: named.id })
+  }
+}
+
 fn Season.plan(edit self, day: Int) {
   field = @some_field(day)
   crop = @pick(crops)
@@ -150,7 +177,7 @@ fn Season.plan(edit self, day: Int) {
     "409 field_not_on_map"
   } else if not report.is_ready {
     "409 not_ready"
-  } else if @diary.beside(plan).any(other => not other.is_approval and other.day > day) {
+  } else if @diary.beside(plan).any(other => other.is_work() and other.day > day) {
     "422 date_in_past"
   } else if @diary.is_upset_by(plan) {
     "409 upsets_approval"
@@ -253,7 +280,7 @@ fn Season.review(edit self, approval: Entry) {
 
 fn Season.step(edit self) {
   day = @rng.between(0, last_day)
-  match @rng.below(18) {
+  match @rng.below(21) {
     0 => @draw(@rng.below(last_day))
     1..=3 => @redraw(day)
     4..=6 => @work(@rng.between(0, today + 1))
@@ -262,6 +289,7 @@ fn Season.step(edit self) {
     13 => @withdraw_advice()
     14 => @list_or_remove(@pick(Thing.all))
     15 => @give_season()
+    16..=18 => @harvest(@rng.between(3, today + 1))
     else => @advise()
   }
 
@@ -289,7 +317,7 @@ fn live_through(seed: Int) -> Set<Text> {
     for _ in 0..season.rng.below(12) { season.advise() }
     for _ in 0..season.rng.below(4) { season.give_season() }
     for _ in 0..4 { season.list_or_remove(season.pick(Thing.all)) }
-    for _ in 0..60 { season.step() }
+    for _ in 0..75 { season.step() }
     for day in 0..=last_day {
       for crop in crops { season.ask(all_plots, crop, day) }
     }
@@ -321,6 +349,11 @@ test "a few seasons reach every outcome" {
     "ask 409 field_not_on_map",
     "draw 201",
     "draw 409",
+    "harvest 201",
+    "harvest 409 field_not_on_map",
+    "harvest 409 nothing_to_harvest",
+    "harvest 422 date_in_future",
+    "harvest 422 wrong_planting",
     "plan 201",
     "plan 409 field_not_on_map",
     "plan 409 not_ready",
