@@ -7,10 +7,11 @@ import server/db { Tx }
 import server/http
 import server/verbs { Verbs }
 import ./access { Bearer, Farmer, Member }
-import ./events { Event, Planting }
+import ./events { Event }
 import ./fields
 import ./ground
 import ./history { History }
+import ./inputs { FarmDate, Name }
 import ./readiness { Proposal }
 import ./reports { Report }
 import ./subjects
@@ -21,13 +22,14 @@ pub fn add_routes(edit router: http.Router<Bearer>) {
   router.query("GET /approvals/:id", review)
 }
 
-type Decision = approved(Event) | refused(Report)
+// The reply to a request that needs clear ground.
+pub type Decision = saved(Event) | refused(Report)
 data Refusal is Json { error: Text, code: Text, report: Report }
 
-Decision is http.Reply {
+pub Decision is http.Reply {
   fn respond(take self) -> http.Response {
     match self {
-      :approved(event) => http.json(201, json.encode(event))
+      :saved(event) => http.json(201, json.encode(event))
       :refused(report) => {
         refusal = Refusal { error: "Some of the field isn't ready.", code: "not_ready", report }
         http.json(409, json.encode(refusal))
@@ -36,7 +38,9 @@ Decision is http.Reply {
   }
 }
 
-fn approve(farmer: Farmer, edit tx: Tx, id: Int, planned: Planting) -> Decision {
+data Plan is Json { crop: Name, date: FarmDate }
+
+fn approve(farmer: Farmer, edit tx: Tx, id: Int, planned: Plan) -> Decision {
   // A field is only called not ready if it isn't.
   claim if succeeds and result is :refused(report) {
     not report.is_ready and any fields.find(_, field_id) returned some(field) {
@@ -65,7 +69,7 @@ fn approve(farmer: Farmer, edit tx: Tx, id: Int, planned: Planting) -> Decision 
     )
   }
 
-  :approved(events.add(farmer, edit tx, :approval, field, crop, planned.date))
+  :saved(events.add(farmer, edit tx, :approval, field, crop, planned.date))
 }
 
 data Review is Json { still_stands: Bool, approval: Event, report: Report }

@@ -164,5 +164,19 @@ pub Migrations is db.Schema {
             and planting.subject_id = new.subject_id and planting.date <= new.date)
         """,
     ),
+    db.step(
+      "add_event_approval_id",
+      "alter table event add column approval_id bigint references event",
+    ),
+    db_rules.on_insert(
+      "sowing_follows_its_approval",
+      "event",
+      """
+        new.approval_id is null or (new.kind = 'planting' and exists (
+          select 1 from event approval
+          where approval.id = new.approval_id and approval.kind = 'approval'
+            and approval.subject_id = new.subject_id))
+        """,
+    ),
   ]
 }

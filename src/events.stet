@@ -17,7 +17,6 @@ import ./today
 
 pub fn add_routes(edit router: http.Router<Bearer>) {
   router.read("GET /events", list_events)
-  router.change("POST /fields/:id/plantings", record_planting)
   router.change("POST /fields/:id/treatments", record_treatment)
   add_void_route(edit router)
 }
@@ -34,7 +33,7 @@ pub type Kind = planting | treatment | approval | harvest
 pub Kind is Json
 pub Kind is Row
 
-// A harvest has the `planting_id` that it ends.
+// A harvest has the `planting_id` that it ends, and a planting the `approval_id` that it named.
 pub data Event is Json, Row {
   id: Id<Events>,
   kind: Kind,
@@ -45,12 +44,13 @@ pub data Event is Json, Row {
   entered_by: Text,
   void_reason: Text?,
   planting_id: Int?,
+  approval_id: Int?,
 }
 
 fn named_events() -> sql.Rows<Event> {
   """
     select event.id, event.kind, subject.name, event.date, event.field_id,
-      field.name as field_name, author.name as entered_by, event.planting_id,
+      field.name as field_name, author.name as entered_by, event.planting_id, event.approval_id,
       (select reason from {access.voids()} where event_void.event_id = event.id) as void_reason
     from {access.events()}
     join {access.subjects()} on subject.id = event.subject_id
@@ -92,16 +92,7 @@ fn list_events(_: Member, filter: Filter, paging: Paging) -> Page<Event> {
   db.page<Event>(rows, "date, id", paging.page())
 }
 
-pub data Planting is Json { crop: Name, date: FarmDate }
 data Treatment is Json { treatment: Name, date: FarmDate }
-
-// This doesn't look at the waiting periods: the soil has had the crop, approved or not.
-fn record_planting(farmer: Farmer, edit tx: Tx, id: Int, done: Planting) -> Created<Event> {
-  field = error.found(fields.find(edit tx, id))
-  crop = subjects.named(edit tx, done.crop, :crop)
-  today.refuse_future(edit tx, done.date)
-  Created(add(farmer, edit tx, :planting, field, crop, done.date))
-}
 
 fn record_treatment(farmer: Farmer, edit tx: Tx, id: Int, done: Treatment) -> Created<Event> {
   field = error.found(fields.find(edit tx, id))
@@ -118,12 +109,14 @@ pub fn add(
   subject: Subject,
   date: Date,
   planting_id: Int? = none,
+  approval_id: Int? = none,
 ) -> Event {
   field.check_on_map(date)
   id = row.required(tx.execute_one<Int>("""
     insert into {access.events_for(farmer)}
-      (kind, field_id, subject_id, date, entered_by, planting_id)
-    values ({kind}, {field.id}, {subject.id}, {date}, {farmer.account_id}, {planting_id})
+      (kind, field_id, subject_id, date, entered_by, planting_id, approval_id)
+    values ({kind}, {field.id}, {subject.id}, {date}, {farmer.account_id},
+      {planting_id}, {approval_id})
     returning id
     """))
   row.required(find(edit tx, id))

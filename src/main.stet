@@ -18,6 +18,7 @@ import ./ground
 import ./harvests
 import ./history
 import ./periods
+import ./plantings
 import ./plots
 import ./redraws
 import ./reports
@@ -25,7 +26,7 @@ import ./subjects
 
 // Rules 2 and 8: no route saves an approval unless, by the history that it read in the same
 // transaction, every plot of the field is clear for that crop on that day.
-claim before events.add(_, _, kind, field, crop, date, _) inside db.change {
+claim before events.add(_, _, kind, field, crop, date, _, _) inside db.change {
   if kind == :approval {
     any ground.load(_, plot_ids) returned land {
       plot_ids == field.plot_ids and every plot_id in field.plot_ids {
@@ -38,7 +39,7 @@ claim before events.add(_, _, kind, field, crop, date, _) inside db.change {
 }
 
 // An event's field is just as it was read, so no plot has been left out of it.
-claim before events.add(_, _, _, field, _, _, _) inside db.change {
+claim before events.add(_, _, _, field, _, _, _, _) inside db.change {
   any fields.find(_, _) returned some(found) {
     found.id == field.id and found.plot_ids == field.plot_ids
   }
@@ -70,6 +71,7 @@ fn add_routes(edit router: http.Router<Bearer>) {
   router.with(http.Options { cpu: 20s, memory: 1 << 30 }, group => {
     reports.add_routes(edit group)
     approvals.add_routes(edit group)
+    plantings.add_routes(edit group)
   })
 
   router.health("/healthz", () => true)

@@ -144,8 +144,15 @@ pub fn with_standing_wheat(scene: fn(Farm)) {
   })
 }
 
-pub fn plant(client: TestClient, field_id: Int, crop: Str, date: Str) -> Reply {
-  body = json.object().put("crop", crop).put("date", date)
+pub fn plant(
+  client: TestClient,
+  field_id: Int,
+  crop: Str,
+  date: Str,
+  approval_id: Int? = none,
+) -> Reply {
+  var body = json.object().put("crop", crop).put("date", date)
+  if approval_id is some(id) { body = body.put("approval_id", id) }
   client.post("/fields/{field_id}/plantings", body.finish())
 }
 
