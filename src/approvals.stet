@@ -72,7 +72,12 @@ fn approve(farmer: Farmer, edit tx: Tx, id: Int, planned: Plan) -> Decision {
   :saved(events.add(farmer, edit tx, :approval, field, crop, planned.date))
 }
 
-data Review is Json { still_stands: Bool, approval: Event, report: Report }
+data Review is Json {
+  still_stands: Bool,
+  approval: Event,
+  sown_plot_ids: List<Int>,
+  report: Report,
+}
 
 // No wait is running on the plot on `day`, but for the approval's own. On the approved day, any
 // record of that crop with that date is the same planting.
@@ -143,7 +148,11 @@ fn review(_: Member, edit tx: Tx, id: Int) -> Review {
   proposal = Proposal { plots: land.plots, crop_id, day }
 
   // A planting doesn't wait for itself, whether as the approval or as the record of its sowing.
-  unsown = land.history.without(event => event.subject_id == crop_id and event.day == day)
+  sowing_ids = land.history.sowings_of(approval.id.value)
+  unsown = land.history.without(event => {
+    sowing_ids.has(event.id) or (event.subject_id == crop_id and event.day == day)
+  })
+
   var report = reports.explain(edit tx, unsown, proposal, land.overlaps)
 
   // Sowing on a later day would be another planting, which does wait for the first.
@@ -163,5 +172,10 @@ fn review(_: Member, edit tx: Tx, id: Int) -> Review {
     report.ready_on = ready_on.map(first => Date.from_day_number(first))
   }
 
-  Review { still_stands: report.is_ready and approval.void_reason is none, approval, report }
+  Review {
+    still_stands: report.is_ready and approval.void_reason is none,
+    approval,
+    sown_plot_ids: land.history.sown_plots(approval.id.value).keys().sorted(),
+    report,
+  }
 }

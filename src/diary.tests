@@ -33,6 +33,7 @@ pub data Entry {
   is_approval: Bool = false,
   is_void: Bool = false,
   harvest_of: Int? = none,
+  sowing_of: Int? = none,
 }
 
 // Whether it's a planting or a treatment.
@@ -56,6 +57,26 @@ pub fn Diary.harvest_day(self, planting: Entry, plot_id: Int) -> Int? {
     )
     .map(entry => entry.day)
     .min()
+}
+
+pub fn Diary.sown_plots(self, approval: Entry) -> List<Int> {
+  approval.plot_ids.filter(id => {
+    @entries.any(
+      entry => entry.sowing_of == approval.id and not entry.is_void and entry.plot_ids.has(id)
+    )
+  })
+}
+
+fn Diary.unsown_plots(self, entry: Entry) -> List<Int> {
+  if not entry.is_approval { return entry.plot_ids }
+  sown = @sown_plots(entry)
+  entry.plot_ids.filter(id => not sown.has(id))
+}
+
+// An approval stays off the plots where it was sown, even if that sowing is left out.
+pub fn Diary.leaving_out(self, is_left_out: fn(Entry) -> Bool) -> Diary {
+  kept = @entries.filter(entry => entry.harvest_of is not none or not is_left_out(entry))
+  Diary { ..self, entries: kept.map(entry => Entry { ..entry, plot_ids: @unsown_plots(entry) }) }
 }
 
 pub fn Diary.mentions(self, thing: Thing) -> Bool {
@@ -160,7 +181,7 @@ fn Diary.obstacles(self, plot_id: Int, crop: Thing, day: Int) -> List<Obstacle> 
   var found = List<Obstacle>()
   for entry in @entries {
     if entry.is_void or entry.day > day or not entry.plot_ids.has(plot_id) { continue }
-    if entry.harvest_of is not none { continue }
+    if entry.harvest_of is not none or not @unsown_plots(entry).has(plot_id) { continue }
     event = Event { id: entry.id, date: date(entry.day) }
     end = @harvest_day(entry, plot_id) else (entry.day + @season(entry.thing))
     if day < end {
@@ -240,21 +261,21 @@ pub fn Diary.is_upset_by(self, plan: Entry) -> Bool {
   alone = Diary { ..self, entries: [plan] }
   @beside(plan).any(
     other => other.is_approval
-      and not alone.report(other.plot_ids, other.thing, other.day).restrictions.is_empty()
+      and not alone.report(@unsown_plots(other), other.thing, other.day).restrictions.is_empty()
   )
 }
 
 // An approval doesn't wait for itself, or on its own day for its own sowing. Any later date is one
 // that would do if the approval were voided.
 pub fn Diary.review(self, approval: Entry) -> Report {
-  entries = @entries.filter(entry => {
-    entry.harvest_of is not none or entry.thing != approval.thing or entry.day != approval.day
+  others = @leaving_out(entry => {
+    entry.sowing_of == approval.id or (entry.thing == approval.thing and entry.day == approval.day)
   })
 
-  report = Diary { ..self, entries }.report(approval.plot_ids, approval.thing, approval.day)
+  report = others.report(approval.plot_ids, approval.thing, approval.day)
   if report.is_ready { return report }
 
-  voided = Diary { ..self, entries: @entries.filter(entry => entry.id != approval.id) }
+  voided = @leaving_out(entry => entry.id == approval.id)
   later = voided.report(approval.plot_ids, approval.thing, approval.day + 1)
   Report { ..report, ready_on: later.ready_on }
 }

@@ -69,12 +69,13 @@ data EventRow is Row {
   date: Date,
   is_approval: Bool,
   planting_id: Int?,
+  approval_id: Int?,
 }
 
 fn rows_by_field(edit tx: Tx, field_ids: [Int]) -> Map<Int, List<EventRow>> {
   rows = tx.all<EventRow>("""
     select event.id, event.field_id, event.subject_id, subject.kind, event.date,
-      event.kind = 'approval' as is_approval, event.planting_id
+      event.kind = 'approval' as is_approval, event.planting_id, event.approval_id
     from {events.in_force()} join {access.subjects()} on subject.id = event.subject_id
     where event.field_id = any({field_ids})
     order by event.id
@@ -89,6 +90,10 @@ fn Overlap.with_records(self, rows: [EventRow]) -> history.Field {
     if row.planting_id is some(planting_id) {
       field.harvests.push(history.Harvest { planting_id, day })
       continue
+    }
+
+    if row.approval_id is some(approval_id) {
+      field.sowings.push(history.Sowing { planting_id: row.id, approval_id })
     }
 
     field.events.push(history.Event {

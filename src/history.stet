@@ -24,8 +24,17 @@ pub data Event {
 
 pub data Harvest { planting_id: Int, day: DayNumber }
 
+// Says that one of a field's plantings named an approval.
+pub data Sowing { planting_id: Int, approval_id: Int }
+
 // One field of one layout, past or present.
-pub data Field { plot_ids: Set<Int>, life: Span, events: List<Event>, harvests: List<Harvest> = [] }
+pub data Field {
+  plot_ids: Set<Int>,
+  life: Span,
+  events: List<Event>,
+  harvests: List<Harvest> = [],
+  sowings: List<Sowing> = [],
+}
 
 // What a period's days are counted from. After a treatment it's `sowing`, the event's own day.
 pub type Stage = sowing | harvest
@@ -55,6 +64,29 @@ pub fn History.has_work_after(self, day: DayNumber) -> Bool {
   @fields.any(field => field.events.any(event => not event.is_approval and event.day > day))
 }
 
+// The ids of the plantings that name this approval.
+pub fn History.sowings_of(self, approval_id: Int) -> Set<Int> {
+  sowings = @fields.flat_map(field => field.sowings)
+  Set.of(
+    sowings.filter(sowing => sowing.approval_id == approval_id).map(sowing => sowing.planting_id)
+  )
+}
+
+// The plots of those plantings.
+pub fn History.sown_plots(self, approval_id: Int) -> Set<Int> {
+  claim every plot_id: Int { result.has(plot_id) == is_sown(self, approval_id, plot_id) }
+
+  var plot_ids = Set<Int>()
+  for field in @fields {
+    if field.sowings.any(sowing => sowing.approval_id == approval_id) {
+      plot_ids.add_all(field.plot_ids)
+    }
+  }
+
+  plot_ids
+}
+
+// Leaving a planting out doesn't bring back an approval whose place it took.
 pub fn History.without(self, is_left_out: pure fn(Event) -> Bool) -> History {
   claim every crop_id: Int {
     every plot_id: Int {
@@ -77,6 +109,14 @@ pub fn History.without(self, is_left_out: pure fn(Event) -> Bool) -> History {
 
 pub spec fn protects(period: Period, crop_id: Int) -> Bool {
   period.before_id is none or period.before_id == crop_id
+}
+
+// A planting has taken this approval's place on the plot.
+pub spec fn is_sown(history: History, approval_id: Int, plot_id: Int) -> Bool {
+  any field in history.fields {
+    field.plot_ids.has(plot_id)
+      and any sowing in field.sowings { sowing.approval_id == approval_id }
+  }
 }
 
 pub spec fn is_harvested_on(history: History, planting_id: Int, plot_id: Int, day: Int) -> Bool {

@@ -68,6 +68,69 @@ test "the sowing's plots that weren't approved have to be clear too" {
   })
 }
 
+test "a sowing takes its approval's place on the plots that they share, until it's voided" {
+  with_standing_wheat(farm => {
+    expect plan(farm.worker, 1, "canola", "2027-03-03").int_at("id") == 2
+    _ = scenes.redraw("2027-02-01", [1], [("East", [1]), ("West", [2])])
+    expect plant(farm.worker, 2, "canola", "2027-03-01", 2).status() == 201
+
+    reviewed = owner().get("/approvals/2")
+    expect reviewed.json_at("still_stands") == "true" and reviewed.json_at("sown_plot_ids") == "[1]"
+    barley = ask([1, 2], "barley", "2027-06-19")
+    expect barley.json_at("plot_ids.clear") == "[1]"
+    expect restrictions(barley) == ["growing 2 on [2] until 2027-06-21"]
+
+    _ = scenes.void(owner(), 3)
+    expect restrictions(ask([1, 2], "barley", "2027-06-19"))
+      == ["growing 2 on [1,2] until 2027-06-21"]
+    expect owner().get("/approvals/2").json_at("sown_plot_ids") == "[]"
+  })
+}
+
+test "an approval can be upset only where it hasn't been sown" {
+  with_standing_wheat(farm => {
+    id = plan(farm.worker, 1, "canola", "2027-03-03").int_at("id")
+    _ = scenes.redraw("2027-02-01", [1], [("West", [2]), ("East", [1])])
+    sown = plant(farm.worker, 2, "canola", "2027-02-10", id).int_at("id")
+    _ = scenes.harvest(farm.worker, 2, sown, "2027-02-20")
+    expect refusal(plan(farm.worker, 3, "barley", "2027-03-01")) == "409 upsets_approval"
+    _ = scenes.void(owner(), plan(farm.worker, 2, "barley", "2027-03-01").int_at("id"))
+
+    _ = scenes.redraw("2027-02-25", [2, 3], [("Whole", [1, 2])])
+    expect refusal(plan(farm.worker, 4, "barley", "2027-03-01")) == "409 upsets_approval"
+
+    rest = plant(farm.worker, 3, "canola", "2027-02-11", id).int_at("id")
+    _ = scenes.harvest(farm.worker, 3, rest, "2027-02-20")
+    expect owner().get("/approvals/{id}").json_at("sown_plot_ids") == "[1,2]"
+    expect plan(farm.worker, 4, "barley", "2027-03-01").status() == 201
+  })
+}
+
+test "a review's later date waits for the approval's own sowing" {
+  with_standing_wheat(farm => {
+    id = plan(farm.worker, 1, "canola", "2027-03-03").int_at("id")
+    _ = plant(farm.worker, 1, "canola", "2027-03-01", id)
+    _ = scenes.advise(farm.adviser, "wheat", "canola", 230, "harvest")
+
+    reviewed = owner().get("/approvals/{id}")
+    expect reviewed.int_at("report.restrictions.size") == 1
+    expect reviewed.text_at("report.restrictions.0.clears_on") == "2027-03-04"
+    expect reviewed.text_at("report.ready_on") == "2027-06-19"
+  })
+}
+
+test "a review that leaves out another approval's sowing doesn't bring that approval back" {
+  with_standing_wheat(farm => {
+    _ = scenes.give_season(farm.adviser, scenes.wheat, 0)
+    earlier = plan(farm.worker, 1, "wheat", "2027-02-28").int_at("id")
+    later = plan(farm.worker, 1, "wheat", "2027-03-01").int_at("id")
+    expect plant(farm.worker, 1, "wheat", "2027-03-01", earlier).status() == 201
+
+    _ = scenes.give_season(farm.adviser, scenes.wheat, 300)
+    expect owner().get("/approvals/{later}").json_at("still_stands") == "true"
+  })
+}
+
 test "of two sowings of one approval on the same plots at once, one is kept" {
   with_standing_wheat(farm => {
     id = plan(farm.worker, 1, "canola", "2027-03-03").int_at("id")

@@ -100,7 +100,8 @@ pub fn assess(past: History, proposal: Proposal) -> Assessment {
 
 pub fn Assessment.is_ready(self) -> Bool { @findings.all(finding => finding.standing == :clear) }
 
-// The earliest approval in the history that would have to wait for this planting.
+// The earliest approval in the history that would have to wait for this planting, on a plot where
+// it hasn't been sown.
 pub fn Proposal.first_upset(self, past: History) -> history.Event? {
   claim (result is none) == every field in past.fields {
     every event in field.events {
@@ -109,10 +110,13 @@ pub fn Proposal.first_upset(self, past: History) -> history.Event? {
     }
   }
 
-  past.fields
-    .flat_map(field => field.events.filter(event => event.is_approval))
-    .filter(approval => @would_restrict(approval.subject_id, approval.day, past))
-    .min_by(approval => (approval.day, approval.id))
+  upset = past.fields.flat_map(field => field.events.filter(event => {
+    event.is_approval
+      and @would_restrict(event.subject_id, event.day, past)
+      and not past.sown_plots(event.id).has_all(field.plot_ids)
+  }))
+
+  upset.min_by(approval => (approval.day, approval.id))
 }
 
 // Whether sowing this would keep the crop `crop_id` off its plots on `day`.

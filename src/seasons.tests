@@ -190,6 +190,43 @@ fn Season.plan(edit self, day: Int) {
   if expected == "201" and day <= today and @rng.chance(0.8) { @record(field, crop, day) }
 }
 
+// It usually names an approval, and is of that one's crop.
+fn Season.sow(edit self, day: Int) {
+  approvals = @diary.entries.filter(entry => entry.is_approval)
+  if approvals.is_empty() { return }
+  named = if @rng.chance(0.1) { @pick(@diary.entries) } else { @pick(approvals) }
+  crop = if crops.has(named.thing) and @rng.chance(0.9) { named.thing } else { @pick(crops) }
+  field = @some_field(day)
+  reply = scenes.plant(owner(), field.id, crop.name, date(day), named.id)
+  report = @diary.leaving_out(entry => entry.id == named.id).report(field.plot_ids, crop, day)
+
+  shares_plot = field.plot_ids.any(id => named.plot_ids.has(id))
+  expected = if day > today {
+    "422 date_in_future"
+  } else if not named.is_approval or named.is_void or named.thing != crop or not shares_plot {
+    "422 wrong_approval"
+  } else if not field.is_on_map(day) {
+    "409 field_not_on_map"
+  } else if not report.is_ready {
+    "409 not_ready"
+  } else {
+    "201"
+  }
+
+  if @ends("sow", reply, expected) {
+    id = reply.int_at("id")
+    @diary.entries.push(Entry {
+      id,
+      thing: crop,
+      day,
+      plot_ids: field.plot_ids,
+      sowing_of: named.id,
+    })
+  }
+
+  if expected == "409 not_ready" { @compare(reply.json_at("report"), report) }
+}
+
 fn Season.void(edit self) {
   if @diary.entries.is_empty() { return }
   at = @rng.below(@diary.entries.size)
@@ -266,6 +303,7 @@ fn Season.review(edit self, approval: Entry) {
   report = @diary.review(approval)
   stands = report.is_ready and not approval.is_void
   expect reply.json_at("still_stands") == "{stands}"
+  expect reply.json_at("sown_plot_ids") == json.encode(@diary.sown_plots(approval))
   @compare(reply.json_at("report"), report)
   @seen.add(
     if stands {
@@ -280,7 +318,7 @@ fn Season.review(edit self, approval: Entry) {
 
 fn Season.step(edit self) {
   day = @rng.between(0, last_day)
-  match @rng.below(21) {
+  match @rng.below(24) {
     0 => @draw(@rng.below(last_day))
     1..=3 => @redraw(day)
     4..=6 => @work(@rng.between(0, today + 1))
@@ -290,6 +328,7 @@ fn Season.step(edit self) {
     14 => @list_or_remove(@pick(Thing.all))
     15 => @give_season()
     16..=18 => @harvest(@rng.between(3, today + 1))
+    19..=21 => @sow(@rng.between(today - 4, today + 1))
     else => @advise()
   }
 
@@ -317,7 +356,7 @@ fn live_through(seed: Int) -> Set<Text> {
     for _ in 0..season.rng.below(12) { season.advise() }
     for _ in 0..season.rng.below(4) { season.give_season() }
     for _ in 0..4 { season.list_or_remove(season.pick(Thing.all)) }
-    for _ in 0..75 { season.step() }
+    for _ in 0..85 { season.step() }
     for day in 0..=last_day {
       for crop in crops { season.ask(all_plots, crop, day) }
     }
@@ -376,6 +415,11 @@ test "a few seasons reach every outcome" {
     "review stands",
     "review void",
     "season 200",
+    "sow 201",
+    "sow 409 field_not_on_map",
+    "sow 409 not_ready",
+    "sow 422 date_in_future",
+    "sow 422 wrong_approval",
     "void 200",
     "void 409 already_void",
     "withdraw 204",

@@ -1,4 +1,4 @@
-// Works out how long each event's crop stayed on one plot.
+// Works out which events count on one plot, and when each one's crop ends there.
 import ./history { Event, Field, History, end_of, is_harvested_on }
 import ./lineage { Trails }
 
@@ -9,7 +9,9 @@ pub fn on_plot(past: History, trails: Trails, plot_id: Int) -> List<Stay> {
 
   trail = trails.of(plot_id)
   harvested = earliest_days(trail.flat_map(at => past.fields[at].harvests))
-  trail.flat_map(at => past.fields[at].events).map(event => {
+  sown = Set.of(trail.flat_map(at => past.fields[at].sowings).map(sowing => sowing.approval_id))
+  trail.flat_map(at => past.fields[at].events).filter_map(event => {
+    if sown.has(event.id) { return none }
     end = harvested.get(event.id) else (event.day + past.season_of(event.subject_id))
     Stay { event, end }
   })
