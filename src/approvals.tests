@@ -192,3 +192,27 @@ test "of three crops that are planned at once for one field and day, one is appr
     expect statuses.sorted() == [201, 409, 409] and count_approvals() == 1
   })
 }
+
+test "a database from before seasons keeps its waits, and its approvals that share a day" {
+  inserts: [Sql] = [
+    "insert into plot (name, name_key, acres) values ('A', 'a', 160)",
+    "insert into field (name, starts_on) values ('Home', '2020-01-01')",
+    "insert into field_plot values (1, 1)",
+    "insert into subject (kind, name, name_key) values ('crop', 'rye', 'rye'), ('crop', 'oats', 'oats')",
+    "insert into waiting_period (after_id, before_id, days) values (1, 1, 30)",
+    """
+      insert into event (kind, field_id, subject_id, date, entered_by)
+      values ('planting', 1, 1, '2027-02-20', 1),
+        ('approval', 1, 1, '2027-05-01', 1), ('approval', 1, 2, '2027-05-01', 1)
+      """,
+  ]
+  test_db.run(main.main, database.Migrations.steps[..18], inserts: inserts, () => {
+    expect owner().get("/crops").int_at("items.0.season_days") == 0
+    expect owner().get("/waiting-periods").text_at("items.0.from") == "sowing"
+    expect scenes.restrictions(scenes.ask([1], "rye", "2027-02-20"))
+      == ["waiting 1 on [1] until 2027-03-22"]
+    for id in [2, 3] {
+      expect owner().get("/approvals/{id}").json_at("still_stands") == "true"
+    }
+  })
+}

@@ -1,5 +1,6 @@
 #!/usr/bin/env python3
 """Runs the built service on the largest field that it allows, and restarts it."""
+import datetime
 import http.client
 import json
 import os
@@ -113,10 +114,42 @@ def remove_names():
         call("DELETE", f"{listed}/{slip['id']}", status=204, token=token)
 
 
+def follow_oats(home):
+    """Approves and sows the whole field, and then harvests it in 1,000 strips."""
+    token = adviser_token()
+    oats = call("POST", "/crops", {"name": "oats"}, 201, token)
+    call("PUT", f"/crops/{oats['id']}/season", {"days": 100}, 200, token)
+    for after, stage in [("picloram", "sowing"), ("glyphosate", "sowing"), ("oats", "harvest")]:
+        period = {"after": after, "before": "oats", "days": 1, "from": stage}
+        call("PUT", "/waiting-periods", period, 200, token)
+
+    now = datetime.datetime.now(datetime.timezone.utc)
+    today, tomorrow = [str(now.date() + datetime.timedelta(days)) for days in [0, 1]]
+    approval = create(f"/fields/{home['id']}/approvals", crop="oats", date=tomorrow)
+    sowing = {"crop": "oats", "date": today, "approval_id": approval["id"]}
+    planting = create(f"/fields/{home['id']}/plantings", **sowing)
+    assert call("POST", f"/fields/{home['id']}/plantings", sowing, 409)["code"] == "not_ready"
+
+    strips = redraw(today, [home], 1_000)
+    harvest = {"planting_id": planting["id"], "date": today}
+    for strip in strips[1:]:
+        create(f"/fields/{strip['id']}/harvests", **harvest)
+    question = {"plot_ids": PLOTS, "crop": "oats", "date": tomorrow}
+    assert call("POST", "/readiness", question)["plot_ids"]["restricted"] == strips[0]["plot_ids"]
+
+    whole = redraw(today, strips, 1)[0]
+    for status in [201, 409]:
+        call("POST", f"/fields/{whole['id']}/harvests", harvest, status)
+    assert call("POST", "/readiness", question)["is_ready"]
+    review = call("GET", f"/approvals/{approval['id']}")
+    assert review["still_stands"] and review["sown_plot_ids"] == PLOTS
+
+
 def main():
     with running_service():
         add_advice()
-        home = f"/fields/{farm_for_years()['id']}"
+        field = farm_for_years()
+        home = f"/fields/{field['id']}"
 
     with running_service():
         remove_names()
@@ -131,6 +164,7 @@ def main():
         assert call("GET", f"/approvals/{approval['id']}")["still_stands"]
         assert len(call("GET", f"/events?plot_id={PLOTS[0]}&kind=planting")["items"]) == len(YEARS)
         assert len(call("GET", "/fields")["items"]) == 100
+        follow_oats(field)
 
     for route, seconds in slowest.items():
         print(f"{seconds:6.2f} s  {route}")
