@@ -129,6 +129,7 @@ pub spec fn is_harvested_on(history: History, planting_id: Int, plot_id: Int, da
 
 // A crop ends on a plot at its earliest harvest there, or with none, when its season does.
 pub spec fn end_of(history: History, event: Event, plot_id: Int) -> Int {
+  if event.kind == :treatment { return event.day }
   harvests =
     history.fields.filter(field => field.plot_ids.has(plot_id)).flat_map(field => field.harvests)
   days =

@@ -1,9 +1,9 @@
 // Traces one plot through every layout, and finds the runs of days on which a crop is kept off it.
 import ./blame
+import ./endings
 import ./history { Event, Field, History, Period, WaitDays, max_wait, protects }
 import ./spans { Span, calendar, covers }
 import ./lineage { Trails }
-import ./stays { Stay }
 
 pub type Cause =
   | waiting(event_id: Int)
@@ -91,8 +91,10 @@ pub fn waits_before(past: History, crop_id: Int) -> Waits {
 // When the wait after a subject is over, if it has one. Every period has to finish.
 pub fn Waits.until(self, subject_id: Int, day: Int, end: Int) -> Int? {
   periods = try @by_subject.get(subject_id)
-  last = try periods.max_by(period => clears_on(period, day, end))
-  clears_on(last, day, end)
+  var until = clears_on(periods[0], day, end)
+  for period in periods[1..] { until = max(until, clears_on(period, day, end)) }
+
+  until
 }
 
 fn Waits.hold_after(self, event: Event, end: Int) -> Hold? {
@@ -127,8 +129,8 @@ pub spec fn casts_doubt(holds: [Hold], day: Int) -> Bool {
   }
 }
 
-fn event_holds(past: History, waits: Waits, stayed: [Stay], plot_id: Int) -> List<Hold> {
-  proved require waits.stands_for(past)
+fn event_holds(past: History, waits: Waits, trails: Trails, plot_id: Int) -> List<Hold> {
+  proved require waits.stands_for(past) and trails.stands_for(past.fields)
   claim every hold in result { blame.is_fair(hold, past, waits.crop_id, plot_id) }
   claim every day: Int {
     restricts(result, day) == history.is_waiting(past, waits.crop_id, plot_id, day)
@@ -143,14 +145,20 @@ fn event_holds(past: History, waits: Waits, stayed: [Stay], plot_id: Int) -> Lis
       and blame.names_every_unadvised(result, past, waits.crop_id, plot_id, day)
   }
 
-  stayed.filter_map(stay => waits.hold_after(stay.event, stay.end))
-}
+  ends = endings.on_plot(past, trails, plot_id)
+  var found = List<Hold>()
+  for at in trails.of(plot_id) {
+    for event in past.fields[at].events {
+      if ends.sown.has(event.id) { continue }
+      end = ends.end_of(event, past)
+      if waits.hold_after(event, end) is some(hold) { found.push(hold) }
+      if event.day < end {
+        found.push(Hold { cause: :growing(event.id), span: Span { from: event.day, until: end } })
+      }
+    }
+  }
 
-fn growing_holds(stayed: [Stay]) -> List<Hold> {
-  stayed.filter_map(stay => {
-    if stay.event.kind != :crop or stay.end <= stay.event.day { return none }
-    Hold { cause: :growing(stay.event.id), span: Span { from: stay.event.day, until: stay.end } }
-  })
+  found
 }
 
 // A wait that's running on a day of the calendar began in this range.
@@ -197,8 +205,5 @@ pub fn on_plot(past: History, waits: Waits, trails: Trails, plot_id: Int) -> Lis
     blame.names_every_cause(result, past, waits.crop_id, plot_id, day)
   }
 
-  stayed = stays.on_plot(past, trails, plot_id)
-  event_holds(past, waits, stayed, plot_id)
-    + growing_holds(stayed)
-    + gap_holds(past, waits, trails, plot_id)
+  event_holds(past, waits, trails, plot_id) + gap_holds(past, waits, trails, plot_id)
 }
