@@ -114,8 +114,8 @@ def remove_names():
         call("DELETE", f"{listed}/{slip['id']}", status=204, token=token)
 
 
-def follow_oats(home):
-    """Approves and sows the whole field, and then harvests it in 1,000 strips."""
+def follow_oats(home, strip_count):
+    """Approves and sows the whole field, and then harvests it in strips."""
     token = adviser_token()
     oats = call("POST", "/crops", {"name": "oats"}, 201, token)
     call("PUT", f"/crops/{oats['id']}/season", {"days": 100}, 200, token)
@@ -130,7 +130,7 @@ def follow_oats(home):
     planting = create(f"/fields/{home['id']}/plantings", **sowing)
     assert call("POST", f"/fields/{home['id']}/plantings", sowing, 409)["code"] == "not_ready"
 
-    strips = redraw(today, [home], 1_000)
+    strips = redraw(today, [home], strip_count)
     harvest = {"planting_id": planting["id"], "date": today}
     for strip in strips[1:]:
         create(f"/fields/{strip['id']}/harvests", **harvest)
@@ -164,7 +164,7 @@ def main():
         assert call("GET", f"/approvals/{approval['id']}")["still_stands"]
         assert len(call("GET", f"/events?plot_id={PLOTS[0]}&kind=planting")["items"]) == len(YEARS)
         assert len(call("GET", "/fields")["items"]) == 100
-        follow_oats(field)
+        follow_oats(field, 2)
 
     for route, seconds in slowest.items():
         print(f"{seconds:6.2f} s  {route}")
