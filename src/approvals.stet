@@ -79,8 +79,8 @@ data Review is Json {
   report: Report,
 }
 
-// No wait is running on the plot on `day`, but for the approval's own. On the approved day, any
-// record of that crop with that date is the same planting.
+// Nothing restricts the plot on `day`, but for the approval itself. On the approved day, a sowing
+// that names it is the same planting, and so is any record of that crop with that date.
 spec fn waits_only_for(
   approval: Event,
   past: History,
@@ -88,18 +88,13 @@ spec fn waits_only_for(
   plot_id: Int,
   day: Int,
 ) -> Bool {
+  opaque
   every field in past.fields {
     every event in field.events {
-      every period in past.periods {
-        if field.plot_ids.has(plot_id)
-            and period.after_id == event.subject_id
-            and history.protects(period, crop_id)
-            and event.day <= day < event.day + period.days {
-          event.id == approval.id.value
-            or (event.subject_id == crop_id
-              and event.day == day
-              and day == approval.date.day_number())
-        }
+      if field.plot_ids.has(plot_id) and history.holds_back(past, event, crop_id, plot_id, day) {
+        is_same = history.carries_out(past, event.id, approval.id.value)
+          or (event.subject_id == crop_id and event.day == day)
+        event.id == approval.id.value or (is_same and day == approval.date.day_number())
       }
     }
   }
@@ -154,6 +149,10 @@ fn review(_: Member, edit tx: Tx, id: Int) -> Review {
   })
 
   var report = reports.explain(edit tx, unsown, proposal, land.overlaps)
+  prove if report.is_ready { report.ready_on?.day_number() == day }
+  prove if report.is_ready {
+    every plot in proposal.plots { waits_only_for(approval, past, crop_id, plot.id, day) }
+  }
 
   // Sowing on a later day would be another planting, which does wait for the first.
   if not report.is_ready {

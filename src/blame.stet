@@ -1,67 +1,55 @@
 // What the claims ask of a plot's holds: each names a real cause and has its exact dates, and no
 // cause is left out.
-import ./history { Field, History, Period, has_advice, is_recorded, protects }
+import ./history {
+  Event, Field, History, Period, counts_on, end_of, has_advice, is_recorded, over_on, protects,
+}
 import ./holds { Hold, within_memory }
 import ./spans { Span, calendar }
 
 pub spec fn is_fair(hold: Hold, past: History, crop_id: Int, plot_id: Int) -> Bool {
-  match hold.cause {
-    :waiting(event_id) => is_wait(hold.span, event_id, past, crop_id, plot_id)
-    :growing(event_id) => is_growth(hold.span, event_id, past, plot_id)
-    :no_advice(event_id) => is_unadvised(hold.span, event_id, past, crop_id, plot_id)
-    :no_records(gap) =>
-      is_whole_gap(gap, past.fields, plot_id) and is_doubt_after(hold.span, gap, past, crop_id)
+  if hold.cause is :no_records(gap) {
+    return is_whole_gap(gap, past.fields, plot_id) and is_doubt_after(hold.span, gap, past, crop_id)
   }
-}
 
-// The event was on this very plot, and the span runs from its day for the longest of its periods.
-pub spec fn is_wait(span: Span, event_id: Int, past: History, crop_id: Int, plot_id: Int) -> Bool {
   any field in past.fields {
-    field.plot_ids.has(plot_id) and any event in field.events {
-      event.id == event_id
-        and span.from == event.day
-        and is_longest(span.until - span.from, past.periods, event.subject_id, crop_id)
-    }
+    field.plot_ids.has(plot_id)
+      and any event in field.events { is_due_to(hold, event, past, crop_id, plot_id) }
   }
 }
 
-pub spec fn is_longest(days: Int, periods: [Period], subject_id: Int, crop_id: Int) -> Bool {
+// The span runs from the event's day. A wait lasts until its last period is over, a crop until its
+// end on this plot, and a treatment with no period before the crop for ever.
+pub spec fn is_due_to(hold: Hold, event: Event, past: History, crop_id: Int, plot_id: Int) -> Bool {
+  opaque
+  (until, end) = (hold.span.until, end_of(past, event, plot_id))
+  counts_on(past, event, plot_id) and hold.span.from == event.day and match hold.cause {
+    :waiting(id) => id == event.id and is_last_over(until, past.periods, event, end, crop_id)
+    :growing(id) => id == event.id and event.kind == :crop and until == end
+    :no_advice(id) => id == event.id
+      and event.kind == :treatment
+      and not has_advice(past.periods, event.subject_id, crop_id)
+      and until == calendar.until
+    :no_records(_) => false
+  }
+}
+
+pub spec fn is_last_over(
+  day: Int,
+  periods: [Period],
+  event: Event,
+  end: Int,
+  crop_id: Int,
+) -> Bool {
   (any period in periods {
-    period.after_id == subject_id and protects(period, crop_id) and period.days == days
+    period.after_id == event.subject_id
+      and protects(period, crop_id)
+      and over_on(period, event.day, end) == day
   })
     and every period in periods {
-      if period.after_id == subject_id and protects(period, crop_id) { period.days <= days }
+      if period.after_id == event.subject_id and protects(period, crop_id) {
+        over_on(period, event.day, end) <= day
+      }
     }
-}
-
-// The event is a crop on this plot, and the span runs from its day to its end there.
-pub spec fn is_growth(span: Span, event_id: Int, past: History, plot_id: Int) -> Bool {
-  any field in past.fields {
-    field.plot_ids.has(plot_id) and any event in field.events {
-      event.id == event_id
-        and event.kind == :crop
-        and span.from == event.day
-        and span.until == event.day + past.season_of(event.subject_id)
-    }
-  }
-}
-
-// The event is a treatment on this plot with no period before the crop, and the span never ends.
-pub spec fn is_unadvised(
-  span: Span,
-  event_id: Int,
-  past: History,
-  crop_id: Int,
-  plot_id: Int,
-) -> Bool {
-  span.until == calendar.until and any field in past.fields {
-    field.plot_ids.has(plot_id) and any event in field.events {
-      event.id == event_id
-        and span.from == event.day
-        and event.kind == :treatment
-        and not has_advice(past.periods, event.subject_id, crop_id)
-    }
-  }
 }
 
 // The plot was in no field on any of these days, and was in one just before them and just after.
@@ -88,6 +76,7 @@ pub spec fn names_every_cause(
   day: Int,
 ) -> Bool {
   names_every_wait(found, past, crop_id, plot_id, day)
+    and names_every_crop(found, past, plot_id, day)
     and names_every_unadvised(found, past, crop_id, plot_id, day)
     and names_every_gap(found, past, crop_id, plot_id, day)
 }
@@ -102,19 +91,76 @@ pub spec fn names_every_wait(
   every field in past.fields {
     every event in field.events {
       every period in past.periods {
+        until = over_on(period, event.day, end_of(past, event, plot_id))
         if field.plot_ids.has(plot_id)
+            and counts_on(past, event, plot_id)
             and period.after_id == event.subject_id
             and protects(period, crop_id)
-            and event.day <= day < event.day + period.days {
+            and event.day <= day < until {
           any hold in found {
             hold.cause is :waiting(id)
               and id == event.id
               and hold.span.from == event.day
-              and hold.span.until >= event.day + period.days
+              and hold.span.until >= until
           }
         }
       }
     }
+  }
+}
+
+pub spec fn names_every_crop(found: [Hold], past: History, plot_id: Int, day: Int) -> Bool {
+  every field in past.fields {
+    every event in field.events {
+      if field.plot_ids.has(plot_id)
+          and counts_on(past, event, plot_id)
+          and event.kind == :crop
+          and event.day <= day < end_of(past, event, plot_id) {
+        any hold in found {
+          hold.cause is :growing(id)
+            and id == event.id
+            and hold.span.from == event.day
+            and hold.span.until == end_of(past, event, plot_id)
+        }
+      }
+    }
+  }
+}
+
+// Whatever this one event does to keep the crop off the plot has a hold of its own.
+pub spec fn names_event(
+  found: [Hold],
+  event: Event,
+  past: History,
+  crop_id: Int,
+  plot_id: Int,
+) -> Bool {
+  opaque
+  end = end_of(past, event, plot_id)
+  if counts_on(past, event, plot_id) {
+    (every period in past.periods {
+      if period.after_id == event.subject_id and protects(period, crop_id) {
+        any hold in found {
+          hold.cause == :waiting(event.id)
+            and hold.span.from == event.day
+            and hold.span.until >= over_on(period, event.day, end)
+        }
+      }
+    })
+      and (if event.day < end {
+        any hold in found {
+          hold.cause == :growing(event.id)
+            and hold.span.from == event.day
+            and hold.span.until == end
+        }
+      })
+      and if event.kind == :treatment and not has_advice(past.periods, event.subject_id, crop_id) {
+        any hold in found {
+          hold.cause == :no_advice(event.id)
+            and hold.span.from == event.day
+            and hold.span.until == calendar.until
+        }
+      }
   }
 }
 
@@ -128,6 +174,7 @@ pub spec fn names_every_unadvised(
   every field in past.fields {
     every event in field.events {
       if field.plot_ids.has(plot_id)
+          and counts_on(past, event, plot_id)
           and event.kind == :treatment
           and event.day <= day
           and not has_advice(past.periods, event.subject_id, crop_id) {
@@ -175,4 +222,31 @@ pub proof fn keeps_every_cause(
   }
 
   claim names_every_cause(kept, past, crop_id, plot_id, day)
+}
+
+pub proof fn events_account_for_all(
+  found: [Hold],
+  past: History,
+  crop_id: Int,
+  plot_id: Int,
+  day: Int,
+) {
+  require every hold in found {
+    hold.cause is not :no_records(_) and is_fair(hold, past, crop_id, plot_id)
+  }
+
+  require every field in past.fields {
+    every event in field.events {
+      if field.plot_ids.has(plot_id) { names_event(found, event, past, crop_id, plot_id) }
+    }
+  }
+
+  claim holds.restricts(found, day) == history.is_restricted(past, crop_id, plot_id, day)
+  claim if day < calendar.until {
+    holds.casts_doubt(found, day) == history.lacks_advice(past, crop_id, plot_id, day)
+  }
+
+  claim names_every_wait(found, past, crop_id, plot_id, day)
+  claim names_every_crop(found, past, plot_id, day)
+  claim names_every_unadvised(found, past, crop_id, plot_id, day)
 }

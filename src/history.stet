@@ -66,6 +66,8 @@ pub fn History.has_work_after(self, day: DayNumber) -> Bool {
 
 // The ids of the plantings that name this approval.
 pub fn History.sowings_of(self, approval_id: Int) -> Set<Int> {
+  claim every id: Int { result.has(id) == carries_out(self, id, approval_id) }
+
   sowings = @fields.flat_map(field => field.sowings)
   Set.of(
     sowings.filter(sowing => sowing.approval_id == approval_id).map(sowing => sowing.planting_id)
@@ -97,18 +99,52 @@ pub fn History.without(self, is_left_out: pure fn(Event) -> Bool) -> History {
     }
   }
 
+  claim every crop_id: Int {
+    every plot_id: Int {
+      every day: Int {
+        is_restricted(result, crop_id, plot_id, day) == any field in @fields {
+          field.plot_ids.has(plot_id) and any event in field.events {
+            not is_left_out(event) and holds_back(self, event, crop_id, plot_id, day)
+          }
+        }
+      }
+    }
+  }
+
   fields = @fields.map(field => Field {
     ..field,
     events: field.events.filter(event => not is_left_out(event)),
   })
 
-  History { fields, periods: @periods, treatment_ids: @treatment_ids, seasons: @seasons }
+  rest = History { fields, periods: @periods, treatment_ids: @treatment_ids, seasons: @seasons }
+  prove every event: Event {
+    every plot_id: Int {
+      every crop_id: Int {
+        every day: Int {
+          holds_back(rest, event, crop_id, plot_id, day)
+            == holds_back(self, event, crop_id, plot_id, day)
+        }
+      }
+    }
+  } by {
+    keeps_its_end(rest, self, event, plot_id)
+  }
+
+  rest
 }
 
 // ## The rules, as the claims state them
 
 pub spec fn protects(period: Period, crop_id: Int) -> Bool {
   period.before_id is none or period.before_id == crop_id
+}
+
+pub spec fn carries_out(history: History, planting_id: Int, approval_id: Int) -> Bool {
+  any field in history.fields {
+    any sowing in field.sowings {
+      sowing.planting_id == planting_id and sowing.approval_id == approval_id
+    }
+  }
 }
 
 // A planting has taken this approval's place on the plot.
@@ -119,6 +155,12 @@ pub spec fn is_sown(history: History, approval_id: Int, plot_id: Int) -> Bool {
   }
 }
 
+// Whether an event on one of the plot's fields counts there.
+pub spec fn counts_on(history: History, event: Event, plot_id: Int) -> Bool {
+  opaque
+  not (event.is_approval and is_sown(history, event.id, plot_id))
+}
+
 pub spec fn is_harvested_on(history: History, planting_id: Int, plot_id: Int, day: Int) -> Bool {
   any field in history.fields {
     field.plot_ids.has(plot_id) and any harvest in field.harvests {
@@ -127,14 +169,33 @@ pub spec fn is_harvested_on(history: History, planting_id: Int, plot_id: Int, da
   }
 }
 
+pub spec fn first_harvest(history: History, planting_id: Int, plot_id: Int) -> Int? {
+  opaque
+
+  claim if result is some(day) { is_harvested_on(history, planting_id, plot_id, day) }
+  claim every day: Int {
+    if is_harvested_on(history, planting_id, plot_id, day) {
+      result is some(earliest) and earliest <= day
+    }
+  }
+
+  var first: Int? = none
+  for field in history.fields {
+    for harvest in field.harvests {
+      if field.plot_ids.has(plot_id) and harvest.planting_id == planting_id {
+        first = min(first else harvest.day, harvest.day)
+      }
+    }
+  }
+
+  first
+}
+
 // A crop ends on a plot at its earliest harvest there, or with none, when its season does.
 pub spec fn end_of(history: History, event: Event, plot_id: Int) -> Int {
+  opaque
   if event.kind == :treatment { return event.day }
-  harvests =
-    history.fields.filter(field => field.plot_ids.has(plot_id)).flat_map(field => field.harvests)
-  days =
-    harvests.filter(harvest => harvest.planting_id == event.id).map(harvest => Int(harvest.day))
-  days.min() else (event.day + history.season_of(event.subject_id))
+  first_harvest(history, event.id, plot_id) else (event.day + history.season_of(event.subject_id))
 }
 
 // The day when a period is over, after something that went on the ground on `day` and ended on
@@ -143,30 +204,43 @@ pub spec fn over_on(period: Period, day: Int, end: Int) -> Int {
   if period.runs_from == :harvest { end + period.days } else { day + period.days }
 }
 
-// Some event on the plot began a waiting period before this crop, which hasn't finished by `day`.
-pub spec fn is_waiting(history: History, crop_id: Int, plot_id: Int, day: Int) -> Bool {
-  any field in history.fields {
-    field.plot_ids.has(plot_id) and any event in field.events {
-      any period in history.periods {
-        period.after_id == event.subject_id
-          and protects(period, crop_id)
-          and event.day <= day < over_on(period, event.day, end_of(history, event, plot_id))
-      }
-    }
-  }
-}
-
-// A crop stands on the plot on `day`, or is approved to.
-pub spec fn is_growing(history: History, plot_id: Int, day: Int) -> Bool {
-  any field in history.fields {
-    field.plot_ids.has(plot_id) and any event in field.events {
-      event.kind == :crop and event.day <= day < end_of(history, event, plot_id)
-    }
-  }
+// On `day`, the event's crop stands on the plot, or one of its periods before this crop is running.
+pub spec fn holds_back(
+  history: History,
+  event: Event,
+  crop_id: Int,
+  plot_id: Int,
+  day: Int,
+) -> Bool {
+  opaque
+  end = end_of(history, event, plot_id)
+  counts_on(history, event, plot_id)
+    and event.day <= day
+    and (day < end or any period in history.periods {
+      period.after_id == event.subject_id
+        and protects(period, crop_id)
+        and day < over_on(period, event.day, end)
+    })
 }
 
 pub spec fn is_restricted(history: History, crop_id: Int, plot_id: Int, day: Int) -> Bool {
-  is_waiting(history, crop_id, plot_id, day) or is_growing(history, plot_id, day)
+  any field in history.fields {
+    field.plot_ids.has(plot_id)
+      and any event in field.events { holds_back(history, event, crop_id, plot_id, day) }
+  }
+}
+
+// Both histories have the same harvests and sowings that name this event on the plot.
+pub spec fn ends_alike(one: History, other: History, event_id: Int, plot_id: Int) -> Bool {
+  is_sown(one, event_id, plot_id) == is_sown(other, event_id, plot_id) and every day: Int {
+    is_harvested_on(one, event_id, plot_id, day) == is_harvested_on(other, event_id, plot_id, day)
+  }
+}
+
+pub proof fn keeps_its_end(one: History, other: History, event: Event, plot_id: Int) {
+  require identical(one.seasons, other.seasons) and ends_alike(one, other, event.id, plot_id)
+  claim counts_on(one, event, plot_id) == counts_on(other, event, plot_id)
+  claim end_of(one, event, plot_id) == end_of(other, event, plot_id)
 }
 
 pub spec fn has_advice(periods: [Period], subject_id: Int, crop_id: Int) -> Bool {
@@ -183,6 +257,7 @@ pub spec fn lacks_advice(history: History, crop_id: Int, plot_id: Int, day: Int)
   any field in history.fields {
     field.plot_ids.has(plot_id) and any event in field.events {
       event.kind == :treatment
+        and counts_on(history, event, plot_id)
         and event.day <= day
         and not has_advice(history.periods, event.subject_id, crop_id)
     }
@@ -253,11 +328,12 @@ pub spec fn is_harmless(history: History, crop_id: Int, plot_id: Int, day: Int) 
         harms_this = not event.is_approval
           and period.after_id == event.subject_id
           and protects(period, crop_id)
-          and day < event.day + period.days
+          and day < over_on(period, event.day, end_of(history, event, plot_id))
         harms_other = event.is_approval
+          and counts_on(history, event, plot_id)
           and period.after_id == crop_id
           and protects(period, event.subject_id)
-          and day <= event.day < day + period.days
+          and day <= event.day < over_on(period, day, day + history.season_of(crop_id))
         not (field.plot_ids.has(plot_id) and (harms_this or harms_other))
       }
     }

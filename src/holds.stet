@@ -1,6 +1,6 @@
 // Traces one plot through every layout, and finds the runs of days on which a crop is kept off it.
 import ./blame
-import ./endings
+import ./endings { Endings }
 import ./history { Event, Field, History, Period, WaitDays, max_wait, protects }
 import ./spans { Span, calendar, covers }
 import ./lineage { Trails }
@@ -90,6 +90,12 @@ pub fn waits_before(past: History, crop_id: Int) -> Waits {
 
 // When the wait after a subject is over, if it has one. Every period has to finish.
 pub fn Waits.until(self, subject_id: Int, day: Int, end: Int) -> Int? {
+  claim (result is none) == not @by_subject.has(subject_id)
+  claim if result is some(last) and @by_subject.get(subject_id) is some(listed) {
+    (any period in listed { history.over_on(period, day, end) == last })
+      and every period in listed { history.over_on(period, day, end) <= last }
+  }
+
   periods = try @by_subject.get(subject_id)
   var until = clears_on(periods[0], day, end)
   for period in periods[1..] { until = max(until, clears_on(period, day, end)) }
@@ -129,32 +135,82 @@ pub spec fn casts_doubt(holds: [Hold], day: Int) -> Bool {
   }
 }
 
+fn add_holds(edit found: List<Hold>, event: Event, past: History, waits: Waits, ends: Endings) {
+  proved require waits.stands_for(past) and ends.stands_for(past)
+  claim every hold in found {
+    (old found).has(hold)
+      or (hold.cause is not :no_records(_)
+        and blame.is_due_to(hold, event, past, waits.crop_id, ends.plot_id))
+  }
+
+  claim blame.names_event(found, event, past, waits.crop_id, ends.plot_id)
+  claim every other: Event {
+    if blame.names_event(old found, other, past, waits.crop_id, ends.plot_id) {
+      blame.names_event(found, other, past, waits.crop_id, ends.plot_id)
+    }
+  }
+
+  if not ends.counts(event) { return }
+  end = ends.end_of(event, past)
+  if waits.hold_after(event, end) is some(hold) { found.push(hold) }
+  if event.day < end {
+    found.push(Hold { cause: :growing(event.id), span: Span { from: event.day, until: end } })
+  }
+}
+
 fn event_holds(past: History, waits: Waits, trails: Trails, plot_id: Int) -> List<Hold> {
   proved require waits.stands_for(past) and trails.stands_for(past.fields)
   claim every hold in result { blame.is_fair(hold, past, waits.crop_id, plot_id) }
   claim every day: Int {
-    restricts(result, day) == history.is_waiting(past, waits.crop_id, plot_id, day)
+    restricts(result, day) == history.is_restricted(past, waits.crop_id, plot_id, day)
+  } by {
+    blame.events_account_for_all(result, past, waits.crop_id, plot_id, day)
   }
 
   claim every day in calendar.from..calendar.until {
     casts_doubt(result, day) == history.lacks_advice(past, waits.crop_id, plot_id, day)
+  } by {
+    blame.events_account_for_all(result, past, waits.crop_id, plot_id, day)
   }
 
   claim every day in calendar.from..calendar.until {
     blame.names_every_wait(result, past, waits.crop_id, plot_id, day)
+      and blame.names_every_crop(result, past, plot_id, day)
       and blame.names_every_unadvised(result, past, waits.crop_id, plot_id, day)
+  } by {
+    blame.events_account_for_all(result, past, waits.crop_id, plot_id, day)
   }
 
   ends = endings.on_plot(past, trails, plot_id)
   var found = List<Hold>()
-  for at in trails.of(plot_id) {
-    for event in past.fields[at].events {
-      if ends.sown.has(event.id) { continue }
-      end = ends.end_of(event, past)
-      if waits.hold_after(event, end) is some(hold) { found.push(hold) }
-      if event.day < end {
-        found.push(Hold { cause: :growing(event.id), span: Span { from: event.day, until: end } })
+  trail = trails.of(plot_id)
+  for done, at in trail {
+    invariant every hold in found {
+      hold.cause is not :no_records(_) and blame.is_fair(hold, past, waits.crop_id, plot_id)
+    }
+
+    invariant every passed in trail[..done] {
+      every event in past.fields[passed].events {
+        blame.names_event(found, event, past, waits.crop_id, plot_id)
       }
+    }
+
+    for seen, event in past.fields[at].events {
+      invariant every hold in found {
+        hold.cause is not :no_records(_) and blame.is_fair(hold, past, waits.crop_id, plot_id)
+      }
+
+      invariant every passed in trail[..done] {
+        every earlier in past.fields[passed].events {
+          blame.names_event(found, earlier, past, waits.crop_id, plot_id)
+        }
+      }
+
+      invariant every earlier in past.fields[at].events[..seen] {
+        blame.names_event(found, earlier, past, waits.crop_id, plot_id)
+      }
+
+      add_holds(edit found, event, past, waits, ends)
     }
   }
 

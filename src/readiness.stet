@@ -105,8 +105,11 @@ pub fn Assessment.is_ready(self) -> Bool { @findings.all(finding => finding.stan
 pub fn Proposal.first_upset(self, past: History) -> history.Event? {
   claim (result is none) == every field in past.fields {
     every event in field.events {
-      not (event.is_approval
-        and history.keeps_off(past, @crop_id, @day, event.subject_id, event.day))
+      every plot_id in field.plot_ids {
+        not (event.is_approval
+          and history.counts_on(past, event, plot_id)
+          and history.keeps_off(past, @crop_id, @day, event.subject_id, event.day))
+      }
     }
   }
 
@@ -200,7 +203,21 @@ pub proof fn redrawing_clears_nothing(
   require every field in before.fields {
     if field.plot_ids.has(first.plots[at].id) {
       any kept in after.fields {
-        kept.plot_ids.has(first.plots[at].id) and kept.events == field.events
+        kept.plot_ids.has(first.plots[at].id)
+          and kept.events == field.events
+          and kept.harvests == field.harvests
+          and kept.sowings == field.sowings
+      }
+    }
+  }
+
+  // A new field has no harvests or sowings yet.
+  require every field in after.fields {
+    if field.plot_ids.has(first.plots[at].id) {
+      (field.harvests.size == 0 and field.sowings.size == 0) or any old_field in before.fields {
+        old_field.plot_ids.has(first.plots[at].id)
+          and old_field.harvests == field.harvests
+          and old_field.sowings == field.sowings
       }
     }
   }
@@ -214,5 +231,64 @@ pub proof fn redrawing_clears_nothing(
     hold.cause is :no_records(_) or any kept in now.holds {
       kept.cause == hold.cause and kept.span.until >= hold.span.until
     }
+  }
+
+  // Rule 11: a standing crop keeps its very dates.
+  claim every hold in was.holds {
+    if hold.cause is :growing(_) { now.holds.has(hold) }
+  }
+
+  spec plot_id = first.plots[at].id
+  prove every id: Int { history.ends_alike(before, after, id, plot_id) }
+  prove every hold in was.holds { hold.cause is :no_records(_) or is_kept(hold, now.holds) } by {
+    if hold.cause is not :no_records(_) {
+      nothing_else_shortens(hold, was, now, before, after, first.crop_id, first.day)
+    }
+  }
+}
+
+pub spec fn is_kept(hold: Hold, found: [Hold]) -> Bool {
+  if hold.cause is :growing(_) { return found.has(hold) }
+  any kept in found {
+    kept.cause == hold.cause and kept.span.until >= hold.span.until
+  }
+}
+
+// Rule 7, for two findings on one plot. While the advice stays the same and no event there is
+// voided, a hold is only shortened by a harvest or a sowing that names its own event, on this very
+// plot.
+pub proof fn nothing_else_shortens(
+  hold: Hold,
+  was: Finding,
+  now: Finding,
+  before: History,
+  after: History,
+  crop_id: Int,
+  day: Int,
+) {
+  require was.plot.id == now.plot.id and was.holds.has(hold)
+  require is_right(was, before, crop_id, day) and is_right(now, after, crop_id, day)
+  require before.periods == after.periods and identical(before.seasons, after.seasons)
+  require every field in before.fields {
+    every event in field.events {
+      if field.plot_ids.has(was.plot.id) {
+        any kept in after.fields { kept.plot_ids.has(was.plot.id) and kept.events.has(event) }
+      }
+    }
+  }
+
+  require hold.cause.event_id() is some(id) and history.ends_alike(before, after, id, was.plot.id)
+  claim is_kept(hold, now.holds)
+
+  prove every field in before.fields {
+    every event in field.events {
+      if field.plot_ids.has(was.plot.id)
+          and blame.is_due_to(hold, event, before, crop_id, was.plot.id) {
+        is_kept(hold, now.holds)
+      }
+    }
+  } by {
+    unfold blame.is_due_to(hold, event, before, crop_id, was.plot.id)
+    history.keeps_its_end(before, after, event, was.plot.id)
   }
 }
