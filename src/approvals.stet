@@ -156,7 +156,7 @@ fn review(_: Member, edit tx: Tx, id: Int) -> Review {
 
   // Sowing on a later day would be another planting, which does wait for the first.
   if not report.is_ready {
-    unapproved = land.history.without(event => event.id == approval.id.value)
+    unapproved = land.history.without_event(approval.id.value)
     ready_on = readiness.assess(unapproved, proposal).ready_on
     prove if ready_on is some(first) {
       every plot in proposal.plots {

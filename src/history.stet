@@ -133,6 +133,31 @@ pub fn History.without(self, is_left_out: pure fn(Event) -> Bool) -> History {
   rest
 }
 
+pub fn History.without_event(self, id: Int) -> History {
+  claim every crop_id: Int {
+    every plot_id: Int {
+      every day: Int {
+        is_clear(result, crop_id, plot_id, day) == is_clear_but_for(id, self, crop_id, plot_id, day)
+      }
+    }
+  } by {
+    prove lacks_records(result, crop_id, plot_id, day) == lacks_records(self, crop_id, plot_id, day)
+    prove every event: Event {
+      counts_on(result, event, plot_id) == counts_on(self, event, plot_id)
+    }
+
+    prove lacks_advice(result, crop_id, plot_id, day) == any field in @fields {
+      field.plot_ids.has(plot_id) and any event in field.events {
+        event.id != id and needs_advice(self, event, crop_id, plot_id, day)
+      }
+    }
+
+    unfold is_clear_but_for(id, self, crop_id, plot_id, day)
+  }
+
+  @without(event => event.id == id)
+}
+
 // ## The rules, as the claims state them
 
 pub spec fn protects(period: Period, crop_id: Int) -> Bool {
@@ -252,15 +277,25 @@ pub spec fn has_complete_advice(history: History, crop_id: Int) -> Bool {
     and every id in history.treatment_ids { has_advice(history.periods, id, crop_id) }
 }
 
-// The plot has had a treatment, and nobody has said how long this crop has to wait after it.
+// The event is a treatment that has been done, and nobody has said how long this crop has to wait
+// after it.
+pub spec fn needs_advice(
+  history: History,
+  event: Event,
+  crop_id: Int,
+  plot_id: Int,
+  day: Int,
+) -> Bool {
+  event.kind == :treatment
+    and counts_on(history, event, plot_id)
+    and event.day <= day
+    and not has_advice(history.periods, event.subject_id, crop_id)
+}
+
 pub spec fn lacks_advice(history: History, crop_id: Int, plot_id: Int, day: Int) -> Bool {
   any field in history.fields {
-    field.plot_ids.has(plot_id) and any event in field.events {
-      event.kind == :treatment
-        and counts_on(history, event, plot_id)
-        and event.day <= day
-        and not has_advice(history.periods, event.subject_id, crop_id)
-    }
+    field.plot_ids.has(plot_id)
+      and any event in field.events { needs_advice(history, event, crop_id, plot_id, day) }
   }
 }
 
@@ -301,6 +336,24 @@ pub spec fn is_clear(history: History, crop_id: Int, plot_id: Int, day: Int) -> 
     and not is_in_doubt(history, crop_id, plot_id, day)
 }
 
+pub spec fn is_clear_but_for(
+  event_id: Int,
+  history: History,
+  crop_id: Int,
+  plot_id: Int,
+  day: Int,
+) -> Bool {
+  opaque
+  not lacks_records(history, crop_id, plot_id, day) and every field in history.fields {
+    every event in field.events {
+      if field.plot_ids.has(plot_id) and event.id != event_id {
+        not holds_back(history, event, crop_id, plot_id, day)
+          and not needs_advice(history, event, crop_id, plot_id, day)
+      }
+    }
+  }
+}
+
 // Rule 8, which has to hold wherever a plot is called clear.
 pub spec fn has_enough_records(history: History, crop_id: Int, plot_id: Int, day: Int) -> Bool {
   opaque
@@ -335,6 +388,19 @@ pub spec fn is_harmless(history: History, crop_id: Int, plot_id: Int, day: Int) 
           and protects(period, event.subject_id)
           and day <= event.day < over_on(period, day, day + history.season_of(crop_id))
         not (field.plot_ids.has(plot_id) and (harms_this or harms_other))
+      }
+    }
+  }
+}
+
+// Rule 10. No crop stands on the plot, or is approved to, on this one's day or in its season.
+pub spec fn has_room(history: History, crop_id: Int, plot_id: Int, day: Int) -> Bool {
+  every field in history.fields {
+    every other in field.events {
+      every taken in other.day..end_of(history, other, plot_id) {
+        if field.plot_ids.has(plot_id) and counts_on(history, other, plot_id) {
+          taken != day and not (day <= taken < day + history.season_of(crop_id))
+        }
       }
     }
   }

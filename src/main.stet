@@ -24,7 +24,7 @@ import ./redraws
 import ./reports
 import ./subjects
 
-// Rules 2 and 8: no route saves an approval unless, by the history that it read in the same
+// Rules 2, 8 and 10: no route saves an approval unless, by the history that it read in the same
 // transaction, every plot of the field is clear for that crop on that day.
 claim before events.add(_, _, kind, field, crop, date, _, _) inside db.change {
   if kind == :approval {
@@ -32,7 +32,19 @@ claim before events.add(_, _, kind, field, crop, date, _, _) inside db.change {
       plot_ids == field.plot_ids and every plot_id in field.plot_ids {
         history.is_clear(land.history, crop.id.value, plot_id, date.day_number())
           and history.has_enough_records(land.history, crop.id.value, plot_id, date.day_number())
+          and history.has_room(land.history, crop.id.value, plot_id, date.day_number())
           and history.is_harmless(land.history, crop.id.value, plot_id, date.day_number())
+      }
+    }
+  }
+}
+
+// Nor does one save a sowing that names an approval, unless every plot is clear but for that.
+claim before events.add(_, _, _, field, crop, date, _, approval_id) inside db.change {
+  if approval_id is some(named_id) {
+    any ground.load(_, plot_ids) returned land {
+      plot_ids == field.plot_ids and every plot_id in field.plot_ids {
+        history.is_clear_but_for(named_id, land.history, crop.id.value, plot_id, date.day_number())
       }
     }
   }

@@ -24,6 +24,8 @@ data Planting is Json { crop: Name, date: FarmDate, approval_id: Int? = none }
 
 // With no approval named, this doesn't look at the ground: the soil has had the crop, clear or not.
 fn record_planting(farmer: Farmer, edit tx: Tx, id: Int, done: Planting) -> Decision {
+  claim if succeeds and done.approval_id is none { result is :saved(_) }
+
   field = error.found(fields.find(edit tx, id))
   crop = subjects.named(edit tx, done.crop, :crop)
   today.refuse_future(edit tx, done.date)
@@ -33,7 +35,7 @@ fn record_planting(farmer: Farmer, edit tx: Tx, id: Int, done: Planting) -> Deci
     field.check_on_map(done.date)
 
     land = ground.load(edit tx, field.plot_ids)
-    unapproved = land.history.without(event => event.id == approval_id)
+    unapproved = land.history.without_event(approval_id)
     proposal = Proposal { plots: land.plots, crop_id: crop.id.value, day: done.date.day_number() }
     report = reports.explain(edit tx, unapproved, proposal, land.overlaps)
     if not report.is_ready { return :refused(report) }
