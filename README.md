@@ -40,9 +40,29 @@ The last reply is a report:
 | `is_ready` | Whether every plot is clear on that date. Here it's `false` |
 | `ready_on` | The first date, from that one on, when every plot is clear. Here it's `2027-11-23`. It's null if no date will do until records or advice are added |
 | `acres`, `plot_ids` | What's `clear` (4 acres), `restricted` (2.5) and `unknown` (0). `acres` has the `total` too |
-| `restrictions` | Each wait that's running, the last to end first: its `event` (the spraying of North), `clears_on`, `acres` and `plot_ids`. Waits can overlap, so these acres needn't add up |
+| `restrictions` | Each wait that's running and each crop that's standing, the last to end first: its `reason` (`waiting` or `growing`), `event` (the spraying of North), `clears_on`, `acres` and `plot_ids`. They can overlap, so these acres needn't add up |
 | `doubts` | The same for what isn't known. The `reason` is `no_records`, with the `gap` when the plots were in no field, or `no_advice`, with the treatment that has no period before this crop |
 | `layouts` | Every field that these plots have been in, oldest first, with the acres that it shares |
+
+## From approval to harvest
+
+The adviser gives each crop a **season**, which is 0 days at first, and applies to past events too. On each plot, a planting **ends** on the date of its earliest harvest there. With none, it ends on its date plus its season, as an approval does. Until the day before that, it keeps every crop off the plot, with the reason `growing`. Plots with different ends get separate entries.
+
+**This has a limit: an overdue crop is taken to be off.** Once its season has passed with no harvest recorded, its ground can be called clear and approved, even if the crop is still there.
+
+A waiting period after a crop runs `from` its `sowing` or its `harvest`. A wait from harvest begins on the sowing's date, and clears its days after the crop's end on that plot.
+
+A harvest covers the plots that its field shares with the planting, whatever has been redrawn since.
+
+- It's a 422 `wrong_planting` unless the id is a planting's, not void, and dated no later than the harvest.
+- It's a 409 `nothing_to_harvest` if no shared plot is left to harvest.
+
+A sowing may name the approval that it carries out. It then takes the approval's place on the plots that they share, and the approval's review doesn't hold it against the approved day.
+
+- It's a 422 `wrong_approval` unless that's an approval of the same crop, not void, sharing a plot, and dated within 30 days of the sowing.
+- It's a 409 `not_ready`, with a `report`, unless the whole field is clear on the sowing's date, leaving that approval out. The sowing can still be recorded without the id.
+
+A voided harvest or planting counts for nothing.
 
 ## Ground with no history
 
@@ -51,6 +71,7 @@ Nothing is recorded for a day when a plot was in no field, so it's unknown on th
 - A crop's advice is **incomplete** while any treatment on the farm's list, used or not, has no period before it, or while no period at all comes before it. A period before every crop counts, and so does one of 0 days.
 - If it's incomplete, a day with no records matters for 730 days, or for the longest period before that crop if that's longer. So a field that starts on 2027-01-01 is ready on 2028-12-30, which is 730 days after its last day without records.
 - If it's complete, that day matters only for the longest period before the crop.
+- A period from harvest is as long as its days plus the earlier crop's season. Seasons add no other doubt, so a crop that an earlier tenant left standing isn't allowed for.
 
 This goes for reports, approvals and reviews, however old the approval. Adding a treatment to the list can therefore hold up new ground until the adviser gives it a period, or removes it.
 
@@ -65,18 +86,20 @@ Send a bearer token. Every role may read the farm's records and ask for reports.
 | `POST /readiness` | anyone | `plot_ids`, `crop`, `date` |
 | `GET /fields/:id/readiness` | anyone | `?crop=&date=` |
 | `POST /fields/:id/approvals` | worker, owner | `crop`, `date`. If some ground isn't clear, it's a 409 with the code `not_ready` and a `report` |
-| `GET /approvals/:id` | anyone | It says whether the approval `still_stands`, by today's records and advice |
-| `POST /fields/:id/plantings` | worker, owner | `crop`, `date` |
+| `GET /approvals/:id` | anyone | It says whether the approval `still_stands`, by today's records and advice, and lists its `sown_plot_ids` |
+| `POST /fields/:id/plantings` | worker, owner | `crop`, `date`, and optionally `approval_id` |
+| `POST /fields/:id/harvests` | worker, owner | `planting_id`, `date` |
 | `POST /fields/:id/treatments` | worker, owner | `treatment`, `date` |
-| `GET /events` | anyone | Optionally `plot_id`, `field_id`, and a `kind` of `planting`, `treatment` or `approval` |
+| `GET /events` | anyone | Optionally `plot_id`, `field_id`, and a `kind` of `planting`, `treatment`, `approval` or `harvest` |
 | `POST /events/:id/void` | owner | `reason` |
 | `POST /plots` | owner | `name`, `acres` |
 | `POST /fields` | owner | `name`, `plot_ids`, `starts_on`, and optionally `retired_on`, its first day off the map |
 | `POST /redraws` | owner | `date`, the ids to `retire`, and the fields to `draw`, which may be `[]`. This renames, splits and merges |
 | `POST /crops` | adviser | `name` |
+| `PUT /crops/:id/season` | adviser | `days`, which the crop then shows as `season_days` |
 | `POST /treatments` | anyone | `name` |
 | `DELETE /crops/:id`, `/treatments/:id` | adviser | It frees the name. If an event or a waiting period has it, that's a 409 with the code `name_in_use` |
-| `PUT /waiting-periods` | adviser | `after` (a crop or a treatment), `before` (a crop, or leave it out for every crop), `days` |
+| `PUT /waiting-periods` | adviser | `after` (a crop or a treatment), `before` (a crop, or leave it out for every crop), `days`, and `from`, which is `sowing` if it's left out. After a treatment, `harvest` is a 422 `wrong_kind` |
 | `DELETE /waiting-periods/:id` | adviser | |
 | `GET /plots`, `/fields`, `/fields/:id`, `/crops`, `/treatments`, `/waiting-periods` | anyone | `/fields?date=` is the layout on that day |
 | `GET`, `POST /accounts` | owner | `name`, and a `role` of `worker`, `adviser` or `owner` |
@@ -90,31 +113,33 @@ NOTES.md has the finer rules and the limits.
 The numbers are those of the rules in NOTES.md. A proof starts from the history that was read from the database, and covers each call that returns. It can't see what a SQL statement does.
 
 **Proved:**
-- A report calls a plot restricted exactly when one of its waiting periods is running, and clear exactly when none is and no records or advice are missing (4). It says `is_ready` exactly when every plot is clear.
+- A report calls a plot restricted exactly when a crop stands there, or is approved to, or one of its waiting periods is running. That goes by each planting's end on that plot, and leaves out an approval where it has been sown. It calls a plot clear exactly when it isn't restricted and no records or advice are missing (4). It says `is_ready` exactly when every plot is clear.
 - Its clear, restricted and unknown acres are those of the plots in each state, and add up exactly to the area of all its plots (3).
 - Every plot is clear on `ready_on`, and on no earlier day from the proposed date on. If that's null, no date will do (5).
 - While a crop's advice is incomplete, no report, review or approval calls a plot clear for it, or ready on a later date, unless the plot was in a field on each of the 730 days that end on that day (8). If a report calls a plot clear, no treatment on the farm's list could be holding the crop back from one of those days that has no records.
-- The report in an approval's review leaves that planting out, as NOTES.md says. No other wait is running on its `ready_on`, and the approval only `still_stands` if that's its own date and it isn't void. Apart from rule 8, the rest of a review is only tested.
-- For each plot, every running wait, treatment without advice and recent gap in the records is found, and nothing else is blamed. Each has the right event or the whole gap, and ends on the right day. Gathering them into `restrictions` and `doubts` is only tested.
-- Changing fields' dates and adding fields drops or shortens no wait, whatever field a plot ends up in, so long as the old fields keep their plots and events and the advice stays the same (1). The compiler and the database hold a redraw to that, as below.
-- No route saves an approval unless each plot that's listed for its field is clear for that crop on that day, by what was read in the same transaction (2). No recorded planting or treatment on them, of any date, has a wait left to run, and the crop's own wait doesn't reach another approval there. A plan is refused as `not_ready` only if some plot isn't clear.
+- The report in an approval's review leaves that planting out, as NOTES.md says. No other wait is running and no other crop stands on its `ready_on`, and the approval only `still_stands` if that's its own date and it isn't void. Apart from rule 8, the rest of a review is only tested.
+- For each plot, every running wait, standing crop, treatment without advice and recent gap in the records is found, and nothing else is blamed. Each has the right event or the whole gap, and ends on the right day. Gathering them into `restrictions` and `doubts` is only tested.
+- Changing fields' dates and adding fields drops or shortens no wait, whatever field a plot ends up in, and a standing crop keeps its exact dates (1, 11). That's so long as the old fields keep their plots and events, the new ones have no harvests or sowings, and the periods and seasons stay the same. The compiler and the database hold a redraw to that, as below.
+- While the periods and seasons stay the same and nothing is voided, a restriction on a plot is shortened only by a harvest or a sowing that names its event and covers that plot (7).
+- No route saves an approval unless each plot that's listed for its field is clear for that crop on that day, by what was read in the same transaction (2). No recorded planting or treatment on them, of any date, has a wait left to run, and the crop's own wait doesn't reach another approval that's still unsown there. No other crop stands there, or is approved to, on its date or during its season (10). A plan is refused as `not_ready` only if some plot isn't clear.
+- No route saves a sowing that names an approval unless each plot that's listed for its field is clear on its date, leaving out just that approval. Whether it's the right approval is only tested.
 
 **Checked by the compiler,** which takes each function in src/access.stet to be the only way to write to its table:
-- The redraw route adds no event, voids none and changes no period (1).
-- Only the owner's void route voids an event, and only the adviser's two routes for periods change one (7). So removing a name does neither (9).
+- The redraw route adds no event, voids none and changes no period or season (1, 11).
+- Only the owner's void route voids an event, only the adviser's two routes for periods change one, and only the route for seasons sets one (7). So removing a name does none of those (9), though the database drops a removed crop's season.
 - A field gets plots only in the function that draws it.
 - A signed-in route takes one of that file's callers, each of which looks the token up again in a write's own transaction.
 
 **Checked at run time:**
-- By the database, on every write: no plot is in two fields on one day (6), no field loses a plot or gains a day, no event or void is changed or deleted (1, 7), no crop or treatment is changed, or removed while an event or a period names it (9), and the admin's account isn't changed.
+- By the database, on every write: no plot is in two fields on one day (6), no field loses a plot or gains a day, no event or void is changed or deleted (1, 7), no crop or treatment is changed, or removed while an event or a period names it (9), a harvest names a planting of its crop that's no later, a sowing names only an approval of its crop, and the admin's account isn't changed.
 - On every report and approval: the plots that were read are exactly those that were asked for.
 
 **Only tested:**
-- The SQL that saves records, lists a field's plots and reads their history and the farm's list of treatments, and turning its rows into that history.
+- The SQL that saves records, lists a field's plots and reads their history, the seasons and the farm's list of treatments, and turning its rows into that history.
 - A report's `restrictions`, `doubts` and `layouts`, and its JSON.
-- That a valid request is accepted, and how long a report takes.
+- That a valid request is accepted, that a wrong harvest or `approval_id` is refused, and how long a report takes.
 - Signing in, roles, races and retries.
 
-The first three are compared with a plain diary that shares no code with the service. It follows random seasons of fields, redraws (backdated ones too), plantings, treatments, approvals, voids, changed or deleted periods, and added or removed names. It predicts which requests are refused, and every part of each report apart from the names of fields and the details of an event beyond its id and date.
+The first three are compared with a plain diary that shares no code with the service. It follows random runs of fields, redraws (backdated ones too), plantings, treatments, approvals, sowings that name them, harvests, voids, changed seasons, changed or deleted periods, and added or removed names. It predicts which requests are refused, and every part of each report apart from the names of fields and the details of an event beyond its id and date. Its runs are too short for the 30-day limit, which has a test of its own.
 
-A script runs a field of 10,000 plots with 40 years of history, on which a report has taken up to two seconds. It prints the times, and sets no limit on them. slow/many_layouts.py adds 12,000 fields to that history, and is run by hand.
+A script runs a field of 10,000 plots with 40 years of history, on which a report has taken up to two seconds. It prints the times, and sets no limit on them. slow/many_layouts.py adds 12,000 fields to that history, and slow/many_harvests.py 1,000 harvests. Those are run by hand.
