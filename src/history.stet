@@ -151,8 +151,6 @@ pub fn History.without_event(self, id: Int) -> History {
         event.id != id and needs_advice(self, event, crop_id, plot_id, day)
       }
     }
-
-    unfold is_clear_but_for(id, self, crop_id, plot_id, day)
   }
 
   @without(event => event.id == id)

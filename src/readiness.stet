@@ -238,8 +238,6 @@ pub proof fn redrawing_clears_nothing(
     if hold.cause is :growing(_) { now.holds.has(hold) }
   }
 
-  spec plot_id = first.plots[at].id
-  prove every id: Int { history.ends_alike(before, after, id, plot_id) }
   prove every hold in was.holds { hold.cause is :no_records(_) or is_kept(hold, now.holds) } by {
     if hold.cause is not :no_records(_) {
       nothing_else_shortens(hold, was, now, before, after, first.crop_id, first.day)
