@@ -1,8 +1,7 @@
 # Notes
 
 ## Open questions
-- Should a sowing that names an approval be refused if it would upset another approval? Sown late, or on more plots, its season can reach the next one. For now it's recorded, and that approval's review says that it no longer stands.
-- Should a review judge sown plots on the day they were sown? For now it keeps to the approved day, so a spraying between an early sowing and that day can stop the approval standing.
+- Should an approval be restored if its ground is no longer free? The ticket for restoring makes no exception, but that would approve a planting against rules 2, 8 or 10, as when another crop was approved there while it was void. For now those rules win: it's a 409, and the approval stays void. That goes even for one that had stopped standing before it was voided.
 
 ## Rules that must always hold
 1. Renaming, splitting or merging a field never clears a restriction.
@@ -11,11 +10,13 @@
 4. Ground whose history we don't know is never called clear.
 5. The whole field can be sown on the first date that's reported, and on no day between the proposed date and that one.
 6. No plot is in two fields on the same day.
-7. A restriction can be cut short in only these ways: the adviser changes a period or a season, an owner voids an event, which stays on file, a harvest is recorded, or a sowing names an approval. The last two shorten only the named event's restrictions, and only on their own plots.
+7. A restriction can be cut short in only these ways: the adviser changes a period or a season, an owner voids an event, which stays on file, a harvest is recorded, or a sowing names an approval. The last two shorten only the named event's restrictions, and only on their own plots. Restoring a harvest or a sowing counts as recording it.
 8. While a crop's advice is incomplete, a plot is never called clear or approved for it unless it was in a field on each of the 730 days that end on the proposed date.
 9. Removing a name never removes or changes an event or a waiting period, and never ends a wait.
 10. A planting is never approved on a plot where another crop stands, or is approved to stand, on its date or during its season.
 11. Renaming, splitting or merging never frees ground under a standing crop, or moves its end.
+12. Once restored, an event counts exactly as if it had never been voided.
+13. Only an owner can restore an event, and doing so changes no other event.
 
 ## Other rules
 - Two things make ground unknown: a recent day when the plot was in no field (README.md says how recent), and a treatment on it that has no period before the proposed crop. Unknown ground is never approved.
@@ -24,6 +25,8 @@
 - A harvest after the season's end makes the crop stand until then, and puts off its waits from harvest.
 - A harvest also covers shared plots that already have one, and counts there if it's the earlier, or once the other is voided. To correct a harvest's date, void it and record it again.
 - Voiding a planting leaves its harvests listed, though they count for nothing. Voiding an approval leaves its sowings in force, and in its `sown_plot_ids`.
+- A planting, a treatment or a harvest is restored whatever has happened since. That includes a harvest whose planting is void or has been harvested again, and a sowing whose approval is void or whose ground is no longer clear.
+- An approval is restored only if, on its plots where no sowing names it, the ground is clear on its day and no crop stands there in its season (`not_clear`), and it upsets no other approval (`upsets_approval`). A sowing of its crop on its day is its own, and isn't held against it, but a second approval is. Its date may have passed.
 - A harvest, or a sowing that names an approval, is checked in this order: a date in the future, the event that it names, whether the field is on the map, and then the ground.
 - Only a crop shows `season_days`, and an event shows `planting_id` or `approval_id` only if it has one.
 - A wait of 30 days from 1 June restricts 1 to 30 June. An event doesn't restrict the days before it.
@@ -34,9 +37,10 @@
 - Plantings, treatments and harvests can't be dated in the future, nor approvals in the past. A date counts as today's if it's today in any time zone, except that an approval can't be dated before a planting or a treatment that's recorded on any of its plots.
 - A sowing that names no approval is recorded whatever is on the ground. Recording a sowing doesn't approve it, or end a crop that's standing there.
 - An approved planting counts from its date, sown or not, until it's voided or a sowing names it. If the crop is sown on another day without naming it, or not at all, an owner should void the approval. Several sowings may name one approval.
+- A sowing that names an approval is recorded even if its season reaches the next approval, whose review then says that it no longer stands.
 - An approval is refused (`upsets_approval`) if its own season or wait would still be running on the day of another approval, on any of its plots where no sowing has taken that one's place. `ready_on` speaks only of the ground, so a plan for that day can still be refused in this way.
 - A treatment or new advice is accepted after an approval, and its review then says whether it still stands. Nobody is notified, so look there before sowing.
-- An approval and its review speak only of the approved day, so it still stands if the field is sprayed on a later one. To sow late, ask about the new date.
+- An approval and its review speak only of the approved day, so it still stands if the field is sprayed on a later one. To sow late, ask about the new date. That holds for sown plots too, so a spraying between an early sowing and that day can stop it standing.
 - When an approval is reviewed, sowings that name it, and sowings and approvals of its crop on its day, count as the same planting, and don't restrict it. They do count toward any later `ready_on`, which supposes that only this approval is voided.
 - A redraw may drop plots, or take in ones that are in no field. Its new fields retire when the old ones would have, so those have to agree (`retirements_differ`).
 - To correct a field, redraw it on its first day. Plots can't be changed or removed.
