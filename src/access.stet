@@ -214,3 +214,9 @@ Voids is tables.Shared { name = "event_void" }
 
 pub fn voids() -> sql.Rows<Voids> { Voids.rows().read_only() }
 pub fn voids_for(_: Owner) -> sql.Writable<Voids, sql.Everyone> { Voids.rows() }
+
+pub type Restores {}
+Restores is tables.Shared { name = "event_restore" }
+
+pub fn restores() -> sql.Rows<Restores> { Restores.rows().read_only() }
+pub fn restores_for(_: Owner) -> sql.Writable<Restores, sql.Everyone> { Restores.rows() }

@@ -178,5 +178,40 @@ pub Migrations is db.Schema {
             and approval.subject_id = new.subject_id))
         """,
     ),
+
+    // An event's voids are numbered from 1, and a restore undoes the one that has its `turn`.
+    db.step(
+      "add_void_turn",
+      """
+        alter table event_void add column turn bigint not null default 1,
+          drop constraint event_void_pkey,
+          add constraint event_void_pkey primary key (event_id, turn)
+        """,
+    ),
+
+    // An older build would take a restored event to be void, and call its ground clear.
+    db.step(
+      "create_event_restore",
+      """
+        create table event_restore (
+          event_id bigint not null,
+          turn bigint not null,
+          reason text not null,
+          restored_by bigint not null references account,
+          restored_at timestamptz not null default now(),
+          primary key (event_id, turn),
+          foreign key (event_id, turn) references event_void)
+        """,
+    ).block_rollback(),
+    db_rules.on_insert(
+      "void_follows_a_restore",
+      "event_void",
+      """
+        new.turn = 1 or exists (
+          select 1 from event_restore where event_id = new.event_id and turn = new.turn - 1)
+        """,
+    ),
+    db_rules.on_update("restore_never_changes", "event_restore", "false"),
+    db_rules.on_delete("restore_is_kept", "event_restore", "false"),
   ]
 }

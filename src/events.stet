@@ -1,5 +1,5 @@
 // The record of what has gone on the ground. An event is never edited or deleted, but an owner can
-// void one that was a mistake.
+// void one that was a mistake, and restore it if the void was.
 import error
 import json { Json }
 import sql { Row }
@@ -9,9 +9,9 @@ import server/http { Created }
 import server/row
 import server/row_ids { Id }
 import server/verbs { Verbs }
-import ./access { Bearer, Events, Farmer, Member, Owner }
+import ./access { Bearer, Events, Farmer, Member, Owner, Voids }
 import ./fields { Field }
-import ./inputs { FarmDate, Name, Paging }
+import ./inputs { FarmDate, Name, Paging, Reason }
 import ./subjects { Subject }
 import ./today
 
@@ -33,7 +33,8 @@ pub type Kind = planting | treatment | approval | harvest
 pub Kind is Json
 pub Kind is Row
 
-// A harvest has the `planting_id` that it ends, and a planting the `approval_id` that it named.
+// A harvest has the `planting_id` that it ends, and a planting the `approval_id` that it named. An
+// event that has ever been voided has one reason, which is the latest.
 pub data Event is Json, Row {
   id: Id<Events>,
   kind: Kind,
@@ -43,6 +44,7 @@ pub data Event is Json, Row {
   field_name: Text,
   entered_by: Text,
   void_reason: Text?,
+  restore_reason: Text?,
   planting_id: Int?,
   approval_id: Int?,
 }
@@ -51,7 +53,11 @@ fn named_events() -> sql.Rows<Event> {
   """
     select event.id, event.kind, subject.name, event.date, event.field_id,
       field.name as field_name, author.name as entered_by, event.planting_id, event.approval_id,
-      (select reason from {access.voids()} where event_void.event_id = event.id) as void_reason
+      (select reason from {voids_in_force()} where event_void.event_id = event.id) as void_reason,
+      (select reason from {access.restores()}
+        where event_restore.event_id = event.id and event_restore.turn = (
+          select max(turn) from {access.voids()} where event_void.event_id = event.id)
+      ) as restore_reason
     from {access.events()}
     join {access.subjects()} on subject.id = event.subject_id
     join {access.fields()} on field.id = event.field_id
@@ -59,10 +65,19 @@ fn named_events() -> sql.Rows<Event> {
     """
 }
 
+// The voids that no restore has undone. An event has one at most.
+fn voids_in_force() -> sql.Rows<Voids> {
+  access.voids().where("""
+    not exists (
+      select 1 from {access.restores()}
+      where event_restore.event_id = event_void.event_id and event_restore.turn = event_void.turn)
+    """)
+}
+
 // The events that aren't void.
 pub fn in_force() -> sql.Rows<Events> {
   access.events()
-    .where("not exists (select 1 from {access.voids()} where event_void.event_id = event.id)")
+    .where("not exists (select 1 from {voids_in_force()} where event_void.event_id = event.id)")
 }
 
 pub fn find(edit tx: Tx, id: Int) -> Event? { tx.find<Event>(named_events(), id) }
@@ -122,9 +137,9 @@ pub fn add(
   row.required(find(edit tx, id))
 }
 
-type Reason = Text
-  where it.char_count() <= 1_000 and not it.is_blank(),
-    "must have 1 to 1,000 characters, and not be blank"
+fn times_voided(edit tx: Tx, event: Event) -> Int {
+  row.required(tx.one<Int>("select count(*) from {access.voids()} where event_id = {event.id}"))
+}
 
 data Voiding is Json { reason: Reason }
 
@@ -134,9 +149,19 @@ fn void_event(owner: Owner, edit tx: Tx, id: Int, voiding: Voiding) -> Event {
     fail error.conflict("That event is already void.", code: "already_void")
   }
 
+  turn = times_voided(edit tx, event) + 1
   tx.execute("""
-    insert into {access.voids_for(owner)} (event_id, reason, voided_by)
-    values ({id}, {voiding.reason}, {owner.account_id})
+    insert into {access.voids_for(owner)} (event_id, turn, reason, voided_by)
+    values ({id}, {turn}, {voiding.reason}, {owner.account_id})
     """)
-  Event { ..event, void_reason: voiding.reason }
+  Event { ..event, void_reason: voiding.reason, restore_reason: none }
+}
+
+pub fn restore(owner: Owner, edit tx: Tx, event: Event, reason: Reason) -> Event {
+  turn = times_voided(edit tx, event)
+  tx.execute("""
+    insert into {access.restores_for(owner)} (event_id, turn, reason, restored_by)
+    values ({event.id}, {turn}, {reason}, {owner.account_id})
+    """)
+  Event { ..event, void_reason: none, restore_reason: reason }
 }

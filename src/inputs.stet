@@ -7,6 +7,10 @@ pub type Name = Text
   where it.char_count() <= 100 and not unicode.trim(it).is_empty(),
     "must have 1 to 100 characters, and not be blank"
 
+pub type Reason = Text
+  where it.char_count() <= 1_000 and not it.is_blank(),
+    "must have 1 to 1,000 characters, and not be blank"
+
 // A list's `after` and `limit`, from the query string.
 pub type Paging = owned.Wanted<100>
 

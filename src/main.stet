@@ -22,6 +22,7 @@ import ./plantings
 import ./plots
 import ./redraws
 import ./reports
+import ./restores
 import ./subjects
 
 // Rules 2, 8 and 10: no route saves an approval unless, by the history that it read in the same
@@ -60,9 +61,11 @@ claim before events.add(_, _, _, field, _, _, _, _) inside db.change {
 // There's no other way to save one.
 claim never uses access.events_for except [events.add]
 
-// Rule 7: only the void route voids an event, and only the adviser's routes for them change a
-// period or a season. Each of these functions claims which routes it adds.
+// Rules 7 and 13: only the void route voids an event, only the restore route restores one, and only
+// the adviser's routes for them change a period or a season. Each of these functions claims which
+// routes it adds.
 claim never uses access.voids_for except [events.add_void_route]
+claim never uses access.restores_for except [restores.add_routes]
 claim never uses access.periods_for except [periods.add_routes]
 claim never uses access.seasons_for except [subjects.add_season_route]
 
@@ -78,6 +81,7 @@ fn add_routes(edit router: http.Router<Bearer>) {
   periods.add_routes(edit router)
   events.add_routes(edit router)
   harvests.add_routes(edit router)
+  restores.add_routes(edit router)
 
   // These trace every event of every plot, which is millions for a large field with a long history.
   router.with(http.Options { cpu: 20s, memory: 1 << 30 }, group => {

@@ -33,7 +33,9 @@ fn set_up_family(name: Str) -> Customer {
   split = scenes.redraw("2022-01-01", [whole_id], plot_ids.map(id => (name, [id])))
   half_ids = [split.int_at("fields.0.id"), split.int_at("fields.1.id")]
   field_id = scenes.redraw("2024-01-01", half_ids, [(name, plot_ids)]).int_at("fields.0.id")
-  _ = scenes.treat(worker, field_id, spray, "2026-06-01")
+  spraying_id = scenes.treat(worker, field_id, spray, "2026-06-01").int_at("id")
+  _ = scenes.void(head, spraying_id)
+  _ = scenes.restore(head, spraying_id)
   _ = scenes.void(head, scenes.plant(worker, field_id, crop, "2026-04-01").int_at("id"))
   planting_id = scenes.plant(worker, field_id, crop, "2026-04-02").int_at("id")
   _ = scenes.void(head, scenes.harvest(worker, field_id, planting_id, "2026-05-01").int_at("id"))
@@ -68,6 +70,7 @@ fn set_up_family(name: Str) -> Customer {
       ([head, worker], "select * from subject where kind = 'crop'"),
       ([adviser], "select * from event"),
       ([adviser, worker], "select * from event_void"),
+      ([adviser, worker], "select * from event_restore"),
       ([adviser, worker], "select id, name, role, token_hash::text from account"),
       ([adviser, worker], "select * from plot"),
       ([adviser, worker], "select * from field"),

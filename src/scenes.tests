@@ -144,6 +144,25 @@ pub fn with_standing_wheat(scene: fn(Farm)) {
   })
 }
 
+// Home (field 1) has had plots 1 and 2 since 2020, and has no events.
+pub fn with_bare_home(scene: fn(Farm)) {
+  with_server(() => {
+    expect add_plot("A", "100").status() == 201 and add_plot("B", "60").status() == 201
+    expect draw("Home", [1, 2], "2020-01-01").status() == 201
+
+    farm = Farm { worker: add_account("will", "worker"), adviser: add_account("ada", "adviser") }
+    for (name, days) in [("wheat", 300), ("canola", 110), ("lentils", 0)] {
+      id = farm.adviser.post("/crops", json.object().put("name", name).finish()).int_at("id")
+      expect give_season(farm.adviser, id, days).status() == 200
+    }
+
+    expect farm.adviser.post("/treatments", `{"name":"clopyralid"}`).status() == 201
+    expect advise(farm.adviser, "clopyralid", "lentils", 540).status() == 200
+    expect advise(farm.adviser, "wheat", "canola", 30, "harvest").status() == 200
+    scene(farm)
+  })
+}
+
 pub fn plant(
   client: TestClient,
   field_id: Int,
@@ -166,8 +185,12 @@ pub fn harvest(client: TestClient, field_id: Int, planting_id: Int, date: Str) -
   client.post("/fields/{field_id}/harvests", body.finish())
 }
 
-pub fn void(client: TestClient, event_id: Int) -> Reply {
-  client.post("/events/{event_id}/void", `{"reason":"wrong field"}`)
+pub fn void(client: TestClient, event_id: Int, reason: Str = "wrong field") -> Reply {
+  client.post("/events/{event_id}/void", json.object().put("reason", reason).finish())
+}
+
+pub fn restore(client: TestClient, event_id: Int, reason: Str = "wrong line") -> Reply {
+  client.post("/events/{event_id}/restore", json.object().put("reason", reason).finish())
 }
 
 pub fn ask(plot_ids: [Int], crop: Str, date: Str) -> Reply {

@@ -239,6 +239,19 @@ fn Season.void(edit self) {
   @diary.entries[at].is_void = true
 }
 
+// It usually names an event that's void.
+fn Season.restore(edit self) {
+  voided = @diary.entries.filter(entry => entry.is_void)
+  if voided.is_empty() { return }
+  named = if @rng.chance(0.1) { @pick(@diary.entries) } else { @pick(voided) }
+  expected = if named.is_void { "200" } else { "409 not_void" }
+  if @ends("restore", scenes.restore(owner(), named.id), expected) {
+    for edit entry in @diary.entries {
+      if entry.id == named.id { entry.is_void = false }
+    }
+  }
+}
+
 fn Season.advise(edit self) {
   after = @pick(usable)
   before: Thing? = if @rng.chance(0.5) { @pick(crops) } else { none }
@@ -318,17 +331,18 @@ fn Season.review(edit self, approval: Entry) {
 
 fn Season.step(edit self) {
   day = @rng.between(0, last_day)
-  match @rng.below(24) {
+  match @rng.below(28) {
     0 => @draw(@rng.below(last_day))
     1..=3 => @redraw(day)
     4..=6 => @work(@rng.between(0, today + 1))
     7..=11 => @plan(@rng.between(today - 2, last_day))
-    12 => @void()
-    13 => @withdraw_advice()
-    14 => @list_or_remove(@pick(Thing.all))
-    15 => @give_season()
-    16..=18 => @harvest(@rng.between(3, today + 1))
-    19..=21 => @sow(@rng.between(today - 4, today + 1))
+    12 => @withdraw_advice()
+    13 => @list_or_remove(@pick(Thing.all))
+    14 => @give_season()
+    15..=17 => @harvest(@rng.between(3, today + 1))
+    18..=20 => @sow(@rng.between(today - 4, today + 1))
+    21..=23 => @void()
+    24..=25 => @restore()
     else => @advise()
   }
 
@@ -356,7 +370,7 @@ fn live_through(seed: Int) -> Set<Text> {
     for _ in 0..season.rng.below(12) { season.advise() }
     for _ in 0..season.rng.below(4) { season.give_season() }
     for _ in 0..4 { season.list_or_remove(season.pick(Thing.all)) }
-    for _ in 0..85 { season.step() }
+    for _ in 0..100 { season.step() }
     for day in 0..=last_day {
       for crop in crops { season.ask(all_plots, crop, day) }
     }
@@ -411,6 +425,8 @@ test "a few seasons reach every outcome" {
     "report no_advice",
     "report no_records",
     "report waiting",
+    "restore 200",
+    "restore 409 not_void",
     "review overtaken",
     "review stands",
     "review void",

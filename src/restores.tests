@@ -1,0 +1,207 @@
+import keys
+import sql
+import tasks
+import server/db { Schema }
+import server/scenarios { Reply }
+import server/test_db
+import ./database
+import ./main
+import ./scenes {
+  Farm, ask, broken_rule, harvest, owner, plan, plant, refusal, restore, restrictions, test_keys,
+  treat, void, with_bare_home,
+}
+
+with scenarios
+with Keys, keys.KeyChecks = test_keys()
+
+// It's event 1.
+fn void_a_spraying(farm: Farm, reason: Str = "wrong field") {
+  expect treat(farm.worker, 1, "clopyralid", "2026-06-01").int_at("id") == 1
+  expect void(owner(), 1, reason).status() == 200
+}
+
+// That event as it's shown, with a `void_reason` or a `restore_reason`.
+fn spraying(key: Str, reason: Str) -> Text {
+  `{"id":1,"kind":"treatment","name":"clopyralid","date":"2026-06-01","field_id":1,`
+    + `"field_name":"Home","entered_by":"will",`
+    + "\"{key}\":\"{reason}\"}"
+}
+
+fn listed() -> Text { owner().get("/events").json_at("items") }
+fn lentils() -> Reply { ask([1, 2], "lentils", "2027-04-15") }
+
+fn stands(id: Int) -> Bool {
+  owner().get("/approvals/{id}").json_at("still_stands") == "true"
+}
+
+test "a restored spraying is the same event, and restricts its ground again" {
+  with_bare_home(farm => {
+    void_a_spraying(farm)
+    expect lentils().json_at("acres.clear") == "160.0000"
+
+    restored = restore(owner(), 1, "wrong line")
+    expect restored.status() == 200 and restored.body == spraying("restore_reason", "wrong line")
+    expect lentils().json_at("acres.restricted") == "160.0000"
+    expect lentils().text_at("ready_on") == "2027-11-23"
+  })
+}
+
+test "an event is restored on its own field, though that has retired" {
+  with_bare_home(farm => {
+    void_a_spraying(farm)
+    _ = scenes.redraw("2026-10-01", [1], [("East", [1]), ("West", [2])])
+    expect restore(owner(), 1, "wrong line").status() == 200
+
+    west = ask([2], "lentils", "2027-04-15")
+    expect west.json_at("acres.restricted") == "60.0000"
+    expect west.text_at("ready_on") == "2027-11-23"
+    expect west.json_at("restrictions.0.event") == spraying("restore_reason", "wrong line")
+  })
+}
+
+test "a restored spraying overtakes an approval, and changes no other event" {
+  with_bare_home(farm => {
+    void_a_spraying(farm)
+    approval = plan(farm.worker, 1, "lentils", "2027-04-15")
+    restored = restore(owner(), 1)
+    expect restored.status() == 200 and not stands(2)
+    expect owner().get("/approvals/2").text_at("report.ready_on") == "2027-11-23"
+    expect listed() == "[{restored.body},{approval.body}]"
+  })
+}
+
+test "a planting's harvest counts again with it, unless that's void too" {
+  (voided_ids, ready_on) = each((List.filled(1, 1), "2026-08-24"), ([1, 2], "2026-08-16"))
+  with_bare_home(farm => {
+    _ = plant(farm.worker, 1, "wheat", "2025-09-20")
+    _ = harvest(farm.worker, 1, 1, "2026-07-25")
+    for id in voided_ids { expect void(owner(), id).status() == 200 }
+    expect ask([1, 2], "canola", "2026-08-01").json_at("is_ready") == "true"
+
+    expect restore(owner(), 1).status() == 200
+    expect ask([1, 2], "canola", "2026-08-01").text_at("ready_on") == ready_on
+  })
+}
+
+test "a restored harvest counts once its planting does, and only if it's the earliest" {
+  (redone_on, ready_on) = each(("2026-07-20", "2026-08-19"), ("2026-07-30", "2026-08-24"))
+  with_bare_home(farm => {
+    _ = plant(farm.worker, 1, "wheat", "2025-09-20")
+    _ = void(owner(), harvest(farm.worker, 1, 1, "2026-07-25").int_at("id"))
+    expect harvest(farm.worker, 1, 1, redone_on).status() == 201
+    _ = void(owner(), 1)
+
+    expect restore(owner(), 2).status() == 200
+    expect ask([1, 2], "canola", "2026-08-01").json_at("is_ready") == "true"
+    expect restore(owner(), 1).status() == 200
+    expect ask([1, 2], "canola", "2026-08-01").text_at("ready_on") == ready_on
+  })
+}
+
+test "a restored approval stands, and keeps its ground" {
+  with_bare_home(farm => {
+    _ = void(owner(), plan(farm.worker, 1, "canola", "2027-04-15").int_at("id"))
+    expect not stands(1) and ask([1, 2], "lentils", "2027-05-01").json_at("is_ready") == "true"
+
+    restored = restore(owner(), 1)
+    expect restored.status() == 200 and stands(1)
+    expect owner().get("/approvals/1").json_at("approval") == restored.body
+    report = ask([1, 2], "lentils", "2027-05-01")
+    expect restrictions(report) == ["growing 1 on [1,2] until 2027-08-03"]
+    expect report.json_at("acres.restricted") == "160.0000"
+    expect report.text_at("ready_on") == "2027-08-03"
+  })
+}
+
+test "a restored sowing takes its approval's place again" {
+  with_bare_home(farm => {
+    _ = plan(farm.worker, 1, "canola", "2027-03-03")
+    _ = void(owner(), plant(farm.worker, 1, "canola", "2027-03-01", 1).int_at("id"))
+    expect restore(owner(), 2).int_at("approval_id") == 1
+    expect owner().get("/approvals/1").json_at("sown_plot_ids") == "[1,2]"
+    expect restrictions(lentils()) == ["growing 2 on [1,2] until 2027-06-19"]
+  })
+}
+
+test "an event shows only its latest reason, and the others stay on file" {
+  with_bare_home(farm => {
+    void_a_spraying(farm, "a")
+    expect restore(owner(), 1, "b").status() == 200
+    expect void(owner(), 1, "c").body == spraying("void_reason", "c")
+    expect listed() == "[{spraying("void_reason", "c")}]" and restrictions(lentils()) == []
+    expect refusal(void(owner(), 1)) == "409 already_void"
+
+    expect restore(owner(), 1, "d").body == spraying("restore_reason", "d")
+    expect listed() == "[{spraying("restore_reason", "d")}]"
+    expect lentils().json_at("acres.restricted") == "160.0000"
+    expect refusal(restore(owner(), 1)) == "409 not_void"
+    expect test_db.rows("select reason from event_void order by turn") == [["a"], ["c"]]
+    expect test_db.rows("select reason from event_restore order by turn") == [["b"], ["d"]]
+  })
+}
+
+test "a restore needs an owner, a reason and an event that's void" {
+  with_bare_home(farm => {
+    void_a_spraying(farm, "a")
+    for (client, reason, status) in [
+      (farm.worker, "b", 403),
+      (farm.adviser, "b", 403),
+      (owner(), " ", 400),
+      (owner(), "é".repeat(1_001), 400),
+    ] {
+      expect restore(client, 1, reason).status() == status
+      expect listed() == "[{spraying("void_reason", "a")}]"
+    }
+
+    never_voided = plant(farm.worker, 1, "wheat", "2025-09-20").int_at("id")
+    expect refusal(restore(owner(), never_voided)) == "409 not_void"
+    expect restore(owner(), 99).status() == 404
+    expect restore(owner(), 1, "é".repeat(1_000)).status() == 200
+  })
+}
+
+test "of two restores at once one is kept, and so is one of two voids after that" {
+  with_bare_home(farm => {
+    void_a_spraying(farm)
+    simulate(only: [], () => {
+      expect tasks.map_index(2, _ => restore(owner(), 1).status()).sorted() == [200, 409]
+      expect tasks.map_index(2, _ => void(owner(), 1).status()).sorted() == [200, 409]
+    })
+  })
+}
+
+test "the database keeps each restore, and has voids and restores take turns" {
+  with_bare_home(farm => {
+    void_a_spraying(farm)
+    expect broken_rule(
+      "insert into event_void (event_id, turn, reason, voided_by) values (1, 2, 'again', 1)"
+    ) == "void_follows_a_restore"
+
+    _ = restore(owner(), 1)
+    expect broken_rule("update event_restore set restored_by = 2") == "restore_never_changes"
+    expect broken_rule("delete from event_restore") == "restore_is_kept"
+  })
+}
+
+test "an event that an older build voided is still void, and can be restored" {
+  inserts: [Sql] = [
+    "insert into plot (name, name_key, acres) values ('A', 'a', 160)",
+    "insert into field (name, starts_on) values ('Home', '2020-01-01')",
+    "insert into field_plot values (1, 1)",
+    "insert into subject (kind, name, name_key) values ('crop', 'rye', 'rye')",
+    "insert into waiting_period (after_id, before_id, days) values (1, 1, 30)",
+    """
+      insert into event (kind, field_id, subject_id, date, entered_by)
+      values ('planting', 1, 1, '2027-02-20', 1)
+      """,
+    "insert into event_void (event_id, reason, voided_by) values (1, 'a', 1)",
+  ]
+  test_db.run(main.main, database.Migrations.steps[..24], inserts: inserts, () => {
+    expect owner().get("/events").text_at("items.0.void_reason") == "a"
+    expect restrictions(ask([1], "rye", "2027-03-01")) == []
+
+    expect restore(owner(), 1).status() == 200
+    expect restrictions(ask([1], "rye", "2027-03-01")) == ["waiting 1 on [1] until 2027-03-22"]
+    expect void(owner(), 1).status() == 200
+  })
+}
