@@ -62,14 +62,17 @@ fn approve(farmer: Farmer, edit tx: Tx, id: Int, planned: Plan) -> Decision {
   // work.
   if land.history.has_work_after(proposal.day) { fail today.date_in_past() }
 
-  if proposal.first_upset(land.history) is some(other) {
+  refuse_upset(proposal, land.history)
+  :saved(events.add(farmer, edit tx, :approval, field, crop, planned.date))
+}
+
+pub fn refuse_upset(proposal: Proposal, past: History) {
+  if proposal.first_upset(past) is some(other) {
     fail error.conflict(
       "Its wait would still be running on the day of approval {other.id}.",
       code: "upsets_approval",
     )
   }
-
-  :saved(events.add(farmer, edit tx, :approval, field, crop, planned.date))
 }
 
 data Review is Json {

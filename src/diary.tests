@@ -279,3 +279,19 @@ pub fn Diary.review(self, approval: Entry) -> Report {
   later = voided.report(approval.plot_ids, approval.thing, approval.day + 1)
   Report { ..report, ready_on: later.ready_on }
 }
+
+// Why a void approval can't come back, if it can't. That goes by the plots where it wasn't sown.
+pub fn Diary.objection_to(self, approval: Entry) -> Text? {
+  plan = Entry { ..approval, is_void: false, plot_ids: @unsown_plots(approval) }
+  others =
+    @leaving_out(entry => entry.is_work() and entry.thing == plan.thing and entry.day == plan.day)
+  if not others.report(plan.plot_ids, plan.thing, plan.day).is_ready { return "not_clear" }
+  if @is_upset_by(plan) { return "upsets_approval" }
+
+  for day in plan.day..plan.day + @season(plan.thing) {
+    found = others.report(plan.plot_ids, plan.thing, day).restrictions
+    if found.any(obstacle => obstacle.reason == "growing") { return "not_clear" }
+  }
+
+  none
+}

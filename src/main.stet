@@ -81,13 +81,13 @@ fn add_routes(edit router: http.Router<Bearer>) {
   periods.add_routes(edit router)
   events.add_routes(edit router)
   harvests.add_routes(edit router)
-  restores.add_routes(edit router)
 
   // These trace every event of every plot, which is millions for a large field with a long history.
   router.with(http.Options { cpu: 20s, memory: 1 << 30 }, group => {
     reports.add_routes(edit group)
     approvals.add_routes(edit group)
     plantings.add_routes(edit group)
+    restores.add_routes(edit group)
   })
 
   router.health("/healthz", () => true)

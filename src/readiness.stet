@@ -1,6 +1,7 @@
 // Decides which acres of a proposed planting are ready, and when all of them will be.
 import time { DayNumber }
 import ./blame
+import ./endings
 import ./history { History, is_clear, is_in_doubt, is_restricted }
 import ./holds { Hold }
 import ./lineage
@@ -129,6 +130,18 @@ fn Proposal.would_restrict(self, crop_id: Int, day: DayNumber, past: History) ->
   end = @day + past.season_of(@crop_id)
   waits = holds.waits_before(past, crop_id)
   @day <= day and (day < end or (waits.until(@crop_id, @day, end) is some(until) and day < until))
+}
+
+// Whether each plot is free of other crops on the proposed day, and through this one's season.
+pub fn Proposal.has_room(self, past: History) -> Bool {
+  until = @day + max(past.season_of(@crop_id), 1)
+  trails = lineage.trace_plots(past.fields)
+  @plots.all(plot => {
+    ends = endings.on_plot(past, trails, plot.id)
+    trails.of(plot.id).all(at => past.fields[at].events.all(other => {
+      not ends.counts(other) or min(until, ends.end_of(other, past)) <= max(@day, other.day)
+    }))
+  })
 }
 
 pub data Areas { total: Acres, clear: Acres, restricted: Acres, unknown: Acres }

@@ -5,8 +5,12 @@ import server/db { Tx }
 import server/http
 import server/verbs { Verbs }
 import ./access { Bearer, Owner }
+import ./approvals
 import ./events { Event }
+import ./ground
 import ./inputs { Reason }
+import ./readiness { Proposal }
+import ./subjects
 
 pub fn add_routes(edit router: http.Router<Bearer>) {
   // Rule 13: only an owner restores an event, and that adds no event and voids none.
@@ -28,5 +32,41 @@ fn restore_event(owner: Owner, edit tx: Tx, id: Int, restoring: Restoring) -> Ev
     fail error.conflict("That event isn't void.", code: "not_void")
   }
 
+  if event.kind == :approval { check_ground(edit tx, event) }
   events.restore(owner, edit tx, event, restoring.reason)
+}
+
+// Rules 2, 8 and 10. Other events only record what was done, but this one approves a planting, and
+// nothing kept its ground for it while it was void.
+fn check_ground(edit tx: Tx, approval: Event) {
+  plot_ids = unsown_plots(edit tx, approval)
+  if plot_ids.is_empty() { return }
+
+  crop_id = subjects.named(edit tx, approval.name).id.value
+  day = approval.date.day_number()
+  land = ground.load(edit tx, plot_ids)
+  proposal = Proposal { plots: land.plots, crop_id, day }
+
+  // A planting doesn't wait for the record of its own sowing.
+  others = land.history.without(event => {
+    not event.is_approval and event.subject_id == crop_id and event.day == day
+  })
+
+  if not readiness.assess(others, proposal).is_ready() {
+    fail error.conflict("Some of its ground isn't clear on the approved day.", code: "not_clear")
+  }
+
+  approvals.refuse_upset(proposal, others)
+  if not proposal.has_room(others) {
+    fail error.conflict("Another crop stands on its ground in its season.", code: "not_clear")
+  }
+}
+
+// Where a sowing has taken an approval's place, restoring it approves nothing.
+pub fn unsown_plots(edit tx: Tx, approval: Event) -> List<Int> {
+  tx.all<Int>("""
+    select plot_id from {access.field_plots()} where field_id = {approval.field_id}
+    except select plot_id from {access.field_plots()} where field_id in (
+      select event.field_id from {events.in_force()} where event.approval_id = {approval.id})
+    """)
 }

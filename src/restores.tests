@@ -113,6 +113,94 @@ test "a restored approval stands, and keeps its ground" {
   })
 }
 
+test "an approval stays void while another has its day or its season" {
+  (crop, date, code) = each(
+    ("wheat", "2027-03-15", "not_clear"),
+    ("canola", "2027-04-15", "not_clear"),
+    ("lentils", "2027-04-15", "upsets_approval"),
+    ("lentils", "2027-08-02", "upsets_approval"),
+  )
+  with_bare_home(farm => {
+    _ = void(owner(), plan(farm.worker, 1, "canola", "2027-04-15").int_at("id"))
+    _ = scenes.redraw("2027-02-01", [1], [("East", [1]), ("West", [2])])
+    expect plan(farm.worker, 3, crop, date).status() == 201
+    before = listed()
+    expect refusal(restore(owner(), 1)) == "409 {code}"
+    expect listed() == before and stands(2)
+
+    _ = void(owner(), 2)
+    expect restore(owner(), 1).status() == 200 and stands(1)
+  })
+}
+
+test "an approval stays void while its ground is waiting, or unknown" {
+  treatment = each("clopyralid", "lime")
+  with_bare_home(farm => {
+    _ = void(owner(), plan(farm.worker, 1, "lentils", "2027-04-15").int_at("id"))
+    _ = farm.worker.post("/treatments", `{"name":"lime"}`)
+    _ = treat(farm.worker, 1, treatment, "2027-03-01")
+    expect refusal(restore(owner(), 1)) == "409 not_clear"
+
+    _ = scenes.advise(farm.adviser, treatment, "lentils", 45)
+    expect restore(owner(), 1).status() == 200 and stands(1)
+  })
+}
+
+test "a past approval is restored unless another crop has stood in its season" {
+  (crop, sown_on, status) = each(
+    ("canola", "2027-03-01", 200),
+    ("canola", "2027-03-02", 409),
+    ("wheat", "2027-06-18", 409),
+    ("wheat", "2027-06-19", 200),
+    ("lentils", "2027-04-01", 200),
+  )
+  with_bare_home(farm => {
+    _ = void(owner(), plan(farm.worker, 1, "canola", "2027-03-01").int_at("id"))
+    scenarios.move_clock(200 * 24h)
+    expect plant(farm.worker, 1, crop, sown_on).status() == 201
+    expect restore(owner(), 1).status() == status
+  })
+}
+
+test "an approval's ground needn't be free where it has been sown" {
+  with_bare_home(farm => {
+    _ = plan(farm.worker, 1, "canola", "2027-03-03")
+    _ = scenes.redraw("2027-02-01", [1], [("East", [1]), ("West", [2])])
+    _ = plant(farm.worker, 2, "canola", "2027-02-10", 1)
+    _ = harvest(farm.worker, 2, 2, "2027-02-20")
+    expect plan(farm.worker, 2, "wheat", "2027-03-01").status() == 201
+    _ = void(owner(), 1)
+    expect restore(owner(), 1).status() == 200
+
+    expect plant(farm.worker, 3, "canola", "2027-02-10", 1).status() == 201
+    _ = void(owner(), 1)
+    expect restore(owner(), 1).status() == 200
+
+    for id in [1, 2] { _ = void(owner(), id) }
+    expect refusal(restore(owner(), 1)) == "409 not_clear"
+  })
+}
+
+test "of two restores and a plan that want the same ground at once, one gets it" {
+  with_bare_home(farm => {
+    for crop in ["canola", "wheat"] {
+      _ = void(owner(), plan(farm.worker, 1, crop, "2027-04-15").int_at("id"))
+    }
+
+    statuses = simulate(only: [], () => tasks.map_index(3, id => {
+      reply = if id == 0 {
+        plan(farm.worker, 1, "canola", "2027-05-01")
+      } else {
+        restore(owner(), id)
+      }
+
+      reply.status()
+    }))
+
+    expect statuses.count(status => status == 409) == 2 and statuses.any(status => status < 300)
+  })
+}
+
 test "a restored sowing takes its approval's place again" {
   with_bare_home(farm => {
     _ = plan(farm.worker, 1, "canola", "2027-03-03")

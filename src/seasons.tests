@@ -187,6 +187,7 @@ fn Season.plan(edit self, day: Int) {
 
   if @ends("plan", reply, expected) { @diary.entries.push(plan) }
   if expected == "409 not_ready" { @compare(reply.json_at("report"), report) }
+  if expected == "201" and @rng.chance(0.4) { @void_for_a_while(@diary.entries.size - 1) }
   if expected == "201" and day <= today and @rng.chance(0.8) { @record(field, crop, day) }
 }
 
@@ -227,9 +228,11 @@ fn Season.sow(edit self, day: Int) {
   if expected == "409 not_ready" { @compare(reply.json_at("report"), report) }
 }
 
-fn Season.void(edit self) {
-  if @diary.entries.is_empty() { return }
-  at = @rng.below(@diary.entries.size)
+fn Season.void_one(edit self) {
+  if not @diary.entries.is_empty() { @void(@rng.below(@diary.entries.size)) }
+}
+
+fn Season.void(edit self, at: Int) {
   entry = @diary.entries[at]
   _ = @ends(
     "void",
@@ -240,16 +243,36 @@ fn Season.void(edit self) {
 }
 
 // It usually names an event that's void.
-fn Season.restore(edit self) {
+fn Season.restore_one(edit self) {
   voided = @diary.entries.filter(entry => entry.is_void)
   if voided.is_empty() { return }
   named = if @rng.chance(0.1) { @pick(@diary.entries) } else { @pick(voided) }
-  expected = if named.is_void { "200" } else { "409 not_void" }
-  if @ends("restore", scenes.restore(owner(), named.id), expected) {
-    for edit entry in @diary.entries {
-      if entry.id == named.id { entry.is_void = false }
-    }
+  @restore(@diary.entries.find(named) else panic("it was picked from those"))
+}
+
+fn Season.restore(edit self, at: Int) {
+  entry = @diary.entries[at]
+  expected: Text = if not entry.is_void {
+    "409 not_void"
+  } else if entry.is_approval and @diary.objection_to(entry) is some(code) {
+    "409 {code}"
+  } else {
+    "200"
   }
+
+  if @ends("restore", scenes.restore(owner(), entry.id), expected) {
+    @diary.entries[at].is_void = false
+  }
+}
+
+// Voids an approval, and tries to restore it once something else may have taken its ground.
+fn Season.void_for_a_while(edit self, at: Int) {
+  approval = @diary.entries[at]
+  @void(at)
+  day = min(approval.day + @rng.between(-1, 2), last_day)
+  if day <= today and @rng.chance(0.5) { @work(day) } else { @plan(day) }
+  @restore(at)
+  @review(@diary.entries[at])
 }
 
 fn Season.advise(edit self) {
@@ -341,8 +364,8 @@ fn Season.step(edit self) {
     14 => @give_season()
     15..=17 => @harvest(@rng.between(3, today + 1))
     18..=20 => @sow(@rng.between(today - 4, today + 1))
-    21..=23 => @void()
-    24..=25 => @restore()
+    21..=23 => @void_one()
+    24..=25 => @restore_one()
     else => @advise()
   }
 
@@ -375,6 +398,10 @@ fn live_through(seed: Int) -> Set<Text> {
       for crop in crops { season.ask(all_plots, crop, day) }
     }
 
+    for at in 0..season.diary.entries.size {
+      if season.diary.entries[at].is_approval { season.void_for_a_while(at) }
+    }
+
     // New advice overtakes approvals, including those that have been sown.
     for _ in 0..8 {
       if season.rng.chance(0.25) { season.give_season() }
@@ -396,7 +423,7 @@ test "the service agrees with a diary for each plot" (seed: u32) {
 test "a few seasons reach every outcome" {
   set_time_limit(5m)
   var seen = Set<Text>()
-  for seed in 0..6 { seen.add_all(live_through(seed)) }
+  for seed in 0..12 { seen.add_all(live_through(seed)) }
   expect seen.keys().sorted() == [
     "ask 200",
     "ask 409 field_not_on_map",
@@ -426,7 +453,9 @@ test "a few seasons reach every outcome" {
     "report no_records",
     "report waiting",
     "restore 200",
+    "restore 409 not_clear",
     "restore 409 not_void",
+    "restore 409 upsets_approval",
     "review overtaken",
     "review stands",
     "review void",
