@@ -114,6 +114,13 @@ def remove_names():
         call("DELETE", f"{listed}/{slip['id']}", status=204, token=token)
 
 
+def void_and_restore(event):
+    reason = {"reason": "x" * 1_000}
+    call("POST", f"/events/{event['id']}/void", reason)
+    restored = call("POST", f"/events/{event['id']}/restore", reason)
+    assert restored == {**event, "restore_reason": reason["reason"]}
+
+
 def follow_oats(home, strip_count):
     """Approves and sows the whole field, and then harvests it in strips."""
     token = adviser_token()
@@ -126,6 +133,7 @@ def follow_oats(home, strip_count):
     now = datetime.datetime.now(datetime.timezone.utc)
     today, tomorrow = [str(now.date() + datetime.timedelta(days)) for days in [0, 1]]
     approval = create(f"/fields/{home['id']}/approvals", crop="oats", date=tomorrow)
+    void_and_restore(approval)
     sowing = {"crop": "oats", "date": today, "approval_id": approval["id"]}
     planting = create(f"/fields/{home['id']}/plantings", **sowing)
     assert call("POST", f"/fields/{home['id']}/plantings", sowing, 409)["code"] == "not_ready"
@@ -140,6 +148,7 @@ def follow_oats(home, strip_count):
     whole = redraw(today, strips, 1)[0]
     for status in [201, 409]:
         call("POST", f"/fields/{whole['id']}/harvests", harvest, status)
+    void_and_restore(planting)
     assert call("POST", "/readiness", question)["is_ready"]
     review = call("GET", f"/approvals/{approval['id']}")
     assert review["still_stands"] and review["sown_plot_ids"] == PLOTS
