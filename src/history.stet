@@ -156,6 +156,22 @@ pub fn History.without_event(self, id: Int) -> History {
   @without(event => event.id == id)
 }
 
+pub fn History.without_sowing(self, crop_id: Int, day: DayNumber) -> History {
+  claim every plot_id: Int {
+    if is_free(result, crop_id, plot_id, day) { is_still_free(self, crop_id, plot_id, day) }
+  } by {
+    prove lacks_records(result, crop_id, plot_id, day) == lacks_records(self, crop_id, plot_id, day)
+    prove every other: Event {
+      is_in_the_way(result, other, crop_id, plot_id, day)
+        == is_in_the_way(self, other, crop_id, plot_id, day)
+    } by {
+      keeps_its_end(result, self, other, plot_id)
+    }
+  }
+
+  @without(event => not event.is_approval and event.subject_id == crop_id and event.day == day)
+}
+
 // ## The rules, as the claims state them
 
 pub spec fn protects(period: Period, crop_id: Int) -> Bool {
@@ -400,6 +416,70 @@ pub spec fn has_room(history: History, crop_id: Int, plot_id: Int, day: Int) -> 
           taken != day and not (day <= taken < day + history.season_of(crop_id))
         }
       }
+    }
+  }
+}
+
+// Rules 2, 8 and 10, for an approval that's restored. Apart from a sowing of its crop on its day,
+// nothing holds it back or stands in its season, and it holds back no other approval.
+pub spec fn is_still_free(history: History, crop_id: Int, plot_id: Int, day: Int) -> Bool {
+  opaque
+  has_enough_records(history, crop_id, plot_id, day)
+    and not lacks_records(history, crop_id, plot_id, day)
+    and every field in history.fields {
+      every other in field.events {
+        is_own = not other.is_approval and other.subject_id == crop_id and other.day == day
+        if field.plot_ids.has(plot_id) and not is_own {
+          not is_in_the_way(history, other, crop_id, plot_id, day)
+        }
+      }
+    }
+}
+
+// The same, with no sowing left out.
+pub spec fn is_free(history: History, crop_id: Int, plot_id: Int, day: Int) -> Bool {
+  has_enough_records(history, crop_id, plot_id, day)
+    and not lacks_records(history, crop_id, plot_id, day)
+    and every field in history.fields {
+      every other in field.events {
+        not (field.plot_ids.has(plot_id) and is_in_the_way(history, other, crop_id, plot_id, day))
+      }
+    }
+}
+
+pub spec fn is_in_the_way(
+  history: History,
+  other: Event,
+  crop_id: Int,
+  plot_id: Int,
+  day: Int,
+) -> Bool {
+  opaque
+  is_upset = other.is_approval and keeps_off(history, crop_id, day, other.subject_id, other.day)
+  holds_back(history, other, crop_id, plot_id, day)
+    or needs_advice(history, other, crop_id, plot_id, day)
+    or stands_during(history, other, crop_id, plot_id, day)
+    or (is_upset and counts_on(history, other, plot_id))
+}
+
+// The other crop stands on the plot, or is approved to, on this one's day or in its season.
+pub spec fn stands_during(
+  history: History,
+  other: Event,
+  crop_id: Int,
+  plot_id: Int,
+  day: Int,
+) -> Bool {
+  opaque
+  counts_on(history, other, plot_id) and any taken in other.day..end_of(history, other, plot_id) {
+    taken == day or day <= taken < day + history.season_of(crop_id)
+  }
+}
+
+pub spec fn meets_no_crop(history: History, crop_id: Int, plot_id: Int, day: Int) -> Bool {
+  every field in history.fields {
+    every other in field.events {
+      not (field.plot_ids.has(plot_id) and stands_during(history, other, crop_id, plot_id, day))
     }
   }
 }

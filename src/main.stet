@@ -61,6 +61,29 @@ claim before events.add(_, _, _, field, _, _, _, _) inside db.change {
 // There's no other way to save one.
 claim never uses access.events_for except [events.add]
 
+// Nor does one restore an approval, unless each plot where it's unsown is still free for it.
+claim before events.restore(_, _, event, _) inside db.change {
+  if event.kind == :approval {
+    any restores.unsown_plots(_, approval) returned unsown {
+      approval.id == event.id and every plot_id in unsown {
+        any subjects.named(_, name, _) returned crop {
+          name == event.name and any ground.load(_, plot_ids) returned land {
+            plot_ids == unsown
+              and history.is_still_free(
+                land.history,
+                crop.id.value,
+                plot_id,
+                event.date.day_number(),
+              )
+          }
+        }
+      }
+    }
+  }
+}
+
+claim never uses access.restores_for except [events.restore]
+
 // Rules 7 and 13: only the void route voids an event, only the restore route restores one, and only
 // the adviser's routes for them change a period or a season. Each of these functions claims which
 // routes it adds.

@@ -1,10 +1,10 @@
 // Decides which acres of a proposed planting are ready, and when all of them will be.
 import time { DayNumber }
 import ./blame
-import ./endings
+import ./endings { Endings }
 import ./history { History, is_clear, is_in_doubt, is_restricted }
 import ./holds { Hold }
-import ./lineage
+import ./lineage { Trails }
 import ./spans { Span, calendar, covers }
 
 pub type Acres = Decimal(4)
@@ -134,14 +134,29 @@ fn Proposal.would_restrict(self, crop_id: Int, day: DayNumber, past: History) ->
 
 // Whether each plot is free of other crops on the proposed day, and through this one's season.
 pub fn Proposal.has_room(self, past: History) -> Bool {
-  until = @day + max(past.season_of(@crop_id), 1)
+  claim result == every plot in @plots { history.meets_no_crop(past, @crop_id, plot.id, @day) }
+
   trails = lineage.trace_plots(past.fields)
-  @plots.all(plot => {
-    ends = endings.on_plot(past, trails, plot.id)
-    trails.of(plot.id).all(at => past.fields[at].events.all(other => {
-      not ends.counts(other) or min(until, ends.end_of(other, past)) <= max(@day, other.day)
-    }))
-  })
+  @plots.all(plot => @has_room_on(plot.id, past, trails))
+}
+
+fn Proposal.has_room_on(self, plot_id: Int, past: History, trails: Trails) -> Bool {
+  proved require trails.stands_for(past.fields)
+  claim result == history.meets_no_crop(past, @crop_id, plot_id, @day)
+
+  ends = endings.on_plot(past, trails, plot_id)
+  trails.of(plot_id).all(at => past.fields[at].events.all(other => not @meets(other, past, ends)))
+}
+
+// Whether the other crop stands on the plot on the proposed day, or in this one's season.
+fn Proposal.meets(self, other: history.Event, past: History, ends: Endings) -> Bool {
+  proved require ends.stands_for(past)
+  claim result == history.stands_during(past, other, @crop_id, ends.plot_id, @day)
+
+  first_shared = max(@day, other.day)
+  ends.counts(other)
+    and first_shared < ends.end_of(other, past)
+    and (first_shared == @day or first_shared < @day + past.season_of(@crop_id))
 }
 
 pub data Areas { total: Acres, clear: Acres, restricted: Acres, unknown: Acres }

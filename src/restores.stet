@@ -8,6 +8,7 @@ import ./access { Bearer, Owner }
 import ./approvals
 import ./events { Event }
 import ./ground
+import ./history { History }
 import ./inputs { Reason }
 import ./readiness { Proposal }
 import ./subjects
@@ -43,15 +44,19 @@ fn check_ground(edit tx: Tx, approval: Event) {
   if plot_ids.is_empty() { return }
 
   crop_id = subjects.named(edit tx, approval.name).id.value
-  day = approval.date.day_number()
   land = ground.load(edit tx, plot_ids)
-  proposal = Proposal { plots: land.plots, crop_id, day }
+  check_free(Proposal { plots: land.plots, crop_id, day: approval.date.day_number() }, land.history)
+}
+
+fn check_free(proposal: Proposal, past: History) {
+  claim if succeeds {
+    every plot in proposal.plots {
+      history.is_still_free(past, proposal.crop_id, plot.id, proposal.day)
+    }
+  }
 
   // A planting doesn't wait for the record of its own sowing.
-  others = land.history.without(event => {
-    not event.is_approval and event.subject_id == crop_id and event.day == day
-  })
-
+  others = past.without_sowing(proposal.crop_id, proposal.day)
   if not readiness.assess(others, proposal).is_ready() {
     fail error.conflict("Some of its ground isn't clear on the approved day.", code: "not_clear")
   }
@@ -59,6 +64,10 @@ fn check_ground(edit tx: Tx, approval: Event) {
   approvals.refuse_upset(proposal, others)
   if not proposal.has_room(others) {
     fail error.conflict("Another crop stands on its ground in its season.", code: "not_clear")
+  }
+
+  prove every plot in proposal.plots {
+    history.is_free(others, proposal.crop_id, plot.id, proposal.day)
   }
 }
 
