@@ -64,6 +64,17 @@ A sowing may name the approval that it carries out. It then takes the approval's
 
 A voided harvest or planting counts for nothing.
 
+## Voiding and restoring
+
+An owner can void any event that was a mistake, and restore it if the void was. A restored event keeps its id, date, field and author, and counts as if it had never been voided. So a planting gets back those of its harvests that aren't void. It shows a `restore_reason` in place of its `void_reason`. This can be done any number of times: only the latest reason is shown, and the others stay in the database.
+
+**An approval is only restored if its ground is still free,** since nothing kept that for it while it was void. This goes by its plots where no sowing names it, and a sowing of its crop on its day isn't held against it.
+
+- It's a 409 `not_clear` if a plot is restricted or unknown on the approved day, or another crop stands there in its season. `GET /events` lists what has been recorded or approved since.
+- It's a 409 `upsets_approval` if its season or wait would reach another approval.
+
+Stop any build from before restores when you upgrade, since it takes a restored event to be void. It won't start again on the upgraded database.
+
 ## Ground with no history
 
 Nothing is recorded for a day when a plot was in no field, so it's unknown on that day and for a while after. How long depends on the advice for the crop:
@@ -92,6 +103,7 @@ Send a bearer token. Every role may read the farm's records and ask for reports.
 | `POST /fields/:id/treatments` | worker, owner | `treatment`, `date` |
 | `GET /events` | anyone | Optionally `plot_id`, `field_id`, and a `kind` of `planting`, `treatment`, `approval` or `harvest` |
 | `POST /events/:id/void` | owner | `reason` |
+| `POST /events/:id/restore` | owner | `reason`. If the event isn't void, it's a 409 with the code `not_void` |
 | `POST /plots` | owner | `name`, `acres` |
 | `POST /fields` | owner | `name`, `plot_ids`, `starts_on`, and optionally `retired_on`, its first day off the map |
 | `POST /redraws` | owner | `date`, the ids to `retire`, and the fields to `draw`, which may be `[]`. This renames, splits and merges |
@@ -122,24 +134,26 @@ The numbers are those of the rules in NOTES.md. A proof starts from the history 
 - Changing fields' dates and adding fields drops or shortens no wait, whatever field a plot ends up in, and a standing crop keeps its exact dates (1, 11). That's so long as the old fields keep their plots and events, the new ones have no harvests or sowings, and the periods and seasons stay the same. The compiler and the database hold a redraw to that, as below.
 - While the periods and seasons stay the same and nothing is voided, a restriction on a plot is shortened only by a harvest or a sowing that names its event and covers that plot (7).
 - No route saves an approval unless each plot that's listed for its field is clear for that crop on that day, by what was read in the same transaction (2). No recorded planting or treatment on them, of any date, has a wait left to run, and the crop's own wait doesn't reach another approval that's still unsown there. No other crop stands there, or is approved to, on its date or during its season (10). A plan is refused as `not_ready` only if some plot isn't clear.
-- No route saves a sowing that names an approval unless each plot that's listed for its field is clear on its date, leaving out just that approval. Whether it's the right approval is only tested.
+- No route saves a sowing that names an approval unless each plot that's listed for its field is clear on its date, leaving out just that approval. Whether it's the right approval is only tested. Restoring a sowing doesn't check its ground again.
+- No route restores an approval unless each plot that's listed as unsown is clear on its day, no other crop stands there in its season, and it holds back no other approval there (2, 8, 10). That leaves out only sowings of its crop on its day. Listing those plots is only tested.
 
 **Checked by the compiler,** which takes each function in src/access.stet to be the only way to write to its table:
 - The redraw route adds no event, voids none and changes no period or season (1, 11).
 - Only the owner's void route voids an event, only the adviser's two routes for periods change one, and only the route for seasons sets one (7). So removing a name does none of those (9), though the database drops a removed crop's season.
+- Only the owner's restore route restores an event, and it adds no event and voids none (13).
 - A field gets plots only in the function that draws it.
 - A signed-in route takes one of that file's callers, each of which looks the token up again in a write's own transaction.
 
 **Checked at run time:**
-- By the database, on every write: no plot is in two fields on one day (6), no field loses a plot or gains a day, no event or void is changed or deleted (1, 7), no crop or treatment is changed, or removed while an event or a period names it (9), a harvest names a planting of its crop that's no later, a sowing names only an approval of its crop, and the admin's account isn't changed.
+- By the database, on every write: no plot is in two fields on one day (6), no field loses a plot or gains a day, no event, void or restore is changed or deleted (1, 7, 13), an event's voids and restores take turns, no crop or treatment is changed, or removed while an event or a period names it (9), a harvest names a planting of its crop that's no later, a sowing names only an approval of its crop, and the admin's account isn't changed.
 - On every report and approval: the plots that were read are exactly those that were asked for.
 
 **Only tested:**
-- The SQL that saves records, lists a field's plots and reads their history, the seasons and the farm's list of treatments, and turning its rows into that history.
+- The SQL that saves records, lists a field's plots and reads their history, the seasons and the farm's list of treatments, and turning its rows into that history. That includes which events are void, and so that a restored one counts as it did (12) and no other comes back with it (13).
 - A report's `restrictions`, `doubts` and `layouts`, and its JSON.
 - That a valid request is accepted, that a wrong harvest or `approval_id` is refused, and how long a report takes.
 - Signing in, roles, races and retries.
 
-The first three are compared with a plain diary that shares no code with the service. It follows random runs of fields, redraws (backdated ones too), plantings, treatments, approvals, sowings that name them, harvests, voids, changed seasons, changed or deleted periods, and added or removed names. It predicts which requests are refused, and every part of each report apart from the names of fields and the details of an event beyond its id and date. Its runs are too short for the 30-day limit, which has a test of its own.
+The first three are compared with a plain diary that shares no code with the service. It follows random runs of fields, redraws (backdated ones too), plantings, treatments, approvals, sowings that name them, harvests, voids, restores, changed seasons, changed or deleted periods, and added or removed names. It predicts which requests are refused, and every part of each report apart from the names of fields and the details of an event beyond its id and date. Its runs are too short for the 30-day limit, which has a test of its own.
 
 A script runs a field of 10,000 plots with 40 years of history, on which a report has taken up to two seconds. It prints the times, and sets no limit on them. slow/many_layouts.py adds 12,000 fields to that history, and slow/many_harvests.py 1,000 harvests. Those are run by hand.
