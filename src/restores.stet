@@ -44,6 +44,8 @@ fn check_ground(edit tx: Tx, approval: Event) {
   if plot_ids.is_empty() { return }
 
   crop_id = subjects.named(edit tx, approval.name).id.value
+
+  // allow(slow-guard): these are some of one field's plots, and reading their history costs more.
   land = ground.load(edit tx, plot_ids)
   check_free(Proposal { plots: land.plots, crop_id, day: approval.date.day_number() }, land.history)
 }
