@@ -124,36 +124,50 @@ NOTES.md has the finer rules and the limits.
 
 The numbers are those of the rules in NOTES.md. A proof starts from the history that was read from the database, and covers each call that returns. It can't see what a SQL statement does.
 
-**Proved:**
-- A report calls a plot restricted exactly when a crop stands there, or is approved to, or one of its waiting periods is running. That goes by each planting's end on that plot, and leaves out an approval where it has been sown. It calls a plot clear exactly when it isn't restricted and no records or advice are missing (4). It says `is_ready` exactly when every plot is clear.
-- Its clear, restricted and unknown acres are those of the plots in each state, and add up exactly to the area of all its plots (3).
+**Proved of a report,** from either readiness route or a refused approval:
+- A plot is restricted exactly when a crop stands there, or is approved to, or one of its waiting periods is running. That goes by each planting's end on that plot, and leaves out an approval where it has been sown.
+- A plot is clear exactly when it isn't restricted and no records or advice are missing (4). The report says `is_ready` exactly when every plot is clear.
+- The clear, restricted and unknown acres are those of the plots in each state, and add up exactly to the area of all the plots (3).
 - Every plot is clear on `ready_on`, and on no earlier day from the proposed date on. If that's null, no date will do (5).
-- While a crop's advice is incomplete, no report, review or approval calls a plot clear for it, or ready on a later date, unless the plot was in a field on each of the 730 days that end on that day (8). If a report calls a plot clear, no treatment on the farm's list could be holding the crop back from one of those days that has no records.
-- The report in an approval's review leaves that planting out, as NOTES.md says. No other wait is running and no other crop stands on its `ready_on`, and the approval only `still_stands` if that's its own date and it isn't void. Apart from rule 8, the rest of a review is only tested.
+- While a crop's advice is incomplete, a plot is only called clear or ready on a day if it was in a field on each of the 730 days that end then (8). And if it's called clear, no treatment on the farm's list could be holding the crop back from one of those days that has no records.
 - For each plot, every running wait, standing crop, treatment without advice and recent gap in the records is found, and nothing else is blamed. Each has the right event or the whole gap, and ends on the right day. Gathering them into `restrictions` and `doubts` is only tested.
-- Changing fields' dates and adding fields drops or shortens no wait, whatever field a plot ends up in, and a standing crop keeps its exact dates (1, 11). That's so long as the old fields keep their plots and events, the new ones have no harvests or sowings, and the periods and seasons stay the same. The compiler and the database hold a redraw to that, as below.
-- While the periods and seasons stay the same and nothing is voided, a restriction on a plot is shortened only by a harvest or a sowing that names its event and covers that plot (7).
-- No route saves an approval unless each plot that's listed for its field is clear for that crop on that day, by what was read in the same transaction (2). No recorded planting or treatment on them, of any date, has a wait left to run, and the crop's own wait doesn't reach another approval that's still unsown there. No other crop stands there, or is approved to, on its date or during its season (10). A plan is refused as `not_ready` only if some plot isn't clear.
-- No route saves a sowing that names an approval unless each plot that's listed for its field is clear on its date, leaving out just that approval. Whether it's the right approval is only tested. Restoring a sowing doesn't check its ground again.
-- No route restores an approval unless each plot that's listed as unsown is clear on its day, no other crop stands there in its season, and it holds back no other approval there (2, 8, 10). That leaves out only sowings of its crop on its day. Listing those plots is only tested.
+
+**Proved of restrictions,** while the periods and seasons stay the same and nothing is voided:
+- Redrawing fields drops or shortens no wait, and a standing crop keeps its exact dates (1, 11). The proof takes it that a redraw only changes fields' dates and adds fields with no events. The compiler and the database hold it to that, as below.
+- A restriction on a plot is shortened only by a harvest or a sowing that names its event and covers that plot (7).
+
+**Proved of an approval,** by what's read in the transaction that saves or restores it:
+- It's only saved if each of its field's plots is clear for that crop on that day (2, 8). No recorded planting or treatment there, of any date, has a wait left to run. No other crop stands there, or is approved to, on its day or in its season (10). Its own wait reaches no other approval that's still unsown there.
+- It's refused as `not_ready` only if some plot isn't clear.
+- It's only restored if each of its unsown plots is clear on its day, no other crop stands there in its season, and it holds back no other approval there (2, 8, 10). A sowing of its crop on its day isn't held against it.
+- A sowing that names it is only saved if each plot of the sown field is clear on the sowing's date, leaving out just that approval.
+
+That's only so at the time. Recording, voiding or restoring another event, or changing the advice, can make an approval clash later, and isn't refused for that.
+
+**Proved of an approval's review,** for the plots that it reads:
+- It only `still_stands` if the approval isn't void and `ready_on` is the approved day.
+- On `ready_on`, no wait is running and no crop stands, apart from the approved planting itself. NOTES.md says which records count as that planting.
+- Its report keeps rule 8.
 
 **Checked by the compiler,** which takes each function in src/access.stet to be the only way to write to its table:
 - The redraw route adds no event, voids none and changes no period or season (1, 11).
 - Only the owner's void route voids an event, only the adviser's two routes for periods change one, and only the route for seasons sets one (7). So removing a name does none of those (9), though the database drops a removed crop's season.
 - Only the owner's restore route restores an event, and it adds no event and voids none (13).
 - A field gets plots only in the function that draws it.
-- A signed-in route takes one of that file's callers, each of which looks the token up again in a write's own transaction.
+- A signed-in route takes one of that file's callers.
 
 **Checked at run time:**
 - By the database, on every write: no plot is in two fields on one day (6), no field loses a plot or gains a day, no event, void or restore is changed or deleted (1, 7, 13), an event's voids and restores take turns, no crop or treatment is changed, or removed while an event or a period names it (9), a harvest names a planting of its crop that's no later, a sowing names only an approval of its crop, and the admin's account isn't changed.
 - On every report and approval: the plots that were read are exactly those that were asked for.
 
 **Only tested:**
-- The SQL that saves records, lists a field's plots and reads their history, the seasons and the farm's list of treatments, and turning its rows into that history. That includes which events are void, and so that a restored one counts as it did (12) and no other comes back with it (13).
+- All the SQL, and turning its rows into a history. That covers saving records, finding a crop by its name, listing a field's plots or an approval's unsown ones, and reading events, periods, seasons and treatments. It also decides which events are void. So it's only tested that a restored event counts as it did (12), and that no other comes back with it (13).
 - A report's `restrictions`, `doubts` and `layouts`, and its JSON.
-- That a valid request is accepted, that a wrong harvest or `approval_id` is refused, and how long a report takes.
-- Signing in, roles, races and retries.
+- The rest of a review: that it reads all of the approval's plots, that a treatment without advice stops it standing, and that a good approval does stand, even once it's sown.
+- That a valid request is accepted, and that a wrong harvest or `approval_id` is refused.
+- The report that comes with a refused sowing.
+- Signing in, roles, races and retries, and that a write is refused if its token ended while it was on its way.
 
-The first three are compared with a plain diary that shares no code with the service. It follows random runs of fields, redraws (backdated ones too), plantings, treatments, approvals, sowings that name them, harvests, voids, restores, changed seasons, changed or deleted periods, and added or removed names. It predicts which requests are refused, and every part of each report apart from the names of fields and the details of an event beyond its id and date. Its runs are too short for the 30-day limit, which has a test of its own.
+The first five are compared with a plain diary that shares no code with the service. It follows random runs of fields, redraws (backdated ones too), plantings, treatments, approvals, sowings that name them, harvests, voids, restores, changed seasons, changed or deleted periods, and added or removed names. It predicts which requests are refused, and every part of each report apart from the names of fields and the details of an event beyond its id and date. Its runs are too short for the 30-day limit, which has a test of its own.
 
 A script runs a field of 10,000 plots with 40 years of history, on which a report has taken up to two seconds. It prints the times, and sets no limit on them. slow/many_layouts.py adds 12,000 fields to that history, and slow/many_harvests.py 1,000 harvests. Those are run by hand.
