@@ -150,17 +150,38 @@ pub fn with_bare_home(scene: fn(Farm)) {
     expect add_plot("A", "100").status() == 201 and add_plot("B", "60").status() == 201
     expect draw("Home", [1, 2], "2020-01-01").status() == 201
 
-    farm = Farm { worker: add_account("will", "worker"), adviser: add_account("ada", "adviser") }
-    for (name, days) in [("wheat", 300), ("canola", 110), ("lentils", 0)] {
-      id = farm.adviser.post("/crops", json.object().put("name", name).finish()).int_at("id")
-      expect give_season(farm.adviser, id, days).status() == 200
-    }
-
-    expect farm.adviser.post("/treatments", `{"name":"clopyralid"}`).status() == 201
-    expect advise(farm.adviser, "clopyralid", "lentils", 540).status() == 200
+    farm = add_people_and_rotation()
     expect advise(farm.adviser, "wheat", "canola", 30, "harvest").status() == 200
     scene(farm)
   })
+}
+
+// North (field 1) has had plot 1 since 2020, and South (field 2) plot 2. Plot 3 is in no field.
+pub fn with_north_and_south(scene: fn(Farm)) {
+  with_server(() => {
+    for (name, acres) in [("A", "100"), ("B", "60"), ("C", "20")] {
+      expect add_plot(name, acres).status() == 201
+    }
+
+    expect draw("North", [1], "2020-01-01").status() == 201
+    expect draw("South", [2], "2020-01-01").status() == 201
+
+    farm = add_people_and_rotation()
+    expect advise(farm.adviser, "clopyralid", "canola", 0).status() == 200
+    scene(farm)
+  })
+}
+
+fn add_people_and_rotation() -> Farm {
+  farm = Farm { worker: add_account("will", "worker"), adviser: add_account("ada", "adviser") }
+  for (name, days) in [("wheat", 300), ("canola", 110), ("lentils", 0)] {
+    id = farm.adviser.post("/crops", json.object().put("name", name).finish()).int_at("id")
+    expect give_season(farm.adviser, id, days).status() == 200
+  }
+
+  expect farm.adviser.post("/treatments", `{"name":"clopyralid"}`).status() == 201
+  expect advise(farm.adviser, "clopyralid", "lentils", 540).status() == 200
+  farm
 }
 
 pub fn plant(
