@@ -99,6 +99,18 @@ pub fn Diary.has_overlap(self) -> Bool {
   })
 }
 
+// The first planting or treatment that was done, on one of these fields' days, to only part of it.
+pub fn Diary.work_on_part_of(self, drawn: [Field]) -> Entry? {
+  partial = @entries.filter(entry => {
+    entry.is_work() and not entry.is_void and drawn.any(field => {
+      covered = field.plot_ids.count(id => entry.plot_ids.has(id))
+      field.is_on_map(entry.day) and 0 < covered < field.plot_ids.size
+    })
+  })
+
+  partial.min_by(entry => (entry.day, entry.id))
+}
+
 // The days that are worth trying. Nothing begins or ends on any other.
 const days: List<Int> = [-two_years, 0, two_years].flat_map(
   start => List.filled_by(last_day + longest_season + longest_wait + 2, i => start - 1 + i)

@@ -67,7 +67,19 @@ fn Season.draw(edit self, starts: Int) {
 
   var next = @diary
   next.fields.push(Field { id: id_at(reply, "id"), plot_ids, starts, retires })
-  if @ends("draw", reply, if next.has_overlap() { "409" } else { "201" }) { @diary = next }
+  @change_map("draw", reply, next)
+}
+
+// `next` is the diary with the new fields at the end of its list.
+fn Season.change_map(edit self, step: Str, reply: Reply, take next: Diary) {
+  if next.has_overlap() {
+    _ = @ends(step, reply, "409")
+  } else if next.work_on_part_of(next.fields[@diary.fields.size..]) is some(work) {
+    _ = @ends(step, reply, "409 partly_covered")
+    expect reply.text_at("error").starts_with("Event {work.id}, on {date(work.day)}, ")
+  } else if @ends(step, reply, "201") {
+    @diary = next
+  }
 }
 
 // What's refused has no id, and isn't kept.
@@ -93,17 +105,13 @@ fn Season.redraw(edit self, day: Int) {
     next.fields.push(Field { id, plot_ids, starts: day, retires: retiring[0].retires })
   }
 
-  expected = if retiring.any(field => not field.is_on_map(day)) {
-    "409 field_not_on_map"
+  if retiring.any(field => not field.is_on_map(day)) {
+    _ = @ends("redraw", reply, "409 field_not_on_map")
   } else if not outlines.is_empty() and retiring[0].retires != retiring[1].retires {
-    "409 retirements_differ"
-  } else if next.has_overlap() {
-    "409"
+    _ = @ends("redraw", reply, "409 retirements_differ")
   } else {
-    "201"
+    @change_map("redraw", reply, next)
   }
-
-  if @ends("redraw", reply, expected) { @diary = next }
 }
 
 fn Season.work(edit self, day: Int) { @record(@some_field(day), @pick(usable), day) }
@@ -429,6 +437,7 @@ test "a few seasons reach every outcome" {
     "ask 409 field_not_on_map",
     "draw 201",
     "draw 409",
+    "draw 409 partly_covered",
     "harvest 201",
     "harvest 409 field_not_on_map",
     "harvest 409 nothing_to_harvest",
@@ -445,6 +454,7 @@ test "a few seasons reach every outcome" {
     "redraw 201",
     "redraw 409",
     "redraw 409 field_not_on_map",
+    "redraw 409 partly_covered",
     "redraw 409 retirements_differ",
     "remove 204",
     "remove 409 name_in_use",
