@@ -17,6 +17,7 @@
 11. Renaming, splitting or merging never frees ground under a standing crop, or moves its end.
 12. Once restored, an event counts exactly as if it had never been voided.
 13. Only an owner can restore an event, and doing so changes no other event.
+14. A field is never put on the map for a day on which a planting or a treatment that isn't void covers only part of it, even if the two requests arrive together.
 
 ## Other rules
 - Two things make ground unknown: a recent day when the plot was in no field (README.md says how recent), and a treatment on it that has no period before the proposed crop. Unknown ground is never approved.
@@ -43,6 +44,7 @@
 - An approval and its review speak only of the approved day, so it still stands if the field is sprayed on a later one. To sow late, ask about the new date. That holds for sown plots too, so a spraying between an early sowing and that day can stop it standing.
 - When an approval is reviewed, sowings that name it, and sowings and approvals of its crop on its day, count as the same planting, and don't restrict it. They do count toward any later `ready_on`, which supposes that only this approval is voided.
 - A redraw may drop plots, or take in ones that are in no field. Its new fields retire when the old ones would have, so those have to agree (`retirements_differ`).
+- A `partly_covered` refusal names the earliest such event on any of a redraw's new fields, and the lowest id on a tie. Each event is judged alone, so two that cover a field between them still refuse it.
 - To correct a field, redraw it on its first day. Plots can't be changed or removed.
 - A crop or a treatment can't be edited, apart from a crop's season. The adviser may remove one that no event and no waiting period names, which frees its name. Approvals and voided events count as uses, and a deleted period doesn't.
 - If a removal and a first use of the name arrive together, one succeeds, and the other is refused as if it had come second.

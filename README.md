@@ -44,6 +44,17 @@ The last reply is a report:
 | `doubts` | The same for what isn't known. The `reason` is `no_records`, with the `gap` when the plots were in no field, or `no_advice`, with the treatment that has no period before this crop |
 | `layouts` | Every field that these plots have been in, oldest first, with the acres that it shares |
 
+## Drawing a field over earlier work
+
+A new field, whether added or drawn in a redraw, is a 409 `partly_covered` if a planting or a treatment is dated on one of its days and covers some of its plots but not all. Nothing could tell whether the rest had it too. Nothing is saved, and the message gives the earliest such event's id and date. Void events, approvals and harvests don't count.
+
+There are two ways on:
+
+- Date the change after the event.
+- Void the event, and then redraw. After that, record it again if it covered the whole new field, or restore it if it covered only its own plots. Until you do one of those, it restricts nothing.
+
+Fields that were saved before this rule stay as they are, and it never stops a planting or a treatment being restored.
+
 ## From approval to harvest
 
 The adviser gives each crop a **season**, which is 0 days at first, and applies to past events too. On each plot, a planting **ends** on the date of its earliest harvest there. With none, it ends on its date plus its season, as an approval does. Until the day before that, it keeps every crop off the plot, with the reason `growing`. Plots with different ends get separate entries.

@@ -69,7 +69,9 @@ test "this morning's spraying can't be dodged by a plan for yesterday" {
     expect refusal(plan(farm.worker, 1, "lentils", "2027-03-01")) == "409 not_ready"
     expect refusal(plan(farm.worker, 1, "lentils", "2027-02-28")) == "422 date_in_past"
 
+    expect scenes.void(owner(), 1).status() == 200
     expect scenes.redraw("2027-01-01", [1, 2], [("Big", [1, 2, 3, 4])]).status() == 201
+    expect scenes.restore(owner(), 1).status() == 200
     expect refusal(plan(farm.worker, 3, "lentils", "2027-02-28")) == "422 date_in_past"
 
     expect scenes.void(owner(), 1).status() == 200

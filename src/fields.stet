@@ -9,6 +9,7 @@ import server/row
 import server/row_ids { Id }
 import server/verbs { Verbs }
 import ./access { Bearer, Fields, Member, Owner }
+import ./events
 import ./inputs { FarmDate, Ids, Name, Paging }
 import ./plots
 import ./readiness { Acres }
@@ -66,7 +67,7 @@ pub fn Field.check_on_map(self, date: Date) {
   }
 }
 
-pub data NewField is Json {
+data NewField is Json {
   name: Name,
   plot_ids: Ids,
   starts_on: FarmDate,
@@ -74,25 +75,71 @@ pub data NewField is Json {
 }
 
 fn add_field(owner: Owner, edit tx: Tx, new: NewField) -> Created<Field> {
-  Created(draw(owner, edit tx, new))
-}
-
-data FieldPlot is Row { field_id: Int, plot_id: Int }
-
-// If the field overlaps another, the database refuses the commit, and the reply is a 409.
-pub fn draw(owner: Owner, edit tx: Tx, new: NewField) -> Field {
   if new.retired_on is some(retired_on) and retired_on <= new.starts_on {
     fail error.bad_request("retired_on has to be after starts_on.")
   }
 
-  members = plots.find_all(edit tx, new.plot_ids)
-  field_id = row.required(tx.execute_one<Int>("""
-    insert into {access.fields_for(owner)} (name, starts_on, retired_on)
-    values ({new.name}, {new.starts_on}, {new.retired_on}) returning id
-    """))
-  _ = tx.insert_all(
-    access.field_plots_for(owner),
-    members.map(plot => FieldPlot { field_id, plot_id: plot.id.value }),
-  )
-  row.required(find(edit tx, field_id))
+  outline = Outline { name: new.name, plot_ids: new.plot_ids }
+  Created(draw(owner, edit tx, [outline], new.starts_on, new.retired_on)[0])
 }
+
+pub data Outline { name: Name, plot_ids: Ids }
+data FieldPlot is Row { field_id: Int, plot_id: Int }
+
+// If a field overlaps another, the database refuses the commit, and the reply is a 409.
+pub fn draw(
+  owner: Owner,
+  edit tx: Tx,
+  outlines: [Outline],
+  starts_on: Date,
+  retired_on: Date?,
+) -> List<Field> {
+  drawn = outlines.map(outline => {
+    members = plots.find_all(edit tx, outline.plot_ids)
+    field_id = row.required(tx.execute_one<Int>("""
+      insert into {access.fields_for(owner)} (name, starts_on, retired_on)
+      values ({outline.name}, {starts_on}, {retired_on}) returning id
+      """))
+    _ = tx.insert_all(
+      access.field_plots_for(owner),
+      members.map(plot => FieldPlot { field_id, plot_id: plot.id.value }),
+    )
+    row.required(find(edit tx, field_id))
+  })
+
+  refuse_partly_covered(edit tx, drawn, starts_on, retired_on)
+  drawn
+}
+
+// Rule 14. An event covers its own field's plots, even if that field has since lost the day. This
+// isn't one of the database's rules, since that would make all who record events take turns.
+fn refuse_partly_covered(edit tx: Tx, drawn: [Field], starts_on: Date, retired_on: Date?) {
+  (ids, sizes) = (drawn.map(field => field.id.value), drawn.map(field => field.plot_ids.size))
+  first_id = tx.one<Int>("""
+    select event.id from {events.in_force()}
+    where event.kind in ('planting', 'treatment')
+      and event.date >= {starts_on} and event.date < coalesce({retired_on}::date, 'infinity')
+      and event.field_id = any(array(
+        select other.field_id
+        from unnest({ids}::bigint[], {sizes}::bigint[]) drawn (id, size)
+        join {access.field_plots()} own on own.field_id = drawn.id
+        join {access.field_plots()} other on other.plot_id = own.plot_id
+        group by other.field_id, drawn.id, drawn.size having count(*) < drawn.size))
+    order by event.date, event.id limit 1
+    """)
+    else return
+
+  event = row.required(events.find(edit tx, first_id))
+  fail error.conflict(
+    "Event {first_id}, on {spelled(event.date)}, covers only part of a new field.",
+    code: "partly_covered",
+  )
+}
+
+// An error's message can have numbers in it, but not a Date or other text.
+fn spelled(date: Date) -> error.Sentence {
+  year: error.Sentence = "{two_digits(date.year / 100)}{two_digits(date.year % 100)}"
+  "{year}-{two_digits(date.month)}-{two_digits(date.day)}"
+}
+
+fn two_digits(n: Int) -> error.Sentence { "{n / 10}{n % 10}" }

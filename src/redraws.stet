@@ -6,8 +6,8 @@ import server/db { Tx }
 import server/http { Created }
 import server/verbs { Verbs }
 import ./access { Bearer, Owner }
-import ./fields { Field, NewField }
-import ./inputs { FarmDate, Ids, Name }
+import ./fields { Field, Outline }
+import ./inputs { FarmDate, Ids }
 
 pub fn add_routes(edit router: http.Router<Bearer>) {
   // Rule 1: a redraw leaves every event in force, and the advice as it was. The database keeps each
@@ -20,7 +20,6 @@ pub fn add_routes(edit router: http.Router<Bearer>) {
   router.change("POST /redraws", redraw)
 }
 
-data Outline { name: Name, plot_ids: Ids }
 type Outlines = List<Outline> where it.size <= 1_000
 
 data Redraw is Json { date: FarmDate, retire: Ids, draw: Outlines }
@@ -41,18 +40,7 @@ fn redraw(owner: Owner, edit tx: Tx, change: Redraw) -> Created<Drawn> {
     "update {access.fields_for(owner)} set retired_on = {change.date} where id = any({change.retire})"
   )
 
-  drawn = change.draw.map(outline => {
-    new = NewField {
-      name: outline.name,
-      plot_ids: outline.plot_ids,
-      starts_on: change.date,
-      retired_on: ends[0],
-    }
-
-    fields.draw(owner, edit tx, new)
-  })
-
-  Created(Drawn { fields: drawn })
+  Created(Drawn { fields: fields.draw(owner, edit tx, change.draw, change.date, ends[0]) })
 }
 
 fn find_on(edit tx: Tx, id: Int, date: FarmDate) -> Field {

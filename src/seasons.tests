@@ -114,6 +114,15 @@ fn Season.redraw(edit self, day: Int) {
   }
 }
 
+// Takes every field off the map from its first day. What was done on them stays in the ground.
+fn Season.wipe_map(edit self) {
+  for edit field in @diary.fields {
+    if not field.is_on_map(field.starts) { continue }
+    expect scenes.redraw(date(field.starts), [field.id], []).status() == 201
+    field.retires = field.starts
+  }
+}
+
 fn Season.work(edit self, day: Int) { @record(@some_field(day), @pick(usable), day) }
 
 fn Season.record(edit self, field: Field, thing: Thing, day: Int) {
@@ -415,6 +424,11 @@ fn live_through(seed: Int) -> Set<Text> {
       if season.rng.chance(0.25) { season.give_season() }
       season.advise()
       for entry in season.diary.entries.filter(entry => entry.is_approval) { season.review(entry) }
+    }
+
+    for _ in 0..4 {
+      season.wipe_map()
+      season.draw(season.rng.below(last_day))
     }
 
     seen = season.seen
