@@ -37,6 +37,10 @@ pub fn add_plot(name: Str, acres: Str) -> Reply {
   owner().post("/plots", "\{\"name\":{json.quote(name)},\"acres\":{acres}}")
 }
 
+pub fn set_acres(client: TestClient, plot_id: Int, acres: Str) -> Reply {
+  client.put("/plots/{plot_id}/acres", "\{\"acres\":{acres}}")
+}
+
 // Plots 1 to 4. No two sets of them have the same area.
 pub fn add_four_plots() {
   for at, acres in ["1.1", "2.2", "4.4", "8.8"] {
