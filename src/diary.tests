@@ -39,8 +39,10 @@ pub data Entry {
 // Whether it's a planting or a treatment.
 pub fn Entry.is_work(self) -> Bool { not @is_approval and @harvest_of is none }
 
-// `listed` has the id of each thing that's on the farm's list.
+// `listed` has the id of each thing that's on the farm's list. `acres` has the areas of plots 1 to
+// 4, which begin as those of `scenes.add_four_plots`.
 pub data Diary {
+  acres: List<Acres> = [1.1, 2.2, 4.4, 8.8],
   listed: Map<Thing, Int> = Map(),
   fields: List<Field> = [],
   entries: List<Entry> = [],
@@ -150,10 +152,7 @@ pub data Report is Json {
   layouts: List<Layout>,
 }
 
-// The areas of `scenes.add_four_plots`.
-const plot_acres: List<Acres> = [1.1, 2.2, 4.4, 8.8]
-
-fn area(plot_ids: [Int]) -> Acres { plot_ids.sum(id => plot_acres[id - 1]) }
+fn Diary.area(self, plot_ids: [Int]) -> Acres { plot_ids.sum(id => @acres[id - 1]) }
 
 pub fn Diary.report(self, plot_ids: [Int], crop: Thing, day: Int) -> Report {
   var sorted = PlotIds { clear: [], restricted: [], unknown: [] }
@@ -171,15 +170,15 @@ pub fn Diary.report(self, plot_ids: [Int], crop: Thing, day: Int) -> Report {
     }
   }
 
-  obstacles = held.map((obstacle, ids) => Obstacle { ..obstacle, acres: area(ids), plot_ids: ids })
+  obstacles = held.map((obstacle, ids) => Obstacle { ..obstacle, acres: @area(ids), plot_ids: ids })
   Report {
     is_ready: obstacles.is_empty(),
     ready_on: first_date(day, later => plot_ids.all(id => @obstacles(id, crop, later).is_empty())),
     acres: Areas {
-      total: area(plot_ids),
-      clear: area(sorted.clear),
-      restricted: area(sorted.restricted),
-      unknown: area(sorted.unknown),
+      total: @area(plot_ids),
+      clear: @area(sorted.clear),
+      restricted: @area(sorted.restricted),
+      unknown: @area(sorted.unknown),
     },
     plot_ids: sorted,
     restrictions: obstacles.filter(obstacle => obstacle.restricts()),
@@ -255,7 +254,7 @@ fn Diary.layouts(self, plot_ids: [Int]) -> List<Layout> {
       id: field.id,
       starts_on: date(field.starts),
       retired_on: field.retires.map(day => date(day)),
-      acres: area(common),
+      acres: @area(common),
       plot_ids: common,
     }
   })

@@ -191,6 +191,17 @@ pub proof fn areas_add_up_to_the_field(past: History, proposal: Proposal) {
     == proposal.plots.sum(plot => plot.acres.units)
 }
 
+// Rule 15. A history has no acres in it, so correcting some changes only the proposal's plots.
+pub proof fn acres_decide_nothing(past: History, first: Proposal, second: Proposal) {
+  require first.crop_id == second.crop_id and first.day == second.day
+  require first.plots.map(plot => plot.id) == second.plots.map(plot => plot.id)
+
+  spec was = assess(past, first)
+  spec now = assess(past, second)
+  claim every at in 0..first.plots.size { was.findings[at].standing == now.findings[at].standing }
+  claim was.ready_on == now.ready_on
+}
+
 // Ground never looks safer for what we don't know of it. If a plot is clear, then no listed
 // treatment could have kept the crop off it from a day in the last 730 that has no records.
 pub proof fn missing_records_hide_no_treatment(

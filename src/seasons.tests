@@ -60,6 +60,13 @@ fn Season.list_or_remove(edit self, thing: Thing) {
   if crops.has(thing) { @list(thing) }
 }
 
+fn Season.correct_acres(edit self) {
+  id = @pick(all_plots)
+  acres = @pick<diary.Acres>([0.0001, 0.3333, 7, 160.25, 100_000])
+  _ = @ends("acres", scenes.set_acres(owner(), id, "{acres}"), "200")
+  @diary.acres[id - 1] = acres
+}
+
 fn Season.draw(edit self, starts: Int) {
   retires: Int? = if @rng.chance(0.25) { @rng.between(max(starts + 1, 1), last_day) } else { none }
   plot_ids = @some_plots()
@@ -371,7 +378,7 @@ fn Season.review(edit self, approval: Entry) {
 
 fn Season.step(edit self) {
   day = @rng.between(0, last_day)
-  match @rng.below(28) {
+  match @rng.below(29) {
     0 => @draw(@rng.below(last_day))
     1..=3 => @redraw(day)
     4..=6 => @work(@rng.between(0, today + 1))
@@ -383,6 +390,7 @@ fn Season.step(edit self) {
     18..=20 => @sow(@rng.between(today - 4, today + 1))
     21..=23 => @void_one()
     24..=25 => @restore_one()
+    26 => @correct_acres()
     else => @advise()
   }
 
@@ -447,6 +455,7 @@ test "a few seasons reach every outcome" {
   var seen = Set<Text>()
   for seed in 0..12 { seen.add_all(live_through(seed)) }
   expect seen.keys().sorted() == [
+    "acres 200",
     "ask 200",
     "ask 409 field_not_on_map",
     "draw 201",
