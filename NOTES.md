@@ -18,6 +18,7 @@
 12. Once restored, an event counts exactly as if it had never been voided.
 13. Only an owner can restore an event, and doing so changes no other event.
 14. A field is never put on the map for a day on which a planting or a treatment that isn't void covers only part of it, even if the two requests arrive together.
+15. Correcting a plot's acres never changes which plots are clear, restricted or unknown, or when they're ready.
 
 ## Other rules
 - Two things make ground unknown: a recent day when the plot was in no field (README.md says how recent), and a treatment on it that has no period before the proposed crop. Unknown ground is never approved.
@@ -45,12 +46,12 @@
 - When an approval is reviewed, sowings that name it, and sowings and approvals of its crop on its day, count as the same planting, and don't restrict it. They do count toward any later `ready_on`, which supposes that only this approval is voided.
 - A redraw may drop plots, or take in ones that are in no field. Its new fields retire when the old ones would have, so those have to agree (`retirements_differ`).
 - A `partly_covered` refusal names the earliest such event on any of a redraw's new fields, and the lowest id on a tie. Each event is judged alone, so two that cover a field between them still refuse it.
-- To correct a field, redraw it on its first day. Plots can't be changed or removed.
+- To correct a field, redraw it on its first day. A plot can't be renamed or removed.
 - A crop or a treatment can't be edited, apart from a crop's season. The adviser may remove one that no event and no waiting period names, which frees its name. Approvals and voided events count as uses, and a deleted period doesn't.
 - If a removal and a first use of the name arrive together, one succeeds, and the other is refused as if it had come second.
 - Removing a treatment can complete a crop's advice, and so end a doubt about new ground sooner. A doubt isn't a restriction or a wait (rules 7 and 9).
 - Roles are separate, but people needn't be: an owner can issue a token for anyone's account, and use it.
-- The earlier values of a period or a season aren't kept.
+- The earlier values of a period, a season or a plot's acres aren't kept.
 - When a token is ended, its requests that are still on their way get 401. One whose transaction had begun may finish, as if it had come first.
 - Plots' names are unique, and so are crops' and treatments' together, ignoring case and outer spaces. Fields may share a name.
 - Limits: a plot has up to 100,000 acres, to four decimal places; a field 10,000 plots; a redraw 1,000 new fields; a period or a season 36,500 days; a name 100 characters; a reason 1,000; a request 1 MiB.

@@ -55,6 +55,12 @@ There are two ways on:
 
 Fields that were saved before this rule stay as they are, and it never stops a planting or a treatment being restored.
 
+## Correcting a plot's acres
+
+An owner can correct a plot's acres. Every field and report then uses the new figure, for any date, and the plot keeps its history.
+
+**Don't swap in a new plot to do that: a new plot is always taken to be other ground.** It has none of the old one's plantings or treatments, so in a field that's dated back it can be called clear.
+
 ## From approval to harvest
 
 The adviser gives each crop a **season**, which is 0 days at first, and applies to past events too. On each plot, a planting **ends** on the date of its earliest harvest there. With none, it ends on its date plus its season, as an approval does. Until the day before that, it keeps every crop off the plot, with the reason `growing`. Plots with different ends get separate entries.
@@ -116,6 +122,7 @@ Send a bearer token. Every role may read the farm's records and ask for reports.
 | `POST /events/:id/void` | owner | `reason` |
 | `POST /events/:id/restore` | owner | `reason`. If the event isn't void, it's a 409 with the code `not_void` |
 | `POST /plots` | owner | `name`, `acres` |
+| `PUT /plots/:id/acres` | owner | `acres` |
 | `POST /fields` | owner | `name`, `plot_ids`, `starts_on`, and optionally `retired_on`, its first day off the map |
 | `POST /redraws` | owner | `date`, the ids to `retire`, and the fields to `draw`, which may be `[]`. This renames, splits and merges |
 | `POST /crops` | adviser | `name` |

@@ -132,7 +132,7 @@ pub type Plots {}
 
 Plots is tables.Shared {
   name = "plot"
-  fixed = ["acres"]
+  fixed = ["id", "name", "name_key"]
 }
 
 pub Plots is row_ids.Table {

@@ -26,6 +26,7 @@ fn set_up_family(name: Str) -> Customer {
 
   // This plot is left off the map, so that there's room for another field.
   spare_id = scenes.add_plot("{name}'s spare", "1").int_at("id")
+  _ = scenes.set_acres(head, spare_id, "1.5")
   _ = scenes.redraw("2020-01-01", [scenes.draw(name, [spare_id], "2020-01-01").int_at("id")], [])
 
   plot_ids = ["north", "south"].map(side => scenes.add_plot("{name}'s {side}", "2.5").int_at("id"))

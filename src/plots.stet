@@ -12,8 +12,15 @@ import ./inputs { Ids, Name, Paging }
 import ./readiness { PlotAcres }
 
 pub fn add_routes(edit router: http.Router<Bearer>) {
+  // Rule 15: correcting acres changes nothing that a history is read from. Main's claims rule out
+  // the other tables.
+  claim never uses access.fields_for
+  claim never uses access.events_for
+  claim never uses access.subjects_for
+
   router.read("GET /plots", list_plots)
   router.change("POST /plots", add_plot)
+  router.change("PUT /plots/:id/acres", correct_acres)
 }
 
 pub data Plot is Json, Row { id: Id<Plots>, name: Text, acres: PlotAcres }
@@ -31,6 +38,16 @@ fn add_plot(owner: Owner, edit tx: Tx, new: NewPlot) -> Created<Plot> {
     on conflict (name_key) do nothing returning *
     """)
   Created(added else fail error.conflict("Another plot has that name.", code: "name_taken"))
+}
+
+data Correction is Json { acres: PlotAcres }
+
+fn correct_acres(owner: Owner, edit tx: Tx, id: Int, correction: Correction) -> Plot {
+  error.found(
+    tx.execute_one<Plot>(
+      "update {access.plots_for(owner)} set acres = {correction.acres} where id = {id} returning *"
+    )
+  )
 }
 
 // The plots with these ids, which all have to exist, in order of id.
