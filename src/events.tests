@@ -1,7 +1,7 @@
 import keys
 import tasks
 import server/scenarios { wait }
-import ./scenes { broken_rule, owner, plant, refusal, test_keys, treat, with_farm }
+import ./scenes { broken_rule, listed_events, owner, plant, refusal, test_keys, treat, with_farm }
 
 with scenarios
 with Keys, keys.KeyChecks = test_keys()
@@ -23,6 +23,23 @@ test "a plot's history runs through every field that it has been in" {
     expect owner().get("/events?after={next}").json_at("items") == "[{listed.json_at("items.1")}]"
     expect owner().get("/events?kind=planting").int_at("items.size") == 2
     expect owner().get("/events?field_id=2").int_at("items.size") == 1
+  })
+}
+
+test "a plot lists only the harvests that cover it, void or not" {
+  scenes.with_north_and_south(farm => {
+    north = plant(farm.worker, 1, "wheat", "2025-09-20").int_at("id")
+    south = plant(farm.worker, 2, "wheat", "2025-10-20").int_at("id")
+    whole = scenes.redraw("2026-07-01", [1, 2], [("Whole", [1, 2])]).int_at("fields.0.id")
+    harvest = scenes.harvest(farm.worker, whole, north, "2026-07-05").int_at("id")
+    voided: Int? = each(none, harvest, north)
+    if voided is some(id) { expect scenes.void(owner(), id).status() == 200 }
+
+    expect listed_events("plot_id=1") == [north, harvest]
+    expect listed_events("plot_id=2") == [south]
+    expect listed_events("plot_id=2&kind=harvest").is_empty()
+    expect listed_events("field_id={whole}") == [harvest]
+    expect listed_events("field_id={whole}&plot_id=2").is_empty()
   })
 }
 

@@ -218,6 +218,19 @@ pub fn restore(client: TestClient, event_id: Int, reason: Str = "wrong line") ->
   client.post("/events/{event_id}/restore", json.object().put("reason", reason).finish())
 }
 
+data Listed { id: Int }
+data Listing is json.Json { items: List<Listed>, next: Text? = none }
+
+// The ids of the events that a query such as "plot_id=1" lists, on all of its pages.
+pub fn listed_events(query: Str) -> List<Int> {
+  var ids = List<Int>(), after = ""
+  loop {
+    page = json.decode<Listing>(owner().get("/events?{query}&limit=10&after={after}").body)
+    ids += page.items.map(event => event.id)
+    after = page.next else return ids
+  }
+}
+
 pub fn ask(plot_ids: [Int], crop: Str, date: Str) -> Reply {
   body = json.object().put("plot_ids", plot_ids).put("crop", crop).put("date", date)
   owner().post("/readiness", body.finish())
