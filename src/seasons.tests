@@ -358,6 +358,15 @@ fn Season.ask_about_field(edit self, day: Int) {
   }
 }
 
+// Rule 16. Void events are listed too.
+fn Season.check_lists(self) {
+  in_order = @diary.entries.sorted_by(entry => (entry.day, entry.id))
+  for plot_id in all_plots {
+    covering = in_order.filter(entry => entry.plot_ids.has(plot_id))
+    expect scenes.listed_events("plot_id={plot_id}") == covering.map(entry => entry.id)
+  }
+}
+
 fn Season.review(edit self, approval: Entry) {
   reply = owner().get("/approvals/{approval.id}")
   report = @diary.review(approval)
@@ -434,11 +443,13 @@ fn live_through(seed: Int) -> Set<Text> {
       for entry in season.diary.entries.filter(entry => entry.is_approval) { season.review(entry) }
     }
 
+    season.check_lists()
     for _ in 0..4 {
       season.wipe_map()
       season.draw(season.rng.below(last_day))
     }
 
+    season.check_lists()
     seen = season.seen
   })
 
