@@ -19,6 +19,7 @@
 13. Only an owner can restore an event, and doing so changes no other event.
 14. A field is never put on the map for a day on which a planting or a treatment that isn't void covers only part of it, even if the two requests arrive together.
 15. Correcting a plot's acres never changes which plots are clear, restricted or unknown, or when they're ready.
+16. A plot's list of events has exactly those that cover it.
 
 ## Other rules
 - Two things make ground unknown: a recent day when the plot was in no field (README.md says how recent), and a treatment on it that has no period before the proposed crop. Unknown ground is never approved.

@@ -118,7 +118,7 @@ Send a bearer token. Every role may read the farm's records and ask for reports.
 | `POST /fields/:id/plantings` | worker, owner | `crop`, `date`, and optionally `approval_id` |
 | `POST /fields/:id/harvests` | worker, owner | `planting_id`, `date` |
 | `POST /fields/:id/treatments` | worker, owner | `treatment`, `date` |
-| `GET /events` | anyone | Optionally `plot_id`, `field_id`, and a `kind` of `planting`, `treatment`, `approval` or `harvest` |
+| `GET /events` | anyone | Optionally `plot_id`, `field_id`, and a `kind` of `planting`, `treatment`, `approval` or `harvest`. A plot lists the events that cover it, and a field those that were recorded on it, void or not |
 | `POST /events/:id/void` | owner | `reason` |
 | `POST /events/:id/restore` | owner | `reason`. If the event isn't void, it's a 409 with the code `not_void` |
 | `POST /plots` | owner | `name`, `acres` |

@@ -98,13 +98,23 @@ fn list_events(_: Member, filter: Filter, paging: Paging) -> Page<Event> {
   var rows = named_events()
   if filter.kind is some(kind) { rows = rows.where("kind = {kind}") }
   if filter.field_id is some(id) { rows = rows.where("field_id = {id}") }
-  if filter.plot_id is some(id) {
-    rows = rows.where(
-      "field_id in (select field_plot.field_id from {access.field_plots()} where plot_id = {id})"
-    )
-  }
+  if filter.plot_id is some(id) { rows = covering(rows, id) }
 
   db.page<Event>(rows, "date, id", paging.page())
+}
+
+// Rule 16. A harvest covers just those of its field's plots that its planting did.
+fn covering(take rows: sql.Rows<Event>, plot_id: Int) -> sql.Rows<Event> {
+  rows
+    .where(
+      "field_id in (select field_plot.field_id from {access.field_plots()} where plot_id = {plot_id})"
+    )
+    .where("""
+      planting_id is null or planting_id in (
+        select event.id from {access.events()}
+        join {access.field_plots()} on field_plot.field_id = event.field_id
+        where field_plot.plot_id = {plot_id})
+      """)
 }
 
 data Treatment is Json { treatment: Name, date: FarmDate }
