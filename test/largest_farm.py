@@ -58,12 +58,15 @@ def redraw(date, old_fields, count):
     return create("/redraws", date=date, retire=retire, draw=outlines)["fields"]
 
 
-def farm_for_years():
-    """Returns the one field that all the plots end up in."""
+def add_plots():
     with ThreadPoolExecutor(4) as pool:
         plots = pool.map(lambda n: create("/plots", name=f"P{n}", acres=0.3333), PLOTS)
         PLOTS[:] = sorted(plot["id"] for plot in plots)
 
+
+def farm_for_years():
+    """Returns the one field that all the plots end up in."""
+    add_plots()
     fields = [create("/fields", name="Home", plot_ids=PLOTS, starts_on="1900-01-01")]
     for year in range(1985, 2015):
         for month in range(1, 11):
@@ -154,6 +157,11 @@ def follow_oats(home, strip_count):
     assert review["still_stands"] and review["sown_plot_ids"] == PLOTS
 
 
+def print_times():
+    for route, seconds in slowest.items():
+        print(f"{seconds:6.2f} s  {route}")
+
+
 def main():
     with running_service():
         add_advice()
@@ -175,8 +183,7 @@ def main():
         assert len(call("GET", "/fields")["items"]) == 100
         follow_oats(field, 2)
 
-    for route, seconds in slowest.items():
-        print(f"{seconds:6.2f} s  {route}")
+    print_times()
 
 
 if __name__ == "__main__":
