@@ -89,3 +89,25 @@ test "the largest field is assessed in time, however finely it was divided" {
   found = tasks.isolated(limits: tasks.Limits { cpu: :total(3s) }, () => assess(past, proposal))
   expect found.ready_on == 950 and found.areas().restricted == 10_000
 }
+
+// A report lists what's in force on its day. Nothing else may be kept for each event of each plot,
+// which here would take 16 MB.
+test "a report's memory follows the records, wherever its day falls among them" {
+  width = each(1_000, 100)
+  day: DayNumber = each(999, 1_000, 4_500, 7_993, 9_000)
+  var fields = List<Field>()
+  for first in 0..1_000 by width {
+    events = List.filled_by(1_000, week => {
+      Event { ..sprayed(1_000 + 7 * week), id: first * 1_000 + week }
+    })
+
+    fields.push(field_since(0, List.filled_by(width, at => first + at), events))
+  }
+
+  all_plots = List.filled_by(1_000, id => Plot { id, acres: 1 })
+  proposal = Proposal { plots: all_plots, crop_id: lentils, day }
+  one_day = Period { after_id: herbicide, before_id: lentils, days: 1 }
+  past = History { fields, periods: [one_day], treatment_ids: [herbicide] }
+  found = tasks.isolated(limits: tasks.Limits { memory: 2 << 20 }, () => assess(past, proposal))
+  expect found.ready_on == if [1_000, 4_500, 7_993].has(day) { day + 1 } else { day }
+}
