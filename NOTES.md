@@ -56,4 +56,4 @@
 - When a token is ended, its requests that are still on their way get 401. One whose transaction had begun may finish, as if it had come first.
 - Plots' names are unique, and so are crops' and treatments' together, ignoring case and outer spaces. Fields may share a name.
 - Limits: a plot has up to 100,000 acres, to four decimal places; a field 10,000 plots; a redraw 1,000 new fields; a period or a season 36,500 days; a name 100 characters; a reason 1,000; a request 1 MiB.
-- There's no quota on history. A report lists the plots under each restriction and doubt, so on 10,000 plots it runs out of memory (507) at about 1,000 of those for each plot. It runs out of time (503) at about 25,000 events for each. An approval then fails too, and fewer plots can still be asked about.
+- There's no quota on history. A report lists the plots under each restriction and doubt, so on 10,000 plots it runs out of memory (507) at about 1,000 of those for each plot. It runs out of time (503) at about 25,000 events for each, and events after its date take up to twice as long. An approval then fails too, and fewer plots can still be asked about.

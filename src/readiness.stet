@@ -61,6 +61,18 @@ pub spec fn can_sow(past: History, crop_id: Int, plots: [Plot], day: Int) -> Boo
   every plot in plots { is_clear(past, crop_id, plot.id, day) }
 }
 
+// Adds the spans of the holds that last past the day `from`.
+fn close_days(edit closed: Set<Span>, found: [Hold], from: Int) {
+  claim every day in from..calendar.until {
+    covers(closed.keys(), day)
+      == (covers((old closed).keys(), day)
+        or holds.restricts(found, day)
+        or holds.casts_doubt(found, day))
+  }
+
+  closed.extend(found.map(hold => hold.span).filter(span => span.until > from))
+}
+
 pub fn assess(past: History, proposal: Proposal) -> Assessment {
   claim result.findings.map(finding => finding.plot) == proposal.plots
   claim every finding in result.findings { is_right(finding, past, proposal.crop_id, proposal.day) }
@@ -78,10 +90,12 @@ pub fn assess(past: History, proposal: Proposal) -> Assessment {
 
   waits = holds.waits_before(past, proposal.crop_id)
   trails = lineage.trace_plots(past.fields)
-  var findings = List<Finding>(), closed = List<Span>()
+
+  // Plots that have shared a field have many of the same spans, so each is kept only once.
+  var findings = List<Finding>(), closed = Set<Span>()
   for at, plot in proposal.plots {
     invariant every day in proposal.day..calendar.until {
-      covers(closed, day) == not can_sow(past, proposal.crop_id, proposal.plots[..at], day)
+      covers(closed.keys(), day) == not can_sow(past, proposal.crop_id, proposal.plots[..at], day)
     }
 
     all_holds = holds.on_plot(past, waits, trails, plot.id)
@@ -92,10 +106,10 @@ pub fn assess(past: History, proposal: Proposal) -> Assessment {
     findings.push(finding)
 
     // A hold that begins after the proposed day can still put off the first day that's free.
-    closed += all_holds.map(hold => hold.span).filter(span => span.until > proposal.day)
+    close_days(edit closed, all_holds, proposal.day)
   }
 
-  ready_on = spans.first_free_day(closed, Span { from: proposal.day, until: calendar.until })
+  ready_on = spans.first_free_day(closed.keys(), Span { from: proposal.day, until: calendar.until })
   Assessment { findings, ready_on }
 }
 
