@@ -1,6 +1,6 @@
 import keys
 import tasks
-import server/scenarios
+import server/scenarios { Reply }
 import ./scenes { add_four_plots, broken_rule, owner, refusal, test_keys, with_server }
 
 with scenarios
@@ -67,4 +67,39 @@ test "the database refuses to move a field's plots, or to stretch its dates" {
     expect broken_rule("update field set starts_on = '2019-01-01'") == "field_is_only_cut_short"
     expect owner().get("/fields/1").body == drawn.body
   })
+}
+
+// Postgres may read the whole farm for any one statement, when its statistics mislead it.
+test "a request's calls to the database don't grow with its fields, plots or events" {
+  expect calls_on_strips(each(5, 12)) == calls_on_strips(2)
+}
+
+// Counts the calls for each of several requests about a field that's cut into strips.
+fn calls_on_strips(count: Size) -> List<Int> {
+  var calls = List<Int>()
+  scenes.with_north_and_south(farm => {
+    plot_ids = List.filled_by(count, n => scenes.add_plot("P{n}", "1").int_at("id"))
+    strips: List<(Str, List<Int>)> = plot_ids.map(id => ("Strip", [id]))
+    whole = counted(edit calls, () => scenes.draw("Whole", plot_ids, "2020-01-01")).int_at("id")
+    split = counted(edit calls, () => scenes.redraw("2024-01-01", [whole], strips))
+    strip_ids = List.filled_by(count, at => split.int_at("fields.{at}.id"))
+    for id in strip_ids {
+      _ = scenes.treat(farm.worker, id, "clopyralid", "2026-06-01")
+    }
+
+    _ = counted(edit calls, () => scenes.redraw("2025-01-01", strip_ids, strips))
+    _ = counted(edit calls, () => scenes.ask(plot_ids, "lentils", "2027-04-15"))
+    _ = counted(edit calls, () => owner().get("/fields"))
+    _ = counted(edit calls, () => owner().get("/events"))
+  })
+
+  calls
+}
+
+fn counted(edit calls: List<Int>, send: fn() -> Reply) -> Reply {
+  before = scenarios.checkpoint().requests
+  reply = send()
+  expect reply.status() < 300
+  calls.push(scenarios.checkpoint().requests - before)
+  reply
 }
