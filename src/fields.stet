@@ -31,12 +31,12 @@ pub data Field is Row {
 
 pub Field is Json { writes_null = true }
 
+// With a join to the plots, Postgres may read every plot on the farm for each field.
 fn fields_with_plots() -> sql.Rows<Field> {
   """
     select field.*,
-      (select coalesce(sum(plot.acres), 0) from {access.field_plots()}
-        join {access.plots()} on plot.id = field_plot.plot_id
-        where field_plot.field_id = field.id) as acres,
+      (select coalesce(sum(plot.acres), 0) from {access.plots()} where plot.id = any(array(
+        select plot_id from {access.field_plots()} where field_plot.field_id = field.id))) as acres,
       array(select plot_id from {access.field_plots()}
         where field_plot.field_id = field.id order by plot_id) as plot_ids
     from {access.fields()}
@@ -55,6 +55,20 @@ fn list_fields(_: Member, filter: Filter, paging: Paging) -> Page<Field> {
 }
 
 pub fn find(edit tx: Tx, id: Int) -> Field? { tx.find<Field>(fields_with_plots(), id) }
+
+// Those of the fields that exist, in order of id. The subqueries of `fields_with_plots` suit a
+// page, but can be far slower than one join for thousands of fields.
+pub fn find_all(edit tx: Tx, ids: [Int]) -> List<Field> {
+  tx.all<Field>("""
+    select field.*, members.acres, members.plot_ids from {access.fields()}
+    join (
+      select field_id, sum(plot.acres) as acres, array_agg(plot.id order by plot.id) as plot_ids
+      from {access.field_plots()} join {access.plots()} on plot.id = field_plot.plot_id
+      where field_plot.field_id = any({ids}) group by field_id
+    ) members on members.field_id = field.id
+    order by field.id
+    """)
+}
 
 fn show_field(_: Member, edit tx: Tx, id: Int) -> Field { error.found(find(edit tx, id)) }
 
@@ -94,37 +108,45 @@ pub fn draw(
   starts_on: Date,
   retired_on: Date?,
 ) -> List<Field> {
-  drawn = outlines.map(outline => {
-    members = plots.find_all(edit tx, outline.plot_ids)
-    field_id = row.required(tx.execute_one<Int>("""
-      insert into {access.fields_for(owner)} (name, starts_on, retired_on)
-      values ({outline.name}, {starts_on}, {retired_on}) returning id
-      """))
-    _ = tx.insert_all(
-      access.field_plots_for(owner),
-      members.map(plot => FieldPlot { field_id, plot_id: plot.id.value }),
-    )
-    row.required(find(edit tx, field_id))
-  })
+  plots.check_exist(edit tx, outlines.flat_map(outline => outline.plot_ids))
 
-  refuse_partly_covered(edit tx, drawn, starts_on, retired_on)
-  drawn
+  // The ids are given out in the order of the outlines.
+  names = outlines.map(outline => outline.name)
+  ids = tx.execute_all<Int>("""
+    insert into {access.fields_for(owner)} (name, starts_on, retired_on)
+    select name, {starts_on}::date, {retired_on}::date
+    from unnest({names}::text[]) with ordinality outline (name, place) order by place
+    returning id
+    """)
+    .sorted()
+
+  var members = List<FieldPlot>()
+  for at, outline in outlines {
+    members += outline.plot_ids.map(plot_id => FieldPlot { field_id: ids[at], plot_id })
+  }
+
+  refuse_partly_covered(edit tx, members, starts_on, retired_on)
+  _ = tx.insert_all(access.field_plots_for(owner), members)
+  find_all(edit tx, ids)
 }
 
 // Rule 14. An event covers its own field's plots, even if that field has since lost the day. This
 // isn't one of the database's rules, since that would make all who record events take turns.
-fn refuse_partly_covered(edit tx: Tx, drawn: [Field], starts_on: Date, retired_on: Date?) {
-  (ids, sizes) = (drawn.map(field => field.id.value), drawn.map(field => field.plot_ids.size))
+fn refuse_partly_covered(edit tx: Tx, members: [FieldPlot], starts_on: Date, retired_on: Date?) {
+  field_ids = members.map(member => member.field_id)
+  plot_ids = members.map(member => member.plot_id)
   first_id = tx.one<Int>("""
     select event.id from {events.in_force()}
     where event.kind in ('planting', 'treatment')
       and event.date >= {starts_on} and event.date < coalesce({retired_on}::date, 'infinity')
       and event.field_id = any(array(
-        select other.field_id
-        from unnest({ids}::bigint[], {sizes}::bigint[]) drawn (id, size)
-        join {access.field_plots()} own on own.field_id = drawn.id
-        join {access.field_plots()} other on other.plot_id = own.plot_id
-        group by other.field_id, drawn.id, drawn.size having count(*) < drawn.size))
+        select field_plot.field_id
+        from (
+          select *, count(*) over (partition by id) as size
+          from unnest({field_ids}::bigint[], {plot_ids}::bigint[]) member (id, plot_id)
+        ) drawn
+        join {access.field_plots()} on field_plot.plot_id = drawn.plot_id
+        group by field_plot.field_id, drawn.id, drawn.size having count(*) < drawn.size))
     order by event.date, event.id limit 1
     """)
     else return

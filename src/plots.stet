@@ -55,9 +55,15 @@ pub fn find_all(edit tx: Tx, ids: Ids) -> List<Plot> {
   claim if succeeds { result.map(plot => plot.id.value) == ids.sorted() }
 
   found = tx.all<Plot>("select * from {access.plots()} where id = any({ids}) order by id")
-  if found.map(plot => plot.id.value) != ids.sorted() {
-    fail error.new(422, "One of those plots doesn't exist.", code: "no_such_plot")
-  }
-
+  if found.map(plot => plot.id.value) != ids.sorted() { fail no_such_plot() }
   found
+}
+
+pub fn check_exist(edit tx: Tx, ids: [Int]) {
+  count = tx.one<Int>("select count(*) from {access.plots()} where id = any({ids})")
+  if count != Set.of(ids).size { fail no_such_plot() }
+}
+
+fn no_such_plot() -> error.Error {
+  error.new(422, "One of those plots doesn't exist.", code: "no_such_plot")
 }

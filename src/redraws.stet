@@ -28,7 +28,7 @@ data Drawn is Json { fields: List<Field> }
 fn redraw(owner: Owner, edit tx: Tx, change: Redraw) -> Created<Drawn> {
   // The new fields last as long as the old ones would have. Otherwise a backdated rename would
   // vouch for later years in which the ground was off the map.
-  ends = change.retire.map(id => find_on(edit tx, id, change.date).retired_on)
+  ends = find_all_on(edit tx, change.retire, change.date).map(field => field.retired_on)
   if not change.draw.is_empty() and ends.any(end => end != ends[0]) {
     fail error.conflict(
       "Those fields already retire on different dates.",
@@ -43,9 +43,13 @@ fn redraw(owner: Owner, edit tx: Tx, change: Redraw) -> Created<Drawn> {
   Created(Drawn { fields: fields.draw(owner, edit tx, change.draw, change.date, ends[0]) })
 }
 
-fn find_on(edit tx: Tx, id: Int, date: FarmDate) -> Field {
-  field = fields.find(edit tx, id)
-    else fail error.new(422, "There's no field {id}.", code: "no_such_field")
-  field.check_on_map(date)
-  field
+fn find_all_on(edit tx: Tx, ids: Ids, date: FarmDate) -> List<Field> {
+  found = fields.find_all(edit tx, ids)
+  by_id = Map.of(found, field => (field.id.value, field))
+  for id in ids {
+    field = by_id.get(id) else fail error.new(422, "There's no field {id}.", code: "no_such_field")
+    field.check_on_map(date)
+  }
+
+  found
 }
