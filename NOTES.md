@@ -1,7 +1,7 @@
 # Notes
 
 ## Open questions
-- Should an approval be restored if its ground is no longer free? The ticket for restoring makes no exception, but that would approve a planting against rules 2, 8 or 10, as when another crop was approved there while it was void. For now those rules win: it's a 409, and the approval stays void. That goes even for one that had stopped standing before it was voided.
+None.
 
 ## Rules that must always hold
 1. Renaming, splitting or merging a field never clears a restriction.
@@ -29,14 +29,14 @@
 - A harvest also covers shared plots that already have one, and counts there if it's the earlier, or once the other is voided. To correct a harvest's date, void it and record it again.
 - Voiding a planting leaves its harvests listed, though they count for nothing. Voiding an approval leaves its sowings in force, and in its `sown_plot_ids`.
 - A planting, a treatment or a harvest is restored whatever has happened since. That includes a harvest whose planting is void or has been harvested again, and a sowing whose approval is void or whose ground is no longer clear.
-- An approval is restored only if, on its plots where no sowing names it, the ground is clear on its day and no crop stands there in its season (`not_clear`), and it upsets no other approval (`upsets_approval`). A sowing of its crop on its day is its own, and isn't held against it, but a second approval is. Its date may have passed.
+- An approval is restored only if, on its plots where no sowing names it, the ground is clear on its day and no crop stands there in its season (`not_clear`), and it upsets no other approval (`upsets_approval`). A sowing of its crop on its day is its own, and isn't held against it, but a second approval is. Its date may have passed. Otherwise it stays void, even if it had stopped standing before it was voided.
 - A harvest, or a sowing that names an approval, is checked in this order: a date in the future, the event that it names, whether the field is on the map, and then the ground.
 - Only a crop shows `season_days`, and an event shows `planting_id` or `approval_id` only if it has one.
 - A wait of 30 days from 1 June restricts 1 to 30 June. An event doesn't restrict the days before it.
 - If a crop has its own period and there's also one for every crop, both have to finish. A period of 0 days says that a treatment is safe.
 - A new or changed period applies to past events too.
 - A plot that's both under a restriction and in doubt counts as restricted.
-- An event's field has to be on the map that day, and any event but a harvest covers all of it. It stays on those plots even if a redraw is later dated before it.
+- An event's field has to be on the map that day, and any event but a harvest covers all of it. It stays on those plots even if a split or a rename is later dated before it.
 - Plantings, treatments and harvests can't be dated in the future, nor approvals in the past. A date counts as today's if it's today in any time zone, except that an approval can't be dated before a planting or a treatment that's recorded on any of its plots.
 - A sowing that names no approval is recorded whatever is on the ground. Recording a sowing doesn't approve it, or end a crop that's standing there.
 - An approved planting counts from its date, sown or not, until it's voided or a sowing names it. If the crop is sown on another day without naming it, or not at all, an owner should void the approval. Several sowings may name one approval.
@@ -46,7 +46,7 @@
 - An approval and its review speak only of the approved day, so it still stands if the field is sprayed on a later one. To sow late, ask about the new date. That holds for sown plots too, so a spraying between an early sowing and that day can stop it standing.
 - When an approval is reviewed, sowings that name it, and sowings and approvals of its crop on its day, count as the same planting, and don't restrict it. They do count toward any later `ready_on`, which supposes that only this approval is voided.
 - A redraw may drop plots, or take in ones that are in no field. Its new fields retire when the old ones would have, so those have to agree (`retirements_differ`).
-- A `partly_covered` refusal names the earliest such event on any of a redraw's new fields, and the lowest id on a tie. Each event is judged alone, so two that cover a field between them still refuse it.
+- A `partly_covered` refusal names the earliest such event on any of a redraw's new fields, and the lowest id on a tie. Each event is judged alone, so two that cover a field between them still refuse it. So does a restored one, even if the field is only being renamed.
 - To correct a field, redraw it on its first day. A plot can't be renamed or removed.
 - A crop or a treatment can't be edited, apart from a crop's season. The adviser may remove one that no event and no waiting period names, which frees its name. Approvals and voided events count as uses, and a deleted period doesn't.
 - If a removal and a first use of the name arrive together, one succeeds, and the other is refused as if it had come second.
@@ -56,4 +56,4 @@
 - When a token is ended, its requests that are still on their way get 401. One whose transaction had begun may finish, as if it had come first.
 - Plots' names are unique, and so are crops' and treatments' together, ignoring case and outer spaces. Fields may share a name.
 - Limits: a plot has up to 100,000 acres, to four decimal places; a field 10,000 plots; a redraw 1,000 new fields; a period or a season 36,500 days; a name 100 characters; a reason 1,000; a request 1 MiB.
-- There's no quota on history. A report lists the plots under each restriction and doubt, so on 10,000 plots it runs out of memory (507) at about 1,000 of those for each plot. It runs out of time (503) at about 25,000 events for each, and events after its date take up to twice as long. An approval then fails too, and fewer plots can still be asked about.
+- There's no quota on history. A report lists the plots under each restriction and doubt, so on 10,000 plots it runs out of memory (507) at about 1,000 of those for each plot. It runs out of time (503) at about 25,000 events for each, and events after its date take up to twice as long. An approval then fails too, with a 500 if it's out of memory. Fewer plots can still be asked about.

@@ -154,6 +154,8 @@ The numbers are those of the rules in NOTES.md. A proof starts from the history 
 - Redrawing fields drops or shortens no wait, and a standing crop keeps its exact dates (1, 11). The proof takes it that a redraw only changes fields' dates and adds fields with no events. The compiler and the database hold it to that, as below.
 - A restriction on a plot is shortened only by a harvest or a sowing that names its event and covers that plot (7).
 
+**Proved of acres:** given the same history, other acres for the same plots change no plot's state, and not `ready_on` (15).
+
 **Proved of an approval,** by what's read in the transaction that saves or restores it:
 - It's only saved if each of its field's plots is clear for that crop on that day (2, 8). No recorded planting or treatment there, of any date, has a wait left to run. No other crop stands there, or is approved to, on its day or in its season (10). Its own wait reaches no other approval that's still unsown there.
 - It's refused as `not_ready` only if some plot isn't clear.
@@ -171,6 +173,7 @@ That's only so at the time. Recording, voiding or restoring another event, or ch
 - The redraw route adds no event, voids none and changes no period or season (1, 11).
 - Only the owner's void route voids an event, only the adviser's two routes for periods change one, and only the route for seasons sets one (7). So removing a name does none of those (9), though the database drops a removed crop's season.
 - Only the owner's restore route restores an event, and it adds no event and voids none (13).
+- Correcting acres changes no field, event, name, period or season (15).
 - A field gets plots only in the function that draws it.
 - A signed-in route takes one of that file's callers.
 
@@ -183,9 +186,10 @@ That's only so at the time. Recording, voiding or restoring another event, or ch
 - A report's `restrictions`, `doubts` and `layouts`, and its JSON.
 - The rest of a review: that it reads all of the approval's plots, that a treatment without advice stops it standing, and that a good approval does stand, even once it's sown.
 - That a valid request is accepted, and that a wrong harvest or `approval_id` is refused.
+- That a partly covered field is refused (14), and that a plot lists just the events that cover it (16).
 - The report that comes with a refused sowing.
 - Signing in, roles, races and retries, and that a write is refused if its token ended while it was on its way.
 
-The first five are compared with a plain diary that shares no code with the service. It follows random runs of fields, redraws (backdated ones too), plantings, treatments, approvals, sowings that name them, harvests, voids, restores, changed seasons, changed or deleted periods, and added or removed names. It predicts which requests are refused, and every part of each report apart from the names of fields and the details of an event beyond its id and date. Its runs are too short for the 30-day limit, which has a test of its own.
+The first six are compared with a plain diary that shares no code with the service. It follows random runs of fields, redraws (backdated ones too), plantings, treatments, approvals, sowings that name them, harvests, voids, restores, corrected acres, changed seasons, changed or deleted periods, and added or removed names. It predicts which requests are refused, each plot's list of events, and every part of each report apart from the names of fields and the details of an event beyond its id and date. Its runs are too short for the 30-day limit, which has a test of its own.
 
-A script runs a field of 10,000 plots with 40 years of history, on which a report has taken up to two seconds. It prints the times, and sets no limit on them. slow/many_layouts.py adds 12,000 fields to that history, and slow/many_harvests.py 1,000 harvests. Those are run by hand.
+A script runs a field of 10,000 plots with 40 years of history, on which a report has taken up to two seconds. It prints the times, and sets no limit on them. Another asks about days before, among and after 1,800 treatments of such a field. slow/many_layouts.py adds 12,000 fields to the first history, and slow/many_harvests.py 1,000 harvests. slow/many_plots.py expects a redraw of 1,000 strips to take under 5 s on a farm of 200,000 plots. Those three are run by hand.
