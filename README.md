@@ -173,7 +173,7 @@ That's only so at the time. Recording, voiding or restoring another event, or ch
 - The redraw route adds no event, voids none and changes no period or season (1, 11).
 - Only the owner's void route voids an event, only the adviser's two routes for periods change one, and only the route for seasons sets one (7). So removing a name does none of those (9), though the database drops a removed crop's season.
 - Only the owner's restore route restores an event, and it adds no event and voids none (13).
-- Correcting acres changes no field, event, name, period or season (15).
+- The route for acres writes no field, event, name, period or season (15).
 - A field gets plots only in the function that draws it.
 - A signed-in route takes one of that file's callers.
 
