@@ -85,7 +85,7 @@ A voided harvest or planting counts for nothing.
 
 An owner can void any event that was a mistake, and restore it if the void was. A restored event keeps its id, date, field and author, and counts as if it had never been voided. So a planting gets back those of its harvests that aren't void. It shows a `restore_reason` in place of its `void_reason`. This can be done any number of times: only the latest reason is shown, and the others stay in the database.
 
-**An approval is only restored if its ground is still free,** since nothing kept that for it while it was void. This goes by its plots where no sowing names it, and a sowing of its crop on its day isn't held against it.
+**An approval is only restored if its ground is still free,** since nothing kept that for it while it was void. This goes by its plots where no sowing names it. A sowing of its crop on its day isn't held against it, but a second approval is. Its date may have passed. If it's refused it stays void, even if it had stopped standing before it was voided.
 
 - It's a 409 `not_clear` if a plot is restricted or unknown on the approved day, or another crop stands there in its season. `GET /events` lists what has been recorded or approved since.
 - It's a 409 `upsets_approval` if its season or wait would reach another approval.
@@ -101,7 +101,7 @@ Nothing is recorded for a day when a plot was in no field, so it's unknown on th
 - If it's complete, that day matters only for the longest period before the crop.
 - A period from harvest is as long as its days plus the earlier crop's season. Seasons add no other doubt, so a crop that an earlier tenant left standing isn't allowed for.
 
-This goes for reports, approvals and reviews, however old the approval. Adding a treatment to the list can therefore hold up new ground until the adviser gives it a period, or removes it.
+This goes for reports, approvals and reviews, however old the approval. Adding a treatment to the list can therefore hold up new ground until the adviser gives it a period, or removes it. That ends a doubt, and not a restriction.
 
 **The rule has a limit: nothing can tell what such ground has really had.** It can be called clear while something that lasts longer than those days is still in the soil. And complete advice only covers the treatments on the farm's list, and not others that an earlier tenant may have used.
 
@@ -136,7 +136,13 @@ Send a bearer token. Every role may read the farm's records and ask for reports.
 | `POST`, `DELETE /accounts/:id/token` | owner | Each ends the account's last token, and `POST` always issues a new one. Account 1's is `ADMIN_TOKEN`, so both are a 409 there: restart with another |
 | `GET /healthz` | no token | It says that the process is up, even if the database isn't |
 
-NOTES.md has the finer rules and the limits.
+NOTES.md has the finer rules.
+
+## Limits
+
+- **Nobody is told when an approval stops standing.** A treatment or new advice is accepted after an approval, so read its review before sowing.
+- **Sizes.** A plot has up to 100,000 acres, to four decimal places. A field has up to 10,000 plots, and a redraw 1,000 new fields. A period or a season lasts up to 36,500 days. A name has up to 100 characters, a reason 1,000, and a request 1 MiB.
+- **A report can be too large.** There's no quota on history. A report lists the plots under each restriction and doubt, so on 10,000 plots it runs out of memory (507) at about 1,000 of those for each plot. It runs out of time (503) at about 25,000 events for each, and events after its date take up to twice as long. An approval then fails too, with a 500 if it's out of memory. Fewer plots can still be asked about.
 
 ## What's proved, and what's tested
 
@@ -147,19 +153,19 @@ The numbers are those of the rules in NOTES.md. A proof starts from the history 
 - A plot is clear exactly when it isn't restricted and no records or advice are missing (4). The report says `is_ready` exactly when every plot is clear.
 - The clear, restricted and unknown acres are those of the plots in each state, and add up exactly to the area of all the plots (3).
 - Every plot is clear on `ready_on`, and on no earlier day from the proposed date on. If that's null, no date will do (5).
-- While a crop's advice is incomplete, a plot is only called clear or ready on a day if it was in a field on each of the 730 days that end then (8). And if it's called clear, no treatment on the farm's list could be holding the crop back from one of those days that has no records.
+- While a crop's advice is incomplete, a plot is only called clear or ready on a day if it was in a field on each of the 730 days that end then (4). And if it's called clear, no treatment on the farm's list could be holding the crop back from one of those days that has no records.
 - For each plot, every running wait, standing crop, treatment without advice and recent gap in the records is found, and nothing else is blamed. Each has the right event or the whole gap, and ends on the right day. Gathering them into `restrictions` and `doubts` is only tested.
 
 **Proved of restrictions,** while the periods and seasons stay the same and nothing is voided:
-- Redrawing fields drops or shortens no wait, and a standing crop keeps its exact dates (1, 11). The proof takes it that a redraw only changes fields' dates and adds fields with no events. The compiler and the database hold it to that, as below.
+- Redrawing fields drops or shortens no wait, and a standing crop keeps its exact dates (1). The proof takes it that a redraw only changes fields' dates and adds fields with no events. The compiler and the database hold it to that, as below.
 - A restriction on a plot is shortened only by a harvest or a sowing that names its event and covers that plot (7).
 
-**Proved of acres:** given the same history, other acres for the same plots change no plot's state, and not `ready_on` (15).
+**Proved of acres:** given the same history, other acres for the same plots change no plot's state, and not `ready_on` (11).
 
 **Proved of an approval,** by what's read in the transaction that saves or restores it:
-- It's only saved if each of its field's plots is clear for that crop on that day (2, 8). No recorded planting or treatment there, of any date, has a wait left to run. No other crop stands there, or is approved to, on its day or in its season (10). Its own wait reaches no other approval that's still unsown there.
+- It's only saved if each of its field's plots is clear for that crop on that day (2, 4). No recorded planting or treatment there, of any date, has a wait left to run. No other crop stands there, or is approved to, on its day or in its season (8). Its own wait reaches no other approval that's still unsown there.
 - It's refused as `not_ready` only if some plot isn't clear.
-- It's only restored if each of its unsown plots is clear on its day, no other crop stands there in its season, and it holds back no other approval there (2, 8, 10). A sowing of its crop on its day isn't held against it.
+- It's only restored if each of its unsown plots is clear on its day, no other crop stands there in its season, and it holds back no other approval there (2, 4, 8). A sowing of its crop on its day isn't held against it.
 - A sowing that names it is only saved if each plot of the sown field is clear on the sowing's date, leaving out just that approval.
 
 That's only so at the time. Recording, voiding or restoring another event, or changing the advice, can make an approval clash later, and isn't refused for that.
@@ -167,26 +173,26 @@ That's only so at the time. Recording, voiding or restoring another event, or ch
 **Proved of an approval's review,** for the plots that it reads:
 - It only `still_stands` if the approval isn't void and `ready_on` is the approved day.
 - On `ready_on`, no wait is running and no crop stands, apart from the approved planting itself. NOTES.md says which records count as that planting.
-- Its report keeps rule 8.
+- Its report keeps the rule of 730 days (4).
 
 **Checked by the compiler,** which takes each function in src/access.stet to be the only way to write to its table:
-- The redraw route adds no event, voids none and changes no period or season (1, 11).
-- Only the owner's void route voids an event, only the adviser's two routes for periods change one, and only the route for seasons sets one (7). So removing a name does none of those (9), though the database drops a removed crop's season.
-- Only the owner's restore route restores an event, and it adds no event and voids none (13).
-- The route for acres writes no field, event, name, period or season (15).
+- The redraw route adds no event, voids none and changes no period or season (1).
+- Only the owner's void route voids an event, only the adviser's two routes for periods change one, and only the route for seasons sets one (7). So removing a name does none of those (7), though the database drops a removed crop's season.
+- Only the owner's restore route restores an event, and it adds no event and voids none (9).
+- The route for acres writes no field, event, name, period or season (11).
 - A field gets plots only in the function that draws it.
 - A signed-in route takes one of that file's callers.
 
 **Checked at run time:**
-- By the database, on every write: no plot is in two fields on one day (6), no field loses a plot or gains a day, no event, void or restore is changed or deleted (1, 7, 13), an event's voids and restores take turns, no crop or treatment is changed, or removed while an event or a period names it (9), a harvest names a planting of its crop that's no later, a sowing names only an approval of its crop, and the admin's account isn't changed.
+- By the database, on every write: no plot is in two fields on one day (6), no field loses a plot or gains a day, no event, void or restore is changed or deleted (1, 7, 9), an event's voids and restores take turns, no crop or treatment is changed, or removed while an event or a period names it (7), a harvest names a planting of its crop that's no later, a sowing names only an approval of its crop, and the admin's account isn't changed.
 - On every report and approval: the plots that were read are exactly those that were asked for.
 
 **Only tested:**
-- All the SQL, and turning its rows into a history. That covers saving records, finding a crop by its name, listing a field's plots or an approval's unsown ones, and reading events, periods, seasons and treatments. It also decides which events are void. So it's only tested that a restored event counts as it did (12), and that no other comes back with it (13).
+- All the SQL, and turning its rows into a history. That covers saving records, finding a crop by its name, listing a field's plots or an approval's unsown ones, and reading events, periods, seasons and treatments. It also decides which events are void. So it's only tested that a restored event counts as it did (9), and that no other comes back with it (9).
 - A report's `restrictions`, `doubts` and `layouts`, and its JSON.
 - The rest of a review: that it reads all of the approval's plots, that a treatment without advice stops it standing, and that a good approval does stand, even once it's sown.
 - That a valid request is accepted, and that a wrong harvest or `approval_id` is refused.
-- That a partly covered field is refused (14), and that a plot lists just the events that cover it (16).
+- That a partly covered field is refused (10), and that a plot lists just the events that cover it (12).
 - The report that comes with a refused sowing.
 - Signing in, roles, races and retries, and that a write is refused if its token ended while it was on its way.
 

@@ -120,7 +120,7 @@ fn review(_: Member, edit tx: Tx, id: Int) -> Review {
     }
   }
 
-  // Rule 8 holds for a review too, however old the approval.
+  // Rule 4 holds for a review too, however old the approval.
   claim if succeeds {
     any subjects.named(_, name, _) returned crop {
       name == result.approval.name and any ground.load(_, _) returned loaded {

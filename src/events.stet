@@ -103,7 +103,7 @@ fn list_events(_: Member, filter: Filter, paging: Paging) -> Page<Event> {
   db.page<Event>(rows, "date, id", paging.page())
 }
 
-// Rule 16. A harvest covers just those of its field's plots that its planting did.
+// Rule 12. A harvest covers just those of its field's plots that its planting did.
 fn covering(take rows: sql.Rows<Event>, plot_id: Int) -> sql.Rows<Event> {
   rows
     .where(

@@ -130,7 +130,7 @@ pub fn draw(
   find_all(edit tx, ids)
 }
 
-// Rule 14. An event covers its own field's plots, even if that field has since lost the day. This
+// Rule 10. An event covers its own field's plots, even if that field has since lost the day. This
 // isn't one of the database's rules, since that would make all who record events take turns.
 fn refuse_partly_covered(edit tx: Tx, members: [FieldPlot], starts_on: Date, retired_on: Date?) {
   field_ids = members.map(member => member.field_id)

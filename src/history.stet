@@ -368,7 +368,7 @@ pub spec fn is_clear_but_for(
   }
 }
 
-// Rule 8, which has to hold wherever a plot is called clear.
+// The 730 days of rule 4, which a plot needs wherever it's called clear.
 pub spec fn has_enough_records(history: History, crop_id: Int, plot_id: Int, day: Int) -> Bool {
   opaque
   has_complete_advice(history, crop_id)
@@ -407,7 +407,7 @@ pub spec fn is_harmless(history: History, crop_id: Int, plot_id: Int, day: Int) 
   }
 }
 
-// Rule 10. No crop stands on the plot, or is approved to, on this one's day or in its season.
+// Rule 8. No crop stands on the plot, or is approved to, on this one's day or in its season.
 pub spec fn has_room(history: History, crop_id: Int, plot_id: Int, day: Int) -> Bool {
   every field in history.fields {
     every other in field.events {
@@ -420,7 +420,7 @@ pub spec fn has_room(history: History, crop_id: Int, plot_id: Int, day: Int) -> 
   }
 }
 
-// Rules 2, 8 and 10, for an approval that's restored. Apart from a sowing of its crop on its day,
+// Rules 2, 4 and 8, for an approval that's restored. Apart from a sowing of its crop on its day,
 // nothing holds it back or stands in its season, and it holds back no other approval.
 pub spec fn is_still_free(history: History, crop_id: Int, plot_id: Int, day: Int) -> Bool {
   opaque

@@ -25,7 +25,7 @@ import ./reports
 import ./restores
 import ./subjects
 
-// Rules 2, 8 and 10: no route saves an approval unless, by the history that it read in the same
+// Rules 2, 4 and 8: no route saves an approval unless, by the history that it read in the same
 // transaction, every plot of the field is clear for that crop on that day.
 claim before events.add(_, _, kind, field, crop, date, _, _) inside db.change {
   if kind == :approval {
@@ -84,7 +84,7 @@ claim before events.restore(_, _, event, _) inside db.change {
 
 claim never uses access.restores_for except [events.restore]
 
-// Rules 7 and 13: only the void route voids an event, only the restore route restores one, and only
+// Rules 7 and 9: only the void route voids an event, only the restore route restores one, and only
 // the adviser's routes for them change a period or a season. Each of these functions claims which
 // routes it adds.
 claim never uses access.voids_for except [events.add_void_route]

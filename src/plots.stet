@@ -12,7 +12,7 @@ import ./inputs { Ids, Name, Paging }
 import ./readiness { PlotAcres }
 
 pub fn add_routes(edit router: http.Router<Bearer>) {
-  // Rule 15: correcting acres changes nothing that a history is read from. Main's claims rule out
+  // Rule 11: correcting acres changes nothing that a history is read from. Main's claims rule out
   // the other tables.
   claim never uses access.fields_for
   claim never uses access.events_for

@@ -205,7 +205,7 @@ pub proof fn areas_add_up_to_the_field(past: History, proposal: Proposal) {
     == proposal.plots.sum(plot => plot.acres.units)
 }
 
-// Rule 15. A history has no acres in it, so correcting some changes only the proposal's plots.
+// Rule 11. A history has no acres in it, so correcting some changes only the proposal's plots.
 pub proof fn acres_decide_nothing(past: History, first: Proposal, second: Proposal) {
   require first.crop_id == second.crop_id and first.day == second.day
   require first.plots.map(plot => plot.id) == second.plots.map(plot => plot.id)
@@ -238,8 +238,8 @@ pub proof fn missing_records_hide_no_treatment(
   }
 }
 
-// A redraw ends some fields and adds others. So this lets any field's dates change, and any fields
-// be added, which covers any number of renames, splits and merges. The plot may have other
+// Rule 1. A redraw ends some fields and adds others. So this lets any field's dates change, and any
+// fields be added, which covers any number of renames, splits and merges. The plot may have other
 // neighbors in the second proposal, and so in the history that's read for it.
 pub proof fn redrawing_clears_nothing(
   before: History,
@@ -286,7 +286,7 @@ pub proof fn redrawing_clears_nothing(
     }
   }
 
-  // Rule 11: a standing crop keeps its very dates.
+  // And a standing crop keeps its very dates.
   claim every hold in was.holds {
     if hold.cause is :growing(_) { now.holds.has(hold) }
   }

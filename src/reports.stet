@@ -138,7 +138,7 @@ pub spec fn dates_rightly(
     and every sooner in day..first { not can_sow(past, crop_id, plots, sooner) }
 }
 
-// Rule 8, on the proposed day and on the first date.
+// The 730 days of rule 4, on the proposed day and on the first date.
 pub spec fn rests_on_records(
   report: Report,
   past: History,

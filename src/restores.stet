@@ -14,7 +14,7 @@ import ./readiness { Proposal }
 import ./subjects
 
 pub fn add_routes(edit router: http.Router<Bearer>) {
-  // Rule 13: only an owner restores an event, and that adds no event and voids none.
+  // Rule 9: only an owner restores an event, and that adds no event and voids none.
   claim before http.Router.adds(_, route, _) {
     route.text == "POST /events/:id/restore" and route.entry is :staff
   }
@@ -37,7 +37,7 @@ fn restore_event(owner: Owner, edit tx: Tx, id: Int, restoring: Restoring) -> Ev
   events.restore(owner, edit tx, event, restoring.reason)
 }
 
-// Rules 2, 8 and 10. Other events only record what was done, but this one approves a planting, and
+// Rules 2, 4 and 8. Other events only record what was done, but this one approves a planting, and
 // nothing kept its ground for it while it was void.
 fn check_ground(edit tx: Tx, approval: Event) {
   plot_ids = unsown_plots(edit tx, approval)

@@ -358,7 +358,7 @@ fn Season.ask_about_field(edit self, day: Int) {
   }
 }
 
-// Rule 16. Void events are listed too.
+// Rule 12. Void events are listed too.
 fn Season.check_lists(self) {
   in_order = @diary.entries.sorted_by(entry => (entry.day, entry.id))
   for plot_id in all_plots {
