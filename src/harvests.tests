@@ -51,6 +51,17 @@ test "a harvest needs a farmer, a day that has come, and a field that has the cr
   })
 }
 
+test "a harvest's date is checked first, and then its planting, the map and the ground" {
+  scenes.with_north_and_south(farm => {
+    id = plant(farm.worker, 1, "wheat", "2025-09-20").int_at("id")
+    expect scenes.redraw("2026-01-01", [2], []).status() == 201
+    expect refusal(harvest(farm.worker, 2, 99, "2099-01-01")) == "422 date_in_future"
+    expect refusal(harvest(farm.worker, 2, 99, "2026-07-05")) == "422 wrong_planting"
+    expect refusal(harvest(farm.worker, 2, id, "2026-07-05")) == "409 field_not_on_map"
+    expect refusal(harvest(farm.worker, 2, id, "2025-12-31")) == "409 nothing_to_harvest"
+  })
+}
+
 test "a harvest names a planting that's in force, and no later than itself" {
   with_standing_wheat(farm => {
     expect refusal(harvest(farm.worker, 1, sown_wheat, "2025-09-19")) == "422 wrong_planting"
@@ -76,6 +87,18 @@ test "a harvest leaves another sowing of its crop standing, and can be redone on
 
     _ = scenes.void(owner(), id)
     expect harvest(farm.worker, 1, sown_wheat, "2026-07-02").status() == 201
+  })
+}
+
+test "a harvest after the season's end makes the crop stand until then" {
+  scenes.with_north_and_south(farm => {
+    id = plant(farm.worker, 1, "lentils", "2026-04-20").int_at("id")
+    expect ask([1], "canola", "2026-06-01").json_at("plot_ids.clear") == "[1]"
+
+    expect harvest(farm.worker, 1, id, "2026-08-10").status() == 201
+    report = ask([1], "canola", "2026-06-01")
+    expect restrictions(report) == ["growing 1 on [1] until 2026-08-10"]
+    expect report.text_at("ready_on") == "2026-08-10"
   })
 }
 

@@ -87,6 +87,27 @@ test "a sowing takes its approval's place on the plots that they share, until it
   })
 }
 
+test "a late sowing may overtake the next approval, and outlasts the void of its own" {
+  scenes.with_north_and_south(farm => {
+    canola = plan(farm.worker, 1, "canola", "2027-03-01").int_at("id")
+    lentils = plan(farm.worker, 1, "lentils", "2027-06-19").int_at("id")
+    scenarios.move_clock(24h)
+    sown = plant(farm.worker, 1, "canola", "2027-03-02", canola)
+    expect sown.status() == 201
+    expect owner().get("/approvals/{canola}").json_at("still_stands") == "true"
+
+    overtaken = owner().get("/approvals/{lentils}")
+    expect overtaken.json_at("still_stands") == "false"
+    expect overtaken.text_at("report.ready_on") == "2027-06-20"
+
+    expect scenes.void(owner(), canola).status() == 200
+    voided = owner().get("/approvals/{canola}")
+    expect voided.json_at("still_stands") == "false" and voided.json_at("sown_plot_ids") == "[1]"
+    expect restrictions(ask([1], "lentils", "2027-06-19"))
+      == ["growing {sown.int_at("id")} on [1] until 2027-06-20"]
+  })
+}
+
 test "an approval can be upset only where it hasn't been sown" {
   with_standing_wheat(farm => {
     id = plan(farm.worker, 1, "canola", "2027-03-03").int_at("id")

@@ -50,6 +50,20 @@ test "a redraw that's refused changes nothing" {
   })
 }
 
+test "a redraw takes up to 1,000 new fields, and returns them in the order that they were sent" {
+  with_north_and_south(_ => {
+    too_many = List.filled<(Str, List<Int>)>(1_001, ("Strip", [1]))
+    expect scenes.redraw("2026-01-01", [1, 2], too_many).status() == 400
+
+    drawn = scenes.redraw("2026-01-01", [1, 2], [("Strip", [3, 2]), ("Strip", [1])])
+    expect drawn.status() == 201 and drawn.int_at("fields.size") == 2
+    for at, (plot_ids, acres) in [("[2,3]", "80.0000"), ("[1]", "100.0000")] {
+      expect drawn.json_at("fields.{at}.plot_ids") == plot_ids
+      expect drawn.json_at("fields.{at}.acres") == acres
+    }
+  })
+}
+
 test "a backdated redraw doesn't bring retired ground back" {
   with_two_fields(() => {
     _ = scenes.redraw("2025-01-01", [1], [])

@@ -127,6 +127,34 @@ test "a farm with no treatments and no periods has no advice for its new ground"
   })
 }
 
+test "a plot that's both waiting and in doubt is restricted, and the report lists both" {
+  scenes.with_north_and_south(farm => {
+    field_id = scenes.draw("New", [3], "2026-12-01").int_at("id")
+    _ = treat(farm.worker, field_id, "clopyralid", "2027-01-04")
+
+    report = ask([3], "lentils", "2027-04-15")
+    expect report.json_at("acres")
+      == `{"total":20.0000,"clear":0.0000,"restricted":20.0000,"unknown":0.0000}`
+    expect scenes.restrictions(report) == ["waiting 1 on [3] until 2028-06-27"]
+    expect report.int_at("doubts.size") == 1 and report.text_at("doubts.0.reason") == "no_records"
+    expect report.text_at("doubts.0.clears_on") == "2028-05-23"
+    expect report.text_at("ready_on") == "2028-06-27"
+  })
+}
+
+test "two months off the map make a plot unknown, for as long as the crop's longest wait" {
+  scenes.with_north_and_south(_ => {
+    expect scenes.redraw("2026-01-01", [1], []).status() == 201
+    expect scenes.draw("Again", [1], "2026-03-01").status() == 201
+
+    report = ask([1], "lentils", "2027-04-15")
+    expect report.json_at("acres.unknown") == "100.0000" and report.int_at("doubts.size") == 1
+    expect report.json_at("doubts.0.gap") == `{"first_day":"2026-01-01","last_day":"2026-02-28"}`
+    expect report.text_at("ready_on") == "2027-08-22"
+    expect ask([1], "canola", "2027-04-15").json_at("plot_ids.clear") == "[1]"
+  })
+}
+
 test "a field that was withdrawn on its first day doesn't end a gap in the records" {
   with_farm(_ => {
     _ = scenes.add_plot("Bought", "10")
