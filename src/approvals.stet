@@ -7,6 +7,7 @@ import server/db { Tx }
 import server/http
 import server/verbs { Verbs }
 import ./access { Bearer, Farmer, Member }
+import ./clashes
 import ./events { Event }
 import ./fields
 import ./ground
@@ -67,7 +68,7 @@ fn approve(farmer: Farmer, edit tx: Tx, id: Int, planned: Plan) -> Decision {
 }
 
 pub fn refuse_upset(proposal: Proposal, past: History) {
-  if proposal.first_upset(past) is some(other) {
+  if clashes.first_upset(proposal, past) is some(other) {
     fail error.conflict(
       "Its wait would still be running on the day of approval {other.id}.",
       code: "upsets_approval",

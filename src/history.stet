@@ -3,6 +3,7 @@
 import json { Json }
 import sql { Row }
 import time { DayNumber }
+import ./approval_rules { is_free, is_in_the_way, is_still_free }
 import ./spans { Span }
 
 pub const max_wait = 36_500
@@ -373,113 +374,4 @@ pub spec fn has_enough_records(history: History, crop_id: Int, plot_id: Int, day
   opaque
   has_complete_advice(history, crop_id)
     or every earlier in (day - 729)..=day { is_recorded(history.fields, plot_id, earlier) }
-}
-
-// A new planting of `sown_id` on the day `sown` would keep the crop `crop_id` off its plots on
-// `day`.
-pub spec fn keeps_off(history: History, sown_id: Int, sown: Int, crop_id: Int, day: Int) -> Bool {
-  end = sown + history.season_of(sown_id)
-  sown <= day < end or any period in history.periods {
-    period.after_id == sown_id
-      and protects(period, crop_id)
-      and sown <= day < over_on(period, sown, end)
-  }
-}
-
-// The harm that an approval must never do. No work on the plot, whatever its date, has a wait left
-// to run, and the crop's own wait doesn't reach a planting that's already approved there.
-pub spec fn is_harmless(history: History, crop_id: Int, plot_id: Int, day: Int) -> Bool {
-  every field in history.fields {
-    every event in field.events {
-      every period in history.periods {
-        harms_this = not event.is_approval
-          and period.after_id == event.subject_id
-          and protects(period, crop_id)
-          and day < over_on(period, event.day, end_of(history, event, plot_id))
-        harms_other = event.is_approval
-          and counts_on(history, event, plot_id)
-          and period.after_id == crop_id
-          and protects(period, event.subject_id)
-          and day <= event.day < over_on(period, day, day + history.season_of(crop_id))
-        not (field.plot_ids.has(plot_id) and (harms_this or harms_other))
-      }
-    }
-  }
-}
-
-// Rule 8. No crop stands on the plot, or is approved to, on this one's day or in its season.
-pub spec fn has_room(history: History, crop_id: Int, plot_id: Int, day: Int) -> Bool {
-  every field in history.fields {
-    every other in field.events {
-      every taken in other.day..end_of(history, other, plot_id) {
-        if field.plot_ids.has(plot_id) and counts_on(history, other, plot_id) {
-          taken != day and not (day <= taken < day + history.season_of(crop_id))
-        }
-      }
-    }
-  }
-}
-
-// Rules 2, 4 and 8, for an approval that's restored. Apart from a sowing of its crop on its day,
-// nothing holds it back or stands in its season, and it holds back no other approval.
-pub spec fn is_still_free(history: History, crop_id: Int, plot_id: Int, day: Int) -> Bool {
-  opaque
-  has_enough_records(history, crop_id, plot_id, day)
-    and not lacks_records(history, crop_id, plot_id, day)
-    and every field in history.fields {
-      every other in field.events {
-        is_own = not other.is_approval and other.subject_id == crop_id and other.day == day
-        if field.plot_ids.has(plot_id) and not is_own {
-          not is_in_the_way(history, other, crop_id, plot_id, day)
-        }
-      }
-    }
-}
-
-// The same, with no sowing left out.
-pub spec fn is_free(history: History, crop_id: Int, plot_id: Int, day: Int) -> Bool {
-  has_enough_records(history, crop_id, plot_id, day)
-    and not lacks_records(history, crop_id, plot_id, day)
-    and every field in history.fields {
-      every other in field.events {
-        not (field.plot_ids.has(plot_id) and is_in_the_way(history, other, crop_id, plot_id, day))
-      }
-    }
-}
-
-pub spec fn is_in_the_way(
-  history: History,
-  other: Event,
-  crop_id: Int,
-  plot_id: Int,
-  day: Int,
-) -> Bool {
-  opaque
-  is_upset = other.is_approval and keeps_off(history, crop_id, day, other.subject_id, other.day)
-  holds_back(history, other, crop_id, plot_id, day)
-    or needs_advice(history, other, crop_id, plot_id, day)
-    or stands_during(history, other, crop_id, plot_id, day)
-    or (is_upset and counts_on(history, other, plot_id))
-}
-
-// The other crop stands on the plot, or is approved to, on this one's day or in its season.
-pub spec fn stands_during(
-  history: History,
-  other: Event,
-  crop_id: Int,
-  plot_id: Int,
-  day: Int,
-) -> Bool {
-  opaque
-  counts_on(history, other, plot_id) and any taken in other.day..end_of(history, other, plot_id) {
-    taken == day or day <= taken < day + history.season_of(crop_id)
-  }
-}
-
-pub spec fn meets_no_crop(history: History, crop_id: Int, plot_id: Int, day: Int) -> Bool {
-  every field in history.fields {
-    every other in field.events {
-      not (field.plot_ids.has(plot_id) and stands_during(history, other, crop_id, plot_id, day))
-    }
-  }
 }

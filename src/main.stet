@@ -10,6 +10,7 @@ import server/db { Db, Tx }
 import server/http
 import ./access { Bearer, Role }
 import ./accounts
+import ./approval_rules
 import ./approvals
 import ./database
 import ./events
@@ -33,8 +34,8 @@ claim before events.add(_, _, kind, field, crop, date, _, _) inside db.change {
       plot_ids == field.plot_ids and every plot_id in field.plot_ids {
         history.is_clear(land.history, crop.id.value, plot_id, date.day_number())
           and history.has_enough_records(land.history, crop.id.value, plot_id, date.day_number())
-          and history.has_room(land.history, crop.id.value, plot_id, date.day_number())
-          and history.is_harmless(land.history, crop.id.value, plot_id, date.day_number())
+          and approval_rules.has_room(land.history, crop.id.value, plot_id, date.day_number())
+          and approval_rules.is_harmless(land.history, crop.id.value, plot_id, date.day_number())
       }
     }
   }
@@ -69,7 +70,7 @@ claim before events.restore(_, _, event, _) inside db.change {
         any subjects.named(_, name, _) returned crop {
           name == event.name and any ground.load(_, plot_ids) returned land {
             plot_ids == unsown
-              and history.is_still_free(
+              and approval_rules.is_still_free(
                 land.history,
                 crop.id.value,
                 plot_id,

@@ -117,64 +117,6 @@ pub fn assess(past: History, proposal: Proposal) -> Assessment {
 
 pub fn Assessment.is_ready(self) -> Bool { @findings.all(finding => finding.standing == :clear) }
 
-// The earliest approval in the history that would have to wait for this planting, on a plot where
-// it hasn't been sown.
-pub fn Proposal.first_upset(self, past: History) -> history.Event? {
-  claim (result is none) == every field in past.fields {
-    every event in field.events {
-      every plot_id in field.plot_ids {
-        not (event.is_approval
-          and history.counts_on(past, event, plot_id)
-          and history.keeps_off(past, @crop_id, @day, event.subject_id, event.day))
-      }
-    }
-  }
-
-  upset = past.fields.flat_map(field => field.events.filter(event => {
-    event.is_approval
-      and @would_restrict(event.subject_id, event.day, past)
-      and not past.sown_plots(event.id).has_all(field.plot_ids)
-  }))
-
-  upset.min_by(approval => (approval.day, approval.id))
-}
-
-// Whether sowing this would keep the crop `crop_id` off its plots on `day`.
-fn Proposal.would_restrict(self, crop_id: Int, day: DayNumber, past: History) -> Bool {
-  claim result == history.keeps_off(past, @crop_id, @day, crop_id, day)
-
-  end = @day + past.season_of(@crop_id)
-  waits = holds.waits_before(past, crop_id)
-  @day <= day and (day < end or (waits.until(@crop_id, @day, end) is some(until) and day < until))
-}
-
-// Whether each plot is free of other crops on the proposed day, and through this one's season.
-pub fn Proposal.has_room(self, past: History) -> Bool {
-  claim result == every plot in @plots { history.meets_no_crop(past, @crop_id, plot.id, @day) }
-
-  trails = lineage.trace_plots(past.fields)
-  @plots.all(plot => @has_room_on(plot.id, past, trails))
-}
-
-fn Proposal.has_room_on(self, plot_id: Int, past: History, trails: Trails) -> Bool {
-  proved require trails.stands_for(past.fields)
-  claim result == history.meets_no_crop(past, @crop_id, plot_id, @day)
-
-  ends = endings.on_plot(past, trails, plot_id)
-  trails.of(plot_id).all(at => past.fields[at].events.all(other => not @meets(other, past, ends)))
-}
-
-// Whether the other crop stands on the plot on the proposed day, or in this one's season.
-fn Proposal.meets(self, other: history.Event, past: History, ends: Endings) -> Bool {
-  proved require ends.stands_for(past)
-  claim result == history.stands_during(past, other, @crop_id, ends.plot_id, @day)
-
-  first_shared = max(@day, other.day)
-  ends.counts(other)
-    and first_shared < ends.end_of(other, past)
-    and (first_shared == @day or first_shared < @day + past.season_of(@crop_id))
-}
-
 pub data Areas { total: Acres, clear: Acres, restricted: Acres, unknown: Acres }
 
 pub spec fn acres_that_are(standing: Standing, findings: [Finding]) -> Int {

@@ -5,7 +5,9 @@ import server/db { Tx }
 import server/http
 import server/verbs { Verbs }
 import ./access { Bearer, Owner }
+import ./approval_rules
 import ./approvals
+import ./clashes
 import ./events { Event }
 import ./ground
 import ./history { History }
@@ -53,7 +55,7 @@ fn check_ground(edit tx: Tx, approval: Event) {
 fn check_free(proposal: Proposal, past: History) {
   claim if succeeds {
     every plot in proposal.plots {
-      history.is_still_free(past, proposal.crop_id, plot.id, proposal.day)
+      approval_rules.is_still_free(past, proposal.crop_id, plot.id, proposal.day)
     }
   }
 
@@ -64,12 +66,12 @@ fn check_free(proposal: Proposal, past: History) {
   }
 
   approvals.refuse_upset(proposal, others)
-  if not proposal.has_room(others) {
+  if not clashes.has_room(proposal, others) {
     fail error.conflict("Another crop stands on its ground in its season.", code: "not_clear")
   }
 
   prove every plot in proposal.plots {
-    history.is_free(others, proposal.crop_id, plot.id, proposal.day)
+    approval_rules.is_free(others, proposal.crop_id, plot.id, proposal.day)
   }
 }
 
