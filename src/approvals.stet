@@ -7,6 +7,7 @@ import server/db { Tx }
 import server/http
 import server/verbs { Verbs }
 import ./access { Bearer, Farmer, Member }
+import ./approval_rules
 import ./clashes
 import ./events { Event }
 import ./fields
@@ -55,6 +56,7 @@ fn approve(farmer: Farmer, edit tx: Tx, id: Int, planned: Plan) -> Decision {
   field.check_on_map(planned.date)
 
   land = ground.load(edit tx, field.plot_ids)
+  spec past = land.history
   proposal = Proposal { plots: land.plots, crop_id: crop.id.value, day: planned.date.day_number() }
   report = reports.explain(edit tx, land.history, proposal, land.overlaps)
   if not report.is_ready { return :refused(report) }
@@ -64,6 +66,12 @@ fn approve(farmer: Farmer, edit tx: Tx, id: Int, planned: Plan) -> Decision {
   if land.history.has_work_after(proposal.day) { fail today.date_in_past() }
 
   refuse_upset(proposal, land.history)
+  prove every plot in proposal.plots {
+    approval_rules.may_approve(past, proposal.crop_id, plot.id, proposal.day)
+  } by {
+    approval_rules.clear_ground_is_enough(past, proposal.crop_id, plot.id, proposal.day)
+  }
+
   :saved(events.add(farmer, edit tx, :approval, field, crop, planned.date))
 }
 

@@ -1,7 +1,7 @@
 // Finds what a proposed planting would run into on a later day: another approval, or another crop.
 // An assessment can't see those, since it asks only whether the ground is clear on the day.
 import time { DayNumber }
-import ./approval_rules
+import ./approval_rules { keeps_off, meets_no_crop, stands_during, upsets_no_approval }
 import ./endings { Endings }
 import ./history { Event, History }
 import ./holds
@@ -11,16 +11,8 @@ import ./readiness { Proposal }
 // The earliest approval in the history that would have to wait for this planting, on a plot where
 // it hasn't been sown.
 pub fn first_upset(proposal: Proposal, past: History) -> Event? {
-  claim (result is none) == every field in past.fields {
-    every event in field.events {
-      every plot_id in field.plot_ids {
-        not (event.is_approval
-          and history.counts_on(past, event, plot_id)
-          and approval_rules.keeps_off(
-            past, proposal.crop_id, proposal.day, event.subject_id, event.day,
-          ))
-      }
-    }
+  claim (result is none) == every plot_id: Int {
+    upsets_no_approval(past, proposal.crop_id, plot_id, proposal.day)
   }
 
   upset = past.fields.flat_map(field => field.events.filter(event => {
@@ -34,7 +26,7 @@ pub fn first_upset(proposal: Proposal, past: History) -> Event? {
 
 // Whether the proposed planting would keep the crop `crop_id` off its plots on `day`.
 fn would_restrict(proposal: Proposal, crop_id: Int, day: DayNumber, past: History) -> Bool {
-  claim result == approval_rules.keeps_off(past, proposal.crop_id, proposal.day, crop_id, day)
+  claim result == keeps_off(past, proposal.crop_id, proposal.day, crop_id, day)
 
   end = proposal.day + past.season_of(proposal.crop_id)
   waits = holds.waits_before(past, crop_id)
@@ -45,9 +37,8 @@ fn would_restrict(proposal: Proposal, crop_id: Int, day: DayNumber, past: Histor
 
 // Whether each plot is free of other crops on the proposed day, and through this one's season.
 pub fn has_room(proposal: Proposal, past: History) -> Bool {
-  claim result == every plot in proposal.plots {
-    approval_rules.meets_no_crop(past, proposal.crop_id, plot.id, proposal.day)
-  }
+  claim result
+    == every plot in proposal.plots { meets_no_crop(past, proposal.crop_id, plot.id, proposal.day) }
 
   trails = lineage.trace_plots(past.fields)
   proposal.plots.all(plot => has_room_on(proposal, plot.id, past, trails))
@@ -55,7 +46,7 @@ pub fn has_room(proposal: Proposal, past: History) -> Bool {
 
 fn has_room_on(proposal: Proposal, plot_id: Int, past: History, trails: Trails) -> Bool {
   proved require trails.stands_for(past.fields)
-  claim result == approval_rules.meets_no_crop(past, proposal.crop_id, plot_id, proposal.day)
+  claim result == meets_no_crop(past, proposal.crop_id, plot_id, proposal.day)
 
   ends = endings.on_plot(past, trails, plot_id)
   trails.of(plot_id)
@@ -65,8 +56,7 @@ fn has_room_on(proposal: Proposal, plot_id: Int, past: History, trails: Trails) 
 // Whether the other crop stands on the plot on the proposed day, or in this one's season.
 fn meets(proposal: Proposal, other: Event, past: History, ends: Endings) -> Bool {
   proved require ends.stands_for(past)
-  claim result
-    == approval_rules.stands_during(past, other, proposal.crop_id, ends.plot_id, proposal.day)
+  claim result == stands_during(past, other, proposal.crop_id, ends.plot_id, proposal.day)
 
   first_shared = max(proposal.day, other.day)
   ends.counts(other)

@@ -3,7 +3,6 @@
 import json { Json }
 import sql { Row }
 import time { DayNumber }
-import ./approval_rules { is_free, is_in_the_way, is_still_free }
 import ./spans { Span }
 
 pub const max_wait = 36_500
@@ -155,22 +154,6 @@ pub fn History.without_event(self, id: Int) -> History {
   }
 
   @without(event => event.id == id)
-}
-
-pub fn History.without_sowing(self, crop_id: Int, day: DayNumber) -> History {
-  claim every plot_id: Int {
-    if is_free(result, crop_id, plot_id, day) { is_still_free(self, crop_id, plot_id, day) }
-  } by {
-    prove lacks_records(result, crop_id, plot_id, day) == lacks_records(self, crop_id, plot_id, day)
-    prove every other: Event {
-      is_in_the_way(result, other, crop_id, plot_id, day)
-        == is_in_the_way(self, other, crop_id, plot_id, day)
-    } by {
-      keeps_its_end(result, self, other, plot_id)
-    }
-  }
-
-  @without(event => not event.is_approval and event.subject_id == crop_id and event.day == day)
 }
 
 // ## The rules, as the claims state them

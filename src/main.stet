@@ -27,15 +27,12 @@ import ./restores
 import ./subjects
 
 // Rules 2, 4 and 8: no route saves an approval unless, by the history that it read in the same
-// transaction, every plot of the field is clear for that crop on that day.
+// transaction, every plot of the field is free for that crop on that day.
 claim before events.add(_, _, kind, field, crop, date, _, _) inside db.change {
   if kind == :approval {
     any ground.load(_, plot_ids) returned land {
       plot_ids == field.plot_ids and every plot_id in field.plot_ids {
-        history.is_clear(land.history, crop.id.value, plot_id, date.day_number())
-          and history.has_enough_records(land.history, crop.id.value, plot_id, date.day_number())
-          and approval_rules.has_room(land.history, crop.id.value, plot_id, date.day_number())
-          and approval_rules.is_harmless(land.history, crop.id.value, plot_id, date.day_number())
+        approval_rules.may_approve(land.history, crop.id.value, plot_id, date.day_number())
       }
     }
   }
@@ -70,7 +67,7 @@ claim before events.restore(_, _, event, _) inside db.change {
         any subjects.named(_, name, _) returned crop {
           name == event.name and any ground.load(_, plot_ids) returned land {
             plot_ids == unsown
-              and approval_rules.is_still_free(
+              and approval_rules.may_restore(
                 land.history,
                 crop.id.value,
                 plot_id,

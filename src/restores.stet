@@ -1,11 +1,12 @@
 // Takes back a void. The event itself was never changed, so it counts again just as it did.
 import error
 import json { Json }
+import time { DayNumber }
 import server/db { Tx }
 import server/http
 import server/verbs { Verbs }
 import ./access { Bearer, Owner }
-import ./approval_rules
+import ./approval_rules { is_in_the_way }
 import ./approvals
 import ./clashes
 import ./events { Event }
@@ -55,12 +56,11 @@ fn check_ground(edit tx: Tx, approval: Event) {
 fn check_free(proposal: Proposal, past: History) {
   claim if succeeds {
     every plot in proposal.plots {
-      approval_rules.is_still_free(past, proposal.crop_id, plot.id, proposal.day)
+      approval_rules.may_restore(past, proposal.crop_id, plot.id, proposal.day)
     }
   }
 
-  // A planting doesn't wait for the record of its own sowing.
-  others = past.without_sowing(proposal.crop_id, proposal.day)
+  others = without_own_planting(past, proposal.crop_id, proposal.day)
   if not readiness.assess(others, proposal).is_ready() {
     fail error.conflict("Some of its ground isn't clear on the approved day.", code: "not_clear")
   }
@@ -69,10 +69,35 @@ fn check_free(proposal: Proposal, past: History) {
   if not clashes.has_room(proposal, others) {
     fail error.conflict("Another crop stands on its ground in its season.", code: "not_clear")
   }
+}
 
-  prove every plot in proposal.plots {
-    approval_rules.is_free(others, proposal.crop_id, plot.id, proposal.day)
+// An approval doesn't wait for the record of its own planting.
+fn without_own_planting(past: History, crop_id: Int, day: DayNumber) -> History {
+  claim every plot_id: Int {
+    if history.is_clear(result, crop_id, plot_id, day)
+        and history.has_enough_records(result, crop_id, plot_id, day)
+        and approval_rules.meets_no_crop(result, crop_id, plot_id, day)
+        and approval_rules.upsets_no_approval(result, crop_id, plot_id, day) {
+      approval_rules.may_restore(past, crop_id, plot_id, day)
+    }
+  } by {
+    prove history.lacks_records(result, crop_id, plot_id, day)
+      == history.lacks_records(past, crop_id, plot_id, day)
+    prove every other: history.Event {
+      is_in_the_way(result, other, crop_id, plot_id, day)
+        == is_in_the_way(past, other, crop_id, plot_id, day)
+    } by {
+      history.keeps_its_end(result, past, other, plot_id)
+    }
+
+    prove every field in result.fields {
+      every other in field.events {
+        if field.plot_ids.has(plot_id) { not is_in_the_way(result, other, crop_id, plot_id, day) }
+      }
+    }
   }
+
+  past.without(event => not event.is_approval and event.subject_id == crop_id and event.day == day)
 }
 
 // Where a sowing has taken an approval's place, restoring it approves nothing.
