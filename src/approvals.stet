@@ -11,7 +11,7 @@ import ./approval_rules
 import ./clashes
 import ./events { Event }
 import ./fields
-import ./ground
+import ./ground { Survey }
 import ./history { History }
 import ./inputs { FarmDate, Name }
 import ./readiness { Proposal }
@@ -55,21 +55,19 @@ fn approve(farmer: Farmer, edit tx: Tx, id: Int, planned: Plan) -> Decision {
   today.refuse_past(edit tx, planned.date)
   field.check_on_map(planned.date)
 
-  land = ground.load(edit tx, field.plot_ids)
-  spec past = land.history
-  proposal = Proposal { plots: land.plots, crop_id: crop.id.value, day: planned.date.day_number() }
-  report = reports.explain(edit tx, land.history, proposal, land.overlaps)
+  land = ground.survey(edit tx, field.plot_ids, crop, planned.date)
+  report = reports.explain(edit tx, land)
   if not report.is_ready { return :refused(report) }
 
   // Yesterday is often still today somewhere, but not on a farm that has recorded a later day's
   // work.
-  if land.history.has_work_after(proposal.day) { fail today.date_in_past() }
+  if land.history.has_work_after(land.proposal.day) { fail today.date_in_past() }
 
-  refuse_upset(proposal, land.history)
-  prove every plot in proposal.plots {
-    approval_rules.may_approve(past, proposal.crop_id, plot.id, proposal.day)
+  refuse_upset(land.proposal, land.history)
+  prove every plot_id in field.plot_ids {
+    approval_rules.may_approve(land.history, crop.id.value, plot_id, land.proposal.day)
   } by {
-    approval_rules.clear_ground_is_enough(past, proposal.crop_id, plot.id, proposal.day)
+    approval_rules.clear_ground_is_enough(land.history, crop.id.value, plot_id, land.proposal.day)
   }
 
   :saved(events.add(farmer, edit tx, :approval, field, crop, planned.date))
@@ -121,8 +119,8 @@ fn review(_: Member, edit tx: Tx, id: Int) -> Review {
 
   claim if succeeds and result.report.ready_on is some(date) {
     any subjects.named(_, name, _) returned crop {
-      name == result.approval.name and any ground.load(_, _) returned loaded {
-        every plot in loaded.plots {
+      name == result.approval.name and any ground.survey(_, _, _, _) returned loaded {
+        every plot in loaded.proposal.plots {
           waits_only_for(result.approval, loaded.history, crop.id.value, plot.id, date.day_number())
         }
       }
@@ -132,12 +130,12 @@ fn review(_: Member, edit tx: Tx, id: Int) -> Review {
   // Rule 4 holds for a review too, however old the approval.
   claim if succeeds {
     any subjects.named(_, name, _) returned crop {
-      name == result.approval.name and any ground.load(_, _) returned loaded {
+      name == result.approval.name and any ground.survey(_, _, _, _) returned loaded {
         reports.rests_on_records(
           result.report,
           loaded.history,
           crop.id.value,
-          loaded.plots,
+          loaded.proposal.plots,
           result.approval.date.day_number(),
         )
       }
@@ -148,19 +146,19 @@ fn review(_: Member, edit tx: Tx, id: Int) -> Review {
   if approval.kind != :approval { fail error.not_found() }
 
   field = fields.find(edit tx, approval.field_id) else panic("an event's field is a foreign key")
-  crop_id = subjects.named(edit tx, approval.name).id.value
-  day = approval.date.day_number()
-  land = ground.load(edit tx, field.plot_ids)
+  land =
+    ground.survey(edit tx, field.plot_ids, subjects.named(edit tx, approval.name), approval.date)
+  proposal = land.proposal
+  (crop_id, day) = (proposal.crop_id, proposal.day)
   spec past = land.history
-  proposal = Proposal { plots: land.plots, crop_id, day }
 
   // A planting doesn't wait for itself, whether as the approval or as the record of its sowing.
   sowing_ids = land.history.sowings_of(approval.id.value)
-  unsown = land.history.without(event => {
+  others = land.history.without(event => {
     sowing_ids.has(event.id) or (event.subject_id == crop_id and event.day == day)
   })
 
-  var report = reports.explain(edit tx, unsown, proposal, land.overlaps)
+  var report = reports.explain(edit tx, Survey { ..land, history: others })
   prove if report.is_ready { report.ready_on?.day_number() == day }
   prove if report.is_ready {
     every plot in proposal.plots { waits_only_for(approval, past, crop_id, plot.id, day) }

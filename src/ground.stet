@@ -10,8 +10,9 @@ import ./events
 import ./history { History, Period, SubjectKind, WaitDays }
 import ./inputs { Ids }
 import ./plots
-import ./readiness { Acres, Plot }
+import ./readiness { Acres, Plot, Proposal }
 import ./spans { Span, calendar }
+import ./subjects { Subject }
 
 // A field of any layout, cut down to the plots that were asked about.
 pub data Overlap is Row {
@@ -25,10 +26,19 @@ pub data Overlap is Row {
 
 pub Overlap is Json { writes_null = true }
 
-pub data Ground { plots: List<Plot>, overlaps: List<Overlap>, history: History }
+// A proposed planting, with all that's on file about its plots.
+pub data Survey { proposal: Proposal, history: History, layouts: List<Overlap> }
 
-pub fn load(edit tx: Tx, plot_ids: Ids) -> Ground {
-  claim if succeeds { result.plots.map(plot => plot.id) == plot_ids.sorted() }
+pub fn Survey.without_event(take self, id: Int) -> Survey {
+  Survey { ..self, history: @history.without_event(id) }
+}
+
+pub fn survey(edit tx: Tx, plot_ids: Ids, crop: Subject, date: Date) -> Survey {
+  claim if succeeds {
+    result.proposal.plots.map(plot => plot.id) == plot_ids.sorted()
+      and result.proposal.crop_id == crop.id.value
+      and result.proposal.day == date.day_number()
+  }
 
   found =
     plots.find_all(edit tx, plot_ids).map(plot => Plot { id: plot.id.value, acres: plot.acres })
@@ -48,7 +58,11 @@ pub fn load(edit tx: Tx, plot_ids: Ids) -> Ground {
   periods = tx.all<Period>("select * from {access.periods()}")
   treatment_ids = tx.all<Int>("select id from {access.subjects()} where kind = 'treatment'")
   seasons = seasons_by_crop(edit tx)
-  Ground { plots: found, overlaps, history: History { fields, periods, treatment_ids, seasons } }
+  Survey {
+    proposal: Proposal { plots: found, crop_id: crop.id.value, day: date.day_number() },
+    history: History { fields, periods, treatment_ids, seasons },
+    layouts: overlaps,
+  }
 }
 
 data SeasonRow is Row { crop_id: Int, days: WaitDays }

@@ -30,7 +30,7 @@ import ./subjects
 // transaction, every plot of the field is free for that crop on that day.
 claim before events.add(_, _, kind, field, crop, date, _, _) inside db.change {
   if kind == :approval {
-    any ground.load(_, plot_ids) returned land {
+    any ground.survey(_, plot_ids, _, _) returned land {
       plot_ids == field.plot_ids and every plot_id in field.plot_ids {
         approval_rules.may_approve(land.history, crop.id.value, plot_id, date.day_number())
       }
@@ -41,7 +41,7 @@ claim before events.add(_, _, kind, field, crop, date, _, _) inside db.change {
 // Nor does one save a sowing that names an approval, unless every plot is clear but for that.
 claim before events.add(_, _, _, field, crop, date, _, approval_id) inside db.change {
   if approval_id is some(named_id) {
-    any ground.load(_, plot_ids) returned land {
+    any ground.survey(_, plot_ids, _, _) returned land {
       plot_ids == field.plot_ids and every plot_id in field.plot_ids {
         history.is_clear_but_for(named_id, land.history, crop.id.value, plot_id, date.day_number())
       }
@@ -65,7 +65,7 @@ claim before events.restore(_, _, event, _) inside db.change {
     any restores.unsown_plots(_, approval) returned unsown {
       approval.id == event.id and every plot_id in unsown {
         any subjects.named(_, name, _) returned crop {
-          name == event.name and any ground.load(_, plot_ids) returned land {
+          name == event.name and any ground.survey(_, plot_ids, _, _) returned land {
             plot_ids == unsown
               and approval_rules.may_restore(
                 land.history,

@@ -11,7 +11,6 @@ import ./events
 import ./fields { Field }
 import ./ground
 import ./inputs { FarmDate, Name }
-import ./readiness { Proposal }
 import ./reports
 import ./subjects { Subject }
 import ./today
@@ -34,10 +33,8 @@ fn record_planting(farmer: Farmer, edit tx: Tx, id: Int, done: Planting) -> Deci
     check_approval(edit tx, approval_id, field, crop, done.date)
     field.check_on_map(done.date)
 
-    land = ground.load(edit tx, field.plot_ids)
-    unapproved = land.history.without_event(approval_id)
-    proposal = Proposal { plots: land.plots, crop_id: crop.id.value, day: done.date.day_number() }
-    report = reports.explain(edit tx, unapproved, proposal, land.overlaps)
+    land = ground.survey(edit tx, field.plot_ids, crop, done.date)
+    report = reports.explain(edit tx, land.without_event(approval_id))
     if not report.is_ready { return :refused(report) }
   }
 

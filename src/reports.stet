@@ -8,11 +8,11 @@ import server/verbs { Verbs }
 import ./access { Bearer, Member }
 import ./events { Event }
 import ./fields
-import ./ground { Overlap }
+import ./ground { Overlap, Survey }
 import ./history { History, has_enough_records, is_clear, is_restricted }
 import ./holds { Hold }
 import ./inputs { FarmDate, Ids, Name }
-import ./readiness { Acres, Areas, Assessment, Plot, Proposal, Standing, can_sow }
+import ./readiness { Acres, Areas, Assessment, Plot, Standing, can_sow }
 import ./spans { calendar }
 import ./subjects
 
@@ -28,9 +28,7 @@ fn report_on_plots(_: Member, edit tx: Tx, asked: Question) -> Report {
   claim if succeeds { answers(result, asked.plot_ids, asked.crop, asked.date) }
 
   crop = subjects.named(edit tx, asked.crop, :crop)
-  land = ground.load(edit tx, asked.plot_ids)
-  proposal = Proposal { plots: land.plots, crop_id: crop.id.value, day: asked.date.day_number() }
-  explain(edit tx, land.history, proposal, land.overlaps)
+  explain(edit tx, ground.survey(edit tx, asked.plot_ids, crop, asked.date))
 }
 
 data FieldQuestion is http.Query { crop: Name, date: FarmDate }
@@ -86,12 +84,13 @@ pub Obstacle is Json { writes_null = true }
 // The report is true of the history that was read for these very plots.
 pub spec fn answers(report: Report, plot_ids: [Int], crop_name: Str, date: Date) -> Bool {
   any subjects.named(_, name, _) returned crop {
-    any ground.load(_, loaded_ids) returned land {
+    any ground.survey(_, loaded_ids, _, _) returned land {
+      plots = land.proposal.plots
       name == crop_name
         and loaded_ids == plot_ids
-        and sorts_rightly(report, land.history, crop.id.value, land.plots, date.day_number())
-        and dates_rightly(report, land.history, crop.id.value, land.plots, date.day_number())
-        and rests_on_records(report, land.history, crop.id.value, land.plots, date.day_number())
+        and sorts_rightly(report, land.history, crop.id.value, plots, date.day_number())
+        and dates_rightly(report, land.history, crop.id.value, plots, date.day_number())
+        and rests_on_records(report, land.history, crop.id.value, plots, date.day_number())
     }
   }
 }
@@ -156,20 +155,21 @@ pub spec fn rests_on_records(
   }
 }
 
-pub fn explain(edit tx: Tx, past: History, proposal: Proposal, layouts: [Overlap]) -> Report {
+pub fn explain(edit tx: Tx, land: Survey) -> Report {
+  spec asked = land.proposal
   claim if succeeds {
-    sorts_rightly(result, past, proposal.crop_id, proposal.plots, proposal.day)
+    sorts_rightly(result, land.history, asked.crop_id, asked.plots, asked.day)
   }
 
   claim if succeeds {
-    dates_rightly(result, past, proposal.crop_id, proposal.plots, proposal.day)
+    dates_rightly(result, land.history, asked.crop_id, asked.plots, asked.day)
   }
 
   claim if succeeds {
-    rests_on_records(result, past, proposal.crop_id, proposal.plots, proposal.day)
+    rests_on_records(result, land.history, asked.crop_id, asked.plots, asked.day)
   }
 
-  assessment = readiness.assess(past, proposal)
+  assessment = readiness.assess(land.history, land.proposal)
   obstacles = find_obstacles(edit tx, assessment)
   Report {
     is_ready: assessment.is_ready(),
@@ -182,7 +182,7 @@ pub fn explain(edit tx: Tx, past: History, proposal: Proposal, layouts: [Overlap
     },
     restrictions: obstacles.filter(obstacle => obstacle.reason is :waiting | :growing),
     doubts: obstacles.filter(obstacle => obstacle.reason is :no_advice | :no_records),
-    layouts,
+    layouts: land.layouts,
   }
 }
 

@@ -46,11 +46,11 @@ fn check_ground(edit tx: Tx, approval: Event) {
   plot_ids = unsown_plots(edit tx, approval)
   if plot_ids.is_empty() { return }
 
-  crop_id = subjects.named(edit tx, approval.name).id.value
+  crop = subjects.named(edit tx, approval.name)
 
   // allow(slow-guard): these are some of one field's plots, and reading their history costs more.
-  land = ground.load(edit tx, plot_ids)
-  check_free(Proposal { plots: land.plots, crop_id, day: approval.date.day_number() }, land.history)
+  land = ground.survey(edit tx, plot_ids, crop, approval.date)
+  check_free(land.proposal, land.history)
 }
 
 fn check_free(proposal: Proposal, past: History) {
