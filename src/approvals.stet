@@ -2,16 +2,15 @@
 // its date would, so that two plans which clash can't both be approved.
 import error
 import json { Json }
-import time { Date }
 import server/db { Tx }
 import server/http
 import server/verbs { Verbs }
-import ./access { Bearer, Farmer, Member }
+import ./access { Bearer, Farmer }
 import ./approval_rules
 import ./clashes
 import ./events { Event }
 import ./fields
-import ./ground { Survey }
+import ./ground
 import ./history { History }
 import ./inputs { FarmDate, Name }
 import ./readiness { Proposal }
@@ -21,7 +20,6 @@ import ./today
 
 pub fn add_routes(edit router: http.Router<Bearer>) {
   router.change("POST /fields/:id/approvals", approve)
-  router.query("GET /approvals/:id", review)
 }
 
 // The reply to a request that needs clear ground.
@@ -79,112 +77,5 @@ pub fn refuse_upset(proposal: Proposal, past: History) {
       "Its wait would still be running on the day of approval {other.id}.",
       code: "upsets_approval",
     )
-  }
-}
-
-data Review is Json {
-  still_stands: Bool,
-  approval: Event,
-  sown_plot_ids: List<Int>,
-  report: Report,
-}
-
-// Nothing restricts the plot on `day`, but for the approval itself. On the approved day, a sowing
-// that names it is the same planting, and so is any record of that crop with that date.
-spec fn waits_only_for(
-  approval: Event,
-  past: History,
-  crop_id: Int,
-  plot_id: Int,
-  day: Int,
-) -> Bool {
-  opaque
-  every field in past.fields {
-    every event in field.events {
-      if field.plot_ids.has(plot_id) and history.holds_back(past, event, crop_id, plot_id, day) {
-        is_same = history.carries_out(past, event.id, approval.id.value)
-          or (event.subject_id == crop_id and event.day == day)
-        event.id == approval.id.value or (is_same and day == approval.date.day_number())
-      }
-    }
-  }
-}
-
-// A treatment, a late record or new advice can overtake an approval, so this assesses it afresh.
-fn review(_: Member, edit tx: Tx, id: Int) -> Review {
-  claim if succeeds and result.still_stands {
-    result.approval.void_reason is none
-      and result.report.ready_on?.day_number() == result.approval.date.day_number()
-  }
-
-  claim if succeeds and result.report.ready_on is some(date) {
-    any subjects.named(_, name, _) returned crop {
-      name == result.approval.name and any ground.survey(_, _, _, _) returned loaded {
-        every plot in loaded.proposal.plots {
-          waits_only_for(result.approval, loaded.history, crop.id.value, plot.id, date.day_number())
-        }
-      }
-    }
-  }
-
-  // Rule 4 holds for a review too, however old the approval.
-  claim if succeeds {
-    any subjects.named(_, name, _) returned crop {
-      name == result.approval.name and any ground.survey(_, _, _, _) returned loaded {
-        reports.rests_on_records(
-          result.report,
-          loaded.history,
-          crop.id.value,
-          loaded.proposal.plots,
-          result.approval.date.day_number(),
-        )
-      }
-    }
-  }
-
-  approval = error.found(events.find(edit tx, id))
-  if approval.kind != :approval { fail error.not_found() }
-
-  field = fields.find(edit tx, approval.field_id) else panic("an event's field is a foreign key")
-  land =
-    ground.survey(edit tx, field.plot_ids, subjects.named(edit tx, approval.name), approval.date)
-  proposal = land.proposal
-  (crop_id, day) = (proposal.crop_id, proposal.day)
-  spec past = land.history
-
-  // A planting doesn't wait for itself, whether as the approval or as the record of its sowing.
-  sowing_ids = land.history.sowings_of(approval.id.value)
-  others = land.history.without(event => {
-    sowing_ids.has(event.id) or (event.subject_id == crop_id and event.day == day)
-  })
-
-  var report = reports.explain(edit tx, Survey { ..land, history: others })
-  prove if report.is_ready { report.ready_on?.day_number() == day }
-  prove if report.is_ready {
-    every plot in proposal.plots { waits_only_for(approval, past, crop_id, plot.id, day) }
-  }
-
-  // Sowing on a later day would be another planting, which does wait for the first.
-  if not report.is_ready {
-    unapproved = land.history.without_event(approval.id.value)
-    ready_on = readiness.assess(unapproved, proposal).ready_on
-    prove if ready_on is some(first) {
-      every plot in proposal.plots {
-        history.has_enough_records(unapproved, crop_id, plot.id, first)
-      }
-    }
-
-    prove if ready_on is some(first) {
-      every plot in proposal.plots { waits_only_for(approval, past, crop_id, plot.id, first) }
-    }
-
-    report.ready_on = ready_on.map(first => Date.from_day_number(first))
-  }
-
-  Review {
-    still_stands: report.is_ready and approval.void_reason is none,
-    approval,
-    sown_plot_ids: land.history.sown_plots(approval.id.value).keys().sorted(),
-    report,
   }
 }

@@ -6,7 +6,7 @@ import server/scenarios
 import server/test_db
 import ./database
 import ./main
-import ./scenes { advise, owner, plan, plant, refusal, test_keys, treat, with_farm }
+import ./scenes { owner, plan, plant, refusal, test_keys, treat, with_farm }
 
 with scenarios
 with Keys, keys.KeyChecks = test_keys()
@@ -41,25 +41,6 @@ test "a crop that lacks advice isn't approved on new ground until it has 730 day
     }
 
     expect plan(farm.worker, 1, "chickpeas", "2028-12-30").status() == 201
-  })
-}
-
-test "an older build's approval on new ground doesn't stand if its crop lacks advice" {
-  inserts: [Sql] = [
-    "insert into plot (name, name_key, acres) values ('A', 'a', 160)",
-    "insert into field (name, starts_on) values ('Rented', '2027-01-01')",
-    "insert into field_plot values (1, 1)",
-    "insert into subject (kind, name, name_key) values ('crop', 'chickpeas', 'chickpeas')",
-    """
-      insert into event (kind, field_id, subject_id, date, entered_by)
-      values ('approval', 1, 1, '2027-05-01', 1)
-      """,
-  ]
-  test_db.run(main.main, database.Migrations.steps, inserts: inserts, () => {
-    reviewed = owner().get("/approvals/1")
-    expect reviewed.json_at("still_stands") == "false"
-    expect reviewed.text_at("report.doubts.0.reason") == "no_records"
-    expect reviewed.text_at("report.ready_on") == "2028-12-30"
   })
 }
 
@@ -101,23 +82,6 @@ test "plans that clash aren't both approved, in either order, unless one is void
   })
 }
 
-test "an approval stands after its own sowing, but not after a late record" {
-  with_farm(farm => {
-    _ = plan(farm.worker, 1, "lentils", "2027-03-01")
-    expect plant(farm.worker, 1, "lentils", "2027-03-01").status() == 201
-    expect owner().get("/approvals/1").json_at("still_stands") == "true"
-    expect owner().get("/approvals/2").status() == 404
-
-    _ = treat(farm.worker, 1, "clopyralid", "2027-02-01")
-    reviewed = owner().get("/approvals/1")
-    expect reviewed.json_at("still_stands") == "false"
-    expect reviewed.int_at("report.restrictions.0.event.id") == 3
-
-    _ = advise(farm.adviser, "clopyralid", "lentils", 28)
-    expect owner().get("/approvals/1").json_at("still_stands") == "true"
-  })
-}
-
 test "of three clashing plans that are sent at once, one is approved" {
   with_farm(farm => {
     statuses = tasks.map_index(3, i => plan(farm.worker, 1, "lentils", "2027-04-1{i}").status())
@@ -145,19 +109,6 @@ test "a retry gets the first approval, even if a reply is lost" {
     worker = farm.worker.with_header("idempotency-key", "k")
     _ = simulate(only: [:lost_reply], () => plan(worker, 1, "lentils", "2027-04-15"))
     expect plan(worker, 1, "lentils", "2027-04-15").status() == 201 and count_approvals() == 1
-  })
-}
-
-test "once an approved crop has been sown, the date for sowing it again waits for that" {
-  with_farm(farm => {
-    _ = plan(farm.worker, 1, "lentils", "2027-03-01")
-    _ = plant(farm.worker, 1, "lentils", "2027-03-01")
-    _ = treat(farm.worker, 1, "clopyralid", "2026-06-01")
-    expect owner().get("/approvals/1").text_at("report.ready_on") == "2029-02-28"
-
-    _ = scenes.void(owner(), 1)
-    expect refusal(plan(farm.worker, 1, "lentils", "2029-02-27")) == "409 not_ready"
-    expect plan(farm.worker, 1, "lentils", "2029-02-28").status() == 201
   })
 }
 

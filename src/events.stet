@@ -87,6 +87,10 @@ pub fn find_in_force(edit tx: Tx, id: Int, kind: Kind) -> Event? {
   if event.kind == kind and event.void_reason is none { event } else { none }
 }
 
+pub fn field_of(edit tx: Tx, event: Event) -> Field {
+  fields.find(edit tx, event.field_id) else panic("an event's field is a foreign key")
+}
+
 pub fn find_all(edit tx: Tx, ids: [Int]) -> Map<Int, Event> {
   found = tx.all<Event>("select * from {named_events()} named where id = any({ids})")
   Map.of(found, event => (event.id.value, event))

@@ -24,6 +24,7 @@ import ./plots
 import ./redraws
 import ./reports
 import ./restores
+import ./reviews
 import ./subjects
 
 // Rules 2, 4 and 8: no route saves an approval unless, by the history that it read in the same
@@ -107,6 +108,7 @@ fn add_routes(edit router: http.Router<Bearer>) {
   router.with(http.Options { cpu: 20s, memory: 1 << 30 }, group => {
     reports.add_routes(edit group)
     approvals.add_routes(edit group)
+    reviews.add_routes(edit group)
     plantings.add_routes(edit group)
     restores.add_routes(edit group)
   })

@@ -54,7 +54,7 @@ fn check_approval(edit tx: Tx, id: Int, field: Field, crop: Subject, date: Date)
     fail wrong_approval("That approval is more than {leeway} days from the sowing.")
   }
 
-  approved = fields.find(edit tx, approval.field_id) else panic("an event's field is a foreign key")
+  approved = events.field_of(edit tx, approval)
   if not Set.of(approved.plot_ids).has_any(Set.of(field.plot_ids)) {
     fail wrong_approval("That approval has none of this field's plots.")
   }

@@ -127,31 +127,6 @@ test "an approval can be upset only where it hasn't been sown" {
   })
 }
 
-test "a review's later date waits for the approval's own sowing" {
-  with_standing_wheat(farm => {
-    id = plan(farm.worker, 1, "canola", "2027-03-03").int_at("id")
-    _ = plant(farm.worker, 1, "canola", "2027-03-01", id)
-    _ = scenes.advise(farm.adviser, "wheat", "canola", 230, "harvest")
-
-    reviewed = owner().get("/approvals/{id}")
-    expect reviewed.int_at("report.restrictions.size") == 1
-    expect reviewed.text_at("report.restrictions.0.clears_on") == "2027-03-04"
-    expect reviewed.text_at("report.ready_on") == "2027-06-19"
-  })
-}
-
-test "a review that leaves out another approval's sowing doesn't bring that approval back" {
-  with_standing_wheat(farm => {
-    _ = scenes.give_season(farm.adviser, scenes.wheat, 0)
-    earlier = plan(farm.worker, 1, "wheat", "2027-02-28").int_at("id")
-    later = plan(farm.worker, 1, "wheat", "2027-03-01").int_at("id")
-    expect plant(farm.worker, 1, "wheat", "2027-03-01", earlier).status() == 201
-
-    _ = scenes.give_season(farm.adviser, scenes.wheat, 300)
-    expect owner().get("/approvals/{later}").json_at("still_stands") == "true"
-  })
-}
-
 test "of two sowings of one approval on the same plots at once, one is kept" {
   with_standing_wheat(farm => {
     id = plan(farm.worker, 1, "canola", "2027-03-03").int_at("id")

@@ -169,7 +169,10 @@ pub fn explain(edit tx: Tx, land: Survey) -> Report {
     rests_on_records(result, land.history, asked.crop_id, asked.plots, asked.day)
   }
 
-  assessment = readiness.assess(land.history, land.proposal)
+  write_up(edit tx, readiness.assess(land.history, land.proposal), land.layouts)
+}
+
+pub fn write_up(edit tx: Tx, assessment: Assessment, layouts: [Overlap]) -> Report {
   obstacles = find_obstacles(edit tx, assessment)
   Report {
     is_ready: assessment.is_ready(),
@@ -182,7 +185,7 @@ pub fn explain(edit tx: Tx, land: Survey) -> Report {
     },
     restrictions: obstacles.filter(obstacle => obstacle.reason is :waiting | :growing),
     doubts: obstacles.filter(obstacle => obstacle.reason is :no_advice | :no_records),
-    layouts: land.layouts,
+    layouts,
   }
 }
 

@@ -1,0 +1,87 @@
+import keys
+import sql
+import server/db { Schema }
+import server/scenarios
+import server/test_db
+import ./database
+import ./main
+import ./scenes {
+  advise, owner, plan, plant, refusal, test_keys, treat, with_farm, with_standing_wheat,
+}
+
+with scenarios
+with Keys, keys.KeyChecks = test_keys()
+
+test "an approval stands after its own sowing, but not after a late record" {
+  with_farm(farm => {
+    _ = plan(farm.worker, 1, "lentils", "2027-03-01")
+    expect plant(farm.worker, 1, "lentils", "2027-03-01").status() == 201
+    expect owner().get("/approvals/1").json_at("still_stands") == "true"
+    expect owner().get("/approvals/2").status() == 404
+
+    _ = treat(farm.worker, 1, "clopyralid", "2027-02-01")
+    reviewed = owner().get("/approvals/1")
+    expect reviewed.json_at("still_stands") == "false"
+    expect reviewed.int_at("report.restrictions.0.event.id") == 3
+
+    _ = advise(farm.adviser, "clopyralid", "lentils", 28)
+    expect owner().get("/approvals/1").json_at("still_stands") == "true"
+  })
+}
+
+test "once an approved crop has been sown, the date for sowing it again waits for that" {
+  with_farm(farm => {
+    _ = plan(farm.worker, 1, "lentils", "2027-03-01")
+    _ = plant(farm.worker, 1, "lentils", "2027-03-01")
+    _ = treat(farm.worker, 1, "clopyralid", "2026-06-01")
+    expect owner().get("/approvals/1").text_at("report.ready_on") == "2029-02-28"
+
+    _ = scenes.void(owner(), 1)
+    expect refusal(plan(farm.worker, 1, "lentils", "2029-02-27")) == "409 not_ready"
+    expect plan(farm.worker, 1, "lentils", "2029-02-28").status() == 201
+  })
+}
+
+test "a review's later date waits for the approval's own sowing" {
+  with_standing_wheat(farm => {
+    id = plan(farm.worker, 1, "canola", "2027-03-03").int_at("id")
+    _ = plant(farm.worker, 1, "canola", "2027-03-01", id)
+    _ = scenes.advise(farm.adviser, "wheat", "canola", 230, "harvest")
+
+    reviewed = owner().get("/approvals/{id}")
+    expect reviewed.int_at("report.restrictions.size") == 1
+    expect reviewed.text_at("report.restrictions.0.clears_on") == "2027-03-04"
+    expect reviewed.text_at("report.ready_on") == "2027-06-19"
+  })
+}
+
+test "a review that leaves out another approval's sowing doesn't bring that approval back" {
+  with_standing_wheat(farm => {
+    _ = scenes.give_season(farm.adviser, scenes.wheat, 0)
+    earlier = plan(farm.worker, 1, "wheat", "2027-02-28").int_at("id")
+    later = plan(farm.worker, 1, "wheat", "2027-03-01").int_at("id")
+    expect plant(farm.worker, 1, "wheat", "2027-03-01", earlier).status() == 201
+
+    _ = scenes.give_season(farm.adviser, scenes.wheat, 300)
+    expect owner().get("/approvals/{later}").json_at("still_stands") == "true"
+  })
+}
+
+test "an older build's approval on new ground doesn't stand if its crop lacks advice" {
+  inserts: [Sql] = [
+    "insert into plot (name, name_key, acres) values ('A', 'a', 160)",
+    "insert into field (name, starts_on) values ('Rented', '2027-01-01')",
+    "insert into field_plot values (1, 1)",
+    "insert into subject (kind, name, name_key) values ('crop', 'chickpeas', 'chickpeas')",
+    """
+      insert into event (kind, field_id, subject_id, date, entered_by)
+      values ('approval', 1, 1, '2027-05-01', 1)
+      """,
+  ]
+  test_db.run(main.main, database.Migrations.steps, inserts: inserts, () => {
+    reviewed = owner().get("/approvals/1")
+    expect reviewed.json_at("still_stands") == "false"
+    expect reviewed.text_at("report.doubts.0.reason") == "no_records"
+    expect reviewed.text_at("report.ready_on") == "2028-12-30"
+  })
+}
