@@ -14,7 +14,7 @@ with Keys, keys.KeyChecks = test_keys()
 fn count_approvals() -> Int { owner().get("/events?kind=approval").int_at("items.size") }
 
 test "one waiting plot holds up its whole field, until the day its wait ends" {
-  with_farm(farm => {
+  with_farm(:home_and_hill, farm => {
     _ = treat(farm.worker, 1, "clopyralid", "2026-06-01")
     _ = scenes.redraw("2027-01-01", [1, 2], [("Corner", [1]), ("Rest", [2, 3, 4])])
     refused = plan(farm.worker, 4, "lentils", "2027-11-22")
@@ -26,7 +26,7 @@ test "one waiting plot holds up its whole field, until the day its wait ends" {
 }
 
 test "unknown ground isn't approved, and nor is a day that has passed" {
-  with_farm(farm => {
+  with_farm(:home_and_hill, farm => {
     _ = treat(farm.worker, 1, "clopyralid", "2021-06-01")
     expect refusal(plan(farm.worker, 1, "wheat", "2027-04-15")) == "409 not_ready"
     expect refusal(plan(farm.worker, 2, "wheat", "2027-02-27")) == "422 date_in_past"
@@ -35,17 +35,18 @@ test "unknown ground isn't approved, and nor is a day that has passed" {
 }
 
 test "a crop that lacks advice isn't approved on new ground until it has 730 days of records" {
-  scenes.with_rented_ground(farm => {
+  with_farm(:north_and_south, farm => {
+    rented = scenes.rent_plot_c()
     for date in ["2027-05-01", "2028-12-29"] {
-      expect refusal(plan(farm.worker, 1, "chickpeas", date)) == "409 not_ready"
+      expect refusal(plan(farm.worker, rented, "wheat", date)) == "409 not_ready"
     }
 
-    expect plan(farm.worker, 1, "chickpeas", "2028-12-30").status() == 201
+    expect plan(farm.worker, rented, "wheat", "2028-12-30").status() == 201
   })
 }
 
 test "this morning's spraying can't be dodged by a plan for yesterday" {
-  with_farm(farm => {
+  with_farm(:home_and_hill, farm => {
     expect treat(farm.worker, 1, "clopyralid", "2027-03-01").status() == 201
     expect refusal(plan(farm.worker, 1, "lentils", "2027-03-01")) == "409 not_ready"
     expect refusal(plan(farm.worker, 1, "lentils", "2027-02-28")) == "422 date_in_past"
@@ -61,7 +62,8 @@ test "this morning's spraying can't be dodged by a plan for yesterday" {
 }
 
 test "a sowing today rules out a plan for yesterday, on its own plots" {
-  with_farm(farm => {
+  with_farm(:home_and_hill, farm => {
+    scenes.rest_lentils(farm)
     expect plant(farm.worker, 1, "lentils", "2027-03-01").status() == 201
     expect refusal(plan(farm.worker, 1, "lentils", "2027-02-28")) == "422 date_in_past"
     expect plan(farm.worker, 2, "lentils", "2027-02-28").status() == 201
@@ -69,7 +71,8 @@ test "a sowing today rules out a plan for yesterday, on its own plots" {
 }
 
 test "plans that clash aren't both approved, in either order, unless one is voided" {
-  with_farm(farm => {
+  with_farm(:home_and_hill, farm => {
+    scenes.rest_lentils(farm)
     expect plan(farm.worker, 1, "lentils", "2030-01-01").status() == 201
     _ = scenes.redraw("2027-06-01", [1, 2], [("Big", [1, 2, 3, 4])])
     expect refusal(plan(farm.worker, 3, "lentils", "2031-12-31")) == "409 not_ready"
@@ -83,14 +86,16 @@ test "plans that clash aren't both approved, in either order, unless one is void
 }
 
 test "of three clashing plans that are sent at once, one is approved" {
-  with_farm(farm => {
+  with_farm(:home_and_hill, farm => {
+    scenes.rest_lentils(farm)
     statuses = tasks.map_index(3, i => plan(farm.worker, 1, "lentils", "2027-04-1{i}").status())
     expect statuses.sorted() == [201, 409, 409] and count_approvals() == 1
   })
 }
 
 test "of two clashing plans that are sent at once for fields that share a plot, one is approved" {
-  with_farm(farm => {
+  with_farm(:home_and_hill, farm => {
+    scenes.rest_lentils(farm)
     _ = scenes.redraw("2028-01-01", [1, 2], [("Middle", [2, 3])])
     plans = [(1, "2027-04-15"), (3, "2028-04-15")]
     statuses = simulate(
@@ -105,7 +110,8 @@ test "of two clashing plans that are sent at once for fields that share a plot, 
 }
 
 test "a retry gets the first approval, even if a reply is lost" {
-  with_farm(farm => {
+  with_farm(:home_and_hill, farm => {
+    scenes.rest_lentils(farm)
     worker = farm.worker.with_header("idempotency-key", "k")
     _ = simulate(only: [:lost_reply], () => plan(worker, 1, "lentils", "2027-04-15"))
     expect plan(worker, 1, "lentils", "2027-04-15").status() == 201 and count_approvals() == 1

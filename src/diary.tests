@@ -42,7 +42,7 @@ pub fn Entry.is_work(self) -> Bool { not @is_approval and @harvest_of is none }
 // `listed` has the id of each thing that's on the farm's list. `acres` has the areas of plots 1 to
 // 4, which begin as those of `scenes.add_four_plots`.
 pub data Diary {
-  acres: List<Acres> = [1.1, 2.2, 4.4, 8.8],
+  acres: List<Acres> = [100, 60, 20, 8.8],
   listed: Map<Thing, Int> = Map(),
   fields: List<Field> = [],
   entries: List<Entry> = [],

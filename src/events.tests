@@ -7,17 +7,17 @@ with scenarios
 with Keys, keys.KeyChecks = test_keys()
 
 test "a plot's history runs through every field that it has been in" {
-  with_farm(farm => {
+  with_farm(:home_and_hill, farm => {
     _ = scenes.redraw("2026-01-01", [1, 2], [("West", [1, 3]), ("East", [2, 4])])
     _ = treat(farm.worker, 3, "clopyralid", "2026-06-01")
     _ = plant(farm.worker, 2, "wheat", "2025-04-02")
-    _ = plant(farm.worker, 1, "wheat", "2025-04-01")
+    _ = plant(farm.worker, 1, "Wheat", "2025-04-01")
 
     listed = farm.adviser.get("/events?plot_id=1")
     expect listed.int_at("items.size") == 2 and listed.text_at("items.1.field_name") == "West"
     expect listed.json_at("items.0")
-      == `{"id":3,"kind":"planting","name":"Wheat","date":"2025-04-01","field_id":1,`
-        + `"field_name":"North","entered_by":"will"}`
+      == `{"id":3,"kind":"planting","name":"wheat","date":"2025-04-01","field_id":1,`
+        + `"field_name":"Home","entered_by":"will"}`
 
     next = owner().get("/events?limit=2").text_at("next")
     expect owner().get("/events?after={next}").json_at("items") == "[{listed.json_at("items.1")}]"
@@ -27,7 +27,7 @@ test "a plot's history runs through every field that it has been in" {
 }
 
 test "a plot lists only the harvests that cover it, void or not" {
-  scenes.with_north_and_south(farm => {
+  with_farm(:north_and_south, farm => {
     north = plant(farm.worker, 1, "wheat", "2025-09-20").int_at("id")
     south = plant(farm.worker, 2, "wheat", "2025-10-20").int_at("id")
     whole = scenes.redraw("2026-07-01", [1, 2], [("Whole", [1, 2])]).int_at("fields.0.id")
@@ -44,7 +44,7 @@ test "a plot lists only the harvests that cover it, void or not" {
 }
 
 test "an event needs a known name, and a field that was on the map that day" {
-  with_farm(farm => {
+  with_farm(:home_and_hill, farm => {
     _ = scenes.redraw("2026-01-01", [1], [("Top", [1, 2])])
     expect refusal(plant(farm.worker, 1, "wheat", "2026-01-01")) == "409 field_not_on_map"
     expect refusal(plant(farm.worker, 3, "wheat", "2025-12-31")) == "409 field_not_on_map"
@@ -56,7 +56,7 @@ test "an event needs a known name, and a field that was on the map that day" {
 }
 
 test "a day can be recorded once it has begun somewhere" {
-  with_farm(farm => {
+  with_farm(:home_and_hill, farm => {
     expect refusal(treat(farm.worker, 1, "clopyralid", "2027-03-02")) == "422 date_in_future"
     expect refusal(plant(farm.worker, 1, "wheat", "2027-03-02")) == "422 date_in_future"
     wait(1h)
@@ -65,7 +65,7 @@ test "a day can be recorded once it has begun somewhere" {
 }
 
 test "only an owner voids an event, and it stays on file" {
-  with_farm(farm => {
+  with_farm(:home_and_hill, farm => {
     _ = plant(farm.worker, 1, "wheat", "2026-04-01")
     expect scenes.void(farm.worker, 1).status() == 403
     expect scenes.void(owner(), 1).status() == 200
@@ -75,7 +75,7 @@ test "only an owner voids an event, and it stays on file" {
 }
 
 test "of two voids of an event at once, one is kept" {
-  with_farm(farm => {
+  with_farm(:home_and_hill, farm => {
     _ = plant(farm.worker, 1, "wheat", "2026-04-01")
     statuses = simulate(only: [], () => tasks.map_index(2, _ => scenes.void(owner(), 1).status()))
     expect statuses.sorted() == [200, 409]
@@ -83,7 +83,7 @@ test "of two voids of an event at once, one is kept" {
 }
 
 test "the database refuses to change or delete an event" {
-  with_farm(farm => {
+  with_farm(:home_and_hill, farm => {
     _ = plant(farm.worker, 1, "wheat", "2026-04-01")
     expect broken_rule("update event set field_id = 2") == "event_never_changes"
     expect broken_rule("delete from event") == "event_is_kept"
@@ -91,7 +91,7 @@ test "the database refuses to change or delete an event" {
 }
 
 test "the database keeps who voided an event, and why" {
-  with_farm(farm => {
+  with_farm(:home_and_hill, farm => {
     _ = plant(farm.worker, 1, "wheat", "2026-04-01")
     _ = scenes.void(owner(), 1)
     expect broken_rule("update event_void set voided_by = 2") == "void_never_changes"

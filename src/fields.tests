@@ -1,7 +1,7 @@
 import keys
 import tasks
 import server/scenarios { Reply }
-import ./scenes { add_four_plots, broken_rule, owner, refusal, test_keys, with_server }
+import ./scenes { add_four_plots, broken_rule, owner, refusal, test_keys, with_farm, with_server }
 
 with scenarios
 with Keys, keys.KeyChecks = test_keys()
@@ -13,10 +13,10 @@ test "a refusal writes a date as the rest of the service does" (date: Date) {
 test "a field has its plots' area, and is on the map between its dates" {
   with_server(() => {
     add_four_plots()
-    expect scenes.draw("North", [2, 1], "2020-01-01", "2024-01-01").status() == 201
+    expect scenes.draw("Top", [4, 1], "2020-01-01", "2024-01-01").status() == 201
     expect owner().get("/fields/1").body
-      == `{"id":1,"name":"North","starts_on":"2020-01-01","retired_on":"2024-01-01",`
-        + `"acres":3.3000,"plot_ids":[1,2]}`
+      == `{"id":1,"name":"Top","starts_on":"2020-01-01","retired_on":"2024-01-01",`
+        + `"acres":108.8000,"plot_ids":[1,4]}`
 
     for (date, count) in [
       ("2019-12-31", 0),
@@ -32,11 +32,11 @@ test "a field has its plots' area, and is on the map between its dates" {
 test "a field needs real plots, each once, and dates in order" {
   with_server(() => {
     add_four_plots()
-    expect refusal(scenes.draw("North", [1, 9], "2020-01-01")) == "422 no_such_plot"
-    expect scenes.draw("North", [1, 1], "2020-01-01").status() == 400
-    expect scenes.draw("North", [], "2020-01-01").status() == 400
-    expect scenes.draw("North", [1], "0000-01-01").status() == 400
-    expect scenes.draw("North", [1], "2020-01-01", "2020-01-01").status() == 400
+    expect refusal(scenes.draw("Top", [1, 9], "2020-01-01")) == "422 no_such_plot"
+    expect scenes.draw("Top", [1, 1], "2020-01-01").status() == 400
+    expect scenes.draw("Top", [], "2020-01-01").status() == 400
+    expect scenes.draw("Top", [1], "0000-01-01").status() == 400
+    expect scenes.draw("Top", [1], "2020-01-01", "2020-01-01").status() == 400
     expect owner().get("/fields").int_at("items.size") == 0
   })
 }
@@ -44,7 +44,7 @@ test "a field needs real plots, each once, and dates in order" {
 test "a plot is in one field at a time" {
   with_server(() => {
     add_four_plots()
-    expect scenes.draw("North", [1, 2], "2020-01-01", "2024-01-01").status() == 201
+    expect scenes.draw("Top", [1, 2], "2020-01-01", "2024-01-01").status() == 201
     overlapping = scenes.draw("Later", [2, 3], "2023-12-31")
     expect overlapping.status() == 409 and overlapping.contains("in another field")
     expect scenes.draw("Earlier", [2, 3], "2010-01-01", "2020-01-02").status() == 409
@@ -56,7 +56,7 @@ test "a plot is in one field at a time" {
 test "of three fields drawn on one plot at once, one is kept" {
   with_server(() => {
     add_four_plots()
-    statuses = tasks.map_index(3, i => scenes.draw("North", [i + 1, 4], "2020-01-01").status())
+    statuses = tasks.map_index(3, i => scenes.draw("Top", [i + 1, 4], "2020-01-01").status())
     expect statuses.sorted() == [201, 409, 409]
   })
 }
@@ -64,7 +64,7 @@ test "of three fields drawn on one plot at once, one is kept" {
 test "the database refuses to move a field's plots, or to stretch its dates" {
   with_server(() => {
     add_four_plots()
-    drawn = scenes.draw("North", [1], "2020-01-01", "2024-01-01")
+    drawn = scenes.draw("Top", [1], "2020-01-01", "2024-01-01")
     expect broken_rule("delete from field_plot") == "field_plot_is_kept"
     expect broken_rule("update field_plot set plot_id = 2") == "field_plot_never_changes"
     expect broken_rule("update field set retired_on = null") == "field_is_only_cut_short"
@@ -81,7 +81,7 @@ test "a request's calls to the database don't grow with its fields, plots or eve
 // Counts the calls for each of several requests about a field that's cut into strips.
 fn calls_on_strips(count: Size) -> List<Int> {
   var calls = List<Int>()
-  scenes.with_north_and_south(farm => {
+  with_farm(:north_and_south, farm => {
     plot_ids = List.filled_by(count, n => scenes.add_plot("P{n}", "1").int_at("id"))
     strips: List<(Str, List<Int>)> = plot_ids.map(id => ("Strip", [id]))
     whole = counted(edit calls, () => scenes.draw("Whole", plot_ids, "2020-01-01")).int_at("id")

@@ -2,7 +2,7 @@ import keys
 import tasks
 import server/scenarios
 import ./scenes {
-  ask, harvest, owner, plan, plant, refusal, restrictions, sown_wheat, test_keys,
+  ask, harvest, owner, plan, plant, refusal, restrictions, sown_wheat, test_keys, with_farm,
   with_standing_wheat,
 }
 
@@ -40,8 +40,7 @@ test "a harvest ends its planting on the plots that they share, whatever has bee
 
 test "a harvest needs a farmer, a day that has come, and a field that has the crop" {
   with_standing_wheat(farm => {
-    _ = scenes.add_plot("C", "40")
-    _ = scenes.draw("Rented", [3], "2027-01-01")
+    _ = scenes.rent_plot_c()
     _ = scenes.redraw("2026-07-01", [1], [("Whole", [1, 2])])
     expect harvest(farm.adviser, 3, sown_wheat, "2026-07-05").status() == 403
     expect harvest(farm.worker, 9, sown_wheat, "2026-07-05").status() == 404
@@ -52,7 +51,7 @@ test "a harvest needs a farmer, a day that has come, and a field that has the cr
 }
 
 test "a harvest's date is checked first, and then its planting, the map and the ground" {
-  scenes.with_north_and_south(farm => {
+  with_farm(:north_and_south, farm => {
     id = plant(farm.worker, 1, "wheat", "2025-09-20").int_at("id")
     expect scenes.redraw("2026-01-01", [2], []).status() == 201
     expect refusal(harvest(farm.worker, 2, 99, "2099-01-01")) == "422 date_in_future"
@@ -91,7 +90,7 @@ test "a harvest leaves another sowing of its crop standing, and can be redone on
 }
 
 test "a harvest after the season's end makes the crop stand until then" {
-  scenes.with_north_and_south(farm => {
+  with_farm(:north_and_south, farm => {
     id = plant(farm.worker, 1, "lentils", "2026-04-20").int_at("id")
     expect ask([1], "canola", "2026-06-01").json_at("plot_ids.clear") == "[1]"
 

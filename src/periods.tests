@@ -9,9 +9,9 @@ test "crops and treatments share one list of names, whatever their case" {
   with_server(() => {
     adviser = scenes.add_adviser_and_subjects()
     expect refusal(adviser.post("/treatments", `{"name":"WHEAT "}`)) == "409 name_taken"
-    expect owner().get("/crops").int_at("items.size") == 2
+    expect owner().get("/crops").int_at("items.size") == 3
     expect owner().get("/treatments").json_at("items")
-      == `[{"id":3,"kind":"treatment","name":"Clopyralid"}]`
+      == `[{"id":4,"kind":"treatment","name":"clopyralid"}]`
   })
 }
 
@@ -19,7 +19,7 @@ test "the adviser sets, replaces and removes waiting periods" {
   with_server(() => {
     adviser = scenes.add_adviser_and_subjects()
     for days in [100, 540] {
-      expect advise(adviser, "clopyralid", "lentils", days).int_at("id") == 1
+      expect advise(adviser, "Clopyralid", "Lentils", days).int_at("id") == 1
     }
 
     for days in [10, 30] {
@@ -28,7 +28,7 @@ test "the adviser sets, replaces and removes waiting periods" {
 
     listed = owner().get("/waiting-periods")
     expect listed.json_at("items.0")
-      == `{"id":1,"after":"Clopyralid","before":"Lentils","days":540,"from":"sowing"}`
+      == `{"id":1,"after":"clopyralid","before":"lentils","days":540,"from":"sowing"}`
     expect listed.int_at("items.1.days") == 30 and listed.int_at("items.size") == 2
     expect adviser.delete("/waiting-periods/1").status() == 204
     expect adviser.delete("/waiting-periods/1").status() == 404

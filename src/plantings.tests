@@ -1,7 +1,9 @@
 import keys
 import tasks
 import server/scenarios
-import ./scenes { ask, owner, plan, plant, refusal, restrictions, test_keys, with_standing_wheat }
+import ./scenes {
+  ask, owner, plan, plant, refusal, restrictions, test_keys, with_farm, with_standing_wheat,
+}
 
 with scenarios
 with Keys, keys.KeyChecks = test_keys()
@@ -60,7 +62,6 @@ test "a sowing that names an approval needs clear ground on its own day" {
 test "the sowing's plots that weren't approved have to be clear too" {
   with_standing_wheat(farm => {
     id = plan(farm.worker, 1, "canola", "2027-03-01").int_at("id")
-    _ = scenes.add_plot("C", "40")
     _ = scenes.redraw("2027-02-01", [1], [("Wider", [1, 2, 3])])
     refused = plant(farm.worker, 2, "canola", "2027-03-01", id)
     expect refusal(refused) == "409 not_ready"
@@ -88,7 +89,7 @@ test "a sowing takes its approval's place on the plots that they share, until it
 }
 
 test "a late sowing may overtake the next approval, and outlasts the void of its own" {
-  scenes.with_north_and_south(farm => {
+  with_farm(:north_and_south, farm => {
     canola = plan(farm.worker, 1, "canola", "2027-03-01").int_at("id")
     lentils = plan(farm.worker, 1, "lentils", "2027-06-19").int_at("id")
     scenarios.move_clock(24h)

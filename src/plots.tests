@@ -1,7 +1,7 @@
 import keys
 import tasks
 import server/scenarios
-import ./scenes { owner, refusal, set_acres, test_keys, with_north_and_south, with_server }
+import ./scenes { owner, refusal, set_acres, test_keys, with_farm, with_server }
 
 with scenarios
 with Keys, keys.KeyChecks = test_keys()
@@ -26,7 +26,7 @@ test "a plot needs a name, and an area that needs no rounding" {
 }
 
 test "a plot's acres are corrected for every date, and it keeps its history" {
-  with_north_and_south(farm => {
+  with_farm(:north_and_south, farm => {
     _ = scenes.treat(farm.worker, 1, "clopyralid", "2026-06-01")
     corrected = set_acres(owner(), 1, "10")
     expect corrected.status() == 200 and corrected.body == `{"id":1,"name":"A","acres":10.0000}`
@@ -42,7 +42,7 @@ test "a plot's acres are corrected for every date, and it keeps its history" {
 }
 
 test "only an owner corrects acres, of a real plot and within a new one's limits" {
-  with_north_and_south(farm => {
+  with_farm(:north_and_south, farm => {
     before = owner().get("/plots").body
     expect set_acres(farm.worker, 1, "10").status() == 403
     expect set_acres(farm.adviser, 1, "10").status() == 403
@@ -57,7 +57,7 @@ test "only an owner corrects acres, of a real plot and within a new one's limits
 }
 
 test "a report that races a correction has one figure throughout" {
-  with_north_and_south(_ => {
+  with_farm(:north_and_south, _ => {
     replies = simulate(only: [], () => tasks.map_index(2, i => if i == 0 {
       scenes.ask([1], "lentils", "2027-04-15")
     } else {

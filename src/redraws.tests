@@ -1,21 +1,10 @@
 import keys
 import tasks
 import server/scenarios { Reply }
-import ./scenes {
-  add_four_plots, owner, refusal, test_keys, treat, with_north_and_south, with_server,
-}
+import ./scenes { owner, refusal, test_keys, treat, with_farm }
 
 with scenarios
 with Keys, keys.KeyChecks = test_keys()
-
-fn with_two_fields(scene: fn()) {
-  with_server(() => {
-    add_four_plots()
-    expect scenes.draw("North", [1, 2], "2020-01-01").status() == 201
-    expect scenes.draw("South", [3, 4], "2020-01-01").status() == 201
-    scene()
-  })
-}
 
 fn map_on(date: Str) -> Text {
   listed = owner().get("/fields?date={date}")
@@ -28,11 +17,11 @@ fn map_on(date: Str) -> Text {
 }
 
 test "fields are merged, split and renamed, and each layout stays on file" {
-  with_two_fields(() => {
+  with_farm(:home_and_hill, _ => {
     _ = scenes.redraw("2022-01-01", [1, 2], [("Big", [1, 2, 3, 4])])
     _ = scenes.redraw("2023-01-01", [3], [("West", [1, 3]), ("East", [2, 4])])
     _ = scenes.redraw("2024-01-01", [4], [("Creek", [1, 3])])
-    expect map_on("2021-12-31") == "North[1,2] South[3,4]"
+    expect map_on("2021-12-31") == "Home[1,2] Hill[3,4]"
     expect map_on("2022-01-01") == "Big[1,2,3,4]"
     expect map_on("2023-01-01") == "West[1,3] East[2,4]"
     expect map_on("2024-01-01") == "East[2,4] Creek[1,3]"
@@ -40,18 +29,18 @@ test "fields are merged, split and renamed, and each layout stays on file" {
 }
 
 test "a redraw that's refused changes nothing" {
-  with_two_fields(() => {
+  with_farm(:home_and_hill, _ => {
     expect scenes.redraw("2022-01-01", [1], [("Wide", [1, 2, 3])]).status() == 409
     expect scenes.redraw("2022-01-01", [1], [("A", [1, 2]), ("B", [2])]).status() == 409
     expect refusal(scenes.redraw("2022-01-01", [1], [("A", [1]), ("B", [9])])) == "422 no_such_plot"
     expect refusal(scenes.redraw("2022-01-01", [1, 9], [])) == "422 no_such_field"
     expect refusal(scenes.redraw("2019-12-31", [1], [])) == "409 field_not_on_map"
-    expect map_on("2022-01-01") == "North[1,2] South[3,4]"
+    expect map_on("2022-01-01") == "Home[1,2] Hill[3,4]"
   })
 }
 
 test "a redraw takes up to 1,000 new fields, and returns them in the order that they were sent" {
-  with_north_and_south(_ => {
+  with_farm(:north_and_south, _ => {
     too_many = List.filled<(Str, List<Int>)>(1_001, ("Strip", [1]))
     expect scenes.redraw("2026-01-01", [1, 2], too_many).status() == 400
 
@@ -65,26 +54,26 @@ test "a redraw takes up to 1,000 new fields, and returns them in the order that 
 }
 
 test "a backdated redraw doesn't bring retired ground back" {
-  with_two_fields(() => {
+  with_farm(:home_and_hill, _ => {
     _ = scenes.redraw("2025-01-01", [1], [])
     expect refusal(scenes.redraw("2022-01-01", [1, 2], [("Big", [1, 2, 3, 4])]))
       == "409 retirements_differ"
 
     _ = scenes.redraw("2022-01-01", [1], [("Top", [1, 2])])
-    expect map_on("2024-12-31") == "South[3,4] Top[1,2]"
-    expect map_on("2025-01-01") == "South[3,4]"
+    expect map_on("2024-12-31") == "Hill[3,4] Top[1,2]"
+    expect map_on("2025-01-01") == "Hill[3,4]"
   })
 }
 
 test "a redraw on a field's first day replaces it altogether" {
-  with_two_fields(() => {
-    _ = scenes.redraw("2020-01-01", [1], [("North", [1])])
-    expect map_on("2020-01-01") == "South[3,4] North[1]"
+  with_farm(:home_and_hill, _ => {
+    _ = scenes.redraw("2020-01-01", [1], [("Home", [1])])
+    expect map_on("2020-01-01") == "Hill[3,4] Home[1]"
   })
 }
 
 test "of two redraws of a field at once, one is kept" {
-  with_two_fields(() => {
+  with_farm(:home_and_hill, _ => {
     statuses =
       tasks.map_index(2, i => scenes.redraw("2022-01-01", [1], [("Half", [i + 1])]).status())
     expect statuses.sorted() == [201, 409]
@@ -92,7 +81,7 @@ test "of two redraws of a field at once, one is kept" {
 }
 
 test "a treatment that races a rename is either refused or restricts the new field" {
-  scenes.with_farm(farm => {
+  with_farm(:home_and_hill, farm => {
     statuses = simulate(only: [], () => tasks.map_index(2, i => if i == 0 {
       scenes.redraw("2026-01-01", [1], [("Top", [1, 2])]).status()
     } else {
@@ -118,7 +107,7 @@ fn is_refused_for(reply: Reply, event_id: Int, date: Str) -> Bool {
 }
 
 test "a merge can't be dated on or before a spraying of one of its halves" {
-  with_north_and_south(_ => {
+  with_farm(:north_and_south, _ => {
     id = spray_north()
     before = owner().get("/fields").body
     for date in ["2020-01-01", "2026-03-01", "2026-06-01"] {
@@ -135,9 +124,9 @@ test "a merge can't be dated on or before a spraying of one of its halves" {
 }
 
 test "a sprayed field can't take in unknown ground, even once it's renamed or off the map" {
-  with_north_and_south(_ => {
+  with_farm(:north_and_south, _ => {
     id = spray_north()
-    expect is_refused_for(scenes.redraw("2020-01-01", [1], [("North", [1, 3])]), id, "2026-06-01")
+    expect is_refused_for(scenes.redraw("2020-01-01", [1], [("Wider", [1, 3])]), id, "2026-06-01")
     expect lentils_on([3]).json_at("plot_ids.unknown") == "[3]"
 
     top = scenes.redraw("2020-01-01", [1], [("Top", [1])]).int_at("fields.0.id")
@@ -151,7 +140,7 @@ test "a sprayed field can't take in unknown ground, even once it's renamed or of
 }
 
 test "a void spraying lets a merge through, and can then be recorded again or restored" {
-  with_north_and_south(_ => {
+  with_farm(:north_and_south, _ => {
     id = spray_north()
     _ = scenes.void(owner(), id)
     whole = merge("2020-01-01").int_at("fields.0.id")
@@ -173,7 +162,7 @@ test "a void spraying lets a merge through, and can then be recorded again or re
 }
 
 test "a sowing holds up a merge, but a harvest or an approval doesn't, and nothing holds up a split" {
-  with_north_and_south(farm => {
+  with_farm(:north_and_south, farm => {
     id = scenes.plant(farm.worker, 1, "wheat", "2025-09-20").int_at("id")
     expect scenes.harvest(farm.worker, 1, id, "2026-07-05").status() == 201
     expect scenes.plan(farm.worker, 1, "canola", "2027-04-15").status() == 201
@@ -188,19 +177,19 @@ test "a sowing holds up a merge, but a harvest or an approval doesn't, and nothi
 }
 
 test "the refusal names the earliest event on any of the new fields, and the first of a tie" {
-  scenes.with_farm(farm => {
+  with_farm(:home_and_hill, farm => {
     _ = scenes.redraw("2021-01-01", [1, 2], [("A", [1]), ("B", [2]), ("C", [3]), ("D", [4])])
     for (field_id, date) in [(3, "2026-06-02"), (6, "2026-06-01"), (5, "2026-06-01")] {
       expect treat(farm.worker, field_id, "clopyralid", date).status() == 201
     }
 
-    merged = scenes.redraw("2026-01-01", [3, 4, 5, 6], [("North", [1, 2]), ("South", [3, 4])])
+    merged = scenes.redraw("2026-01-01", [3, 4, 5, 6], [("Home", [1, 2]), ("Hill", [3, 4])])
     expect is_refused_for(merged, 2, "2026-06-01")
   })
 }
 
 test "of a spraying and a merge dated before it that arrive together, one is kept" {
-  with_north_and_south(farm => {
+  with_farm(:north_and_south, farm => {
     replies = simulate(only: [], () => tasks.map_index(2, i => if i == 0 {
       merge("2026-03-01")
     } else {

@@ -6,25 +6,25 @@ with scenarios
 with Keys, keys.KeyChecks = test_keys()
 
 test "a report gives the restricted acres, the event responsible and the first date" {
-  with_farm(farm => {
+  with_farm(:home_and_hill, farm => {
     sprayed = treat(farm.worker, 1, "clopyralid", "2026-06-01")
-    report = ask([3, 2], "lentils", "2027-04-15")
+    report = ask([4, 2], "lentils", "2027-04-15")
     expect report.json_at("is_ready") == "false" and report.text_at("ready_on") == "2027-11-23"
     expect report.json_at("acres")
-      == `{"total":6.6000,"clear":4.4000,"restricted":2.2000,"unknown":0.0000}`
-    expect report.json_at("plot_ids") == `{"clear":[3],"restricted":[2],"unknown":[]}`
+      == `{"total":68.8000,"clear":8.8000,"restricted":60.0000,"unknown":0.0000}`
+    expect report.json_at("plot_ids") == `{"clear":[4],"restricted":[2],"unknown":[]}`
     expect report.json_at("restrictions")
       == `[{"reason":"waiting","event":`
         + sprayed.body
-        + `,"gap":null,"clears_on":"2027-11-23","acres":2.2000,"plot_ids":[2]}]`
+        + `,"gap":null,"clears_on":"2027-11-23","acres":60.0000,"plot_ids":[2]}]`
 
-    expect ask([2, 3], "lentils", "2027-11-22").json_at("is_ready") == "false"
-    expect ask([2, 3], "lentils", "2027-11-23").json_at("is_ready") == "true"
+    expect ask([2, 4], "lentils", "2027-11-22").json_at("is_ready") == "false"
+    expect ask([2, 4], "lentils", "2027-11-23").json_at("is_ready") == "true"
   })
 }
 
 test "a restriction follows its plots through a rename, a merge and a split" {
-  with_farm(farm => {
+  with_farm(:home_and_hill, farm => {
     _ = treat(farm.worker, 1, "clopyralid", "2026-06-01")
     _ = scenes.redraw("2026-07-01", [1], [("Top", [1, 2])])
     _ = scenes.redraw("2026-08-01", [2, 3], [("Big", [1, 2, 3, 4])])
@@ -32,17 +32,17 @@ test "a restriction follows its plots through a rename, a merge and a split" {
 
     report = farm.worker.get("/fields/5/readiness?crop=lentils&date=2027-04-15")
     expect report.json_at("plot_ids") == `{"clear":[3],"restricted":[1],"unknown":[]}`
-    expect report.text_at("restrictions.0.event.field_name") == "North"
+    expect report.text_at("restrictions.0.event.field_name") == "Home"
     expect List.filled_by(report.int_at("layouts.size"), i => report.text_at("layouts.{i}.name"))
-      == ["North", "South", "Top", "Big", "West"]
-    expect report.json_at("layouts.3.acres") == "5.5000"
+      == ["Home", "Hill", "Top", "Big", "West"]
+    expect report.json_at("layouts.3.acres") == "120.0000"
     expect refusal(farm.worker.get("/fields/1/readiness?crop=lentils&date=2027-04-15"))
       == "409 field_not_on_map"
   })
 }
 
 test "a redraw that's dated before an event doesn't clear it" {
-  with_farm(farm => {
+  with_farm(:home_and_hill, farm => {
     _ = treat(farm.worker, 1, "clopyralid", "2026-06-01")
     expect scenes.redraw("2020-01-01", [1], [("Fresh", [1, 2])]).status() == 201
     expect ask([1, 2], "lentils", "2027-04-15").json_at("plot_ids.restricted") == "[1,2]"
@@ -50,12 +50,13 @@ test "a redraw that's dated before an event doesn't clear it" {
 }
 
 test "restrictions that overlap are each listed, the longest first, until they're voided" {
-  with_farm(farm => {
+  with_farm(:home_and_hill, farm => {
+    scenes.rest_lentils(farm)
     _ = treat(farm.worker, 1, "clopyralid", "2026-06-01")
     _ = plant(farm.worker, 1, "lentils", "2026-04-01")
     report = ask([1, 2], "lentils", "2027-04-15")
     expect report.int_at("restrictions.size") == 2
-      and report.json_at("acres.restricted") == "3.3000"
+      and report.json_at("acres.restricted") == "160.0000"
     expect report.int_at("restrictions.0.event.id") == 2
       and report.text_at("ready_on") == "2028-03-31"
 
@@ -65,7 +66,8 @@ test "restrictions that overlap are each listed, the longest first, until they'r
 }
 
 test "new ground is unknown until its records reach back as far as the longest wait" {
-  with_farm(_ => {
+  with_farm(:home_and_hill, farm => {
+    scenes.rest_lentils(farm)
     _ = scenes.add_plot("Bought", "10")
     unmapped = ask([4, 5], "lentils", "2027-04-15")
     expect unmapped.json_at("acres.unknown") == "10.0000" and unmapped.json_at("ready_on") == "null"
@@ -82,38 +84,41 @@ test "new ground is unknown until its records reach back as far as the longest w
 }
 
 test "new ground is unknown for 730 days for a crop that lacks advice, even once it's merged" {
-  scenes.with_rented_ground(_ => {
-    apart = ask([1, 2], "chickpeas", "2027-05-01")
-    expect scenes.redraw("2027-02-01", [1, 2], [("Big", [1, 2])]).status() == 201
-    merged = owner().get("/fields/3/readiness?crop=chickpeas&date=2027-05-01")
-    for report in [apart, merged, ask([1, 2], "chickpeas", "2027-05-01")] {
+  with_farm(:north_and_south, _ => {
+    rented = scenes.rent_plot_c()
+    apart = ask([2, 3], "wheat", "2027-05-01")
+    expect scenes.redraw("2027-02-01", [2, rented], [("Big", [2, 3])]).status() == 201
+    merged = owner().get("/fields/4/readiness?crop=wheat&date=2027-05-01")
+    for report in [apart, merged, ask([2, 3], "wheat", "2027-05-01")] {
       expect report.json_at("acres")
-        == `{"total":200.0000,"clear":40.0000,"restricted":0.0000,"unknown":160.0000}`
+        == `{"total":80.0000,"clear":60.0000,"restricted":0.0000,"unknown":20.0000}`
       expect report.text_at("ready_on") == "2028-12-30"
       expect report.json_at("doubts")
         == `[{"reason":"no_records","event":null,"gap":{"first_day":null,"last_day":"2026-12-31"},`
-          + `"clears_on":"2028-12-30","acres":160.0000,"plot_ids":[1]}]`
+          + `"clears_on":"2028-12-30","acres":20.0000,"plot_ids":[3]}]`
     }
   })
 }
 
 test "new ground waits only for the longest period if the crop's advice is complete" {
-  scenes.with_rented_ground(farm => {
-    expect ask([1], "wheat", "2027-05-01").json_at("plot_ids.clear") == "[1]"
-    expect ask([1], "lentils", "2027-05-01").json_at("plot_ids.unknown") == "[1]"
-    expect ready_on(1, "lentils") == "2028-06-23"
+  with_farm(:north_and_south, farm => {
+    _ = scenes.rent_plot_c()
+    expect ask([3], "canola", "2027-05-01").json_at("plot_ids.clear") == "[3]"
+    expect ask([3], "lentils", "2027-05-01").json_at("plot_ids.unknown") == "[3]"
+    expect ready_on(3, "lentils") == "2028-06-23"
 
     _ = advise(farm.adviser, "clopyralid", none, 300)
-    expect ready_on(1, "chickpeas") == "2027-10-27"
+    expect ready_on(3, "wheat") == "2027-10-27"
   })
 }
 
 test "while advice is incomplete, only a period of over 730 days changes new ground's date" {
-  scenes.with_rented_ground(farm => {
-    _ = advise(farm.adviser, "chickpeas", "chickpeas", 30)
-    expect ready_on(1, "chickpeas") == "2028-12-30"
-    _ = advise(farm.adviser, "chickpeas", "chickpeas", 1_095)
-    expect ready_on(1, "chickpeas") == "2029-12-30"
+  with_farm(:north_and_south, farm => {
+    _ = scenes.rent_plot_c()
+    _ = advise(farm.adviser, "wheat", "wheat", 30)
+    expect ready_on(3, "wheat") == "2028-12-30"
+    _ = advise(farm.adviser, "wheat", "wheat", 1_095)
+    expect ready_on(3, "wheat") == "2029-12-30"
   })
 }
 
@@ -128,7 +133,7 @@ test "a farm with no treatments and no periods has no advice for its new ground"
 }
 
 test "a plot that's both waiting and in doubt is restricted, and the report lists both" {
-  scenes.with_north_and_south(farm => {
+  with_farm(:north_and_south, farm => {
     field_id = scenes.draw("New", [3], "2026-12-01").int_at("id")
     _ = treat(farm.worker, field_id, "clopyralid", "2027-01-04")
 
@@ -143,7 +148,7 @@ test "a plot that's both waiting and in doubt is restricted, and the report list
 }
 
 test "two months off the map make a plot unknown, for as long as the crop's longest wait" {
-  scenes.with_north_and_south(_ => {
+  with_farm(:north_and_south, _ => {
     expect scenes.redraw("2026-01-01", [1], []).status() == 201
     expect scenes.draw("Again", [1], "2026-03-01").status() == 201
 
@@ -156,7 +161,7 @@ test "two months off the map make a plot unknown, for as long as the crop's long
 }
 
 test "a field that was withdrawn on its first day doesn't end a gap in the records" {
-  with_farm(_ => {
+  with_farm(:home_and_hill, _ => {
     _ = scenes.add_plot("Bought", "10")
     mistake = scenes.draw("Mistake", [5], "2027-01-01").int_at("id")
     expect scenes.redraw("2027-01-01", [mistake], []).status() == 201
@@ -169,7 +174,7 @@ test "a field that was withdrawn on its first day doesn't end a gap in the recor
 }
 
 test "treated ground is unknown for a crop until the adviser has given a period" {
-  with_farm(farm => {
+  with_farm(:home_and_hill, farm => {
     _ = treat(farm.worker, 1, "clopyralid", "2021-06-01")
     report = ask([1, 3], "wheat", "2027-04-15")
     expect report.json_at("plot_ids.unknown") == "[1]" and report.json_at("ready_on") == "null"
@@ -182,7 +187,7 @@ test "treated ground is unknown for a crop until the adviser has given a period"
 }
 
 test "a question about an unlisted crop or plot gets no answer" {
-  with_farm(_ => {
+  with_farm(:home_and_hill, _ => {
     expect refusal(ask([1], "lentil", "2027-04-15")) == "422 no_such_name"
     expect refusal(ask([1, 9], "lentils", "2027-04-15")) == "422 no_such_plot"
     expect ask([], "lentils", "2027-04-15").status() == 400
@@ -243,14 +248,14 @@ test "of a period from sowing and one from harvest, the last to finish counts" {
 
 test "missing records matter for a period from harvest and the season before it" {
   scenes.with_standing_wheat(farm => {
-    _ = scenes.add_plot("C", "40")
-    _ = scenes.draw("Rented", [3], "2027-01-01")
+    _ = scenes.rent_plot_c()
     expect ask([3], "canola", "2027-05-01").json_at("plot_ids.unknown") == "[3]"
     expect ready_on(3, "canola") == "2027-11-26"
 
     _ = advise(farm.adviser, "wheat", "canola", 30)
-    expect owner().get("/waiting-periods").json_at("items")
-      == `[{"id":1,"after":"wheat","before":"canola","days":30,"from":"sowing"}]`
+    expect owner().get("/waiting-periods").int_at("items.size") == 3
+    expect owner().get("/waiting-periods").json_at("items.2")
+      == `{"id":3,"after":"wheat","before":"canola","days":30,"from":"sowing"}`
     expect ask([3], "canola", "2027-05-01").json_at("plot_ids.clear") == "[3]"
   })
 }

@@ -8,7 +8,7 @@ import ./database
 import ./main
 import ./scenes {
   Farm, ask, broken_rule, harvest, owner, plan, plant, refusal, restore, restrictions, test_keys,
-  treat, void, with_bare_home,
+  treat, void, with_farm,
 }
 
 with scenarios
@@ -35,7 +35,7 @@ fn stands(id: Int) -> Bool {
 }
 
 test "a restored spraying is the same event, and restricts its ground again" {
-  with_bare_home(farm => {
+  with_farm(:home, farm => {
     void_a_spraying(farm)
     expect lentils().json_at("acres.clear") == "160.0000"
 
@@ -47,7 +47,7 @@ test "a restored spraying is the same event, and restricts its ground again" {
 }
 
 test "an event is restored on its own field, though that has retired" {
-  with_bare_home(farm => {
+  with_farm(:home, farm => {
     void_a_spraying(farm)
     _ = scenes.redraw("2026-10-01", [1], [("East", [1]), ("West", [2])])
     expect restore(owner(), 1, "wrong line").status() == 200
@@ -60,7 +60,7 @@ test "an event is restored on its own field, though that has retired" {
 }
 
 test "a restored spraying overtakes an approval, and changes no other event" {
-  with_bare_home(farm => {
+  with_farm(:home, farm => {
     void_a_spraying(farm)
     approval = plan(farm.worker, 1, "lentils", "2027-04-15")
     restored = restore(owner(), 1)
@@ -72,7 +72,8 @@ test "a restored spraying overtakes an approval, and changes no other event" {
 
 test "a planting's harvest counts again with it, unless that's void too" {
   (voided_ids, ready_on) = each((List.filled(1, 1), "2026-08-24"), ([1, 2], "2026-08-16"))
-  with_bare_home(farm => {
+  with_farm(:home, farm => {
+    scenes.rest_after_wheat(farm)
     _ = plant(farm.worker, 1, "wheat", "2025-09-20")
     _ = harvest(farm.worker, 1, 1, "2026-07-25")
     for id in voided_ids { expect void(owner(), id).status() == 200 }
@@ -85,7 +86,8 @@ test "a planting's harvest counts again with it, unless that's void too" {
 
 test "a restored harvest counts once its planting does, and only if it's the earliest" {
   (redone_on, ready_on) = each(("2026-07-20", "2026-08-19"), ("2026-07-30", "2026-08-24"))
-  with_bare_home(farm => {
+  with_farm(:home, farm => {
+    scenes.rest_after_wheat(farm)
     _ = plant(farm.worker, 1, "wheat", "2025-09-20")
     _ = void(owner(), harvest(farm.worker, 1, 1, "2026-07-25").int_at("id"))
     expect harvest(farm.worker, 1, 1, redone_on).status() == 201
@@ -99,7 +101,7 @@ test "a restored harvest counts once its planting does, and only if it's the ear
 }
 
 test "a restored approval stands, and keeps its ground" {
-  with_bare_home(farm => {
+  with_farm(:home, farm => {
     _ = void(owner(), plan(farm.worker, 1, "canola", "2027-04-15").int_at("id"))
     expect not stands(1) and ask([1, 2], "lentils", "2027-05-01").json_at("is_ready") == "true"
 
@@ -120,7 +122,7 @@ test "an approval stays void while another has its day or its season" {
     ("lentils", "2027-04-15", "upsets_approval"),
     ("lentils", "2027-08-02", "upsets_approval"),
   )
-  with_bare_home(farm => {
+  with_farm(:home, farm => {
     _ = void(owner(), plan(farm.worker, 1, "canola", "2027-04-15").int_at("id"))
     _ = scenes.redraw("2027-02-01", [1], [("East", [1]), ("West", [2])])
     expect plan(farm.worker, 3, crop, date).status() == 201
@@ -135,7 +137,7 @@ test "an approval stays void while another has its day or its season" {
 
 test "an approval stays void while its ground is waiting, or unknown" {
   treatment = each("clopyralid", "lime")
-  with_bare_home(farm => {
+  with_farm(:home, farm => {
     _ = void(owner(), plan(farm.worker, 1, "lentils", "2027-04-15").int_at("id"))
     _ = farm.worker.post("/treatments", `{"name":"lime"}`)
     _ = treat(farm.worker, 1, treatment, "2027-03-01")
@@ -154,7 +156,7 @@ test "a past approval is restored unless another crop has stood in its season" {
     ("wheat", "2027-06-19", 200),
     ("lentils", "2027-04-01", 200),
   )
-  with_bare_home(farm => {
+  with_farm(:home, farm => {
     _ = void(owner(), plan(farm.worker, 1, "canola", "2027-03-01").int_at("id"))
     scenarios.move_clock(200 * 24h)
     expect plant(farm.worker, 1, crop, sown_on).status() == 201
@@ -163,7 +165,7 @@ test "a past approval is restored unless another crop has stood in its season" {
 }
 
 test "an approval's ground needn't be free where it has been sown" {
-  with_bare_home(farm => {
+  with_farm(:home, farm => {
     _ = plan(farm.worker, 1, "canola", "2027-03-03")
     _ = scenes.redraw("2027-02-01", [1], [("East", [1]), ("West", [2])])
     _ = plant(farm.worker, 2, "canola", "2027-02-10", 1)
@@ -182,7 +184,7 @@ test "an approval's ground needn't be free where it has been sown" {
 }
 
 test "of two restores and a plan that want the same ground at once, one gets it" {
-  with_bare_home(farm => {
+  with_farm(:home, farm => {
     for crop in ["canola", "wheat"] {
       _ = void(owner(), plan(farm.worker, 1, crop, "2027-04-15").int_at("id"))
     }
@@ -202,7 +204,7 @@ test "of two restores and a plan that want the same ground at once, one gets it"
 }
 
 test "a restored sowing takes its approval's place again" {
-  with_bare_home(farm => {
+  with_farm(:home, farm => {
     _ = plan(farm.worker, 1, "canola", "2027-03-03")
     _ = void(owner(), plant(farm.worker, 1, "canola", "2027-03-01", 1).int_at("id"))
     expect restore(owner(), 2).int_at("approval_id") == 1
@@ -212,7 +214,7 @@ test "a restored sowing takes its approval's place again" {
 }
 
 test "an event shows only its latest reason, and the others stay on file" {
-  with_bare_home(farm => {
+  with_farm(:home, farm => {
     void_a_spraying(farm, "a")
     expect restore(owner(), 1, "b").status() == 200
     expect void(owner(), 1, "c").body == spraying("void_reason", "c")
@@ -229,7 +231,7 @@ test "an event shows only its latest reason, and the others stay on file" {
 }
 
 test "a restore needs an owner, a reason and an event that's void" {
-  with_bare_home(farm => {
+  with_farm(:home, farm => {
     void_a_spraying(farm, "a")
     for (client, reason, status) in [
       (farm.worker, "b", 403),
@@ -249,7 +251,7 @@ test "a restore needs an owner, a reason and an event that's void" {
 }
 
 test "of two restores at once one is kept, and so is one of two voids after that" {
-  with_bare_home(farm => {
+  with_farm(:home, farm => {
     void_a_spraying(farm)
     simulate(only: [], () => {
       expect tasks.map_index(2, _ => restore(owner(), 1).status()).sorted() == [200, 409]
@@ -259,7 +261,7 @@ test "of two restores at once one is kept, and so is one of two voids after that
 }
 
 test "the database keeps each restore, and has voids and restores take turns" {
-  with_bare_home(farm => {
+  with_farm(:home, farm => {
     void_a_spraying(farm)
     expect broken_rule(
       "insert into event_void (event_id, turn, reason, voided_by) values (1, 2, 'again', 1)"

@@ -13,7 +13,8 @@ with scenarios
 with Keys, keys.KeyChecks = test_keys()
 
 test "an approval stands after its own sowing, but not after a late record" {
-  with_farm(farm => {
+  with_farm(:home_and_hill, farm => {
+    scenes.rest_lentils(farm)
     _ = plan(farm.worker, 1, "lentils", "2027-03-01")
     expect plant(farm.worker, 1, "lentils", "2027-03-01").status() == 201
     expect owner().get("/approvals/1").json_at("still_stands") == "true"
@@ -30,7 +31,8 @@ test "an approval stands after its own sowing, but not after a late record" {
 }
 
 test "once an approved crop has been sown, the date for sowing it again waits for that" {
-  with_farm(farm => {
+  with_farm(:home_and_hill, farm => {
+    scenes.rest_lentils(farm)
     _ = plan(farm.worker, 1, "lentils", "2027-03-01")
     _ = plant(farm.worker, 1, "lentils", "2027-03-01")
     _ = treat(farm.worker, 1, "clopyralid", "2026-06-01")

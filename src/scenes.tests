@@ -43,8 +43,8 @@ pub fn set_acres(client: TestClient, plot_id: Int, acres: Str) -> Reply {
 
 // Plots 1 to 4. No two sets of them have the same area.
 pub fn add_four_plots() {
-  for at, acres in ["1.1", "2.2", "4.4", "8.8"] {
-    expect add_plot("A{at + 1}", acres).status() == 201
+  for (name, acres) in [("A", "100"), ("B", "60"), ("C", "20"), ("D", "8.8")] {
+    expect add_plot(name, acres).status() == 201
   }
 }
 
@@ -70,12 +70,8 @@ pub fn redraw(date: Str, retire: [Int], drawn: [(Str, List<Int>)]) -> Reply {
   owner().post("/redraws", body.finish())
 }
 
-pub fn add_adviser_and_subjects() -> TestClient {
-  adviser = add_account("ada", "adviser")
-  expect adviser.post("/crops", `{"name":"Wheat"}`).status() == 201
-  expect adviser.post("/crops", `{"name":"Lentils"}`).status() == 201
-  expect adviser.post("/treatments", `{"name":"Clopyralid"}`).status() == 201
-  adviser
+pub fn add_crop(adviser: TestClient, name: Str) -> Int {
+  adviser.post("/crops", json.object().put("name", name).finish()).int_at("id")
 }
 
 pub fn advise(
@@ -92,100 +88,6 @@ pub fn advise(
 
 pub fn give_season(client: TestClient, crop_id: Int, days: Int) -> Reply {
   client.put("/crops/{crop_id}/season", json.object().put("days", days).finish())
-}
-
-pub data Farm { worker: TestClient, adviser: TestClient }
-
-// North (field 1) has had plots 1 and 2 since 2020, and South (field 2) plots 3 and 4.
-pub fn with_farm(scene: fn(Farm)) {
-  with_server(() => {
-    add_four_plots()
-    expect draw("North", [1, 2], "2020-01-01").status() == 201
-    expect draw("South", [3, 4], "2020-01-01").status() == 201
-
-    adviser = add_adviser_and_subjects()
-    expect advise(adviser, "clopyralid", "lentils", 540).status() == 200
-    expect advise(adviser, "lentils", "lentils", 730).status() == 200
-    scene(Farm { worker: add_account("will", "worker"), adviser })
-  })
-}
-
-// Rented (field 1, plot 1) has no history before 2027. Home (field 2, plot 2) goes back to 2020.
-// Clopyralid has a period before lentils and wheat, but nothing comes before chickpeas.
-pub fn with_rented_ground(scene: fn(Farm)) {
-  with_server(() => {
-    expect add_plot("A", "160").status() == 201 and add_plot("B", "40").status() == 201
-    expect draw("Rented", [1], "2027-01-01").status() == 201
-    expect draw("Home", [2], "2020-01-01").status() == 201
-
-    adviser = add_adviser_and_subjects()
-    expect adviser.post("/crops", `{"name":"Chickpeas"}`).status() == 201
-    expect advise(adviser, "clopyralid", "lentils", 540).status() == 200
-    expect advise(adviser, "clopyralid", "wheat", 0).status() == 200
-    scene(Farm { worker: add_account("will", "worker"), adviser })
-  })
-}
-
-// The ids that `with_standing_wheat` gives the crop, and its sowing.
-pub const wheat = 1
-pub const sown_wheat = 1
-
-// Home (field 1) has had plots 1 and 2 since 2020, and was sown with wheat on 2025-09-20.
-pub fn with_standing_wheat(scene: fn(Farm)) {
-  with_server(() => {
-    expect add_plot("A", "100").status() == 201 and add_plot("B", "60").status() == 201
-    expect draw("Home", [1, 2], "2020-01-01").status() == 201
-
-    farm = Farm { worker: add_account("will", "worker"), adviser: add_account("ada", "adviser") }
-    for (name, days) in [("wheat", 300), ("canola", 110), ("barley", 100)] {
-      id = farm.adviser.post("/crops", json.object().put("name", name).finish()).int_at("id")
-      expect give_season(farm.adviser, id, days).status() == 200
-    }
-
-    expect advise(farm.adviser, "wheat", "canola", 30, "harvest").status() == 200
-    expect plant(farm.worker, 1, "wheat", "2025-09-20").int_at("id") == sown_wheat
-    scene(farm)
-  })
-}
-
-// Home (field 1) has had plots 1 and 2 since 2020, and has no events.
-pub fn with_bare_home(scene: fn(Farm)) {
-  with_server(() => {
-    expect add_plot("A", "100").status() == 201 and add_plot("B", "60").status() == 201
-    expect draw("Home", [1, 2], "2020-01-01").status() == 201
-
-    farm = add_people_and_rotation()
-    expect advise(farm.adviser, "wheat", "canola", 30, "harvest").status() == 200
-    scene(farm)
-  })
-}
-
-// North (field 1) has had plot 1 since 2020, and South (field 2) plot 2. Plot 3 is in no field.
-pub fn with_north_and_south(scene: fn(Farm)) {
-  with_server(() => {
-    for (name, acres) in [("A", "100"), ("B", "60"), ("C", "20")] {
-      expect add_plot(name, acres).status() == 201
-    }
-
-    expect draw("North", [1], "2020-01-01").status() == 201
-    expect draw("South", [2], "2020-01-01").status() == 201
-
-    farm = add_people_and_rotation()
-    expect advise(farm.adviser, "clopyralid", "canola", 0).status() == 200
-    scene(farm)
-  })
-}
-
-fn add_people_and_rotation() -> Farm {
-  farm = Farm { worker: add_account("will", "worker"), adviser: add_account("ada", "adviser") }
-  for (name, days) in [("wheat", 300), ("canola", 110), ("lentils", 0)] {
-    id = farm.adviser.post("/crops", json.object().put("name", name).finish()).int_at("id")
-    expect give_season(farm.adviser, id, days).status() == 200
-  }
-
-  expect farm.adviser.post("/treatments", `{"name":"clopyralid"}`).status() == 201
-  expect advise(farm.adviser, "clopyralid", "lentils", 540).status() == 200
-  farm
 }
 
 pub fn plant(
@@ -253,4 +155,78 @@ pub fn ready_on(plot_id: Int, crop: Str) -> Text {
 pub fn plan(client: TestClient, field_id: Int, crop: Str, date: Str) -> Reply {
   body = json.object().put("crop", crop).put("date", date)
   client.post("/fields/{field_id}/approvals", body.finish())
+}
+
+// ## The test farm
+
+pub data Farm { worker: TestClient, adviser: TestClient }
+
+// The farm's fields, which all date from 2020. A name always stands for the same plots.
+pub type FarmMap = north_and_south | home | home_and_hill
+
+// In the order of their ids.
+fn FarmMap.fields(self) -> List<(Str, List<Int>)> {
+  match self {
+    :north_and_south => [("North", [1]), ("South", [2])]
+    :home => [("Home", [1, 2])]
+    :home_and_hill => [("Home", [1, 2]), ("Hill", [3, 4])]
+  }
+}
+
+// The ids that `add_adviser_and_subjects` gives them.
+pub const wheat = 1
+pub const canola = 2
+pub const lentils = 3
+pub const clopyralid = 4
+
+pub fn add_adviser_and_subjects() -> TestClient {
+  adviser = add_account("ada", "adviser")
+  expect add_crop(adviser, "wheat") == wheat and add_crop(adviser, "canola") == canola
+  expect add_crop(adviser, "lentils") == lentils
+  expect adviser.post("/treatments", `{"name":"clopyralid"}`).int_at("id") == clopyralid
+  adviser
+}
+
+// A farm of four plots, with no events. Wheat's season is 300 days, canola's 110 and lentils' 0.
+// After clopyralid, lentils wait 540 days and canola none, and there's no advice for wheat.
+pub fn with_farm(map: FarmMap, scene: fn(Farm)) {
+  with_server(() => {
+    add_four_plots()
+    for (name, plot_ids) in map.fields() {
+      expect draw(name, plot_ids, "2020-01-01").status() == 201
+    }
+
+    adviser = add_adviser_and_subjects()
+    expect give_season(adviser, wheat, 300).status() == 200
+    expect give_season(adviser, canola, 110).status() == 200
+    expect advise(adviser, "clopyralid", "lentils", 540).status() == 200
+    expect advise(adviser, "clopyralid", "canola", 0).status() == 200
+    scene(Farm { worker: add_account("will", "worker"), adviser })
+  })
+}
+
+// Has lentils wait 730 days after lentils, so that two plantings of them can clash.
+pub fn rest_lentils(farm: Farm) {
+  expect advise(farm.adviser, "lentils", "lentils", 730).status() == 200
+}
+
+// Draws a field of plot 3, which has no history before 2027.
+pub fn rent_plot_c() -> Int { draw("Rented", [3], "2027-01-01").int_at("id") }
+
+// Has canola wait 30 days from the harvest of wheat.
+pub fn rest_after_wheat(farm: Farm) {
+  expect advise(farm.adviser, "wheat", "canola", 30, "harvest").status() == 200
+}
+
+pub const sown_wheat = 1
+
+// Home was sown with wheat on 2025-09-20, as the event `sown_wheat`. Barley, whose season is 100
+// days, waits for nothing.
+pub fn with_standing_wheat(scene: fn(Farm)) {
+  with_farm(:home, farm => {
+    rest_after_wheat(farm)
+    expect give_season(farm.adviser, add_crop(farm.adviser, "barley"), 100).status() == 200
+    expect plant(farm.worker, 1, "wheat", "2025-09-20").int_at("id") == sown_wheat
+    scene(farm)
+  })
 }

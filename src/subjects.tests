@@ -2,28 +2,25 @@ import keys
 import tasks
 import server/scenarios { Reply }
 import ./scenes {
-  Farm, advise, ask, give_season, owner, plan, plant, ready_on, refusal, test_keys, treat,
-  with_rented_ground,
+  Farm, advise, ask, clopyralid, give_season, lentils, owner, plan, plant, ready_on, refusal,
+  test_keys, treat, wheat, with_farm,
 }
 
 with scenarios
 with Keys, keys.KeyChecks = test_keys()
-
-// The ids that `with_rented_ground` gives them.
-const lentils = 2
-const clopyralid = 3
-const chickpeas = 4
 
 fn add_barley_by_mistake(farm: Farm) -> Int {
   farm.worker.post("/treatments", `{"name":"barley"}`).int_at("id")
 }
 
 test "a treatment that was added by mistake holds up new ground until it's removed" {
-  with_rented_ground(farm => {
-    expect plan(farm.worker, 1, "wheat", "2027-05-01").status() == 201
+  with_farm(:north_and_south, farm => {
+    rented = scenes.rent_plot_c()
+    _ = give_season(farm.adviser, scenes.canola, 0)  // So its approval restricts nothing.
+    expect plan(farm.worker, rented, "canola", "2027-05-01").status() == 201
     barley = add_barley_by_mistake(farm)
-    for crop in ["wheat", "lentils"] {
-      expect ready_on(1, crop) == "2028-12-30"
+    for crop in ["canola", "lentils"] {
+      expect ready_on(3, crop) == "2028-12-30"
       expect ask([2], crop, "2027-05-01").json_at("is_ready") == "true"
     }
 
@@ -31,21 +28,21 @@ test "a treatment that was added by mistake holds up new ground until it's remov
 
     expect farm.adviser.delete("/treatments/{barley}").status() == 204
     expect not owner().get("/treatments").contains("barley")
-    expect ready_on(1, "wheat") == "2027-05-01" and ready_on(1, "lentils") == "2028-06-23"
+    expect ready_on(3, "canola") == "2027-05-01" and ready_on(3, "lentils") == "2028-06-23"
     expect owner().get("/approvals/1").json_at("still_stands") == "true"
     expect farm.adviser.post("/crops", `{"name":"barley"}`).status() == 201
   })
 }
 
 test "only the adviser removes a name, by an id of the right kind" {
-  with_rented_ground(farm => {
+  with_farm(:north_and_south, farm => {
     barley = add_barley_by_mistake(farm)
     for other in [farm.worker, owner()] {
-      expect other.delete("/crops/{chickpeas}").status() == 403
+      expect other.delete("/crops/{wheat}").status() == 403
       expect other.delete("/treatments/{barley}").status() == 403
     }
 
-    for path in ["/crops/{clopyralid}", "/crops/{barley}", "/treatments/{chickpeas}", "/crops/99"] {
+    for path in ["/crops/{clopyralid}", "/crops/{barley}", "/treatments/{wheat}", "/crops/99"] {
       expect farm.adviser.delete(path).status() == 404
     }
 
@@ -55,7 +52,7 @@ test "only the adviser removes a name, by an id of the right kind" {
 }
 
 test "a name is in use on either side of a period, until that's deleted" {
-  with_rented_ground(farm => {
+  with_farm(:north_and_south, farm => {
     for path in ["/treatments/{clopyralid}", "/crops/{lentils}"] {
       expect refusal(farm.adviser.delete(path)) == "409 name_in_use"
     }
@@ -75,16 +72,16 @@ fn Use.unused_name(self, farm: Farm) -> Text {
   if self is :treatment | :period_after {
     "/treatments/{add_barley_by_mistake(farm)}"
   } else {
-    "/crops/{chickpeas}"
+    "/crops/{wheat}"
   }
 }
 
 fn Use.send(self, farm: Farm) -> Reply {
   match self {
-    :planting => plant(farm.worker, 2, "chickpeas", "2026-05-01")
-    :approval => plan(farm.worker, 2, "chickpeas", "2027-05-01")
+    :planting => plant(farm.worker, 2, "wheat", "2026-05-01")
+    :approval => plan(farm.worker, 2, "wheat", "2027-05-01")
     :treatment => treat(farm.worker, 2, "barley", "2026-05-01")
-    :period_before => advise(farm.adviser, "clopyralid", "chickpeas", 30)
+    :period_before => advise(farm.adviser, "clopyralid", "wheat", 30)
     :period_after => advise(farm.adviser, "barley", none, 30)
   }
 }
@@ -95,7 +92,7 @@ fn records() -> List<Text> {
 
 test "any use keeps a name, even once it's voided, and the refusal changes nothing" {
   use = each(Use.all)
-  with_rented_ground(farm => {
+  with_farm(:north_and_south, farm => {
     path = use.unused_name(farm)
     expect use.send(farm).status() < 300
     before = records()
@@ -111,7 +108,7 @@ test "any use keeps a name, even once it's voided, and the refusal changes nothi
 
 test "of a removal and a first use that are sent at once, one is refused as if it came second" {
   use = each(Use.all)
-  with_rented_ground(farm => {
+  with_farm(:north_and_south, farm => {
     path = use.unused_name(farm)
     (removed, used) =
       simulate(only: [], () => tasks.all(() => farm.adviser.delete(path), () => use.send(farm)))
@@ -124,7 +121,7 @@ test "of a removal and a first use that are sent at once, one is refused as if i
 }
 
 test "a retry gets the first removal's answer, and a retried addition doesn't undo it" {
-  with_rented_ground(farm => {
+  with_farm(:north_and_south, farm => {
     worker = farm.worker.with_header("idempotency-key", "k")
     barley = add_barley_by_mistake(Farm { ..farm, worker })
     adviser = farm.adviser.with_header("idempotency-key", "k")
@@ -138,21 +135,21 @@ test "a retry gets the first removal's answer, and a retried addition doesn't un
 }
 
 test "a crop's season is 0 days until the adviser sets it" {
-  with_rented_ground(farm => {
+  with_farm(:north_and_south, farm => {
     expect farm.adviser.post("/crops", `{"name":"Oats"}`).int_at("season_days") == 0
     for days in [36_500, 0, 110] {
       crop = give_season(farm.adviser, lentils, days)
       expect crop.status() == 200
-      expect crop.body == `{"id":2,"kind":"crop","name":"Lentils","season_days":` + "{days}}"
+      expect crop.body == `{"id":3,"kind":"crop","name":"lentils","season_days":` + "{days}}"
 
       listed = owner().get("/crops")
-      expect listed.json_at("items.1") == crop.body and listed.int_at("items.0.season_days") == 0
+      expect listed.json_at("items.2") == crop.body and listed.int_at("items.3.season_days") == 0
     }
   })
 }
 
 test "a season needs the adviser, a crop and a real number of days" {
-  with_rented_ground(farm => {
+  with_farm(:north_and_south, farm => {
     for other in [farm.worker, owner()] { expect give_season(other, lentils, 1).status() == 403 }
     for id in [clopyralid, 99] { expect give_season(farm.adviser, id, 1).status() == 404 }
     for days in [-1, 36_501] {
@@ -162,24 +159,26 @@ test "a season needs the adviser, a crop and a real number of days" {
 }
 
 test "a season doesn't complete a crop's advice, or keep its name in use" {
-  with_rented_ground(farm => {
-    expect give_season(farm.adviser, chickpeas, 100).status() == 200
-    expect ready_on(1, "chickpeas") == "2028-12-30"
-    expect farm.adviser.delete("/crops/{chickpeas}").status() == 204
-    expect farm.adviser.post("/crops", `{"name":"Chickpeas"}`).int_at("season_days") == 0
+  with_farm(:north_and_south, farm => {
+    _ = scenes.rent_plot_c()
+    expect give_season(farm.adviser, wheat, 100).status() == 200
+    expect ready_on(3, "wheat") == "2028-12-30"
+    expect farm.adviser.delete("/crops/{wheat}").status() == 204
+    expect farm.adviser.post("/crops", `{"name":"wheat"}`).int_at("season_days") == 0
   })
 }
 
 test "a crop is removed even if its season is set at the same time" {
-  with_rented_ground(farm => {
+  with_farm(:north_and_south, farm => {
+    oats = scenes.add_crop(farm.adviser, "oats")
     (removed, set) = simulate(
       only: [],
       () => tasks.all(
-        () => farm.adviser.delete("/crops/{chickpeas}"),
-        () => give_season(farm.adviser, chickpeas, 100),
+        () => farm.adviser.delete("/crops/{oats}"),
+        () => give_season(farm.adviser, oats, 100),
       ),
     )
     expect removed.status() == 204 and set.status() is 200 | 404
-    expect not owner().get("/crops").contains("Chickpeas")
+    expect not owner().get("/crops").contains("oats")
   })
 }
