@@ -1,10 +1,7 @@
 import keys
 import tasks
-import server/db { Schema }
 import server/scenarios { Reply, TestClient, anonymous, wait }
 import server/test_db
-import ./database
-import ./main
 import ./scenes { owner, test_keys, with_server }
 
 with scenarios
@@ -101,7 +98,7 @@ test "a second token that an older build gave the admin is ended, and nobody els
     "update account set token_hash = 'a'",
     "insert into account (name, role, token_hash) values ('ann', 'owner', 'b')",
   ]
-  test_db.run(main.main, database.Migrations.steps[..16], inserts: inserts, () => {
+  scenes.with_database_from(:before_admin_was_fixed, inserts, () => {
     expect test_db.rows("select name from account where token_hash is not null") == [["ann"]]
     expect owner().get("/plots").status() == 200
   })

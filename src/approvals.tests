@@ -1,12 +1,8 @@
 import keys
 import sql
 import tasks
-import server/db { Schema }
 import server/scenarios
-import server/test_db
-import ./database
-import ./main
-import ./scenes { owner, plan, plant, refusal, test_keys, treat, with_farm }
+import ./scenes { owner, plan, plant, refusal, stands, test_keys, treat, with_farm }
 
 with scenarios
 with Keys, keys.KeyChecks = test_keys()
@@ -80,7 +76,7 @@ test "plans that clash aren't both approved, in either order, unless one is void
     expect plan(farm.worker, 3, "lentils", "2028-01-02").status() == 201
 
     _ = scenes.void(owner(), 1)
-    expect owner().get("/approvals/1").json_at("still_stands") == "false"
+    expect not stands(1)
     expect plan(farm.worker, 3, "lentils", "2030-01-01").status() == 201
   })
 }
@@ -127,12 +123,11 @@ test "nothing is approved over a crop that stands, or is approved to" {
     id = plan(farm.worker, 1, "barley", "2027-07-17").int_at("id")
     again = plan(farm.worker, 1, "barley", "2027-07-17")
     expect refusal(again) == "409 not_ready" and again.text_at("report.ready_on") == "2027-10-25"
-    expect owner().get("/approvals/{id}").json_at("still_stands") == "true"
+    expect stands(id)
 
     _ = scenes.give_season(farm.adviser, scenes.wheat, 310)
-    reviewed = owner().get("/approvals/{id}")
-    expect reviewed.json_at("still_stands") == "false"
-    expect reviewed.text_at("report.ready_on") == "2027-07-27"
+    expect not stands(id)
+    expect owner().get("/approvals/{id}").text_at("report.ready_on") == "2027-07-27"
   })
 }
 
@@ -154,24 +149,17 @@ test "of three crops that are planned at once for one field and day, one is appr
 
 test "a database from before seasons keeps its waits, and its approvals that share a day" {
   inserts: [Sql] = [
-    "insert into plot (name, name_key, acres) values ('A', 'a', 160)",
-    "insert into field (name, starts_on) values ('Home', '2020-01-01')",
-    "insert into field_plot values (1, 1)",
-    "insert into subject (kind, name, name_key) values ('crop', 'rye', 'rye'), ('crop', 'oats', 'oats')",
-    "insert into waiting_period (after_id, before_id, days) values (1, 1, 30)",
     """
       insert into event (kind, field_id, subject_id, date, entered_by)
       values ('planting', 1, 1, '2027-02-20', 1),
         ('approval', 1, 1, '2027-05-01', 1), ('approval', 1, 2, '2027-05-01', 1)
       """,
   ]
-  test_db.run(main.main, database.Migrations.steps[..18], inserts: inserts, () => {
+  scenes.with_database_from(:before_seasons, inserts, () => {
     expect owner().get("/crops").int_at("items.0.season_days") == 0
     expect owner().get("/waiting-periods").text_at("items.0.from") == "sowing"
     expect scenes.restrictions(scenes.ask([1], "rye", "2027-02-20"))
       == ["waiting 1 on [1] until 2027-03-22"]
-    for id in [2, 3] {
-      expect owner().get("/approvals/{id}").json_at("still_stands") == "true"
-    }
+    for id in [2, 3] { expect stands(id) }
   })
 }

@@ -5,16 +5,6 @@ import ./scenes { advise, owner, refusal, test_keys, with_server }
 with scenarios
 with Keys, keys.KeyChecks = test_keys()
 
-test "crops and treatments share one list of names, whatever their case" {
-  with_server(() => {
-    adviser = scenes.add_adviser_and_subjects()
-    expect refusal(adviser.post("/treatments", `{"name":"WHEAT "}`)) == "409 name_taken"
-    expect owner().get("/crops").int_at("items.size") == 3
-    expect owner().get("/treatments").json_at("items")
-      == `[{"id":4,"kind":"treatment","name":"clopyralid"}]`
-  })
-}
-
 test "the adviser sets, replaces and removes waiting periods" {
   with_server(() => {
     adviser = scenes.add_adviser_and_subjects()
@@ -64,12 +54,5 @@ test "nobody but the adviser adds a crop or changes a period" {
       expect other.delete("/waiting-periods/1").status() == 403
       expect other.post("/crops", `{"name":"Wheat 2"}`).status() == 403
     }
-  })
-}
-
-test "the database refuses to change a crop or a treatment" {
-  with_server(() => {
-    _ = scenes.add_adviser_and_subjects()
-    expect scenes.broken_rule("update subject set kind = 'crop'") == "subject_never_changes"
   })
 }

@@ -2,7 +2,7 @@ import keys
 import tasks
 import server/scenarios
 import ./scenes {
-  ask, owner, plan, plant, refusal, restrictions, test_keys, with_farm, with_standing_wheat,
+  ask, owner, plan, plant, refusal, restrictions, stands, test_keys, with_farm, with_standing_wheat,
 }
 
 with scenarios
@@ -55,7 +55,7 @@ test "a sowing that names an approval needs clear ground on its own day" {
     expect owner().get("/events").int_at("items.size") == 3
 
     expect plant(farm.worker, 1, "canola", "2027-03-01").status() == 201
-    expect owner().get("/approvals/{id}").json_at("still_stands") == "false"
+    expect not stands(id)
   })
 }
 
@@ -75,8 +75,7 @@ test "a sowing takes its approval's place on the plots that they share, until it
     _ = scenes.redraw("2027-02-01", [1], [("East", [1]), ("West", [2])])
     expect plant(farm.worker, 2, "canola", "2027-03-01", 2).status() == 201
 
-    reviewed = owner().get("/approvals/2")
-    expect reviewed.json_at("still_stands") == "true" and reviewed.json_at("sown_plot_ids") == "[1]"
+    expect stands(2) and owner().get("/approvals/2").json_at("sown_plot_ids") == "[1]"
     barley = ask([1, 2], "barley", "2027-06-19")
     expect barley.json_at("plot_ids.clear") == "[1]"
     expect restrictions(barley) == ["growing 2 on [2] until 2027-06-21"]
@@ -95,15 +94,14 @@ test "a late sowing may overtake the next approval, and outlasts the void of its
     scenarios.move_clock(24h)
     sown = plant(farm.worker, 1, "canola", "2027-03-02", canola)
     expect sown.status() == 201
-    expect owner().get("/approvals/{canola}").json_at("still_stands") == "true"
+    expect stands(canola)
 
-    overtaken = owner().get("/approvals/{lentils}")
-    expect overtaken.json_at("still_stands") == "false"
-    expect overtaken.text_at("report.ready_on") == "2027-06-20"
+    expect not stands(lentils)
+    expect owner().get("/approvals/{lentils}").text_at("report.ready_on") == "2027-06-20"
 
     expect scenes.void(owner(), canola).status() == 200
-    voided = owner().get("/approvals/{canola}")
-    expect voided.json_at("still_stands") == "false" and voided.json_at("sown_plot_ids") == "[1]"
+    expect not stands(canola)
+    expect owner().get("/approvals/{canola}").json_at("sown_plot_ids") == "[1]"
     expect restrictions(ask([1], "lentils", "2027-06-19"))
       == ["growing {sown.int_at("id")} on [1] until 2027-06-20"]
   })

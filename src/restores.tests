@@ -1,14 +1,11 @@
 import keys
 import sql
 import tasks
-import server/db { Schema }
 import server/scenarios { Reply }
 import server/test_db
-import ./database
-import ./main
 import ./scenes {
-  Farm, ask, broken_rule, harvest, owner, plan, plant, refusal, restore, restrictions, test_keys,
-  treat, void, with_farm,
+  Farm, ask, broken_rule, harvest, owner, plan, plant, refusal, restore, restrictions, stands,
+  test_keys, treat, void, with_farm,
 }
 
 with scenarios
@@ -29,10 +26,6 @@ fn spraying(key: Str, reason: Str) -> Text {
 
 fn listed() -> Text { owner().get("/events").json_at("items") }
 fn lentils() -> Reply { ask([1, 2], "lentils", "2027-04-15") }
-
-fn stands(id: Int) -> Bool {
-  owner().get("/approvals/{id}").json_at("still_stands") == "true"
-}
 
 test "a restored spraying is the same event, and restricts its ground again" {
   with_farm(:home, farm => {
@@ -275,18 +268,13 @@ test "the database keeps each restore, and has voids and restores take turns" {
 
 test "an event that an older build voided is still void, and can be restored" {
   inserts: [Sql] = [
-    "insert into plot (name, name_key, acres) values ('A', 'a', 160)",
-    "insert into field (name, starts_on) values ('Home', '2020-01-01')",
-    "insert into field_plot values (1, 1)",
-    "insert into subject (kind, name, name_key) values ('crop', 'rye', 'rye')",
-    "insert into waiting_period (after_id, before_id, days) values (1, 1, 30)",
     """
       insert into event (kind, field_id, subject_id, date, entered_by)
       values ('planting', 1, 1, '2027-02-20', 1)
       """,
     "insert into event_void (event_id, reason, voided_by) values (1, 'a', 1)",
   ]
-  test_db.run(main.main, database.Migrations.steps[..24], inserts: inserts, () => {
+  scenes.with_database_from(:before_restores, inserts, () => {
     expect owner().get("/events").text_at("items.0.void_reason") == "a"
     expect restrictions(ask([1], "rye", "2027-03-01")) == []
 

@@ -1,12 +1,8 @@
 import keys
 import sql
-import server/db { Schema }
 import server/scenarios
-import server/test_db
-import ./database
-import ./main
 import ./scenes {
-  advise, owner, plan, plant, refusal, test_keys, treat, with_farm, with_standing_wheat,
+  advise, owner, plan, plant, refusal, stands, test_keys, treat, with_farm, with_standing_wheat,
 }
 
 with scenarios
@@ -17,16 +13,16 @@ test "an approval stands after its own sowing, but not after a late record" {
     scenes.rest_lentils(farm)
     _ = plan(farm.worker, 1, "lentils", "2027-03-01")
     expect plant(farm.worker, 1, "lentils", "2027-03-01").status() == 201
-    expect owner().get("/approvals/1").json_at("still_stands") == "true"
+    expect stands(1)
     expect owner().get("/approvals/2").status() == 404
 
     _ = treat(farm.worker, 1, "clopyralid", "2027-02-01")
+    expect not stands(1)
     reviewed = owner().get("/approvals/1")
-    expect reviewed.json_at("still_stands") == "false"
     expect reviewed.int_at("report.restrictions.0.event.id") == 3
 
     _ = advise(farm.adviser, "clopyralid", "lentils", 28)
-    expect owner().get("/approvals/1").json_at("still_stands") == "true"
+    expect stands(1)
   })
 }
 
@@ -65,24 +61,23 @@ test "a review that leaves out another approval's sowing doesn't bring that appr
     expect plant(farm.worker, 1, "wheat", "2027-03-01", earlier).status() == 201
 
     _ = scenes.give_season(farm.adviser, scenes.wheat, 300)
-    expect owner().get("/approvals/{later}").json_at("still_stands") == "true"
+    expect stands(later)
   })
 }
 
 test "an older build's approval on new ground doesn't stand if its crop lacks advice" {
   inserts: [Sql] = [
-    "insert into plot (name, name_key, acres) values ('A', 'a', 160)",
+    "insert into plot (name, name_key, acres) values ('B', 'b', 60)",
     "insert into field (name, starts_on) values ('Rented', '2027-01-01')",
-    "insert into field_plot values (1, 1)",
-    "insert into subject (kind, name, name_key) values ('crop', 'chickpeas', 'chickpeas')",
+    "insert into field_plot values (2, 2)",
     """
       insert into event (kind, field_id, subject_id, date, entered_by)
-      values ('approval', 1, 1, '2027-05-01', 1)
+      values ('approval', 2, 2, '2027-05-01', 1)
       """,
   ]
-  test_db.run(main.main, database.Migrations.steps, inserts: inserts, () => {
+  scenes.with_database_from(:before_seasons, inserts, () => {
+    expect not stands(1)
     reviewed = owner().get("/approvals/1")
-    expect reviewed.json_at("still_stands") == "false"
     expect reviewed.text_at("report.doubts.0.reason") == "no_records"
     expect reviewed.text_at("report.ready_on") == "2028-12-30"
   })

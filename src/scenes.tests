@@ -138,6 +138,10 @@ pub fn ask(plot_ids: [Int], crop: Str, date: Str) -> Reply {
   owner().post("/readiness", body.finish())
 }
 
+pub fn stands(approval_id: Int) -> Bool {
+  json.decode<Bool>(owner().get("/approvals/{approval_id}").json_at("still_stands"))
+}
+
 // A report's restrictions, each as in "growing 1 on [1,2] until 2026-07-17", where 1 is the event.
 pub fn restrictions(report: Reply) -> List<Text> {
   List.filled_by(report.int_at("restrictions.size"), i => {
@@ -229,4 +233,31 @@ pub fn with_standing_wheat(scene: fn(Farm)) {
     expect plant(farm.worker, 1, "wheat", "2025-09-20").int_at("id") == sown_wheat
     scene(farm)
   })
+}
+
+// ## Databases that older builds left
+
+// A step's name is private, so each build has some words from the first step that it didn't run.
+pub table OlderBuild     | next_step: Str {
+  before_admin_was_fixed | "set token_hash = null"
+  before_seasons         | "create table crop_season"
+  before_restores        | "add column turn"
+}
+
+// Plot 1 has been in field 1 since 2020. Rye (crop 1) waits 30 days after rye, and nothing comes
+// before oats (crop 2).
+const older_farm: List<Sql> = [
+  "insert into plot (name, name_key, acres) values ('A', 'a', 100)",
+  "insert into field (name, starts_on) values ('North', '2020-01-01')",
+  "insert into field_plot values (1, 1)",
+  "insert into subject (kind, name, name_key) values ('crop', 'rye', 'rye'), ('crop', 'oats', 'oats')",
+  "insert into waiting_period (after_id, before_id, days) values (1, 1, 30)",
+]
+
+// Starts the server on that build's tables, which hold `older_farm` and then the `inserts`.
+pub fn with_database_from(build: OlderBuild, inserts: [Sql], scene: fn()) {
+  steps = database.Migrations.steps
+  count = steps.find_where(step => step.statement().with_placeholders().contains(build.next_step))
+    else panic("a step that has run is never edited")
+  test_db.run(main.main, steps[..count], inserts: older_farm + inserts, scene)
 }

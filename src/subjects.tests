@@ -3,7 +3,7 @@ import tasks
 import server/scenarios { Reply }
 import ./scenes {
   Farm, advise, ask, clopyralid, give_season, lentils, owner, plan, plant, ready_on, refusal,
-  test_keys, treat, wheat, with_farm,
+  stands, test_keys, treat, wheat, with_farm, with_server,
 }
 
 with scenarios
@@ -11,6 +11,23 @@ with Keys, keys.KeyChecks = test_keys()
 
 fn add_barley_by_mistake(farm: Farm) -> Int {
   farm.worker.post("/treatments", `{"name":"barley"}`).int_at("id")
+}
+
+test "crops and treatments share one list of names, whatever their case" {
+  with_server(() => {
+    adviser = scenes.add_adviser_and_subjects()
+    expect refusal(adviser.post("/treatments", `{"name":"WHEAT "}`)) == "409 name_taken"
+    expect owner().get("/crops").int_at("items.size") == 3
+    expect owner().get("/treatments").json_at("items")
+      == `[{"id":4,"kind":"treatment","name":"clopyralid"}]`
+  })
+}
+
+test "the database refuses to change a crop or a treatment" {
+  with_server(() => {
+    _ = scenes.add_adviser_and_subjects()
+    expect scenes.broken_rule("update subject set kind = 'crop'") == "subject_never_changes"
+  })
 }
 
 test "a treatment that was added by mistake holds up new ground until it's removed" {
@@ -24,12 +41,12 @@ test "a treatment that was added by mistake holds up new ground until it's remov
       expect ask([2], crop, "2027-05-01").json_at("is_ready") == "true"
     }
 
-    expect owner().get("/approvals/1").json_at("still_stands") == "false"
+    expect not stands(1)
 
     expect farm.adviser.delete("/treatments/{barley}").status() == 204
     expect not owner().get("/treatments").contains("barley")
     expect ready_on(3, "canola") == "2027-05-01" and ready_on(3, "lentils") == "2028-06-23"
-    expect owner().get("/approvals/1").json_at("still_stands") == "true"
+    expect stands(1)
     expect farm.adviser.post("/crops", `{"name":"barley"}`).status() == 201
   })
 }
