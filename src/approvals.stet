@@ -19,7 +19,7 @@ import ./subjects
 import ./today
 
 pub fn add_routes(edit router: http.Router<Bearer>) {
-  router.change("POST /fields/:id/approvals", approve)
+  router.change("POST /fields/:id/approvals", approve_planting)
 }
 
 // The reply to a request that needs clear ground.
@@ -40,7 +40,7 @@ pub Decision is http.Reply {
 
 data Plan is Json { crop: Name, date: FarmDate }
 
-fn approve(farmer: Farmer, edit tx: Tx, id: Int, planned: Plan) -> Decision {
+fn approve_planting(farmer: Farmer, edit tx: Tx, id: Int, planned: Plan) -> Decision {
   // A field is only called not ready if it isn't.
   claim if succeeds and result is :refused(report) {
     not report.is_ready and any fields.find(_, field_id) returned some(field) {

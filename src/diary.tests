@@ -1,5 +1,6 @@
-// A plain model of the farm, which seasons.tests compares with the service. It shares no code with
-// the service: it writes each event against its plots, and answers by trying one day after another.
+// A plain model of the farm, which random_runs.tests compares with the service. It shares no code
+// with the service: it writes each event against its plots, and answers by trying one day after
+// another.
 import json { Json }
 import time { Date }
 

@@ -30,7 +30,7 @@ pub fn on_plot(past: History, trails: Trails, plot_id: Int) -> Endings {
 
   trail = trails.of(plot_id)
   harvests = trail.flat_map(at => past.fields[at].harvests)
-  sowings = trail.flat_map(at => past.fields[at].sowings)
+  links = trail.flat_map(at => past.fields[at].approval_links)
   prove every field in past.fields {
     every harvest in field.harvests {
       if field.plot_ids.has(plot_id) { harvests.has(harvest) }
@@ -38,8 +38,8 @@ pub fn on_plot(past: History, trails: Trails, plot_id: Int) -> Endings {
   }
 
   prove every field in past.fields {
-    every sowing in field.sowings {
-      if field.plot_ids.has(plot_id) { sowings.has(sowing) }
+    every link in field.approval_links {
+      if field.plot_ids.has(plot_id) { links.has(link) }
     }
   }
 
@@ -47,7 +47,7 @@ pub fn on_plot(past: History, trails: Trails, plot_id: Int) -> Endings {
     history.is_harvested_on(past, harvest.planting_id, plot_id, harvest.day)
   }
 
-  sown = Set.of(sowings.map(sowing => sowing.approval_id))
+  sown = Set.of(links.map(link => link.approval_id))
   Endings { plot_id, harvested: earliest_days(harvests), sown }
 }
 

@@ -15,7 +15,7 @@ import ./spans { Span, calendar }
 import ./subjects { Subject }
 
 // A field of any layout, cut down to the plots that were asked about.
-pub data Overlap is Row {
+pub data LayoutEntry is Row {
   id: Id<Fields>,
   name: Text,
   starts_on: Date,
@@ -24,10 +24,10 @@ pub data Overlap is Row {
   plot_ids: List<Int>,
 }
 
-pub Overlap is Json { writes_null = true }
+pub LayoutEntry is Json { writes_null = true }
 
 // A proposed planting, with all that's on file about its plots.
-pub data Survey { proposal: Proposal, history: History, layouts: List<Overlap> }
+pub data Survey { proposal: Proposal, history: History, layouts: List<LayoutEntry> }
 
 pub fn Survey.without_event(take self, id: Int) -> Survey {
   Survey { ..self, history: @history.without_event(id) }
@@ -42,7 +42,7 @@ pub fn survey(edit tx: Tx, plot_ids: Ids, crop: Subject, date: Date) -> Survey {
 
   found =
     plots.find_all(edit tx, plot_ids).map(plot => Plot { id: plot.id.value, acres: plot.acres })
-  overlaps = tx.all<Overlap>("""
+  layouts = tx.all<LayoutEntry>("""
     select field.*, shared.acres, shared.plot_ids from {access.fields()}
     join (
       select field_id, sum(plot.acres) as acres, array_agg(plot.id order by plot.id) as plot_ids
@@ -52,8 +52,8 @@ pub fn survey(edit tx: Tx, plot_ids: Ids, crop: Subject, date: Date) -> Survey {
     order by field.starts_on, field.id
     """)
 
-  by_field = rows_by_field(edit tx, overlaps.map(overlap => overlap.id.value))
-  fields = overlaps.map(overlap => overlap.with_records(by_field.get(overlap.id.value) else []))
+  by_field = rows_by_field(edit tx, layouts.map(entry => entry.id.value))
+  fields = layouts.map(entry => entry.with_records(by_field.get(entry.id.value) else []))
 
   periods = tx.all<Period>("select * from {access.periods()}")
   treatment_ids = tx.all<Int>("select id from {access.subjects()} where kind = 'treatment'")
@@ -61,7 +61,7 @@ pub fn survey(edit tx: Tx, plot_ids: Ids, crop: Subject, date: Date) -> Survey {
   Survey {
     proposal: Proposal { plots: found, crop_id: crop.id.value, day: date.day_number() },
     history: History { fields, periods, treatment_ids, seasons },
-    layouts: overlaps,
+    layouts: layouts,
   }
 }
 
@@ -71,7 +71,7 @@ fn seasons_by_crop(edit tx: Tx) -> Map<Int, WaitDays> {
   Map.of(tx.all<SeasonRow>("select * from {access.seasons()}"), row => (row.crop_id, row.days))
 }
 
-fn Overlap.life(self) -> Span {
+fn LayoutEntry.life(self) -> Span {
   Span { from: @starts_on.day_number(), until: @retired_on?.day_number() else calendar.until }
 }
 
@@ -97,7 +97,7 @@ fn rows_by_field(edit tx: Tx, field_ids: [Int]) -> Map<Int, List<EventRow>> {
   rows.group_by(row => row.field_id)
 }
 
-fn Overlap.with_records(self, rows: [EventRow]) -> history.Field {
+fn LayoutEntry.with_records(self, rows: [EventRow]) -> history.Field {
   var field = history.Field { plot_ids: Set.of(@plot_ids), life: @life(), events: [] }
   for row in rows {
     day = row.date.day_number()
@@ -107,7 +107,7 @@ fn Overlap.with_records(self, rows: [EventRow]) -> history.Field {
     }
 
     if row.approval_id is some(approval_id) {
-      field.sowings.push(history.Sowing { planting_id: row.id, approval_id })
+      field.approval_links.push(history.ApprovalLink { planting_id: row.id, approval_id })
     }
 
     field.events.push(history.Event {

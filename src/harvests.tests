@@ -2,7 +2,7 @@ import keys
 import tasks
 import server/scenarios
 import ./scenes {
-  ask, harvest, owner, plan, plant, refusal, restrictions, sown_wheat, test_keys, with_farm,
+  approve, ask, harvest, owner, plant, refusal, restrictions, sown_wheat, test_keys, with_farm,
   with_standing_wheat,
 }
 
@@ -67,7 +67,7 @@ test "a harvest names a planting that's in force, and no later than itself" {
 
     _ = farm.worker.post("/treatments", `{"name":"lime"}`)
     others = [
-      plan(farm.worker, 1, "barley", "2027-03-01"),
+      approve(farm.worker, 1, "barley", "2027-03-01"),
       scenes.treat(farm.worker, 1, "lime", "2026-01-01"),
       harvest(farm.worker, 1, sown_wheat, "2025-09-20"),
       scenes.void(owner(), sown_wheat),
@@ -105,8 +105,8 @@ test "the next crop can be approved from the day of the harvest" {
   with_standing_wheat(farm => {
     id = plant(farm.worker, 1, "wheat", "2026-09-20").int_at("id")
     _ = harvest(farm.worker, 1, id, "2027-03-01")
-    expect refusal(plan(farm.worker, 1, "barley", "2027-02-28")) == "409 not_ready"
-    expect plan(farm.worker, 1, "barley", "2027-03-01").status() == 201
+    expect refusal(approve(farm.worker, 1, "barley", "2027-02-28")) == "409 not_ready"
+    expect approve(farm.worker, 1, "barley", "2027-03-01").status() == 201
   })
 }
 

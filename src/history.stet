@@ -25,7 +25,7 @@ pub data Event {
 pub data Harvest { planting_id: Int, day: DayNumber }
 
 // Says that one of a field's plantings named an approval.
-pub data Sowing { planting_id: Int, approval_id: Int }
+pub data ApprovalLink { planting_id: Int, approval_id: Int }
 
 // One field of one layout, past or present.
 pub data Field {
@@ -33,7 +33,7 @@ pub data Field {
   life: Span,
   events: List<Event>,
   harvests: List<Harvest> = [],
-  sowings: List<Sowing> = [],
+  approval_links: List<ApprovalLink> = [],
 }
 
 // What a period's days are counted from. After a treatment it's `sowing`, the event's own day.
@@ -65,13 +65,11 @@ pub fn History.has_work_after(self, day: DayNumber) -> Bool {
 }
 
 // The ids of the plantings that name this approval.
-pub fn History.sowings_of(self, approval_id: Int) -> Set<Int> {
+pub fn History.plantings_that_name(self, approval_id: Int) -> Set<Int> {
   claim every id: Int { result.has(id) == carries_out(self, id, approval_id) }
 
-  sowings = @fields.flat_map(field => field.sowings)
-  Set.of(
-    sowings.filter(sowing => sowing.approval_id == approval_id).map(sowing => sowing.planting_id)
-  )
+  links = @fields.flat_map(field => field.approval_links)
+  Set.of(links.filter(link => link.approval_id == approval_id).map(link => link.planting_id))
 }
 
 // The plots of those plantings.
@@ -80,7 +78,7 @@ pub fn History.sown_plots(self, approval_id: Int) -> Set<Int> {
 
   var plot_ids = Set<Int>()
   for field in @fields {
-    if field.sowings.any(sowing => sowing.approval_id == approval_id) {
+    if field.approval_links.any(link => link.approval_id == approval_id) {
       plot_ids.add_all(field.plot_ids)
     }
   }
@@ -164,8 +162,8 @@ pub spec fn protects(period: Period, crop_id: Int) -> Bool {
 
 pub spec fn carries_out(history: History, planting_id: Int, approval_id: Int) -> Bool {
   any field in history.fields {
-    any sowing in field.sowings {
-      sowing.planting_id == planting_id and sowing.approval_id == approval_id
+    any link in field.approval_links {
+      link.planting_id == planting_id and link.approval_id == approval_id
     }
   }
 }
@@ -174,7 +172,7 @@ pub spec fn carries_out(history: History, planting_id: Int, approval_id: Int) ->
 pub spec fn is_sown(history: History, approval_id: Int, plot_id: Int) -> Bool {
   any field in history.fields {
     field.plot_ids.has(plot_id)
-      and any sowing in field.sowings { sowing.approval_id == approval_id }
+      and any link in field.approval_links { link.approval_id == approval_id }
   }
 }
 
@@ -253,7 +251,7 @@ pub spec fn is_restricted(history: History, crop_id: Int, plot_id: Int, day: Int
   }
 }
 
-// Both histories have the same harvests and sowings that name this event on the plot.
+// Both histories have the same harvests and plantings that name this event on the plot.
 pub spec fn ends_alike(one: History, other: History, event_id: Int, plot_id: Int) -> Bool {
   is_sown(one, event_id, plot_id) == is_sown(other, event_id, plot_id) and every day: Int {
     is_harvested_on(one, event_id, plot_id, day) == is_harvested_on(other, event_id, plot_id, day)

@@ -42,8 +42,8 @@ fn set_up_family(name: Str) -> Customer {
   _ = scenes.void(head, scenes.harvest(worker, field_id, planting_id, "2026-05-01").int_at("id"))
   _ = scenes.ask(plot_ids, crop, "2027-04-15")
   _ = worker.get("/fields/{field_id}/readiness?crop={crop}&date=2027-04-15")
-  _ = worker.get("/approvals/{scenes.plan(worker, field_id, crop, "2027-04-15").int_at("id")}")
-  approval_id = scenes.plan(worker, field_id, crop, "2027-03-03").int_at("id")
+  _ = worker.get("/approvals/{scenes.approve(worker, field_id, crop, "2027-04-15").int_at("id")}")
+  approval_id = scenes.approve(worker, field_id, crop, "2027-03-03").int_at("id")
   _ = scenes.void(
     head,
     scenes.plant(worker, field_id, crop, "2027-03-01", approval_id).int_at("id"),

@@ -2,7 +2,8 @@ import keys
 import tasks
 import server/scenarios
 import ./scenes {
-  ask, owner, plan, plant, refusal, restrictions, stands, test_keys, with_farm, with_standing_wheat,
+  approve, ask, owner, plant, refusal, restrictions, stands, test_keys, with_farm,
+  with_standing_wheat,
 }
 
 with scenarios
@@ -12,7 +13,7 @@ test "a sowing may name an approval that's up to 30 days away, and then shows it
   (approved_on, too_far, sown_on) =
     each(("2027-03-03", "2027-01-31", "2027-02-01"), ("2027-03-01", "2027-04-01", "2027-03-31"))
   with_standing_wheat(farm => {
-    id = plan(farm.worker, 1, "canola", approved_on).int_at("id")
+    id = approve(farm.worker, 1, "canola", approved_on).int_at("id")
     scenarios.move_clock(31 * 24h)
     expect refusal(plant(farm.worker, 1, "canola", too_far, id)) == "422 wrong_approval"
 
@@ -25,8 +26,8 @@ test "a sowing may name an approval that's up to 30 days away, and then shows it
 test "what a sowing names has to be an approval that's in force, and shares a plot" {
   with_standing_wheat(farm => {
     _ = scenes.redraw("2027-02-01", [1], [("East", [1]), ("West", [2])])
-    voided = scenes.void(owner(), plan(farm.worker, 2, "canola", "2027-03-03").int_at("id"))
-    elsewhere = plan(farm.worker, 3, "canola", "2027-03-03")
+    voided = scenes.void(owner(), approve(farm.worker, 2, "canola", "2027-03-03").int_at("id"))
+    elsewhere = approve(farm.worker, 3, "canola", "2027-03-03")
     sown = plant(farm.worker, 2, "canola", "2027-03-01")
     for id in [voided.int_at("id"), elsewhere.int_at("id"), sown.int_at("id"), 99] {
       expect refusal(plant(farm.worker, 2, "canola", "2027-03-01", id)) == "422 wrong_approval"
@@ -46,7 +47,7 @@ test "a sowing that names an approval needs clear ground on its own day" {
     _ = farm.worker.post("/treatments", `{"name":"glyphosate"}`)
     _ = scenes.advise(farm.adviser, "glyphosate", "canola", 7)
     _ = scenes.treat(farm.worker, 1, "glyphosate", "2027-02-24")
-    id = plan(farm.worker, 1, "canola", "2027-03-03").int_at("id")
+    id = approve(farm.worker, 1, "canola", "2027-03-03").int_at("id")
     expect refusal(plant(farm.worker, 1, "barley", "2027-03-01", id)) == "422 wrong_approval"
     expect refusal(plant(farm.worker, 1, "canola", "2027-01-31", id)) == "422 wrong_approval"
 
@@ -61,7 +62,7 @@ test "a sowing that names an approval needs clear ground on its own day" {
 
 test "the sowing's plots that weren't approved have to be clear too" {
   with_standing_wheat(farm => {
-    id = plan(farm.worker, 1, "canola", "2027-03-01").int_at("id")
+    id = approve(farm.worker, 1, "canola", "2027-03-01").int_at("id")
     _ = scenes.redraw("2027-02-01", [1], [("Wider", [1, 2, 3])])
     refused = plant(farm.worker, 2, "canola", "2027-03-01", id)
     expect refusal(refused) == "409 not_ready"
@@ -71,7 +72,7 @@ test "the sowing's plots that weren't approved have to be clear too" {
 
 test "a sowing takes its approval's place on the plots that they share, until it's voided" {
   with_standing_wheat(farm => {
-    expect plan(farm.worker, 1, "canola", "2027-03-03").int_at("id") == 2
+    expect approve(farm.worker, 1, "canola", "2027-03-03").int_at("id") == 2
     _ = scenes.redraw("2027-02-01", [1], [("East", [1]), ("West", [2])])
     expect plant(farm.worker, 2, "canola", "2027-03-01", 2).status() == 201
 
@@ -89,8 +90,8 @@ test "a sowing takes its approval's place on the plots that they share, until it
 
 test "a late sowing may overtake the next approval, and outlasts the void of its own" {
   with_farm(:north_and_south, farm => {
-    canola = plan(farm.worker, 1, "canola", "2027-03-01").int_at("id")
-    lentils = plan(farm.worker, 1, "lentils", "2027-06-19").int_at("id")
+    canola = approve(farm.worker, 1, "canola", "2027-03-01").int_at("id")
+    lentils = approve(farm.worker, 1, "lentils", "2027-06-19").int_at("id")
     scenarios.move_clock(24h)
     sown = plant(farm.worker, 1, "canola", "2027-03-02", canola)
     expect sown.status() == 201
@@ -109,26 +110,26 @@ test "a late sowing may overtake the next approval, and outlasts the void of its
 
 test "an approval can be upset only where it hasn't been sown" {
   with_standing_wheat(farm => {
-    id = plan(farm.worker, 1, "canola", "2027-03-03").int_at("id")
+    id = approve(farm.worker, 1, "canola", "2027-03-03").int_at("id")
     _ = scenes.redraw("2027-02-01", [1], [("West", [2]), ("East", [1])])
     sown = plant(farm.worker, 2, "canola", "2027-02-10", id).int_at("id")
     _ = scenes.harvest(farm.worker, 2, sown, "2027-02-20")
-    expect refusal(plan(farm.worker, 3, "barley", "2027-03-01")) == "409 upsets_approval"
-    _ = scenes.void(owner(), plan(farm.worker, 2, "barley", "2027-03-01").int_at("id"))
+    expect refusal(approve(farm.worker, 3, "barley", "2027-03-01")) == "409 upsets_approval"
+    _ = scenes.void(owner(), approve(farm.worker, 2, "barley", "2027-03-01").int_at("id"))
 
     _ = scenes.redraw("2027-02-25", [2, 3], [("Whole", [1, 2])])
-    expect refusal(plan(farm.worker, 4, "barley", "2027-03-01")) == "409 upsets_approval"
+    expect refusal(approve(farm.worker, 4, "barley", "2027-03-01")) == "409 upsets_approval"
 
     rest = plant(farm.worker, 3, "canola", "2027-02-11", id).int_at("id")
     _ = scenes.harvest(farm.worker, 3, rest, "2027-02-20")
     expect owner().get("/approvals/{id}").json_at("sown_plot_ids") == "[1,2]"
-    expect plan(farm.worker, 4, "barley", "2027-03-01").status() == 201
+    expect approve(farm.worker, 4, "barley", "2027-03-01").status() == 201
   })
 }
 
 test "of two sowings of one approval on the same plots at once, one is kept" {
   with_standing_wheat(farm => {
-    id = plan(farm.worker, 1, "canola", "2027-03-03").int_at("id")
+    id = approve(farm.worker, 1, "canola", "2027-03-03").int_at("id")
     statuses = simulate(only: [], () => {
       tasks.map_index(2, _ => plant(farm.worker, 1, "canola", "2027-03-01", id).status())
     })
@@ -139,7 +140,7 @@ test "of two sowings of one approval on the same plots at once, one is kept" {
 
 test "the database lets only a planting name an approval, and only one of its crop" {
   with_standing_wheat(farm => {
-    id = plan(farm.worker, 1, "wheat", "2027-03-01").int_at("id")
+    id = approve(farm.worker, 1, "wheat", "2027-03-01").int_at("id")
     wrong: [(Str, Int, Int)] = [
       ("approval", 1, id),
       ("planting", 2, id),

@@ -37,7 +37,7 @@ test "a plot's acres are corrected for every date, and it keeps its history" {
     expect report.json_at("acres")
       == `{"total":70.0000,"clear":60.0000,"restricted":10.0000,"unknown":0.0000}`
     expect report.text_at("ready_on") == "2027-11-23"
-    expect refusal(scenes.plan(farm.worker, 1, "lentils", "2027-04-15")) == "409 not_ready"
+    expect refusal(scenes.approve(farm.worker, 1, "lentils", "2027-04-15")) == "409 not_ready"
   })
 }
 

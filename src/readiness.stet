@@ -17,19 +17,19 @@ pub data Proposal { plots: List<Plot>, crop_id: Int, day: DayNumber }
 
 // A plot that's known to be waiting or under a crop is restricted, even if there's doubt about it
 // too.
-pub type Standing = clear | restricted | unknown
+pub type PlotState = clear | restricted | unknown
 
 // `holds` has those that are in force on the proposed day.
-pub data Finding { plot: Plot, standing: Standing, holds: List<Hold> }
+pub data Finding { plot: Plot, state: PlotState, holds: List<Hold> }
 
 // `ready_on` is none if no day will do until someone adds to the records or the advice.
 pub data Assessment { findings: List<Finding>, ready_on: DayNumber? }
 
 pub spec fn is_right(finding: Finding, past: History, crop_id: Int, day: Int) -> Bool {
   plot_id = finding.plot.id
-  (finding.standing == :restricted) == is_restricted(past, crop_id, plot_id, day)
-    and (finding.standing == :clear) == is_clear(past, crop_id, plot_id, day)
-    and (finding.standing == :restricted) == holds.restricts(finding.holds, day)
+  (finding.state == :restricted) == is_restricted(past, crop_id, plot_id, day)
+    and (finding.state == :clear) == is_clear(past, crop_id, plot_id, day)
+    and (finding.state == :restricted) == holds.restricts(finding.holds, day)
     and blame.names_every_cause(finding.holds, past, crop_id, plot_id, day)
     and every hold in finding.holds {
       hold.span.has(day) and blame.is_fair(hold, past, crop_id, plot_id)
@@ -38,9 +38,9 @@ pub spec fn is_right(finding: Finding, past: History, crop_id: Int, day: Int) ->
 
 fn finding_on(day: DayNumber, plot: Plot, all_holds: [Hold]) -> Finding {
   claim result.plot == plot
-  claim (result.standing == :restricted) == holds.restricts(all_holds, day)
-  claim (result.standing == :restricted) == holds.restricts(result.holds, day)
-  claim (result.standing == :clear)
+  claim (result.state == :restricted) == holds.restricts(all_holds, day)
+  claim (result.state == :restricted) == holds.restricts(result.holds, day)
+  claim (result.state == :clear)
     == not (holds.restricts(all_holds, day) or holds.casts_doubt(all_holds, day))
   claim every hold in result.holds { hold.span.has(day) and all_holds.has(hold) }
   claim every hold in all_holds {
@@ -48,7 +48,7 @@ fn finding_on(day: DayNumber, plot: Plot, all_holds: [Hold]) -> Finding {
   }
 
   in_force = all_holds.filter(hold => hold.span.has(day))
-  standing: Standing = if in_force.any(hold => hold.cause is :waiting(_) | :growing(_)) {
+  state: PlotState = if in_force.any(hold => hold.cause is :waiting(_) | :growing(_)) {
     :restricted
   } else if in_force.is_empty() {
     :clear
@@ -56,7 +56,7 @@ fn finding_on(day: DayNumber, plot: Plot, all_holds: [Hold]) -> Finding {
     :unknown
   }
 
-  Finding { plot, standing, holds: in_force }
+  Finding { plot, state, holds: in_force }
 }
 
 pub spec fn can_sow(past: History, crop_id: Int, plots: [Plot], day: Int) -> Bool {
@@ -115,12 +115,12 @@ pub fn assess(past: History, proposal: Proposal) -> Assessment {
   Assessment { findings, ready_on }
 }
 
-pub fn Assessment.is_ready(self) -> Bool { @findings.all(finding => finding.standing == :clear) }
+pub fn Assessment.is_ready(self) -> Bool { @findings.all(finding => finding.state == :clear) }
 
 pub data Areas { total: Acres, clear: Acres, restricted: Acres, unknown: Acres }
 
-pub spec fn acres_that_are(standing: Standing, findings: [Finding]) -> Int {
-  findings.sum(finding => if finding.standing == standing { finding.plot.acres.units } else { 0 })
+pub spec fn acres_that_are(state: PlotState, findings: [Finding]) -> Int {
+  findings.sum(finding => if finding.state == state { finding.plot.acres.units } else { 0 })
 }
 
 pub fn Assessment.areas(self) -> Areas {
@@ -133,7 +133,7 @@ pub fn Assessment.areas(self) -> Areas {
   var areas = Areas { total: 0, clear: 0, restricted: 0, unknown: 0 }
   for finding in @findings {
     areas.total += finding.plot.acres
-    match finding.standing {
+    match finding.state {
       :clear => areas.clear += finding.plot.acres
       :restricted => areas.restricted += finding.plot.acres
       :unknown => areas.unknown += finding.plot.acres

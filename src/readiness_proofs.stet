@@ -8,7 +8,7 @@ pub proof fn acres_decide_nothing(past: History, first: Proposal, second: Propos
 
   spec was = assess(past, first)
   spec now = assess(past, second)
-  claim every at in 0..first.plots.size { was.findings[at].standing == now.findings[at].standing }
+  claim every at in 0..first.plots.size { was.findings[at].state == now.findings[at].state }
   claim was.ready_on == now.ready_on
 }
 
@@ -23,7 +23,7 @@ pub proof fn missing_records_hide_no_treatment(
   require at < proposal.plots.size and proposal.day - 730 < missed <= proposal.day
   require not history.is_recorded(past.fields, proposal.plots[at].id, missed)
 
-  claim if assess(past, proposal).findings[at].standing == :clear {
+  claim if assess(past, proposal).findings[at].state == :clear {
     every id in past.treatment_ids {
       history.has_advice(past.periods, id, proposal.crop_id) and every period in past.periods {
         if period.after_id == id and history.protects(period, proposal.crop_id) {
@@ -55,19 +55,20 @@ pub proof fn redrawing_clears_nothing(
         kept.plot_ids.has(first.plots[at].id)
           and kept.events == field.events
           and kept.harvests == field.harvests
-          and kept.sowings == field.sowings
+          and kept.approval_links == field.approval_links
       }
     }
   }
 
-  // A new field has no harvests or sowings yet.
+  // A new field has no harvests or links to approvals yet.
   require every field in after.fields {
     if field.plot_ids.has(first.plots[at].id) {
-      (field.harvests.size == 0 and field.sowings.size == 0) or any old_field in before.fields {
-        old_field.plot_ids.has(first.plots[at].id)
-          and old_field.harvests == field.harvests
-          and old_field.sowings == field.sowings
-      }
+      (field.harvests.size == 0 and field.approval_links.size == 0)
+        or any old_field in before.fields {
+          old_field.plot_ids.has(first.plots[at].id)
+            and old_field.harvests == field.harvests
+            and old_field.approval_links == field.approval_links
+        }
     }
   }
 
@@ -81,7 +82,7 @@ pub proof fn redrawing_clears_nothing(
     }
   }
 
-  claim if was.standing == :restricted { now.standing == :restricted }
+  claim if was.state == :restricted { now.state == :restricted }
 }
 
 // A standing crop keeps its very dates, and any other hold lasts at least as long.

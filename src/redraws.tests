@@ -165,7 +165,7 @@ test "a sowing holds up a merge, but a harvest or an approval doesn't, and nothi
   with_farm(:north_and_south, farm => {
     id = scenes.plant(farm.worker, 1, "wheat", "2025-09-20").int_at("id")
     expect scenes.harvest(farm.worker, 1, id, "2026-07-05").status() == 201
-    expect scenes.plan(farm.worker, 1, "canola", "2027-04-15").status() == 201
+    expect scenes.approve(farm.worker, 1, "canola", "2027-04-15").status() == 201
     expect is_refused_for(merge("2025-09-01"), id, "2025-09-20")
     whole = merge("2026-07-01").int_at("fields.0.id")
 

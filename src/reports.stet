@@ -8,11 +8,11 @@ import server/verbs { Verbs }
 import ./access { Bearer, Member }
 import ./events { Event }
 import ./fields
-import ./ground { Overlap, Survey }
+import ./ground { LayoutEntry, Survey }
 import ./history { History, has_enough_records, is_clear, is_restricted }
 import ./holds { Hold }
 import ./inputs { FarmDate, Ids, Name }
-import ./readiness { Acres, Areas, Assessment, Plot, Standing, can_sow }
+import ./readiness { Acres, Areas, Assessment, Plot, PlotState, can_sow }
 import ./spans { calendar }
 import ./subjects
 
@@ -56,7 +56,7 @@ pub data Report {
   plot_ids: PlotIds,
   restrictions: List<Obstacle>,
   doubts: List<Obstacle>,
-  layouts: List<Overlap>,
+  layouts: List<LayoutEntry>,
 }
 
 pub Report is Json { writes_null = true }
@@ -172,7 +172,7 @@ pub fn explain(edit tx: Tx, land: Survey) -> Report {
   write_up(edit tx, readiness.assess(land.history, land.proposal), land.layouts)
 }
 
-pub fn write_up(edit tx: Tx, assessment: Assessment, layouts: [Overlap]) -> Report {
+pub fn write_up(edit tx: Tx, assessment: Assessment, layouts: [LayoutEntry]) -> Report {
   obstacles = find_obstacles(edit tx, assessment)
   Report {
     is_ready: assessment.is_ready(),
@@ -189,17 +189,13 @@ pub fn write_up(edit tx: Tx, assessment: Assessment, layouts: [Overlap]) -> Repo
   }
 }
 
-fn plots_that_are(standing: Standing, assessment: Assessment) -> List<Int> {
+fn plots_that_are(state: PlotState, assessment: Assessment) -> List<Int> {
   claim every id: Int {
     result.has(id)
-      == any found in assessment.findings { found.plot.id == id and found.standing == standing }
+      == any found in assessment.findings { found.plot.id == id and found.state == state }
   }
 
-  assessment.findings.filter_map(found => if found.standing == standing {
-    found.plot.id
-  } else {
-    none
-  })
+  assessment.findings.filter_map(found => if found.state == state { found.plot.id } else { none })
 }
 
 // The one that lasts longest comes first.

@@ -4,7 +4,7 @@ import tasks
 import server/scenarios { Reply }
 import server/test_db
 import ./scenes {
-  Farm, ask, broken_rule, harvest, owner, plan, plant, refusal, restore, restrictions, stands,
+  Farm, approve, ask, broken_rule, harvest, owner, plant, refusal, restore, restrictions, stands,
   test_keys, treat, void, with_farm,
 }
 
@@ -55,7 +55,7 @@ test "an event is restored on its own field, though that has retired" {
 test "a restored spraying overtakes an approval, and changes no other event" {
   with_farm(:home, farm => {
     void_a_spraying(farm)
-    approval = plan(farm.worker, 1, "lentils", "2027-04-15")
+    approval = approve(farm.worker, 1, "lentils", "2027-04-15")
     restored = restore(owner(), 1)
     expect restored.status() == 200 and not stands(2)
     expect owner().get("/approvals/2").text_at("report.ready_on") == "2027-11-23"
@@ -95,7 +95,7 @@ test "a restored harvest counts once its planting does, and only if it's the ear
 
 test "a restored approval stands, and keeps its ground" {
   with_farm(:home, farm => {
-    _ = void(owner(), plan(farm.worker, 1, "canola", "2027-04-15").int_at("id"))
+    _ = void(owner(), approve(farm.worker, 1, "canola", "2027-04-15").int_at("id"))
     expect not stands(1) and ask([1, 2], "lentils", "2027-05-01").json_at("is_ready") == "true"
 
     restored = restore(owner(), 1)
@@ -116,9 +116,9 @@ test "an approval stays void while another has its day or its season" {
     ("lentils", "2027-08-02", "upsets_approval"),
   )
   with_farm(:home, farm => {
-    _ = void(owner(), plan(farm.worker, 1, "canola", "2027-04-15").int_at("id"))
+    _ = void(owner(), approve(farm.worker, 1, "canola", "2027-04-15").int_at("id"))
     _ = scenes.redraw("2027-02-01", [1], [("East", [1]), ("West", [2])])
-    expect plan(farm.worker, 3, crop, date).status() == 201
+    expect approve(farm.worker, 3, crop, date).status() == 201
     before = listed()
     expect refusal(restore(owner(), 1)) == "409 {code}"
     expect listed() == before and stands(2)
@@ -131,7 +131,7 @@ test "an approval stays void while another has its day or its season" {
 test "an approval stays void while its ground is waiting, or unknown" {
   treatment = each("clopyralid", "lime")
   with_farm(:home, farm => {
-    _ = void(owner(), plan(farm.worker, 1, "lentils", "2027-04-15").int_at("id"))
+    _ = void(owner(), approve(farm.worker, 1, "lentils", "2027-04-15").int_at("id"))
     _ = farm.worker.post("/treatments", `{"name":"lime"}`)
     _ = treat(farm.worker, 1, treatment, "2027-03-01")
     expect refusal(restore(owner(), 1)) == "409 not_clear"
@@ -150,7 +150,7 @@ test "a past approval is restored unless another crop has stood in its season" {
     ("lentils", "2027-04-01", 200),
   )
   with_farm(:home, farm => {
-    _ = void(owner(), plan(farm.worker, 1, "canola", "2027-03-01").int_at("id"))
+    _ = void(owner(), approve(farm.worker, 1, "canola", "2027-03-01").int_at("id"))
     scenarios.move_clock(200 * 24h)
     expect plant(farm.worker, 1, crop, sown_on).status() == 201
     expect restore(owner(), 1).status() == status
@@ -159,11 +159,11 @@ test "a past approval is restored unless another crop has stood in its season" {
 
 test "an approval's ground needn't be free where it has been sown" {
   with_farm(:home, farm => {
-    _ = plan(farm.worker, 1, "canola", "2027-03-03")
+    _ = approve(farm.worker, 1, "canola", "2027-03-03")
     _ = scenes.redraw("2027-02-01", [1], [("East", [1]), ("West", [2])])
     _ = plant(farm.worker, 2, "canola", "2027-02-10", 1)
     _ = harvest(farm.worker, 2, 2, "2027-02-20")
-    expect plan(farm.worker, 2, "wheat", "2027-03-01").status() == 201
+    expect approve(farm.worker, 2, "wheat", "2027-03-01").status() == 201
     _ = void(owner(), 1)
     expect restore(owner(), 1).status() == 200
 
@@ -179,12 +179,12 @@ test "an approval's ground needn't be free where it has been sown" {
 test "of two restores and a plan that want the same ground at once, one gets it" {
   with_farm(:home, farm => {
     for crop in ["canola", "wheat"] {
-      _ = void(owner(), plan(farm.worker, 1, crop, "2027-04-15").int_at("id"))
+      _ = void(owner(), approve(farm.worker, 1, crop, "2027-04-15").int_at("id"))
     }
 
     statuses = simulate(only: [], () => tasks.map_index(3, id => {
       reply = if id == 0 {
-        plan(farm.worker, 1, "canola", "2027-05-01")
+        approve(farm.worker, 1, "canola", "2027-05-01")
       } else {
         restore(owner(), id)
       }
@@ -198,7 +198,7 @@ test "of two restores and a plan that want the same ground at once, one gets it"
 
 test "a restored sowing takes its approval's place again" {
   with_farm(:home, farm => {
-    _ = plan(farm.worker, 1, "canola", "2027-03-03")
+    _ = approve(farm.worker, 1, "canola", "2027-03-03")
     _ = void(owner(), plant(farm.worker, 1, "canola", "2027-03-01", 1).int_at("id"))
     expect restore(owner(), 2).int_at("approval_id") == 1
     expect owner().get("/approvals/1").json_at("sown_plot_ids") == "[1,2]"

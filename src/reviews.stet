@@ -96,7 +96,7 @@ fn reassess(approval: Event, past: History, proposal: Proposal) -> Assessment {
   claim result.findings.map(finding => finding.plot) == proposal.plots
   claim if result.is_ready() { result.ready_on == proposal.day }
   claim every finding in result.findings {
-    if finding.standing == :clear {
+    if finding.state == :clear {
       has_enough_records(past, proposal.crop_id, finding.plot.id, proposal.day)
     }
   }
@@ -108,7 +108,7 @@ fn reassess(approval: Event, past: History, proposal: Proposal) -> Assessment {
     }
   }
 
-  own_ids = past.sowings_of(approval.id.value)
+  own_ids = past.plantings_that_name(approval.id.value)
   others = past.without(event => {
     own_ids.has(event.id) or (event.subject_id == proposal.crop_id and event.day == proposal.day)
   })

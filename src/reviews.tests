@@ -2,7 +2,7 @@ import keys
 import sql
 import server/scenarios
 import ./scenes {
-  advise, owner, plan, plant, refusal, stands, test_keys, treat, with_farm, with_standing_wheat,
+  advise, approve, owner, plant, refusal, stands, test_keys, treat, with_farm, with_standing_wheat,
 }
 
 with scenarios
@@ -11,7 +11,7 @@ with Keys, keys.KeyChecks = test_keys()
 test "an approval stands after its own sowing, but not after a late record" {
   with_farm(:home_and_hill, farm => {
     scenes.rest_lentils(farm)
-    _ = plan(farm.worker, 1, "lentils", "2027-03-01")
+    _ = approve(farm.worker, 1, "lentils", "2027-03-01")
     expect plant(farm.worker, 1, "lentils", "2027-03-01").status() == 201
     expect stands(1)
     expect owner().get("/approvals/2").status() == 404
@@ -29,20 +29,20 @@ test "an approval stands after its own sowing, but not after a late record" {
 test "once an approved crop has been sown, the date for sowing it again waits for that" {
   with_farm(:home_and_hill, farm => {
     scenes.rest_lentils(farm)
-    _ = plan(farm.worker, 1, "lentils", "2027-03-01")
+    _ = approve(farm.worker, 1, "lentils", "2027-03-01")
     _ = plant(farm.worker, 1, "lentils", "2027-03-01")
     _ = treat(farm.worker, 1, "clopyralid", "2026-06-01")
     expect owner().get("/approvals/1").text_at("report.ready_on") == "2029-02-28"
 
     _ = scenes.void(owner(), 1)
-    expect refusal(plan(farm.worker, 1, "lentils", "2029-02-27")) == "409 not_ready"
-    expect plan(farm.worker, 1, "lentils", "2029-02-28").status() == 201
+    expect refusal(approve(farm.worker, 1, "lentils", "2029-02-27")) == "409 not_ready"
+    expect approve(farm.worker, 1, "lentils", "2029-02-28").status() == 201
   })
 }
 
 test "a review's later date waits for the approval's own sowing" {
   with_standing_wheat(farm => {
-    id = plan(farm.worker, 1, "canola", "2027-03-03").int_at("id")
+    id = approve(farm.worker, 1, "canola", "2027-03-03").int_at("id")
     _ = plant(farm.worker, 1, "canola", "2027-03-01", id)
     _ = scenes.advise(farm.adviser, "wheat", "canola", 230, "harvest")
 
@@ -56,8 +56,8 @@ test "a review's later date waits for the approval's own sowing" {
 test "a review that leaves out another approval's sowing doesn't bring that approval back" {
   with_standing_wheat(farm => {
     _ = scenes.give_season(farm.adviser, scenes.wheat, 0)
-    earlier = plan(farm.worker, 1, "wheat", "2027-02-28").int_at("id")
-    later = plan(farm.worker, 1, "wheat", "2027-03-01").int_at("id")
+    earlier = approve(farm.worker, 1, "wheat", "2027-02-28").int_at("id")
+    later = approve(farm.worker, 1, "wheat", "2027-03-01").int_at("id")
     expect plant(farm.worker, 1, "wheat", "2027-03-01", earlier).status() == 201
 
     _ = scenes.give_season(farm.adviser, scenes.wheat, 300)

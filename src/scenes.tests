@@ -156,7 +156,7 @@ pub fn ready_on(plot_id: Int, crop: Str) -> Text {
   ask([plot_id], crop, "2027-05-01").text_at("ready_on")
 }
 
-pub fn plan(client: TestClient, field_id: Int, crop: Str, date: Str) -> Reply {
+pub fn approve(client: TestClient, field_id: Int, crop: Str, date: Str) -> Reply {
   body = json.object().put("crop", crop).put("date", date)
   client.post("/fields/{field_id}/approvals", body.finish())
 }

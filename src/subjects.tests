@@ -2,7 +2,7 @@ import keys
 import tasks
 import server/scenarios { Reply }
 import ./scenes {
-  Farm, advise, ask, clopyralid, give_season, lentils, owner, plan, plant, ready_on, refusal,
+  Farm, advise, approve, ask, clopyralid, give_season, lentils, owner, plant, ready_on, refusal,
   stands, test_keys, treat, wheat, with_farm, with_server,
 }
 
@@ -34,7 +34,7 @@ test "a treatment that was added by mistake holds up new ground until it's remov
   with_farm(:north_and_south, farm => {
     rented = scenes.rent_plot_c()
     _ = give_season(farm.adviser, scenes.canola, 0)  // So its approval restricts nothing.
-    expect plan(farm.worker, rented, "canola", "2027-05-01").status() == 201
+    expect approve(farm.worker, rented, "canola", "2027-05-01").status() == 201
     barley = add_barley_by_mistake(farm)
     for crop in ["canola", "lentils"] {
       expect ready_on(3, crop) == "2028-12-30"
@@ -96,7 +96,7 @@ fn Use.unused_name(self, farm: Farm) -> Text {
 fn Use.send(self, farm: Farm) -> Reply {
   match self {
     :planting => plant(farm.worker, 2, "wheat", "2026-05-01")
-    :approval => plan(farm.worker, 2, "wheat", "2027-05-01")
+    :approval => approve(farm.worker, 2, "wheat", "2027-05-01")
     :treatment => treat(farm.worker, 2, "barley", "2026-05-01")
     :period_before => advise(farm.adviser, "clopyralid", "wheat", 30)
     :period_after => advise(farm.adviser, "barley", none, 30)

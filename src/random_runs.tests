@@ -1,4 +1,4 @@
-// Lives through random seasons, in the service and in a plain diary, and expects them to agree on
+// Takes random runs of steps, in the service and in a plain diary, and expects them to agree on
 // which requests are accepted and on every report. Steps are dated in any order.
 import json
 import keys
@@ -15,24 +15,24 @@ const crops: List<Thing> = [:wheat, :lentils]
 const usable: List<Thing> = [:wheat, :lentils, :clopyralid, :picloram]
 
 // `seen` has each kind of request that was sent, with each way that it ended.
-type Season { rng: Rng, adviser: TestClient, diary: Diary = Diary {}, seen: Set<Text> = Set() }
+type Run { rng: Rng, adviser: TestClient, diary: Diary = Diary {}, seen: Set<Text> = Set() }
 
-fn Season.pick<T: Copy>(edit self, items: [T]) -> T { items[@rng.below(items.size)] }
+fn Run.pick<T: Copy>(edit self, items: [T]) -> T { items[@rng.below(items.size)] }
 
-fn Season.some_plots(edit self) -> List<Int> {
+fn Run.some_plots(edit self) -> List<Int> {
   count = @rng.between(1, 4)
   @rng.sample(all_plots, count).sorted()
 }
 
 // It's usually one that's on the map that day.
-fn Season.some_field(edit self, day: Int) -> Field {
+fn Run.some_field(edit self, day: Int) -> Field {
   on_map = @diary.fields.filter(field => field.is_on_map(day))
   if on_map.is_empty() or @rng.chance(0.1) { @pick(@diary.fields) } else { @pick(on_map) }
 }
 
 // `expected` is a status, and then a code if that matters. Returns whether the request was
 // accepted.
-fn Season.ends(edit self, step: Str, reply: Reply, expected: Str) -> Bool {
+fn Run.ends(edit self, step: Str, reply: Reply, expected: Str) -> Bool {
   expect expected == if expected.has(' ') { scenes.refusal(reply) } else { "{reply.status()}" }
   @seen.add("{step} {expected}")
   reply.status() < 300
@@ -42,14 +42,14 @@ fn list_of(thing: Thing) -> Str {
   if thing.is_treatment() { "/treatments" } else { "/crops" }
 }
 
-fn Season.list(edit self, thing: Thing) {
+fn Run.list(edit self, thing: Thing) {
   if @diary.listed.has(thing) { return }
   reply = @adviser.post(list_of(thing), json.object().put("name", thing.name).finish())
   @diary.listed[thing] = reply.int_at("id")
 }
 
 // A crop that's removed is added again at once, so that it can still be asked about.
-fn Season.list_or_remove(edit self, thing: Thing) {
+fn Run.list_or_remove(edit self, thing: Thing) {
   id = @diary.listed.get(thing) else return @list(thing)
   expected = if @diary.mentions(thing) { "409 name_in_use" } else { "204" }
   if @ends("remove", @adviser.delete("{list_of(thing)}/{id}"), expected) {
@@ -60,14 +60,14 @@ fn Season.list_or_remove(edit self, thing: Thing) {
   if crops.has(thing) { @list(thing) }
 }
 
-fn Season.correct_acres(edit self) {
+fn Run.correct_acres(edit self) {
   id = @pick(all_plots)
   acres = @pick<diary.Acres>([0.0001, 0.3333, 7, 160.25, 100_000])
   _ = @ends("acres", scenes.set_acres(owner(), id, "{acres}"), "200")
   @diary.acres[id - 1] = acres
 }
 
-fn Season.draw(edit self, starts: Int) {
+fn Run.draw(edit self, starts: Int) {
   retires: Int? = if @rng.chance(0.25) { @rng.between(max(starts + 1, 1), last_day) } else { none }
   plot_ids = @some_plots()
   reply = scenes.draw("Drawn", plot_ids, date(starts), retires.map(day => date(day)))
@@ -78,7 +78,7 @@ fn Season.draw(edit self, starts: Int) {
 }
 
 // `next` is the diary with the new fields at the end of its list.
-fn Season.change_map(edit self, step: Str, reply: Reply, take next: Diary) {
+fn Run.change_map(edit self, step: Str, reply: Reply, take next: Diary) {
   if next.has_overlap() {
     _ = @ends(step, reply, "409")
   } else if next.work_on_part_of(next.fields[@diary.fields.size..]) is some(work) {
@@ -95,7 +95,7 @@ fn id_at(reply: Reply, path: Str) -> Int {
 }
 
 // Retires a field or two, and deals out the plots that are then free into as many as two new ones.
-fn Season.redraw(edit self, day: Int) {
+fn Run.redraw(edit self, day: Int) {
   retiring = [@some_field(day), @some_field(day)]
   ids = Set.of(retiring.map(field => field.id)).keys()
   var next = @diary
@@ -122,7 +122,7 @@ fn Season.redraw(edit self, day: Int) {
 }
 
 // Takes every field off the map from its first day. What was done on them stays in the ground.
-fn Season.wipe_map(edit self) {
+fn Run.wipe_map(edit self) {
   for edit field in @diary.fields {
     if not field.is_on_map(field.starts) { continue }
     expect scenes.redraw(date(field.starts), [field.id], []).status() == 201
@@ -130,9 +130,9 @@ fn Season.wipe_map(edit self) {
   }
 }
 
-fn Season.work(edit self, day: Int) { @record(@some_field(day), @pick(usable), day) }
+fn Run.work(edit self, day: Int) { @record(@some_field(day), @pick(usable), day) }
 
-fn Season.record(edit self, field: Field, thing: Thing, day: Int) {
+fn Run.record(edit self, field: Field, thing: Thing, day: Int) {
   @list(thing)
   reply = if crops.has(thing) {
     scenes.plant(owner(), field.id, thing.name, date(day))
@@ -154,7 +154,7 @@ fn Season.record(edit self, field: Field, thing: Thing, day: Int) {
 }
 
 // It usually names a planting.
-fn Season.harvest(edit self, day: Int) {
+fn Run.harvest(edit self, day: Int) {
   plantings = @diary.entries.filter(entry => entry.is_work() and crops.has(entry.thing))
   if plantings.is_empty() { return }
   named = if @rng.chance(0.1) { @pick(@diary.entries) } else { @pick(plantings) }
@@ -180,10 +180,10 @@ fn Season.harvest(edit self, day: Int) {
   }
 }
 
-fn Season.plan(edit self, day: Int) {
+fn Run.approve(edit self, day: Int) {
   field = @some_field(day)
   crop = @pick(crops)
-  reply = scenes.plan(owner(), field.id, crop.name, date(day))
+  reply = scenes.approve(owner(), field.id, crop.name, date(day))
   plan = Entry {
     id: id_at(reply, "id"),
     thing: crop,
@@ -209,14 +209,14 @@ fn Season.plan(edit self, day: Int) {
     "201"
   }
 
-  if @ends("plan", reply, expected) { @diary.entries.push(plan) }
+  if @ends("approve", reply, expected) { @diary.entries.push(plan) }
   if expected == "409 not_ready" { @compare(reply.json_at("report"), report) }
   if expected == "201" and @rng.chance(0.4) { @void_for_a_while(@diary.entries.size - 1) }
   if expected == "201" and day <= today and @rng.chance(0.8) { @record(field, crop, day) }
 }
 
 // It usually names an approval, and is of that one's crop.
-fn Season.sow(edit self, day: Int) {
+fn Run.sow(edit self, day: Int) {
   approvals = @diary.entries.filter(entry => entry.is_approval)
   if approvals.is_empty() { return }
   named = if @rng.chance(0.1) { @pick(@diary.entries) } else { @pick(approvals) }
@@ -252,11 +252,11 @@ fn Season.sow(edit self, day: Int) {
   if expected == "409 not_ready" { @compare(reply.json_at("report"), report) }
 }
 
-fn Season.void_one(edit self) {
+fn Run.void_one(edit self) {
   if not @diary.entries.is_empty() { @void(@rng.below(@diary.entries.size)) }
 }
 
-fn Season.void(edit self, at: Int) {
+fn Run.void(edit self, at: Int) {
   entry = @diary.entries[at]
   _ = @ends(
     "void",
@@ -267,14 +267,14 @@ fn Season.void(edit self, at: Int) {
 }
 
 // It usually names an event that's void.
-fn Season.restore_one(edit self) {
+fn Run.restore_one(edit self) {
   voided = @diary.entries.filter(entry => entry.is_void)
   if voided.is_empty() { return }
   named = if @rng.chance(0.1) { @pick(@diary.entries) } else { @pick(voided) }
   @restore(@diary.entries.find(named) else panic("it was picked from those"))
 }
 
-fn Season.restore(edit self, at: Int) {
+fn Run.restore(edit self, at: Int) {
   entry = @diary.entries[at]
   expected: Text = if not entry.is_void {
     "409 not_void"
@@ -290,16 +290,16 @@ fn Season.restore(edit self, at: Int) {
 }
 
 // Voids an approval, and tries to restore it once something else may have taken its ground.
-fn Season.void_for_a_while(edit self, at: Int) {
+fn Run.void_for_a_while(edit self, at: Int) {
   approval = @diary.entries[at]
   @void(at)
   day = min(approval.day + @rng.between(-1, 2), last_day)
-  if day <= today and @rng.chance(0.5) { @work(day) } else { @plan(day) }
+  if day <= today and @rng.chance(0.5) { @work(day) } else { @approve(day) }
   @restore(at)
   @review(@diary.entries[at])
 }
 
-fn Season.advise(edit self) {
+fn Run.advise(edit self) {
   after = @pick(usable)
   before: Thing? = if @rng.chance(0.5) { @pick(crops) } else { none }
   days = @rng.between(0, diary.longest_wait)
@@ -311,7 +311,7 @@ fn Season.advise(edit self) {
   @diary.advice.push(Advice { id, after, before, days, is_from_harvest })
 }
 
-fn Season.give_season(edit self) {
+fn Run.give_season(edit self) {
   crop = @pick(crops)
   days = @rng.between(0, diary.longest_season)
   id = @diary.listed.get(crop) else panic("every crop is listed")
@@ -319,13 +319,13 @@ fn Season.give_season(edit self) {
   @diary.seasons[crop] = days
 }
 
-fn Season.withdraw_advice(edit self) {
+fn Run.withdraw_advice(edit self) {
   withdrawn = @rng.choice(@diary.advice) else return
   _ = @ends("withdraw", @adviser.delete("/waiting-periods/{withdrawn.id}"), "204")
   @diary.advice.retain(line => line != withdrawn)
 }
 
-fn Season.compare(edit self, sent: Str, expected: Report) {
+fn Run.compare(edit self, sent: Str, expected: Report) {
   report = json.decode<Report>(sent)
   for listed in [report.restrictions, report.doubts] {
     expect listed
@@ -345,11 +345,11 @@ fn in_fixed_order(take report: Report) -> Report {
   report
 }
 
-fn Season.ask(edit self, plot_ids: [Int], crop: Thing, day: Int) {
+fn Run.ask(edit self, plot_ids: [Int], crop: Thing, day: Int) {
   @compare(scenes.ask(plot_ids, crop.name, date(day)).body, @diary.report(plot_ids, crop, day))
 }
 
-fn Season.ask_about_field(edit self, day: Int) {
+fn Run.ask_about_field(edit self, day: Int) {
   field = @some_field(day)
   crop = @pick(crops)
   reply = owner().get("/fields/{field.id}/readiness?crop={crop.name}&date={date(day)}")
@@ -359,7 +359,7 @@ fn Season.ask_about_field(edit self, day: Int) {
 }
 
 // Rule 12. Void events are listed too.
-fn Season.check_lists(self) {
+fn Run.check_lists(self) {
   in_order = @diary.entries.sorted_by(entry => (entry.day, entry.id))
   for plot_id in all_plots {
     covering = in_order.filter(entry => entry.plot_ids.has(plot_id))
@@ -367,7 +367,7 @@ fn Season.check_lists(self) {
   }
 }
 
-fn Season.review(edit self, approval: Entry) {
+fn Run.review(edit self, approval: Entry) {
   reply = owner().get("/approvals/{approval.id}")
   report = @diary.review(approval)
   stands = report.is_ready and not approval.is_void
@@ -385,13 +385,13 @@ fn Season.review(edit self, approval: Entry) {
   )
 }
 
-fn Season.step(edit self) {
+fn Run.step(edit self) {
   day = @rng.between(0, last_day)
   match @rng.below(29) {
     0 => @draw(@rng.below(last_day))
     1..=3 => @redraw(day)
     4..=6 => @work(@rng.between(0, today + 1))
-    7..=11 => @plan(@rng.between(today - 2, last_day))
+    7..=11 => @approve(@rng.between(today - 2, last_day))
     12 => @withdraw_advice()
     13 => @list_or_remove(@pick(Thing.all))
     14 => @give_season()
@@ -411,46 +411,46 @@ fn Season.step(edit self) {
   }
 }
 
-fn live_through(seed: Int) -> Set<Text> {
+fn outcomes_of_run(seed: Int) -> Set<Text> {
   var seen = Set<Text>()
   with_server(() => {
     scenes.add_four_plots()
-    var season = Season { rng: random.new(seed), adviser: scenes.add_account("ada", "adviser") }
-    for crop in crops { season.list(crop) }
+    var run = Run { rng: random.new(seed), adviser: scenes.add_account("ada", "adviser") }
+    for crop in crops { run.list(crop) }
 
     // Some of these have their 730 days of records from the start, and some get them on the way.
     for _ in 0..3 {
-      season.draw(season.pick([0, 1, season.rng.below(last_day)]) - diary.two_years)
+      run.draw(run.pick([0, 1, run.rng.below(last_day)]) - diary.two_years)
     }
 
-    season.draw(0)
-    for _ in 0..season.rng.below(12) { season.advise() }
-    for _ in 0..season.rng.below(4) { season.give_season() }
-    for _ in 0..4 { season.list_or_remove(season.pick(Thing.all)) }
-    for _ in 0..100 { season.step() }
+    run.draw(0)
+    for _ in 0..run.rng.below(12) { run.advise() }
+    for _ in 0..run.rng.below(4) { run.give_season() }
+    for _ in 0..4 { run.list_or_remove(run.pick(Thing.all)) }
+    for _ in 0..100 { run.step() }
     for day in 0..=last_day {
-      for crop in crops { season.ask(all_plots, crop, day) }
+      for crop in crops { run.ask(all_plots, crop, day) }
     }
 
-    for at in 0..season.diary.entries.size {
-      if season.diary.entries[at].is_approval { season.void_for_a_while(at) }
+    for at in 0..run.diary.entries.size {
+      if run.diary.entries[at].is_approval { run.void_for_a_while(at) }
     }
 
     // New advice overtakes approvals, including those that have been sown.
     for _ in 0..8 {
-      if season.rng.chance(0.25) { season.give_season() }
-      season.advise()
-      for entry in season.diary.entries.filter(entry => entry.is_approval) { season.review(entry) }
+      if run.rng.chance(0.25) { run.give_season() }
+      run.advise()
+      for entry in run.diary.entries.filter(entry => entry.is_approval) { run.review(entry) }
     }
 
-    season.check_lists()
+    run.check_lists()
     for _ in 0..4 {
-      season.wipe_map()
-      season.draw(season.rng.below(last_day))
+      run.wipe_map()
+      run.draw(run.rng.below(last_day))
     }
 
-    season.check_lists()
-    seen = season.seen
+    run.check_lists()
+    seen = run.seen
   })
 
   seen
@@ -458,15 +458,20 @@ fn live_through(seed: Int) -> Set<Text> {
 
 test "the service agrees with a diary for each plot" (seed: u32) {
   set_time_limit(5m)
-  _ = live_through(seed)
+  _ = outcomes_of_run(seed)
 }
 
-test "a few seasons reach every outcome" {
+test "a few runs reach every outcome" {
   set_time_limit(5m)
   var seen = Set<Text>()
-  for seed in 0..12 { seen.add_all(live_through(seed)) }
+  for seed in 0..12 { seen.add_all(outcomes_of_run(seed)) }
   expect seen.keys().sorted() == [
     "acres 200",
+    "approve 201",
+    "approve 409 field_not_on_map",
+    "approve 409 not_ready",
+    "approve 409 upsets_approval",
+    "approve 422 date_in_past",
     "ask 200",
     "ask 409 field_not_on_map",
     "draw 201",
@@ -477,11 +482,6 @@ test "a few seasons reach every outcome" {
     "harvest 409 nothing_to_harvest",
     "harvest 422 date_in_future",
     "harvest 422 wrong_planting",
-    "plan 201",
-    "plan 409 field_not_on_map",
-    "plan 409 not_ready",
-    "plan 409 upsets_approval",
-    "plan 422 date_in_past",
     "record 201",
     "record 409 field_not_on_map",
     "record 422 date_in_future",
