@@ -1,33 +1,19 @@
-// The record of what has gone on the ground. An event is never edited or deleted, but an owner can
-// void one that was a mistake, and restore it if the void was.
-import error
+// The record of what has gone on the ground. Each kind of event has its route in a file of its own,
+// and is saved by `add`. An event is never edited or deleted, but it may be void.
 import json { Json }
 import sql { Row }
 import time { Date }
 import server/db { Page, Tx }
-import server/http { Created }
+import server/http
 import server/row
 import server/row_ids { Id }
 import server/verbs { Verbs }
-import ./access { Bearer, Events, Farmer, Member, Owner, Voids }
+import ./access { Bearer, Events, Farmer, Member, Voids }
 import ./fields { Field }
-import ./inputs { FarmDate, Name, Paging, Reason }
+import ./inputs { Paging }
 import ./subjects { Subject }
-import ./today
 
-pub fn add_routes(edit router: http.Router<Bearer>) {
-  router.read("GET /events", list_events)
-  router.change("POST /fields/:id/treatments", record_treatment)
-  add_void_route(edit router)
-}
-
-fn add_void_route(edit router: http.Router<Bearer>) {
-  claim before http.Router.adds(_, route, _) {
-    route.text == "POST /events/:id/void" and route.entry is :staff
-  }
-
-  router.change("POST /events/:id/void", void_event)
-}
+pub fn add_routes(edit router: http.Router<Bearer>) { router.read("GET /events", list_events) }
 
 pub type Kind = planting | treatment | approval | harvest
 pub Kind is Json
@@ -121,15 +107,6 @@ fn covering(take rows: sql.Rows<Event>, plot_id: Int) -> sql.Rows<Event> {
       """)
 }
 
-data Treatment is Json { treatment: Name, date: FarmDate }
-
-fn record_treatment(farmer: Farmer, edit tx: Tx, id: Int, done: Treatment) -> Created<Event> {
-  field = error.found(fields.find(edit tx, id))
-  treatment = subjects.named(edit tx, done.treatment, :treatment)
-  today.refuse_future(edit tx, done.date)
-  Created(add(farmer, edit tx, :treatment, field, treatment, done.date))
-}
-
 pub fn add(
   farmer: Farmer,
   edit tx: Tx,
@@ -149,33 +126,4 @@ pub fn add(
     returning id
     """))
   row.required(find(edit tx, id))
-}
-
-fn times_voided(edit tx: Tx, event: Event) -> Int {
-  row.required(tx.one<Int>("select count(*) from {access.voids()} where event_id = {event.id}"))
-}
-
-data Voiding is Json { reason: Reason }
-
-fn void_event(owner: Owner, edit tx: Tx, id: Int, voiding: Voiding) -> Event {
-  event = error.found(find(edit tx, id))
-  if event.void_reason is not none {
-    fail error.conflict("That event is already void.", code: "already_void")
-  }
-
-  turn = times_voided(edit tx, event) + 1
-  tx.execute("""
-    insert into {access.voids_for(owner)} (event_id, turn, reason, voided_by)
-    values ({id}, {turn}, {voiding.reason}, {owner.account_id})
-    """)
-  Event { ..event, void_reason: voiding.reason, restore_reason: none }
-}
-
-pub fn restore(owner: Owner, edit tx: Tx, event: Event, reason: Reason) -> Event {
-  turn = times_voided(edit tx, event)
-  tx.execute("""
-    insert into {access.restores_for(owner)} (event_id, turn, reason, restored_by)
-    values ({event.id}, {turn}, {reason}, {owner.account_id})
-    """)
-  Event { ..event, void_reason: none, restore_reason: reason }
 }

@@ -26,6 +26,8 @@ import ./reports
 import ./restores
 import ./reviews
 import ./subjects
+import ./treatments
+import ./voids
 
 // Rules 2, 4 and 8: no route saves an approval unless, by the history that it read in the same
 // transaction, every plot of the field is free for that crop on that day.
@@ -61,7 +63,7 @@ claim before events.add(_, _, _, field, _, _, _, _) inside db.change {
 claim never uses access.events_for except [events.add]
 
 // Nor does one restore an approval, unless each plot where it's unsown is still free for it.
-claim before events.restore(_, _, event, _) inside db.change {
+claim before restores.save(_, _, event, _) inside db.change {
   if event.kind == :approval {
     any restores.unsown_plots(_, approval) returned unsown {
       approval.id == event.id and every plot_id in unsown {
@@ -81,12 +83,12 @@ claim before events.restore(_, _, event, _) inside db.change {
   }
 }
 
-claim never uses access.restores_for except [events.restore]
+claim never uses access.restores_for except [restores.save]
 
 // Rules 7 and 9: only the void route voids an event, only the restore route restores one, and only
 // the adviser's routes for them change a period or a season. Each of these functions claims which
 // routes it adds.
-claim never uses access.voids_for except [events.add_void_route]
+claim never uses access.voids_for except [voids.add_routes]
 claim never uses access.restores_for except [restores.add_routes]
 claim never uses access.periods_for except [periods.add_routes]
 claim never uses access.seasons_for except [subjects.add_season_route]
@@ -102,7 +104,9 @@ fn add_routes(edit router: http.Router<Bearer>) {
   subjects.add_routes(edit router)
   periods.add_routes(edit router)
   events.add_routes(edit router)
+  treatments.add_routes(edit router)
   harvests.add_routes(edit router)
+  voids.add_routes(edit router)
 
   // These trace every event of every plot, which is millions for a large field with a long history.
   router.with(http.Options { cpu: 20s, memory: 1 << 30 }, group => {

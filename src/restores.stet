@@ -15,6 +15,7 @@ import ./history { History }
 import ./inputs { Reason }
 import ./readiness { Proposal }
 import ./subjects
+import ./voids
 
 pub fn add_routes(edit router: http.Router<Bearer>) {
   // Rule 9: only an owner restores an event, and that adds no event and voids none.
@@ -37,7 +38,16 @@ fn restore_event(owner: Owner, edit tx: Tx, id: Int, restoring: Restoring) -> Ev
   }
 
   if event.kind == :approval { check_ground(edit tx, event) }
-  events.restore(owner, edit tx, event, restoring.reason)
+  save(owner, edit tx, event, restoring.reason)
+}
+
+pub fn save(owner: Owner, edit tx: Tx, event: Event, reason: Reason) -> Event {
+  turn = voids.times_voided(edit tx, event)
+  tx.execute("""
+    insert into {access.restores_for(owner)} (event_id, turn, reason, restored_by)
+    values ({event.id}, {turn}, {reason}, {owner.account_id})
+    """)
+  Event { ..event, void_reason: none, restore_reason: reason }
 }
 
 // Rules 2, 4 and 8. Other events only record what was done, but this one approves a planting, and
