@@ -5,11 +5,10 @@ import sql { Row }
 import time { Date }
 import server/db { Page, Tx }
 import server/http { Created }
-import server/row
 import server/row_ids { Id }
 import server/verbs { Verbs }
 import ./access { Bearer, Fields, Member, Owner }
-import ./events
+import ./coverage
 import ./inputs { FarmDate, Ids, Name, Paging }
 import ./plots
 import ./readiness { Acres }
@@ -98,7 +97,7 @@ fn add_field(owner: Owner, edit tx: Tx, new: NewField) -> Created<Field> {
 }
 
 pub data Outline { name: Name, plot_ids: Ids }
-data FieldPlot is Row { field_id: Int, plot_id: Int }
+pub data FieldPlot is Row { field_id: Int, plot_id: Int }
 
 // If a field overlaps another, the database refuses the commit, and the reply is a 409.
 pub fn draw(
@@ -125,43 +124,7 @@ pub fn draw(
     members += outline.plot_ids.map(plot_id => FieldPlot { field_id: ids[at], plot_id })
   }
 
-  refuse_partly_covered(edit tx, members, starts_on, retired_on)
+  coverage.refuse_partly_covered(edit tx, members, starts_on, retired_on)
   _ = tx.insert_all(access.field_plots_for(owner), members)
   find_all(edit tx, ids)
 }
-
-// Rule 10. An event covers its own field's plots, even if that field has since lost the day. This
-// isn't one of the database's rules, since that would make all who record events take turns.
-fn refuse_partly_covered(edit tx: Tx, members: [FieldPlot], starts_on: Date, retired_on: Date?) {
-  field_ids = members.map(member => member.field_id)
-  plot_ids = members.map(member => member.plot_id)
-  first_id = tx.one<Int>("""
-    select event.id from {events.in_force()}
-    where event.kind in ('planting', 'treatment')
-      and event.date >= {starts_on} and event.date < coalesce({retired_on}::date, 'infinity')
-      and event.field_id = any(array(
-        select field_plot.field_id
-        from (
-          select *, count(*) over (partition by id) as size
-          from unnest({field_ids}::bigint[], {plot_ids}::bigint[]) member (id, plot_id)
-        ) drawn
-        join {access.field_plots()} on field_plot.plot_id = drawn.plot_id
-        group by field_plot.field_id, drawn.id, drawn.size having count(*) < drawn.size))
-    order by event.date, event.id limit 1
-    """)
-    else return
-
-  event = row.required(events.find(edit tx, first_id))
-  fail error.conflict(
-    "Event {first_id}, on {spelled(event.date)}, covers only part of a new field.",
-    code: "partly_covered",
-  )
-}
-
-// An error's message can have numbers in it, but not a Date or other text.
-fn spelled(date: Date) -> error.Sentence {
-  year: error.Sentence = "{two_digits(date.year / 100)}{two_digits(date.year % 100)}"
-  "{year}-{two_digits(date.month)}-{two_digits(date.day)}"
-}
-
-fn two_digits(n: Int) -> error.Sentence { "{n / 10}{n % 10}" }

@@ -6,10 +6,6 @@ import ./scenes { add_four_plots, broken_rule, owner, refusal, test_keys, with_f
 with scenarios
 with Keys, keys.KeyChecks = test_keys()
 
-test "a refusal writes a date as the rest of the service does" (date: Date) {
-  expect "{spelled(date)}" == "{date}"
-}
-
 test "a field has its plots' area, and is on the map between its dates" {
   with_server(() => {
     add_four_plots()
