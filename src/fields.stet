@@ -7,7 +7,7 @@ import server/db { Page, Tx }
 import server/http { Created }
 import server/row_ids { Id }
 import server/verbs { Verbs }
-import ./access { Bearer, Fields, Member, Owner }
+import ./access { Bearer, FieldPlots, Fields, Member, Owner }
 import ./coverage
 import ./inputs { FarmDate, Ids, Name, Paging }
 import ./plots
@@ -55,18 +55,24 @@ fn list_fields(_: Member, filter: Filter, paging: Paging) -> Page<Field> {
 
 pub fn find(edit tx: Tx, id: Int) -> Field? { tx.find<Field>(fields_with_plots(), id) }
 
-// Those of the fields that exist, in order of id. The subqueries of `fields_with_plots` suit a
-// page, but can be far slower than one join for thousands of fields.
-pub fn find_all(edit tx: Tx, ids: [Int]) -> List<Field> {
-  tx.all<Field>("""
-    select field.*, members.acres, members.plot_ids from {access.fields()}
+// Each field that has any of these rows, with just those plots and their acres. The subqueries of
+// `fields_with_plots` suit a page, but can be far slower than this one join for thousands of
+// fields.
+pub fn made_of(members: sql.Rows<FieldPlots>) -> sql.Rows<Field> {
+  """
+    select field.*, totals.acres, totals.plot_ids from {access.fields()}
     join (
       select field_id, sum(plot.acres) as acres, array_agg(plot.id order by plot.id) as plot_ids
-      from {access.field_plots()} join {access.plots()} on plot.id = field_plot.plot_id
-      where field_plot.field_id = any({ids}) group by field_id
-    ) members on members.field_id = field.id
-    order by field.id
-    """)
+      from {members} join {access.plots()} on plot.id = field_plot.plot_id
+      group by field_id
+    ) totals on totals.field_id = field.id
+    """
+}
+
+// Those of the fields that exist, in order of id.
+pub fn find_all(edit tx: Tx, ids: [Int]) -> List<Field> {
+  members = access.field_plots().where("field_id = any({ids})")
+  tx.all<Field>("select * from {made_of(members)} whole order by id")
 }
 
 fn show_field(_: Member, edit tx: Tx, id: Int) -> Field { error.found(find(edit tx, id)) }

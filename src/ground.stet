@@ -7,6 +7,7 @@ import server/db { Tx }
 import server/row_ids { Id }
 import ./access { Fields }
 import ./events
+import ./fields
 import ./history { History, Period, SubjectKind, WaitDays }
 import ./inputs { Ids }
 import ./plots
@@ -42,26 +43,20 @@ pub fn survey(edit tx: Tx, plot_ids: Ids, crop: Subject, date: Date) -> Survey {
 
   found =
     plots.find_all(edit tx, plot_ids).map(plot => Plot { id: plot.id.value, acres: plot.acres })
-  layouts = tx.all<LayoutEntry>("""
-    select field.*, shared.acres, shared.plot_ids from {access.fields()}
-    join (
-      select field_id, sum(plot.acres) as acres, array_agg(plot.id order by plot.id) as plot_ids
-      from {access.field_plots()} join {access.plots()} on plot.id = field_plot.plot_id
-      where field_plot.plot_id = any({plot_ids}) group by field_id
-    ) shared on shared.field_id = field.id
-    order by field.starts_on, field.id
-    """)
+  asked = access.field_plots().where("plot_id = any({plot_ids})")
+  layouts =
+    tx.all<LayoutEntry>("select * from {fields.made_of(asked)} entry order by starts_on, id")
 
   by_field = rows_by_field(edit tx, layouts.map(entry => entry.id.value))
-  fields = layouts.map(entry => entry.with_records(by_field.get(entry.id.value) else []))
+  records = layouts.map(entry => entry.with_records(by_field.get(entry.id.value) else []))
 
   periods = tx.all<Period>("select * from {access.periods()}")
   treatment_ids = tx.all<Int>("select id from {access.subjects()} where kind = 'treatment'")
   seasons = seasons_by_crop(edit tx)
   Survey {
     proposal: Proposal { plots: found, crop_id: crop.id.value, day: date.day_number() },
-    history: History { fields, periods, treatment_ids, seasons },
-    layouts: layouts,
+    history: History { fields: records, periods, treatment_ids, seasons },
+    layouts,
   }
 }
 
