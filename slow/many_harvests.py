@@ -7,7 +7,8 @@ import sys
 from pathlib import Path
 
 sys.path.insert(0, str(Path(__file__).parent.parent / "test"))
-from largest_farm import add_advice, farm_for_years, follow_oats, running_service
+from farms import add_advice, farm_for_years, follow_oats
+from service import running_service
 
 with running_service():
     add_advice()

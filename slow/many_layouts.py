@@ -7,15 +7,17 @@ import sys
 from pathlib import Path
 
 sys.path.insert(0, str(Path(__file__).parent.parent / "test"))
-from largest_farm import add_advice, ask_about_lentils, farm_for_years, redraw, running_service
+from farms import add_advice, ask, farm_for_years, redraw
+from service import running_service
 
 with running_service():
     add_advice()
-    fields = [farm_for_years()]
-    before = ask_about_lentils()
+    home = farm_for_years()
+    before = ask(home, "lentils", "2100-01-01")
+    fields = [home]
     for year in range(2027, 2039):
         fields = redraw(f"{year}-01-01", fields, 1_000)
-    after = ask_about_lentils()
+    after = ask(home, "lentils", "2100-01-01")
 
 assert len(after.pop("layouts")) == len(before.pop("layouts")) + 12_000
 assert after == before

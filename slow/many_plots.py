@@ -8,12 +8,13 @@ import time
 from pathlib import Path
 
 sys.path.insert(0, str(Path(__file__).parent.parent / "test"))
-from largest_farm import create, print_times, redraw, running_service, slowest
+from farms import add_plots, redraw
+from service import create, print_times, running_service, slowest
 
 with running_service():
     blocks = []
     for block in range(20):
-        plot_ids = [create("/plots", name=f"P{block}-{n}", acres=1)["id"] for n in range(10_000)]
+        plot_ids = add_plots(f"P{block}-")
         blocks.append(create("/fields", name="Block", plot_ids=plot_ids, starts_on="2020-01-01"))
 
     # By then Postgres has sampled the tables, and takes every field to have 10,000 plots.
