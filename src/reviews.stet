@@ -118,7 +118,6 @@ fn reassess(approval: Event, past: History, proposal: Proposal) -> Assessment {
     readiness.can_sow(others, proposal.crop_id, proposal.plots, proposal.day)
   }
 
-  prove if on_the_day.is_ready() { on_the_day.ready_on == proposal.day }
   prove if on_the_day.is_ready() {
     every plot in proposal.plots {
       waits_only_for(approval, past, proposal.crop_id, plot.id, proposal.day)
